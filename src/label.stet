@@ -1,0 +1,83 @@
+// A labeled region, which may come in several pieces and may code for a protein.
+import ./dna { Base }
+import ./genetic_code { Code, Residue }
+import ./piece { Edit, Piece }
+
+pub const coding_kind = "CDS"
+
+// One of GenBank's `/key=value` notes. The value is kept as the file wrote it, with its quotes and
+// line breaks, so that saving doesn't alter it.
+pub data Qualifier { key: Text, value: Text? }
+
+// All that's known of a label apart from where it is. `is_joined` is false for GenBank's `order`,
+// which doesn't say that the pieces make one molecule.
+pub data Details { kind: Text, qualifiers: List<Qualifier> = [], is_joined: Bool = true }
+
+// The pieces are in reading order, which needn't be their order in the sequence.
+pub data Label { pieces: List<Piece>, details: Frozen<Details> }
+
+// Returns the first value for this key, as one line without its quotes.
+pub fn Details.get(self, key: Str) -> Text? {
+  value = try @qualifiers.first_where(qualifier => qualifier.key == key)?.value
+  value.trim_prefix(`"`).trim_suffix(`"`).replace(`""`, `"`).replace("\n", " ")
+}
+
+pub fn Details.name(self) -> Text {
+  for key in ["label", "gene", "product"] {
+    if @get(key) is some(name) { return name }
+  }
+
+  @kind
+}
+
+// How many letters come before the first whole triplet, in a region that starts partway through
+// one.
+pub fn Details.skipped_letters(self) -> Size {
+  claim result <= 2
+
+  first = @get("codon_start")
+  if first == "2" { 1 } else if first == "3" { 2 } else { 0 }
+}
+
+pub fn Label.is_coding(self) -> Bool { @details.kind == coding_kind }
+
+pub fn Label.fits(self, length: Size) -> Bool {
+  @pieces.size > 0 and @pieces.all(part => part.end <= length)
+}
+
+// Returns the letters of all the pieces, joined in reading order.
+pub fn Label.read(self, sequence: [Base]) -> List<Base> {
+  require @fits(sequence.size)
+
+  @pieces.flat_map(part => part.read(sequence))
+}
+
+pub fn Label.protein(self, sequence: [Base], code: Code) -> List<Residue> {
+  require @fits(sequence.size)
+
+  // Triplets are counted along the joined letters, so one that spans two pieces is read as one.
+  spec joined = @pieces.flat_map(part => part.read(sequence))
+  spec skipped = @details.skipped_letters()
+  claim result.size == max(joined.size - skipped, 0) / 3
+  claim every i in 0..result.size {
+    result[i] == code.read(
+      joined[skipped + 3 * i],
+      joined[skipped + 3 * i + 1],
+      joined[skipped + 3 * i + 2],
+    )
+  }
+
+  letters = @read(sequence)
+  code.translate(letters[min(@details.skipped_letters(), letters.size)..])
+}
+
+pub fn Label.flipped(self, length: Size) -> Label {
+  require @fits(length)
+
+  Label { pieces: @pieces.map(part => part.flipped(length)), details: @details }
+}
+
+// The result has no pieces if the edit removes all of the label's letters.
+pub fn Label.after(self, change: Edit) -> Label {
+  Label { pieces: @pieces.filter_map(part => part.after(change)), details: @details }
+}
