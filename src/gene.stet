@@ -1,0 +1,90 @@
+// A sequence and its labels, which move together.
+import ./dna { Base }
+import ./genetic_code { Code }
+import ./label { Label }
+import ./piece { Edit, Piece }
+
+pub type Gene { pub readonly letters: List<Base>, pub readonly labels: List<Label> }
+  // No label is empty, or reaches past the last letter.
+  claim every region in @labels { region.fits(@letters.size) }
+
+pub fn Gene.new(take letters: List<Base>) -> Gene { Gene { letters, labels: [] } }
+
+pub data OutsideSequence {}
+
+pub fn Gene.insert_label(edit self, index: Size, take region: Label) {
+  require index <= @labels.size
+
+  if not region.fits(@letters.size) { fail OutsideSequence {} }
+  @labels.insert(index, region)
+}
+
+pub fn Gene.remove_label(edit self, index: Size) {
+  require index < @labels.size
+
+  _ = @labels.remove(index)
+}
+
+// An edit between two of a label's pieces is elsewhere, and so is one that ends at its edge.
+pub spec fn is_elsewhere(change: Edit, region: Label) -> Bool {
+  every part in region.pieces { part.end <= change.start or change.end <= part.start }
+}
+
+pub fn Gene.edited(self, change: Edit) -> Gene {
+  require change.end <= @letters.size
+
+  claim result.letters == @letters[..change.start] + change.letters + @letters[change.end..]
+  claim result.labels
+    == @labels.map(region => region.after(change)).filter(region => region.pieces.size > 0)
+
+  Gene {
+    letters: @letters[..change.start] + change.letters + @letters[change.end..],
+    labels: @labels.map(region => region.after(change)).filter(region => region.pieces.size > 0),
+  }
+}
+
+// An edit elsewhere keeps a label, with its details, and leaves each piece on the same letters.
+pub proof fn labels_stay_on_their_letters(before: Gene, change: Edit, after: Gene, index: Size) {
+  require change.end <= before.letters.size, after == before.edited(change)
+  require index < before.labels.size, is_elsewhere(change, before.labels[index])
+
+  spec region = before.labels[index]
+  spec moved = region.after(change)
+  spec growth = change.letters.size - (change.end - change.start)
+  claim moved.details == region.details and moved.pieces.size == region.pieces.size
+  claim after.labels.has(moved)
+  claim every i, part in region.pieces {
+    moved.pieces[i].start == part.start + (if part.start >= change.end { growth } else { 0 })
+      and moved.pieces[i].read(after.letters) == part.read(before.letters)
+  }
+}
+
+// Makes the opposite strand the top one.
+pub fn Gene.flipped(self) -> Gene {
+  claim result.letters == dna.opposite(@letters)
+
+  Gene {
+    letters: dna.opposite(@letters),
+    labels: @labels.map(region => region.flipped(@letters.size)),
+  }
+}
+
+pub proof fn flipping_twice_restores_everything(original: Gene) {
+  claim original.flipped().flipped() == original
+}
+
+pub proof fn flipping_changes_no_protein(original: Gene, index: Size, code: Code) {
+  require index < original.labels.size
+
+  spec turned = original.flipped()
+  claim turned.labels[index].read(turned.letters) == original.labels[index].read(original.letters)
+  claim turned.labels[index].protein(turned.letters, code)
+    == original.labels[index].protein(original.letters, code)
+
+  flat_map_same(
+    turned.labels[index].pieces,
+    part => part.read(turned.letters),
+    original.labels[index].pieces,
+    part => part.read(original.letters),
+  )
+}

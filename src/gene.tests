@@ -1,0 +1,51 @@
+type Position = Int where 0 <= it <= 12
+
+fn region_at(start: Size, end: Size) -> Label {
+  Label { pieces: [Piece { start, end }], details: Frozen.of(label.Details { kind: "exon" }) }
+}
+
+fn labeled(start: Size, end: Size) -> Gene {
+  var made = Gene.new(dna.parse("ACGTTGCAAGTCC"))
+  made.insert_label(0, region_at(start, end))
+  made
+}
+
+// Says of each letter whether a label covers it.
+fn marks(marked: Gene) -> List<Bool> {
+  List.filled_by(marked.letters.size, at => {
+    marked.labels.any(region => region.pieces.any(part => part.start <= at < part.end))
+  })
+}
+
+test "a label can't reach past the sequence" { expect labeled(0, 14) fails OutsideSequence {} }
+
+test "after a removal, each letter that's left is labeled as it was" (
+  first: Position,
+  last: Position,
+  from: Position,
+  to: Position,
+) {
+  before = labeled(min(first, last), max(first, last) + 1)
+  change = Edit { start: min(from, to), end: max(from, to) }
+  var expected = marks(before)
+  expected.remove_range(change.start, change.end)
+  expect marks(before.edited(change)) == expected
+  expect before.edited(change).labels.is_empty() == not expected.has(true)
+}
+
+test "a new letter is labeled if both its neighbors are" (
+  first: Position,
+  last: Position,
+  at: Position,
+) {
+  before = labeled(min(first, last), max(first, last) + 1)
+  var expected = marks(before)
+  expected.insert(at, at > 0 and expected[at - 1] and expected[at])
+  expect marks(before.edited(Edit { start: at, end: at, letters: [:a] })) == expected
+}
+
+test "a flip moves a label to the other strand and the other end" {
+  turned = labeled(0, 4).flipped()
+  expect dna.spell(turned.letters) == "GGACTTGCAACGT"
+  expect turned.labels[0].pieces == [Piece { start: 9, end: 13, strand: :bottom }]
+}
