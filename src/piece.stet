@@ -3,6 +3,10 @@ import ./dna { Base }
 
 pub type Strand = top | bottom
 
+pub fn Strand.other(self) -> Strand {
+  if self is :top { :bottom } else { :top }
+}
+
 // Covers the positions from `start` up to, but not including, `end`, counted from 0 along the top
 // strand. An open side is one where the real feature goes on beyond what's known.
 pub data Piece {
@@ -36,7 +40,7 @@ pub fn Piece.flipped(self, length: Size) -> Piece {
   Piece {
     start: length - @end,
     end: length - @start,
-    strand: if @strand is :top { :bottom } else { :top },
+    strand: @strand.other(),
     is_open_left: @is_open_right,
     is_open_right: @is_open_left,
   }
