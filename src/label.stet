@@ -41,6 +41,8 @@ pub fn Details.skipped_letters(self) -> Size {
 
 pub fn Label.is_coding(self) -> Bool { @details.kind == coding_kind }
 
+pub fn Label.size(self) -> Int { @pieces.sum(part => part.end - part.start) }
+
 pub fn Label.fits(self, length: Size) -> Bool {
   @pieces.size > 0 and @pieces.all(part => part.end <= length)
 }

@@ -1,0 +1,75 @@
+// Decides what an edit does to the proteins.
+import ./dna { Base }
+import ./gene { Gene }
+import ./genetic_code { Code }
+import ./label { Label }
+import ./piece { Edit }
+
+pub table Effect  | words: Str {
+  harmless        | "harmless"
+  changes_protein | "changes protein"
+  shifts_reading  | "shifts reading"
+}
+
+// Returns the effect on one label. `after` is the sequence once the edit has been made.
+pub fn on_label(region: Label, change: Edit, before: [Base], after: [Base], code: Code) -> Effect {
+  if not region.is_coding() { return :harmless }
+
+  moved = region.after(change)
+  if moved.pieces.is_empty() { return :changes_protein }
+  if moved.protein(after, code) == region.protein(before, code) { return :harmless }
+  if (moved.size() - region.size()) % 3 == 0 { :changes_protein } else { :shifts_reading }
+}
+
+spec fn keeps_protein(
+  region: Label,
+  change: Edit,
+  before: [Base],
+  after: [Base],
+  code: Code,
+) -> Bool {
+  region.fits(before.size)
+    and region.after(change).fits(after.size)
+    and region.after(change).protein(after, code) == region.protein(before, code)
+}
+
+// Whether a region that's still there has gained or lost letters that don't make whole triplets.
+spec fn breaks_triplets(region: Label, change: Edit) -> Bool {
+  left = region.after(change).pieces
+  left.size > 0
+    and (left.sum(part => part.end - part.start) - region.pieces.sum(part => part.end - part.start))
+        % 3
+      != 0
+}
+
+pub data Outcome { after: Gene, effect: Effect }
+
+// Makes an edit, and finds its worst effect on any coding region.
+pub fn apply(before: Gene, change: Edit, code: Code) -> Outcome {
+  require change.end <= before.letters.size
+
+  claim result.after == before.edited(change)
+  claim (result.effect is :harmless) == every region in before.labels {
+    if region.is_coding() {
+      keeps_protein(region, change, before.letters, result.after.letters, code)
+    }
+  }
+
+  claim (result.effect is :shifts_reading) == any region in before.labels {
+    region.is_coding()
+      and not keeps_protein(region, change, before.letters, result.after.letters, code)
+      and breaks_triplets(region, change)
+  }
+
+  after = before.edited(change)
+  var worst = Effect.harmless
+  for region in before.labels {
+    match on_label(region, change, before.letters, after.letters, code) {
+      :harmless => {}
+      :changes_protein => worst = :changes_protein
+      :shifts_reading => return Outcome { after, effect: :shifts_reading }
+    }
+  }
+
+  Outcome { after, effect: worst }
+}
