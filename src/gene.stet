@@ -25,6 +25,12 @@ pub fn Gene.remove_label(edit self, index: Size) {
   _ = @labels.remove(index)
 }
 
+pub fn Gene.set_details(edit self, index: Size, take details: label.Details) {
+  require index < @labels.size
+
+  @labels[index].details = Frozen.of(details)
+}
+
 // An edit between two of a label's pieces is elsewhere, and so is one that ends at its edge.
 pub spec fn is_elsewhere(change: Edit, region: Label) -> Bool {
   every part in region.pieces { part.end <= change.start or change.end <= part.start }

@@ -4,6 +4,7 @@ import ./genetic_code { Code, Residue }
 import ./piece { Edit, Piece }
 
 pub const coding_kind = "CDS"
+pub const plain_kind = "misc_feature"
 
 // One of GenBank's `/key=value` notes. The value is kept as the file wrote it, with its quotes and
 // line breaks, so that saving doesn't alter it.
@@ -28,6 +29,15 @@ pub fn Details.name(self) -> Text {
   }
 
   @kind
+}
+
+// A gene, its exons and its coding region often share a name, so this adds the kind.
+pub fn Details.title(self) -> Text {
+  if @name() == @kind or @kind == plain_kind { @name() } else { "{@name()} {@kind}" }
+}
+
+pub fn Details.without(self, key: Str) -> Details {
+  Details { ..self, qualifiers: @qualifiers.filter(qualifier => qualifier.key != key) }
 }
 
 // How many letters come before the first whole triplet, in a region that starts partway through

@@ -1,0 +1,53 @@
+// A line in the list of edits, and the words that go in it.
+import ./dna { Base }
+import ./effect { Effect }
+import ./genetic_code { Residue }
+import ./piece { Edit }
+
+// The summary is one line. Its positions are those that the sequence had just before the edit.
+pub data Entry { effect: Effect, summary: Text }
+
+// Longer runs are counted instead of spelled.
+const max_spelled = 12
+
+pub fn describe_edit(change: Edit, before: [Base]) -> Text {
+  removed = brief_letters(before[change.start..change.end])
+  added = brief_letters(change.letters)
+  if change.start == change.end { return "inserted {added} at {change.start + 1}" }
+  if change.letters.is_empty() { return "removed {removed} at {change.start + 1}" }
+  "{removed} to {added} at {change.start + 1}"
+}
+
+// Describes how two proteins differ. One amino acid for another is written as usual, as in A164S.
+pub fn describe_change(before: [Residue], after: [Residue]) -> Text {
+  start = shared_start(before, after)
+  tail = shared_start(before[start..].reversed(), after[start..].reversed())
+  lost = before[start..before.size - tail]
+  gained = after[start..after.size - tail]
+  if lost is [was] and gained is [now] { return "{was.letter()}{start + 1}{now.letter()}" }
+  if lost.is_empty() { return "gains {brief_protein(gained)} at {start + 1}" }
+  if gained.is_empty() { return "loses {brief_protein(lost)} at {start + 1}" }
+  "{brief_protein(lost)} to {brief_protein(gained)} at {start + 1}"
+}
+
+pub fn describe_shift(before: [Residue], after: [Residue]) -> Text {
+  "differs from amino acid {shared_start(before, after) + 1}"
+}
+
+fn shared_start(one: [Residue], other: [Residue]) -> Size {
+  var size: Size = 0
+  while size < one.size and size < other.size and one[size] == other[size] { size += 1 }
+  size
+}
+
+fn brief_letters(letters: [Base]) -> Text {
+  if letters.size <= max_spelled { dna.spell(letters) } else { "{letters.size} letters" }
+}
+
+fn brief_protein(protein: [Residue]) -> Text {
+  if protein.size <= max_spelled {
+    genetic_code.spell(protein)
+  } else {
+    "{protein.size} amino acids"
+  }
+}

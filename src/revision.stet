@@ -1,0 +1,53 @@
+// A gene together with the list of the edits that led to it.
+import ./effect
+import ./entry { Entry }
+import ./gene { Gene }
+import ./genetic_code { Code }
+import ./piece { Edit }
+
+// Entries are shared, since undo keeps many revisions.
+pub data Revision { gene: Gene, edits: List<Frozen<Entry>> = [] }
+
+fn Revision.followed_by(self, take next: Gene, take line: Entry) -> Revision {
+  Revision { gene: next, edits: @edits + [Frozen.of(line)] }
+}
+
+pub fn Revision.edited(self, change: Edit, code: Code) -> Revision {
+  var outcome = effect.apply(@gene, change, code)
+  var remarks: List<Text> = [entry.describe_edit(change, @gene.letters)], kept = 0
+  for region in @gene.labels {
+    moved = region.after(change)
+    if moved.pieces.is_empty() {
+      remarks.push("{region.details.title()} is gone")
+      continue
+    }
+
+    own_effect = effect.on_label(region, change, @gene.letters, outcome.after.letters, code)
+    if own_effect is not :harmless {
+      was = region.protein(@gene.letters, code)
+      now = moved.protein(outcome.after.letters, code)
+      how = if own_effect is :shifts_reading {
+        entry.describe_shift(was, now)
+      } else {
+        entry.describe_change(was, now)
+      }
+
+      remarks.push_unique("{region.details.name()} {how}")
+
+      // The protein that the file recorded is no longer true.
+      outcome.after.set_details(kept, region.details.without("translation"))
+    }
+
+    kept += 1
+  }
+
+  @followed_by(take outcome.after, Entry { effect: outcome.effect, summary: remarks.join("; ") })
+}
+
+// A flip is listed, because the positions in later entries count from the other end.
+pub fn Revision.flipped(self) -> Revision {
+  @followed_by(@gene.flipped(), Entry {
+    effect: :harmless,
+    summary: "flipped to the opposite strand",
+  })
+}

@@ -1,0 +1,36 @@
+import ./label { Details, Qualifier }
+import ./samples { opsin, replacing }
+
+fn listed(change: Edit) -> Text {
+  line = Revision { gene: opsin() }.edited(change, genetic_code.standard()).edits[0]
+  "{line.effect.words}: {line.summary}"
+}
+
+test "an entry says what was done, and what became of the protein" {
+  expect listed(replacing(7, 8, "C")) == "harmless: T to C at 8"
+  expect listed(replacing(5, 6, "T")) == "changes protein: G to T at 6; opsin A2S"
+  expect listed(replacing(15, 16, "A")) == "changes protein: G to A at 16; opsin W3*"
+  expect listed(replacing(5, 5, "GGG")) == "changes protein: inserted GGG at 6; opsin gains G at 2"
+  expect listed(replacing(5, 8, "")) == "changes protein: removed GCT at 6; opsin loses A at 2"
+  expect listed(replacing(4, 6, "AA")) == "changes protein: GG to AA at 5; opsin MA to IT at 1"
+  expect listed(replacing(5, 6, ""))
+    == "shifts reading: removed G at 6; opsin differs from amino acid 2"
+  expect listed(replacing(0, 25, ""))
+    == "changes protein: removed 25 letters at 1; opsin CDS is gone"
+}
+
+test "a recorded translation is dropped only when its protein changes" {
+  var recorded = opsin()
+  qualifiers: List<Qualifier> = [Qualifier { key: "translation", value: `"MAWK"` }]
+  recorded.set_details(0, Details { kind: "CDS", qualifiers })
+  recorded.insert_label(0, samples.region("5'UTR", "leader", "1..2"))
+  (letters, expected) = each(("A", "MAWK"), ("C", "nothing"))
+  after = Revision { gene: recorded }
+    .edited(replacing(0, 2, ""), genetic_code.standard())
+    .edited(replacing(0, 1, letters), genetic_code.standard())
+  expect (after.gene.labels[0].details.get("translation") else "nothing") == expected
+
+  // One edit both removes the first label and changes the second.
+  cut = Revision { gene: recorded }.edited(replacing(0, 3, ""), genetic_code.standard())
+  expect cut.gene.labels[0].details.get("translation") is none
+}
