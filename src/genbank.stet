@@ -1,0 +1,28 @@
+// Reads and writes a GenBank flat file, which is what sequence databases and other editors use. The
+// list of edits goes in its COMMENT lines, so that one save holds everything.
+import ./dna { Base }
+import ./effect { Effect }
+import ./entry { Entry }
+import ./gene { Gene }
+import ./label { Details, Label, Qualifier }
+import ./location
+import ./revision { Revision }
+
+part genbank_reader
+
+// The parts of a record that the editor carries along without changing them.
+pub data Header {
+  name: Text,
+  // What follows the length in the LOCUS line.
+  molecule: Text = "    DNA     linear   UNK",
+  // The lines above the features, and those below them.
+  opening: List<Text> = [],
+  closing: List<Text> = [],
+}
+
+pub data Record { header: Header, revision: Revision }
+
+// A feature's kind starts left of this column, and its location and qualifiers start at it.
+const detail_column = 21
+
+fn edit_prefix(kind: Effect) -> Text { "COMMENT     Edit ({kind.words}): " }

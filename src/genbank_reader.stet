@@ -1,0 +1,134 @@
+part of genbank
+
+pub data BadFile { line: Int, problem: Text }
+
+pub BadFile is Shown {
+  fn text(self) -> Text { "line {@line}: {@problem}" }
+}
+
+// A feature as it's written, before its location has been understood.
+type Feature { line: Int, kind: Text, place: Text, qualifiers: List<Qualifier> = [] }
+
+type Section = locus | opening | features | closing | letters | ended
+
+type Reader {
+  section: Section = :locus,
+  line: Int = 1,
+  header: Header = Header { name: "" },
+  declared_length: Int = 0,
+  edits: List<Frozen<Entry>> = [],
+  features: List<Feature> = [],
+  is_in_quotes: Bool = false,
+  letters: List<Base> = [],
+}
+
+pub fn parse(text: Str) -> Record {
+  var reader = Reader {}
+  for index, line in text.lines() {
+    reader.line = index + 1
+    reader.read_line(line)
+  }
+
+  reader.finish()
+}
+
+fn Reader.error(self, problem: Str) -> BadFile { BadFile { line: @line, problem } }
+
+fn Reader.read_line(edit self, line: Str) {
+  // A blank line in a COMMENT separates its paragraphs.
+  if line.is_blank() and @section is not :opening { return }
+
+  if @section is :features and not line.starts_with(" ") {
+    if @is_in_quotes { fail @error("a quote above this isn't closed") }
+    @section = :closing
+  }
+
+  match @section {
+    :locus => @read_locus(line)
+    :opening | :closing if line.starts_with("ORIGIN") => @section = :letters
+    :opening if line.starts_with("FEATURES") => @section = :features
+    :opening => @read_opening(line)
+    :features => @read_feature(line)
+    // BASE COUNT is obsolete, and any edit would make it wrong.
+    :closing => if not line.starts_with("BASE COUNT") { @header.closing.push(line) }
+    :letters if line.trim() == "//" => @section = :ended
+    :letters => @letters.append(dna.parse(line) catch e { fail @error("{e}") })
+    :ended => fail @error("the file goes on after its first record")
+  }
+}
+
+fn Reader.read_locus(edit self, line: Str) {
+  ["LOCUS", name, length, "bp", ..] = line.words().list()
+    else fail @error("a GenBank file begins with LOCUS, a name and a length in bp")
+
+  @declared_length = length.to_int() else fail @error("{length} isn't a length")
+  var molecule = line
+  for word in ["LOCUS", name, length, "bp"] { molecule = molecule.trim_start().trim_prefix(word) }
+  @header = Header { name, molecule }
+  @section = :opening
+}
+
+fn Reader.read_opening(edit self, line: Str) {
+  for kind in Effect.all {
+    if line.strip_prefix(edit_prefix(kind)) is some(summary) {
+      return @edits.push(Frozen.of(Entry { effect: kind, summary }))
+    }
+  }
+
+  @header.opening.push(line)
+}
+
+fn Reader.read_feature(edit self, line: Str) {
+  content = line.trim()
+  if line.size - line.trim_start().size < detail_column and not content.starts_with("/") {
+    if @is_in_quotes { fail @error("a quote above this isn't closed") }
+    (kind, place) = content.cut(' ')
+    return @features.push(Feature { line: @line, kind, place: (place else "").trim() })
+  }
+
+  if @features.is_empty() { fail @error("this belongs to no feature") }
+  edit feature = @features[@features.size - 1]
+  if not @is_in_quotes and content.strip_prefix("/") is some(rest) {
+    (key, value) = rest.cut('=')
+    feature.qualifiers.push(Qualifier { key, value })
+  } else if feature.qualifiers.is_empty() {
+    feature.place += content
+  } else {
+    edit value = feature.qualifiers[feature.qualifiers.size - 1].value
+      else fail BadFile { line: @line, problem: "this belongs to no qualifier" }
+
+    value += "\n{content}"
+  }
+
+  if content.count(`"`) % 2 == 1 { @is_in_quotes = not @is_in_quotes }
+}
+
+fn Reader.finish(take self) -> Record {
+  if @section is not :ended { fail @error("the file ends before its sequence and // do") }
+  if @letters.size != @declared_length {
+    fail @error("there are {@letters.size} letters, but LOCUS says {@declared_length}")
+  }
+
+  var labeled = Gene.new(take @letters)
+  for index, feature in @features {
+    labeled.insert_label(index, feature.to_label()) catch gene.OutsideSequence(_) {
+      fail BadFile { line: feature.line, problem: "{feature.place} runs past the last letter" }
+    }
+  }
+
+  Record { header: @header, revision: Revision { gene: labeled, edits: @edits } }
+}
+
+fn Feature.to_label(self) -> Label {
+  found = location.parse(@place) else fail BadFile {
+    line: @line,
+    problem: "the location {@place} isn't made of this sequence's letters",
+  }
+
+  details = Details { kind: @kind, qualifiers: @qualifiers, is_joined: found.is_joined }
+  if (details.get("codon_start") else "1") is not "1" | "2" | "3" {
+    fail BadFile { line: @line, problem: "codon_start has to be 1, 2 or 3" }
+  }
+
+  Label { pieces: found.pieces, details: Frozen.of(details) }
+}
