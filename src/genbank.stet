@@ -8,7 +8,7 @@ import ./label { Details, Label, Qualifier }
 import ./location
 import ./revision { Revision }
 
-part genbank_reader
+part genbank_reader, genbank_writer
 
 // The parts of a record that the editor carries along without changing them.
 pub data Header {

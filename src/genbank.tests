@@ -1,4 +1,5 @@
 import ./genetic_code
+import ./samples
 
 const example: Str = embed "../examples/opsin.gb"
 
@@ -36,4 +37,55 @@ test "a damaged file is refused, with its line" {
     == "line 11: the location 95^96 isn't made of this sequence's letters"
   expect problem_with("start=1", "start=4") == "line 6: codon_start has to be 1, 2 or 3"
   expect problem_with(`site"`, "site") == "line 13: a quote above this isn't closed"
+}
+
+fn reads_back(record: Record) -> Bool { parse(format(record.header, record.revision)) == record }
+
+test "a file that wasn't edited is written as it was read" {
+  record = parse(example)
+  expect format(record.header, record.revision) == example
+}
+
+test "a long location is wrapped, and reads back" {
+  place = List.filled_by(40, i => "{i * 5 + 1}..{i * 5 + 3}").join(",")
+  long = Revision {
+    gene: samples.gene_with("A".repeat(200), [samples.region("CDS", "long", place)]),
+  }
+
+  expect format(Header { name: "long" }, long).lines().all(line => line.size <= 79)
+  expect reads_back(Record { header: Header { name: "long" }, revision: long })
+}
+
+type Step = flip | splice(at: u16, removed: u8, letters: List<Base>)
+
+test "the letters, labels and edits read back after any edits" (steps: List<Step>) {
+  var record = parse(example)
+  code = genetic_code.standard()
+  for step in steps {
+    length = record.revision.gene.letters.size
+    record.revision = match step {
+      :flip => record.revision.flipped()
+      :splice(at, removed, letters) => {
+        start = at % (length + 1)
+        record.revision.edited(
+          samples.replacing(start, min(start + removed, length), dna.spell(letters)),
+          code,
+        )
+      }
+    }
+  }
+
+  expect reads_back(record)
+}
+
+test "a damaged file is refused, or else what was read survives a save" (at: u16, byte: u8?) {
+  var bytes = copy example.bytes
+  if byte is some(other) {
+    bytes[at % bytes.size] = other
+  } else {
+    _ = bytes.remove(at % bytes.size)
+  }
+
+  record = parse(bytes.utf8_lossy()) catch BadFile(_) { return }
+  expect reads_back(record)
 }
