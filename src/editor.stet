@@ -1,0 +1,169 @@
+// Typing, the cursor and undo. Nothing here knows about the screen or the disk.
+import ./dna { Base }
+import ./genetic_code { Code }
+import ./piece { Edit }
+import ./revision { Revision }
+
+// A state that undo can return to.
+type Snapshot { revision: Frozen<Revision>, version: Int, cursor: Size }
+
+// Keys that are pressed without moving the cursor make one edit, so that typing a whole triplet
+// isn't listed as three shifts. Each key makes that edit afresh, from the state before the first.
+type Typing { before: Snapshot, change: Edit }
+
+pub type Editor {
+  pub readonly code: Frozen<Code>,
+  pub readonly revision: Frozen<Revision>,
+  // Two revisions in one session never have the same version.
+  pub readonly version: Int = 0,
+  // The cursor is just before the letter at this position.
+  pub readonly cursor: Size = 0,
+  pub is_overwriting: Bool = false,
+  // The end of the selection that the cursor isn't at.
+  anchor: Size? = none,
+  typing: Typing? = none,
+  past: List<Snapshot> = [],
+  future: List<Snapshot> = [],
+  last_version: Int = 0,
+}
+
+pub fn Editor.new(take revision: Revision, take code: Code) -> Editor {
+  Editor { code: Frozen.of(code), revision: Frozen.of(revision) }
+}
+
+pub fn Editor.length(self) -> Size { @revision.gene.letters.size }
+
+// Returns the start and the end of the selection, which are equal if nothing is selected.
+pub fn Editor.selection(self) -> (Size, Size) {
+  anchor = @anchor else @cursor
+  (min(anchor, @cursor), max(anchor, @cursor))
+}
+
+// The cursor stops at either end of the sequence.
+pub fn Editor.move_to(edit self, position: Int, selects: Bool = false) {
+  @end_typing()
+  @anchor = if selects { @anchor else @cursor } else { none }
+  @cursor = position.clamp(0, @length())
+}
+
+pub fn Editor.type_letters(edit self, letters: [Base]) {
+  if letters.is_empty() { return }
+
+  var typing = @current_typing()
+  if @is_overwriting and not @has_selection() {
+    typing.change.end += min(letters.size, @length() - @cursor)
+  }
+
+  typing.change.letters.extend(letters)
+  @apply(typing)
+}
+
+// A paste is an edit of its own.
+pub fn Editor.paste(edit self, letters: [Base]) {
+  @end_typing()
+  @type_letters(letters)
+  @end_typing()
+}
+
+pub fn Editor.delete_backward(edit self) {
+  var typing = @current_typing()
+  if not @has_selection() {
+    if @cursor == 0 { return }
+    if typing.change.letters.pop() is none { typing.change.start -= 1 }
+  }
+
+  @apply(typing)
+}
+
+pub fn Editor.delete_forward(edit self) {
+  var typing = @current_typing()
+  if not @has_selection() {
+    if @cursor == @length() { return }
+    typing.change.end += 1
+  }
+
+  @apply(typing)
+}
+
+// The cursor stays on its letter, and a selection stays on its letters.
+pub fn Editor.flip(edit self) {
+  @commit(@revision.flipped())
+  if @has_selection() {
+    @anchor = @anchor.map(anchor => Size(@length() - anchor))
+    @cursor = @length() - @cursor
+  } else {
+    @move_to(@length() - 1 - @cursor)
+  }
+}
+
+// Returns false if there's nothing to undo.
+pub fn Editor.undo(edit self) -> Bool {
+  @end_typing()
+  earlier = @past.pop() else return false
+  @future.push(@snapshot())
+  @restore(earlier)
+  true
+}
+
+// Returns false if there's nothing to redo.
+pub fn Editor.redo(edit self) -> Bool {
+  @end_typing()
+  later = @future.pop() else return false
+  @past.push(@snapshot())
+  @restore(later)
+  true
+}
+
+// Makes the next key begin a new edit.
+pub fn Editor.end_typing(edit self) {
+  typing = @typing.take() else return
+  if typing.before.version != @version { @remember(typing.before) }
+}
+
+fn Editor.has_selection(self) -> Bool { @anchor is some(anchor) and anchor != @cursor }
+
+fn Editor.current_typing(self) -> Typing {
+  (start, end) = @selection()
+  @typing else Typing { before: @snapshot(), change: Edit { start, end } }
+}
+
+fn Editor.apply(edit self, take typing: Typing) {
+  change = typing.change
+  @restore(typing.before)
+
+  // Keys that have put back what was there aren't an edit at all.
+  if @revision.gene.letters[change.start..change.end] != change.letters {
+    @advance(@revision.edited(change, @code.value))
+  }
+
+  @cursor = change.start + change.letters.size
+  @typing = typing
+}
+
+fn Editor.commit(edit self, take next: Revision) {
+  @end_typing()
+  @remember(@snapshot())
+  @advance(next)
+}
+
+fn Editor.advance(edit self, take next: Revision) {
+  @revision = Frozen.of(next)
+  @last_version += 1
+  @version = @last_version
+}
+
+fn Editor.remember(edit self, take earlier: Snapshot) {
+  @past.push(earlier)
+  @future.clear()
+}
+
+fn Editor.snapshot(self) -> Snapshot {
+  Snapshot { revision: @revision, version: @version, cursor: @cursor }
+}
+
+fn Editor.restore(edit self, snapshot: Snapshot) {
+  @revision = snapshot.revision
+  @version = snapshot.version
+  @cursor = snapshot.cursor
+  @anchor = none
+}

@@ -1,0 +1,116 @@
+import ./samples
+
+const standard_code = genetic_code.standard()
+
+fn opened_at(position: Size) -> Editor {
+  var editor = Editor.new(Revision { gene: samples.opsin() }, standard_code)
+  editor.move_to(position)
+  editor
+}
+
+fn Editor.listed(self) -> List<Text> {
+  @revision.edits.map(line => "{line.effect.words}: {line.summary}")
+}
+
+test "a triplet that's typed a letter at a time is one edit" {
+  var editor = opened_at(5)
+  editor.type_letters([:g])
+  expect editor.revision.edits[0].effect is :shifts_reading
+  for _ in 0..2 { editor.type_letters([:g]) }
+  expect editor.listed() == ["changes protein: inserted GGG at 6; opsin gains G at 2"]
+  expect editor.undo() and editor.revision.value == Revision { gene: samples.opsin() }
+}
+
+test "a piece keeps its last letter when that's deleted and typed anew" {
+  var editor = opened_at(9)
+  editor.delete_backward()
+  editor.type_letters([:c])
+  expect editor.listed() == ["changes protein: T to C at 9; opsin W3R"]
+  expect editor.revision.gene.labels == samples.opsin().labels
+}
+
+test "a slip that's taken back at once leaves no trace" {
+  var editor = opened_at(5)
+  editor.type_letters([:a])
+  editor.delete_backward()
+  expect editor.listed().is_empty() and editor.version == 0 and not editor.undo()
+}
+
+test "moving the cursor begins a new edit, and a new edit ends redo" {
+  var editor = opened_at(0)
+  editor.delete_forward()
+  editor.move_to(10)
+  editor.delete_forward()
+  expect editor.listed() == ["harmless: removed C at 1", "harmless: removed A at 11"]
+  expect editor.undo()
+  editor.type_letters([:a])
+  expect not editor.redo()
+}
+
+test "a flip keeps the cursor and the selection on their letters" {
+  var editor = opened_at(2)
+  editor.flip()
+  expect editor.cursor == 22
+  editor.move_to(20, selects: true)
+  editor.flip()
+  expect editor.selection() == (3, 5)
+}
+
+type Position = Int where -1 <= it <= 30
+type Step = move(Position, selects: Bool) | letter(Base) | backspace | delete | toggle
+
+fn Editor.follow(edit self, step: Step) {
+  match step {
+    :move(position, selects) => @move_to(position, selects)
+    :letter(base) => @type_letters([base])
+    :backspace => @delete_backward()
+    :delete => @delete_forward()
+    :toggle => @is_overwriting = not @is_overwriting
+  }
+}
+
+test "the letters are those that a plain text editor would have" (steps: List<Step>) {
+  var editor = opened_at(0), letters = copy editor.revision.gene.letters
+  var cursor = 0, anchor = 0, overwrites = false
+  for step in steps {
+    editor.follow(step)
+    if step is :move(position, selects) {
+      cursor = min(max(position, 0), letters.size)
+      if not selects { anchor = cursor }
+    } else if step is :toggle {
+      overwrites = not overwrites
+    } else {
+      var start = min(cursor, anchor), end = max(cursor, anchor)
+      if start == end and step is :backspace {
+        start = max(start - 1, 0)
+      } else if start == end and (step is :delete or overwrites) {
+        end = min(end + 1, letters.size)
+      }
+
+      letters.remove_range(start, end)
+      cursor = start
+      if step is :letter(base) {
+        letters.insert(cursor, base)
+        cursor += 1
+      }
+
+      anchor = cursor
+    }
+
+    expect editor.revision.gene.letters == letters and editor.cursor == cursor
+  }
+}
+
+// A step that's none stands for a flip.
+test "undo goes back one listed edit at a time, and redo comes forward" (steps: List<Step?>) {
+  var editor = opened_at(0)
+  for step in steps {
+    if step is some(key) { editor.follow(key) } else { editor.flip() }
+  }
+
+  last = editor.revision
+  for _ in last.edits { expect editor.undo() }
+  expect not editor.undo() and editor.revision.value == Revision { gene: samples.opsin() }
+  for _ in last.edits { expect editor.redo() }
+  expect editor.revision == last
+}
