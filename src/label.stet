@@ -53,6 +53,27 @@ pub fn Label.is_coding(self) -> Bool { @details.kind == coding_kind }
 
 pub fn Label.size(self) -> Int { @pieces.sum(part => part.end - part.start) }
 
+// The leftmost and rightmost edges, whatever the order of the pieces.
+pub fn Label.start(self) -> Size {
+  @pieces.min_by(part => part.start)?.start else panic("a label is empty")
+}
+
+pub fn Label.end(self) -> Size {
+  @pieces.max_by(part => part.end)?.end else panic("a label is empty")
+}
+
+// Pairs each piece with the number of letters that are read before it, from the first whole
+// triplet.
+pub fn Label.pieces_with_offsets(self) -> List<(Piece, Int)> {
+  var pairs = List<(Piece, Int)>(), offset = 0 - @details.skipped_letters()
+  for part in @pieces {
+    pairs.push((part, offset))
+    offset += part.size()
+  }
+
+  pairs
+}
+
 pub fn Label.fits(self, length: Size) -> Bool {
   @pieces.size > 0 and @pieces.all(part => part.end <= length)
 }

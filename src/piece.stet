@@ -23,6 +23,13 @@ pub data Edit { start: Size, end: Size, letters: List<Base> = [] } where start <
 
 pub fn Piece.size(self) -> Size { @end - @start }
 
+// Counts the piece's letters that its strand reads before the one at this position.
+pub fn Piece.letters_before(self, position: Size) -> Size {
+  require @start <= position < @end
+
+  if @strand is :top { position - @start } else { @end - 1 - position }
+}
+
 // Returns the piece's letters as its own strand reads them.
 pub fn Piece.read(self, sequence: [Base]) -> List<Base> {
   require @end <= sequence.size
