@@ -1,20 +1,32 @@
 // The state of the interface, and the commands that need more than the editor.
+import io
 import ./dna
 import ./editor { Editor }
 import ./genbank { Header, Record }
 import ./genetic_code { Code }
+import ./storage
 import ./viewport { Viewport }
 
+pub type Dialog = confirm_quit | confirm_overwrite
+
 pub data App {
+  file: storage.File,
   header: Header,
   editor: Editor,
   viewport: Viewport,
+  saved_version: Int? = 0,
+  dialog: Dialog? = none,
   // This is shown until the next key.
   notice: Text = "",
 }
 
-pub fn App.new(record: Record, take code: Code) -> App {
-  App { header: record.header, editor: Editor.new(record.revision, code), viewport: Viewport.new() }
+pub fn App.new(take file: storage.File, record: Record, take code: Code) -> App {
+  App {
+    file,
+    header: record.header,
+    editor: Editor.new(record.revision, code),
+    viewport: Viewport.new(),
+  }
 }
 
 pub fn App.type_char(edit self, char: Char) {
@@ -25,4 +37,26 @@ pub fn App.type_char(edit self, char: Char) {
 pub fn App.paste(edit self, text: Str) {
   letters = dna.parse(text) catch e { return @notice.add("Nothing was pasted: {e}.") }
   @editor.paste(letters)
+}
+
+pub fn App.is_saved(self) -> Bool { @saved_version == @editor.version }
+
+pub fn App.contents(self) -> Text { genbank.format(@header, @editor.revision.value) }
+
+pub fn App.save(edit self, overwrites: Bool = false) {
+  @dialog = none
+  @editor.end_typing()
+  {
+    if overwrites { @file.overwrite(@contents()) } else { @file.save(@contents()) }
+  } catch e {
+    match e {
+      storage.ChangedByOthers(_) => @dialog = :confirm_overwrite
+      io.Error(reason) => @notice = "Not saved: {reason}"
+    }
+
+    return
+  }
+
+  @saved_version = @editor.version
+  @notice = "Saved."
 }

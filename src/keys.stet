@@ -7,6 +7,13 @@ import ./app { App }
 pub fn handle(edit app: App, event: Event) -> Bool {
   if event is :key(_, _) | :paste(_) { app.notice.clear() }
 
+  if event is :key(:char('q' | 'c'), :ctrl) {
+    if app.is_saved() { ui.quit() } else { app.dialog = :confirm_quit }
+    return true
+  }
+
+  if app.dialog is not none { return false }
+
   match event {
     :paste(text) => app.paste(text)
     :key(:char(letter), :ctrl) => return run_command(edit app, letter)
@@ -34,7 +41,7 @@ fn run_command(edit app: App, letter: Char) -> Bool {
     'y' => if not app.editor.redo() { app.notice = "There's nothing to redo." }
     // Some terminals send this for Backspace.
     'h' => app.editor.delete_backward()
-    'q' => ui.quit()
+    's' => app.save()
     else => return false
   }
 

@@ -1,9 +1,14 @@
 // These tests run the real main on a simulated machine.
 import extra/tui
-import server/scenarios { CommandResult, HostProcess, becomes_true, run_command, start_command }
+import server/scenarios {
+  CommandResult, HostProcess, becomes_true, main_host, read_file, run_command, start_command,
+  write_file,
+}
 
 const example: Str = embed "../examples/opsin.gb"
 const quit = "\x11"
+const save = "\x13"
+const undo = "\x1a"
 
 fn with_machine(scene: fn()) {
   scenarios.run(main, autostart: false, files: [("opsin.gb", example), ("list.txt", "milk")], scene)
@@ -42,5 +47,78 @@ test "it says why it can't start" with scenarios {
 
     expect run_command("opsin.gb").stderr.contains("can't use the terminal")
     expect run_command("").exit_code == 2
+  })
+}
+
+fn saved_edits(path: Str) -> List<Text> {
+  genbank.parse(read_file(path) else "").revision.edits.map(line => line.summary)
+}
+
+test "a new sequence is saved with its edits, and opens again" with scenarios {
+  with_machine(() => {
+    first = start("new.gb")
+    press(first, "", "This is a new file.")
+    press(first, "atg" + save, "Saved.")
+    first.type_text(quit)
+    expect first.wait_for_exit(5s) == 0
+
+    second = start("new.gb")
+    press(second, "c" + quit, "Your edits aren't saved")
+    second.type_text("s")
+    expect second.wait_for_exit(5s) == 0
+    expect (read_file("new.gb") else "").contains("        1 catg\n")
+    expect saved_edits("new.gb") == ["inserted ATG at 1", "inserted C at 1"]
+  })
+}
+
+test "quitting asks first, even when the change is an undo after a save" with scenarios {
+  key = each(quit, "\x03")
+  with_machine(() => {
+    process = start("opsin.gb")
+    press(process, "a" + save + undo + key, "Your edits aren't saved")
+    process.type_text("x")
+    expect process.wait_for_exit(5s) == 0
+    expect saved_edits("opsin.gb") == ["inserted A at 1"]
+  })
+}
+
+test "a full disk leaves the old file whole, and the editor open" with scenarios {
+  with_machine(() => {
+    process = start("opsin.gb")
+    press(process, "a", "unsaved")
+    main_host().edit_disk(disk => { disk.free_bytes = 0 })
+    press(process, quit + "s", "Not saved")
+    expect process.exit_code() is none and read_file("opsin.gb") == example
+  })
+}
+
+test "of two editors that save at once, one is asked before it overwrites" with scenarios {
+  with_machine(() => {
+    editors = [start("opsin.gb"), start("opsin.gb")]
+    press(editors[0], "a", "unsaved")
+    press(editors[1], "c", "unsaved")
+    simulate(only: [], () => {
+      for process in editors { process.type_text(save) }
+      scenarios.wait(10s)
+    })
+
+    asked = editors.find_where(process => screen(process).contains("has changed the file"))
+    loser = asked else panic("neither editor was asked")
+    expect saved_edits("opsin.gb") == ["inserted {["A", "C"][1 - loser]} at 1"]
+    press(editors[loser], "o", "Saved.")
+    expect saved_edits("opsin.gb") == ["inserted {["A", "C"][loser]} at 1"]
+  })
+}
+
+test "whatever fails during a save, the file is the old one or the new one" with scenarios {
+  with_machine(() => {
+    process = start("opsin.gb")
+    press(process, "a", "unsaved")
+    simulate(() => {
+      process.type_text(save)
+      scenarios.wait(10s)
+    })
+
+    expect read_file("opsin.gb") == example or saved_edits("opsin.gb") == ["inserted A at 1"]
   })
 }

@@ -2,9 +2,10 @@
 import extra/term_ui as ui
 import extra/tui { Style }
 import ./app { App }
+import ./dialogs
 import ./keys
 
-const key_hints = "^Q quit  ^Z undo  ^R flip"
+const key_hints = "^S save  ^Q quit  ^Z undo  ^R flip"
 
 pub fn show(edit app: App) {
   ui.intercept_keys(event => keys.handle(edit app, event))
@@ -12,7 +13,9 @@ pub fn show(edit app: App) {
   title_bar(app)
   ui.with_size((columns, height) => {
     app.viewport.follow(app.editor, columns, height)
-    ui.canvas((edit frame) => app.viewport.draw(app.editor, edit frame, shows_cursor: true))
+    ui.canvas(
+      (edit frame) => app.viewport.draw(app.editor, edit frame, shows_cursor: app.dialog is none)
+    )
   })
 
   if app.notice.is_empty() {
@@ -20,6 +23,8 @@ pub fn show(edit app: App) {
   } else {
     ui.text(app.notice, style: Style { bold: true })
   }
+
+  if app.dialog is some(dialog) { dialogs.show(edit app, dialog) }
 }
 
 fn title_bar(app: App) {
@@ -28,6 +33,7 @@ fn title_bar(app: App) {
   mode = if app.editor.is_overwriting { "overwrite" } else { "insert" }
   ui.row(gap: 2, padding: (1, 0), style: Style { reverse: true }, () => {
     ui.label(app.header.name, width: :fill)
+    if not app.is_saved() { ui.label("unsaved") }
     ui.label("{place} of {app.editor.length()}")
     ui.label(mode)
   })

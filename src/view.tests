@@ -5,6 +5,7 @@ import ./gene { Gene }
 import ./genetic_code
 import ./revision { Revision }
 import ./samples { opsin }
+import ./storage
 
 const right = "\x1b[C"
 const down = "\x1b[B"
@@ -22,7 +23,10 @@ type Screen { app: App, session: ui.Session }
 
 fn opened(shown: Gene, size: (Int, Int) = (80, 24)) -> Screen {
   record = Record { header: Header { name: "test" }, revision: Revision { gene: shown } }
-  Screen { app: App.new(record, standard_code), session: ui.Session.new(size) }
+  Screen {
+    app: App.new(storage.File.new("test.gb", none), record, standard_code),
+    session: ui.Session.new(size),
+  }
 }
 
 fn Screen.frame(edit self) -> tui.Frame {

@@ -35,9 +35,14 @@ fn main() {
   wait_for(terminal, edit screen, "[M][A][E]")
   terminal.add(("\x1b[C".repeat(15) + "tgg").bytes)
   wait_for(terminal, edit screen, "[M][W][A][E]")
+  terminal.add("\x13".bytes)
+  wait_for(terminal, edit screen, "Saved.")
   terminal.add("\x11".bytes)
 
   // Read to the end, since it can't end while the terminal's buffer is full.
   while tasks.limit_waits(10s, () => terminal.next()) is not none {}
   if not exec.wait_for_end(child) is :exited(0) { panic("it didn't end cleanly") }
+
+  listed = "Edit (changes protein): inserted TGG at 16; LWS gains W at 2"
+  if not io.read_text("opsin.gb").contains(listed) { panic("the edit wasn't saved") }
 }
