@@ -4,8 +4,10 @@ import server/scenarios {
   CommandResult, HostProcess, becomes_true, main_host, read_file, run_command, start_command,
   write_file,
 }
+import ./genbank
 
 const example: Str = embed "../examples/opsin.gb"
+const mitochondrial_table: Str = embed "../tables/vertebrate-mitochondrial.txt"
 const quit = "\x11"
 const save = "\x13"
 const undo = "\x1a"
@@ -46,6 +48,12 @@ test "it says why it can't start" with scenarios {
     }
 
     expect run_command("opsin.gb").stderr.contains("can't use the terminal")
+    expect run_command("opsin.gb --table list.txt").stderr
+      == "gene-edit: list.txt: milk isn't a triplet of A, C, G and T\n"
+    expect run_command("new.gb --from list.txt").stderr
+      == "gene-edit: list.txt: 'i' isn't a DNA letter\n"
+    expect run_command("new.gb --from no.fa").stderr == "gene-edit: no.fa: no such file\n"
+    expect run_command("opsin.gb --from list.txt").stderr.contains("only starts a new file")
     expect run_command("").exit_code == 2
   })
 }
@@ -120,5 +128,29 @@ test "whatever fails during a save, the file is the old one or the new one" with
     })
 
     expect read_file("opsin.gb") == example or saved_edits("opsin.gb") == ["inserted A at 1"]
+  })
+}
+
+test "a supplied table is used, and a file that needs one says so" with scenarios {
+  with_machine(() => {
+    write_file("table.txt", mitochondrial_table)
+    write_file(
+      "mt.gb",
+      example.replace("atatggccga", "atatgtgaga").replace("codon_start=1", "transl_table=2"),
+    )
+    plain = start("mt.gb")
+    press(plain, "", "[M][*][E]")
+    press(plain, "", "asks for genetic code 2")
+    press(start("mt.gb --table table.txt"), "", "[M][W][E]")
+  })
+}
+
+test "a FASTA file starts a new file, which is unsaved until it's saved" with scenarios {
+  with_machine(() => {
+    write_file("read.fa", ">a read\nATGGCN\n")
+    process = start("new.gb --from read.fa")
+    press(process, "", "unsaved")
+    press(process, save, "Saved.")
+    expect (read_file("new.gb") else "").contains(" 1 atggcn\n")
   })
 }

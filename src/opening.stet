@@ -1,0 +1,87 @@
+// Turns the command line, and the files that it names, into an App.
+import cli
+import io
+import system
+import ./app { App }
+import ./fasta
+import ./genbank { Header, Record }
+import ./gene { Gene }
+import ./genetic_code { Code }
+import ./revision { Revision }
+import ./storage
+
+// Edits the DNA sequence in the GenBank file FILE, and shows its labels and proteins.
+pub data Options {
+  file: cli.File,
+  table: cli.File?,  // read triplets through this table, in place of the standard code
+  from: cli.File?,   // start a new FILE from the sequence in this FASTA file
+}
+
+pub Options is cli.Cli { file as "FILE" }
+
+pub data Failure { message: LogLine }
+
+pub fn open(options: Options) -> App {
+  contents = read_if_present(options.file)
+  record = if contents is some(text) {
+    if options.from is not none {
+      fail refusal(options.file, "it exists, and --from only starts a new file")
+    }
+
+    genbank.parse(text) catch e { fail refusal(options.file, "{e}") }
+  } else {
+    new_record(options)
+  }
+
+  var app =
+    App.new(storage.File.new(options.file.path(), contents), record, load_code(options.table))
+  if contents is none { app.notice = "This is a new file." }
+  if options.from is not none { app.saved_version = none }
+  if options.table is none and other_table(record.revision.gene) is some(number) {
+    app.notice = "This file asks for genetic code {number}, but the standard one is in use. Supply it with --table."
+  }
+
+  app
+}
+
+fn new_record(options: Options) -> Record {
+  name = name_for(options.file)
+  source = options.from
+    else return Record { header: Header { name }, revision: Revision { gene: Gene.new([]) } }
+
+  text = read(source)
+  fasta.parse(text, name) catch e { fail refusal(source, "{e}") }
+}
+
+// A new sequence is named after its file. GenBank needs a name to be one word.
+fn name_for(file: cli.File) -> Text {
+  stem = (file.text().split('/').last() else "").cut_last('.').0.words().list().join("_")
+  if stem.is_empty() { "untitled" } else { stem }
+}
+
+fn load_code(supplied: cli.File?) -> Code {
+  file = supplied else return genetic_code.standard()
+  text = read(file)
+  genetic_code.parse(text) catch e { fail refusal(file, "{e}") }
+}
+
+// NCBI's tables 1 and 11 give every triplet its standard meaning.
+fn other_table(opened: Gene) -> Text? {
+  numbers = opened.labels.filter_map(region => region.details.get("transl_table"))
+  numbers.first_where(number => number is not "1" | "11")
+}
+
+fn read(file: cli.File) -> Text {
+  read_if_present(file) else fail refusal(file, "no such file")
+}
+
+fn read_if_present(file: cli.File) -> Text? {
+  io.read_text(file.path()) catch e {
+    if e.reason is :missing { return none }
+    fail Failure { message: "{e}" }
+  }
+}
+
+fn refusal(file: cli.File, problem: Str) -> Failure {
+  Failure { message: "{file}: {system.unquoted_line(problem)}" }
+}
