@@ -8,6 +8,7 @@ import terminal
 import extra/term_ui as ui
 import ./app { App }
 import ./opening { Failure, Options }
+import ./storage
 import ./view
 
 // How long the program has to finish after a signal such as SIGTERM.
@@ -26,16 +27,26 @@ fn run_on_screen(edit app: App) -> ui.Ending {
   ending
 }
 
+// The user hasn't said whether to save, so their file is left alone and the work goes elsewhere.
+fn rescue_unsaved(app: App) {
+  if app.is_saved() { return }
+
+  path = storage.rescue(app.contents()) catch e {
+    fail Failure { message: "your unsaved edits couldn't be kept: {e}" }
+  }
+
+  Log.line("gene-edit: your unsaved edits are in {path.display()}")
+}
+
 fn run(options: Options) -> u8 {
   var app = opening.open(options)
   ending = run_on_screen(edit app) catch e {
     fail Failure { message: "can't use the terminal: {e}" }
   }
 
-  match ending {
-    :quit => 0
-    :interrupted => 130  // as a shell reports Ctrl-C
-  }
+  if ending is :quit { return 0 }
+  rescue_unsaved(app)
+  130  // as a shell reports an interruption
 }
 
 fn main() -> u8 {

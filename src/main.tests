@@ -154,3 +154,19 @@ test "a FASTA file starts a new file, which is unsaved until it's saved" with sc
     expect (read_file("new.gb") else "").contains(" 1 atggcn\n")
   })
 }
+
+test "after a hangup or a signal, unsaved work is kept in a new file" with scenarios {
+  is_hangup = each(true, false)
+  with_machine(() => {
+    for letter in ["a", "c"] {
+      process = start("opsin.gb")
+      press(process, letter, "unsaved")
+      process.signal(if is_hangup { :hup } else { :term })
+      expect process.wait_for_exit(10s) == (if is_hangup { 129 } else { 143 })
+    }
+
+    expect read_file("opsin.gb") == example
+    expect saved_edits("unsaved-genes/1.gb") == ["inserted A at 1"]
+    expect saved_edits("unsaved-genes/2.gb") == ["inserted C at 1"]
+  })
+}

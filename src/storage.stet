@@ -27,3 +27,18 @@ pub fn File.overwrite(edit self, take text: Text) {
   io.save(@path, text)
   @known = Frozen.of(text)
 }
+
+// Keeps work that couldn't be saved as usual, under a name that's still free. Returns its path.
+pub fn rescue(text: Str) -> Path {
+  io.make_folders("unsaved-genes")
+  var number = 1
+  loop {
+    path: Path = "unsaved-genes/{number}.gb"
+    io.save_new(path, text) catch io.Error { reason: :exists, .. } {
+      number += 1
+      continue
+    }
+
+    return path
+  }
+}
