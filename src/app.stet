@@ -7,7 +7,12 @@ import ./genetic_code { Code }
 import ./storage
 import ./viewport { Viewport }
 
-pub type Dialog = confirm_quit | confirm_overwrite
+pub type Dialog =
+  | confirm_quit
+  | confirm_overwrite
+  | help
+  | go_to(typed: Text)
+  | edits(selected: Size)
 
 pub data App {
   file: storage.File,
@@ -59,4 +64,14 @@ pub fn App.save(edit self, overwrites: Bool = false) {
 
   @saved_version = @editor.version
   @notice = "Saved."
+}
+
+pub fn App.go_to(edit self, typed: Str) {
+  position = typed.trim().to_int()
+  if position is some(number) and 1 <= number <= @editor.length() + 1 {
+    @editor.move_to(number - 1)
+    @dialog = none
+  } else {
+    @notice = "Give a position from 1 to {@editor.length() + 1}."
+  }
 }

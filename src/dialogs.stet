@@ -1,11 +1,16 @@
 // The questions and lists that open over the sequence.
 import extra/term_ui as ui
 import ./app { App, Dialog }
+import ./edit_list
+import ./keys
 
 pub fn show(edit app: App, dialog: Dialog) {
   match dialog {
     :confirm_quit => confirm_quit(edit app)
     :confirm_overwrite => confirm_overwrite(edit app)
+    :help => help(edit app)
+    :go_to(typed) => go_to(edit app, typed)
+    :edits(selected) => edits(edit app, selected)
   }
 }
 
@@ -31,6 +36,29 @@ fn confirm_quit(edit app: App) {
 fn confirm_overwrite(edit app: App) {
   ui.dialog("overwrite", "Something else has changed the file", () => {
     if ui.is_pressed(:char('o'), help: "overwrite its changes") { app.save(overwrites: true) }
+    footer(edit app)
+  })
+}
+
+fn help(edit app: App) {
+  ui.dialog("help", "Keys", width: :fixed(74), () => {
+    for (key, action) in keys.help { ui.label("{key.pad_end(18)}{action}") }
+    footer(edit app)
+  })
+}
+
+fn go_to(edit app: App, take typed: Text) {
+  ui.dialog("go to", "Go to position", width: :fixed(30), () => {
+    is_entered = ui.text_input("position", edit typed)
+    app.dialog = :go_to(typed)
+    if is_entered { app.go_to(typed) }
+    footer(edit app)
+  })
+}
+
+fn edits(edit app: App, selected: Size) {
+  ui.dialog("edits", "Edits", width: :percent(96), height: :percent(90), () => {
+    app.dialog = :edits(edit_list.show_all(app.editor.revision.edits, selected))
     footer(edit app)
   })
 }

@@ -3,6 +3,20 @@ import extra/term_ui as ui
 import extra/tui { Event, Key, Mods }
 import ./app { App }
 
+pub const help = [
+  ("A C G T", "Type a letter. N, R, Y and the rest are uncertain"),
+  ("Backspace Delete", "Remove a letter, or the selection"),
+  ("Tab or Insert", "Switch between inserting and overwriting"),
+  ("Enter", "End this edit, as moving the cursor does"),
+  ("Arrows PgUp PgDn", "Move, or with Shift, select"),
+  ("Home End", "Go to the row's edge, or with Ctrl, the sequence's"),
+  ("Ctrl-G", "Go to a position"),
+  ("Ctrl-R", "Flip to the opposite strand"),
+  ("Ctrl-E", "List the edits"),
+  ("Ctrl-Z Ctrl-Y", "Undo and redo"),
+  ("Ctrl-S Ctrl-Q", "Save and quit"),
+]
+
 // Returns false for an event that the editor has no use for.
 pub fn handle(edit app: App, event: Event) -> Bool {
   if event is :key(_, _) | :paste(_) { app.notice.clear() }
@@ -17,6 +31,7 @@ pub fn handle(edit app: App, event: Event) -> Bool {
   match event {
     :paste(text) => app.paste(text)
     :key(:char(letter), :ctrl) => return run_command(edit app, letter)
+    :key(:char('?') | :function(1), :plain) => app.dialog = :help
     :key(:char('['), :plain) => app.viewport.scroll_labels(app.editor, -1)
     :key(:char(']'), :plain) => app.viewport.scroll_labels(app.editor, 1)
     :key(:char(char), :plain) => app.type_char(char)
@@ -41,6 +56,8 @@ fn run_command(edit app: App, letter: Char) -> Bool {
     'y' => if not app.editor.redo() { app.notice = "There's nothing to redo." }
     // Some terminals send this for Backspace.
     'h' => app.editor.delete_backward()
+    'g' => app.dialog = :go_to("")
+    'e' => app.dialog = :edits(max(app.editor.revision.edits.size - 1, 0))
     's' => app.save()
     else => return false
   }

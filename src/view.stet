@@ -3,9 +3,11 @@ import extra/term_ui as ui
 import extra/tui { Style }
 import ./app { App }
 import ./dialogs
+import ./edit_list
 import ./keys
 
-const key_hints = "^S save  ^Q quit  ^Z undo  ^R flip"
+const key_hints = "^S save  ^Q quit  ^Z undo  ^R flip  ^E edits  ? help"
+const latest_edit_count = 3
 
 pub fn show(edit app: App) {
   ui.intercept_keys(event => keys.handle(edit app, event))
@@ -18,6 +20,8 @@ pub fn show(edit app: App) {
     )
   })
 
+  ui.separator()
+  edit_list.show_latest(app.editor.revision.edits, latest_edit_count)
   if app.notice.is_empty() {
     ui.label(key_hints, style: Style { dim: true })
   } else {

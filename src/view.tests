@@ -13,6 +13,10 @@ const shift_right = "\x1b[1;2C"
 const ctrl_end = "\x1b[1;5F"
 const page_down = "\x1b[6~"
 const delete = "\x1b[3~"
+const home = "\x1b[H"
+const escape = "\x1b"
+const ctrl_e = "\x05"
+const ctrl_g = "\x07"
 const ctrl_r = "\x12"
 const ctrl_y = "\x19"
 const ctrl_z = "\x1a"
@@ -104,4 +108,30 @@ test "at any size, the terminal's cursor is on the editor's letter" (
 test "Delete and Backspace remove a letter each" {
   var screen = opened(opsin())
   expect screen.press(right + delete + "\x7f").contains("1 ATGGCT")
+}
+
+test "each edit is listed with its effect as it's made" {
+  var screen = opened(opsin())
+  shown = screen.press(ctrl_g + "8\r\tc" + ctrl_g + "6\rt\r" + delete)
+  expect shown.contains("1  harmless         T to C at 8")
+  expect shown.contains("2  changes protein  G to T at 6; opsin A2S")
+  expect shown.contains("3  shifts reading   removed C at 7; opsin differs from amino acid 3")
+}
+
+test "the full list reaches back to the first edit, and keys in it don't edit" {
+  var screen = opened(opsin())
+  expect not screen.press("a\r" + "c\r".repeat(40) + ctrl_e).contains("inserted A at 1")
+  expect screen.press(home + "g").contains("inserted A at 1")
+  expect screen.press(escape).contains("of 66") and screen.app.dialog is none
+}
+
+test "a position outside the sequence is refused" {
+  var screen = opened(opsin())
+  expect screen.press(ctrl_g + each("0", "27", "x", "") + "\r").contains("from 1 to 26")
+  expect screen.app.editor.cursor == 0
+}
+
+test "? shows the keys" {
+  var screen = opened(opsin())
+  expect screen.press("?").contains("Flip to the opposite strand")
 }
