@@ -73,3 +73,30 @@ pub fn apply(before: Gene, change: Edit, code: Code) -> Outcome {
 
   Outcome { after, effect: worst }
 }
+
+// Returns the effect of adding, changing or removing a label while the letters stay as they are.
+pub fn of_relabeling(before: Label?, after: Label?, letters: [Base], code: Code) -> Effect {
+  was = if_coding(before)
+  now = if_coding(after)
+  if was is none and now is none { return :harmless }
+
+  (some(earlier), some(later)) = (was, now) else return :changes_protein
+  if earlier.protein(letters, code) == later.protein(letters, code) { return :harmless }
+  if is_out_of_step(earlier, later) { :shifts_reading } else { :changes_protein }
+}
+
+fn if_coding(region: Label?) -> Label? {
+  if (try region).is_coding() { region } else { none }
+}
+
+// Whether some letter that both regions read from one strand has another place in its triplet.
+// Sizes can't tell, since moving a region's last edge shifts nothing, and sliding all of it does.
+fn is_out_of_step(one: Label, other: Label) -> Bool {
+  others = other.pieces_with_offsets()
+  one.pieces_with_offsets().any(((part, offset)) => others.any(((twin, twin_offset)) => {
+    at = max(part.start, twin.start)
+    part.strand == twin.strand
+      and at < min(part.end, twin.end)
+      and (offset + part.letters_before(at) - twin_offset - twin.letters_before(at)) % 3 != 0
+  }))
+}

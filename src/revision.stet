@@ -3,6 +3,8 @@ import ./effect
 import ./entry { Entry }
 import ./gene { Gene }
 import ./genetic_code { Code }
+import ./label { Label }
+import ./location
 import ./piece { Edit }
 
 // Entries are shared, since undo keeps many revisions.
@@ -50,4 +52,44 @@ pub fn Revision.flipped(self) -> Revision {
     effect: :harmless,
     summary: "flipped to the opposite strand",
   })
+}
+
+pub fn Revision.with_label(self, region: Label, code: Code) -> Revision {
+  var next = copy @gene
+  next.insert_label(next.labels.size, region)
+  @followed_by(next, Entry {
+    effect: effect.of_relabeling(none, region, @gene.letters, code),
+    summary: "labeled {describe(region)}",
+  })
+}
+
+pub fn Revision.without_label(self, index: Size, code: Code) -> Revision {
+  region = @gene.labels[index]
+  var next = copy @gene
+  next.remove_label(index)
+  @followed_by(next, Entry {
+    effect: effect.of_relabeling(region, none, @gene.letters, code),
+    summary: "unlabeled {describe(region)}",
+  })
+}
+
+pub fn Revision.relabeled(self, index: Size, region: Label, code: Code) -> Revision {
+  earlier = @gene.labels[index]
+  var next = copy @gene
+  next.remove_label(index)
+  next.insert_label(index, region)
+
+  own_effect = effect.of_relabeling(earlier, region, @gene.letters, code)
+  if own_effect is not :harmless {
+    next.set_details(index, region.details.without("translation"))
+  }
+
+  @followed_by(next, Entry {
+    effect: own_effect,
+    summary: "{describe(earlier)} is now {describe(region)}",
+  })
+}
+
+fn describe(region: Label) -> Text {
+  "{region.details.title()} at {location.format(region.pieces)}"
 }

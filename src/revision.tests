@@ -34,3 +34,29 @@ test "a recorded translation is dropped only when its protein changes" {
   cut = Revision { gene: recorded }.edited(replacing(0, 3, ""), genetic_code.standard())
   expect cut.gene.labels[0].details.get("translation") is none
 }
+
+fn effect_of_moving(place: Str) -> effect.Effect {
+  moved = samples.region("CDS", "opsin", place)
+  Revision { gene: opsin() }.relabeled(0, moved, genetic_code.standard()).edits[0].effect
+}
+
+test "moving a coding region's edges is an edit too" {
+  expect effect_of_moving("3..5,6..9,16..24") == :harmless
+  expect effect_of_moving(each("6..9,16..23", "3..9,16..22", "complement(3..9,16..23)"))
+    == :changes_protein
+  expect effect_of_moving(each("3..10,16..23", "4..9,16..24")) == :shifts_reading
+}
+
+test "adding or removing a label matters only if it codes" {
+  code = genetic_code.standard()
+  last = Revision { gene: opsin() }.with_label(samples.region("intron", "first", "10..15"), code)
+    .without_label(0, code)
+    .with_label(samples.region("CDS", "short", "3..8"), code)
+    .without_label(0, code)
+  expect last.edits.map(line => "{line.effect.words}: {line.summary}") == [
+    "harmless: labeled first intron at 10..15",
+    "changes protein: unlabeled opsin CDS at join(3..9,16..23)",
+    "changes protein: labeled short CDS at 3..8",
+    "harmless: unlabeled first intron at 10..15",
+  ]
+}
