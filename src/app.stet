@@ -3,7 +3,9 @@ import io
 import ./dna
 import ./editor { Editor }
 import ./genbank { Header, Record }
+import ./gene
 import ./genetic_code { Code }
+import ./label_form { LabelForm }
 import ./storage
 import ./viewport { Viewport }
 
@@ -13,6 +15,8 @@ pub type Dialog =
   | help
   | go_to(typed: Text)
   | edits(selected: Size)
+  | labels(selected: Size)
+  | label_form(LabelForm)
 
 pub data App {
   file: storage.File,
@@ -74,4 +78,20 @@ pub fn App.go_to(edit self, typed: Str) {
   } else {
     @notice = "Give a position from 1 to {@editor.length() + 1}."
   }
+}
+
+// A form that's refused stays open, to be corrected.
+pub fn App.submit(edit self, form: LabelForm) {
+  region = form.to_label() catch problem { return @notice.add(problem.message) }
+  {
+    if form.index is some(index) {
+      @editor.replace_label(index, region)
+    } else {
+      @editor.add_label(region)
+    }
+  } catch gene.OutsideSequence(_) {
+    return @notice.add("The sequence has only {@editor.length().with_noun("letter", "letters")}.")
+  }
+
+  @dialog = none
 }

@@ -3,11 +3,17 @@ import extra/term_ui as ui
 import ./app { App, Dialog }
 import ./edit_list
 import ./keys
+import ./label_form { LabelForm }
+import ./location
+
+part label_dialogs
 
 pub fn show(edit app: App, dialog: Dialog) {
   match dialog {
     :confirm_quit => confirm_quit(edit app)
     :confirm_overwrite => confirm_overwrite(edit app)
+    :labels(selected) => labels(edit app, selected)
+    :label_form(form) => edit_label(edit app, form)
     :help => help(edit app)
     :go_to(typed) => go_to(edit app, typed)
     :edits(selected) => edits(edit app, selected)

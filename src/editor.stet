@@ -1,6 +1,7 @@
 // Typing, the cursor and undo. Nothing here knows about the screen or the disk.
 import ./dna { Base }
 import ./genetic_code { Code }
+import ./label { Label }
 import ./piece { Edit }
 import ./revision { Revision }
 
@@ -94,6 +95,20 @@ pub fn Editor.flip(edit self) {
   } else {
     @move_to(@length() - 1 - @cursor)
   }
+}
+
+pub fn Editor.add_label(edit self, region: Label) {
+  @commit(@revision.with_label(region, @code.value))
+}
+
+pub fn Editor.replace_label(edit self, index: Size, region: Label) {
+  if region != @revision.gene.labels[index] {
+    @commit(@revision.relabeled(index, region, @code.value))
+  }
+}
+
+pub fn Editor.remove_label(edit self, index: Size) {
+  @commit(@revision.without_label(index, @code.value))
 }
 
 // Returns false if there's nothing to undo.

@@ -2,6 +2,7 @@
 import extra/term_ui as ui
 import extra/tui { Event, Key, Mods }
 import ./app { App }
+import ./label_form
 
 pub const help = [
   ("A C G T", "Type a letter. N, R, Y and the rest are uncertain"),
@@ -12,6 +13,8 @@ pub const help = [
   ("Home End", "Go to the row's edge, or with Ctrl, the sequence's"),
   ("Ctrl-G", "Go to a position"),
   ("Ctrl-R", "Flip to the opposite strand"),
+  ("Ctrl-N", "Make a new label, on the selection if there is one"),
+  ("Ctrl-L", "List the labels, to visit, change or remove one"),
   ("Ctrl-E", "List the edits"),
   ("Ctrl-Z Ctrl-Y", "Undo and redo"),
   ("Ctrl-S Ctrl-Q", "Save and quit"),
@@ -58,6 +61,11 @@ fn run_command(edit app: App, letter: Char) -> Bool {
     'h' => app.editor.delete_backward()
     'g' => app.dialog = :go_to("")
     'e' => app.dialog = :edits(max(app.editor.revision.edits.size - 1, 0))
+    'n' => {
+      (start, end) = app.editor.selection()
+      app.dialog = :label_form(label_form.for_selection(start, end))
+    }
+    'l' => app.dialog = :labels(0)
     's' => app.save()
     else => return false
   }

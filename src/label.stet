@@ -17,6 +17,8 @@ pub data Details { kind: Text, qualifiers: List<Qualifier> = [], is_joined: Bool
 // The pieces are in reading order, which needn't be their order in the sequence.
 pub data Label { pieces: List<Piece>, details: Frozen<Details> }
 
+pub fn quoted(text: Str) -> Text { `"` + text.replace(`"`, `""`) + `"` }
+
 // Returns the first value for this key, as one line without its quotes.
 pub fn Details.get(self, key: Str) -> Text? {
   value = try @qualifiers.first_where(qualifier => qualifier.key == key)?.value

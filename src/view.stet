@@ -6,7 +6,7 @@ import ./dialogs
 import ./edit_list
 import ./keys
 
-const key_hints = "^S save  ^Q quit  ^Z undo  ^R flip  ^E edits  ? help"
+const key_hints = "^S save  ^Q quit  ^Z undo  ^R flip  ^N new label  ^L labels  ^E edits  ? help"
 const latest_edit_count = 3
 
 pub fn show(edit app: App) {

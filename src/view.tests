@@ -17,6 +17,9 @@ const home = "\x1b[H"
 const escape = "\x1b"
 const ctrl_e = "\x05"
 const ctrl_g = "\x07"
+const ctrl_l = "\x0c"
+const ctrl_n = "\x0e"
+const ctrl_u = "\x15"
 const ctrl_r = "\x12"
 const ctrl_y = "\x19"
 const ctrl_z = "\x1a"
@@ -134,4 +137,75 @@ test "a position outside the sequence is refused" {
 test "? shows the keys" {
   var screen = opened(opsin())
   expect screen.press("?").contains("Flip to the opposite strand")
+}
+
+test "a new coding region shows its protein" {
+  var screen = opened(Gene.new(opsin().letters))
+  expect screen.press(ctrl_n + "opsin\t3..9, 16..23\t \r").contains("[M][A][      W][K][*]")
+  expect screen.gene() == opsin()
+}
+
+test "the selection can be labeled, with any name, and saved" {
+  name = each("site", `the "red" one`, `"`, "/x=1", "λmax")
+  var screen = opened(opsin())
+  _ = screen.press(right + shift_right.repeat(3) + ctrl_n + name + "\r")
+  made = genbank.parse(screen.app.contents()).revision.gene.labels[1]
+  expect (made.details.name(), made.start(), made.end()) == (name, 1, 4)
+}
+
+test "a label that's refused stays on the screen, with the reason" {
+  (typed, reason) = each(
+    ("\t1..3", "needs a name"),
+    ("a\t3..1", "Write the place"),
+    ("a\t1..26", "only 25 letters"),
+  )
+  var screen = opened(opsin())
+  shown = screen.press(ctrl_n + typed + "\r")
+  expect shown.contains(reason) and shown.contains("New label") and screen.gene() == opsin()
+}
+
+test "a label can be visited, changed and removed from the list" {
+  var screen = opened(opsin())
+  expect screen.press(ctrl_l + "\r").contains("at 3 of 25")
+  expect screen.press(ctrl_l + "e\r").contains("No edits yet.")
+  expect screen.press(ctrl_l + "e\t" + ctrl_u + "3..10,16..23\r").contains("shifts reading")
+  expect screen.press(ctrl_l + delete).contains("There are no labels.")
+  _ = screen.press(escape)
+  _ = screen.press(ctrl_z + ctrl_z)
+  expect screen.gene() == opsin()
+}
+
+const any_keys: List<Text> = [
+  "a",
+  "n",
+  "3",
+  "2..9",
+  " ",
+  "e",
+  "?",
+  "\t",
+  "\r",
+  "\x7f",
+  right,
+  down,
+  shift_right,
+  ctrl_end,
+  page_down,
+  delete,
+  home,
+  escape,
+  ctrl_e,
+  ctrl_g,
+  ctrl_l,
+  ctrl_n,
+  ctrl_r,
+  ctrl_y,
+  ctrl_z,
+  ctrl_n + "b\t2..9\t \r",
+]
+
+test "after any keys, what would be saved reads back" (choices: List<u8>) {
+  var screen = opened(opsin(), (50, 14))
+  for choice in choices { _ = screen.press(any_keys[choice % any_keys.size]) }
+  expect genbank.parse(screen.app.contents()).revision == screen.app.editor.revision.value
 }
