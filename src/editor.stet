@@ -10,7 +10,8 @@ type Snapshot { revision: Frozen<Revision>, version: Int, cursor: Size }
 
 // Keys that are pressed without moving the cursor make one edit, so that typing a whole triplet
 // isn't listed as three shifts. Each key makes that edit afresh, from the state before the first.
-type Typing { before: Snapshot, change: Edit }
+// Overwriting isn't mixed with other keys, so each letter of it takes exactly one letter's place.
+type Typing { before: Snapshot, change: Edit, overwrites: Bool }
 
 pub type Editor {
   pub readonly code: Frozen<Code>,
@@ -19,7 +20,7 @@ pub type Editor {
   pub readonly version: Int = 0,
   // The cursor is just before the letter at this position.
   pub readonly cursor: Size = 0,
-  pub is_overwriting: Bool = false,
+  pub readonly is_overwriting: Bool = false,
   // The end of the selection that the cursor isn't at.
   anchor: Size? = none,
   typing: Typing? = none,
@@ -47,13 +48,17 @@ pub fn Editor.move_to(edit self, position: Int, selects: Bool = false) {
   @cursor = position.clamp(0, @length())
 }
 
+pub fn Editor.toggle_overwriting(edit self) {
+  @end_typing()
+  @is_overwriting = not @is_overwriting
+}
+
 pub fn Editor.type_letters(edit self, letters: [Base]) {
   if letters.is_empty() { return }
 
-  var typing = @current_typing()
-  if @is_overwriting and not @has_selection() {
-    typing.change.end += min(letters.size, @length() - @cursor)
-  }
+  overwrites = @is_overwriting and not @has_selection() and @cursor < @length()
+  var typing = @resume_typing(overwrites)
+  if overwrites { typing.change.end += min(letters.size, @length() - @cursor) }
 
   typing.change.letters.extend(letters)
   @apply(typing)
@@ -67,7 +72,15 @@ pub fn Editor.paste(edit self, letters: [Base]) {
 }
 
 pub fn Editor.delete_backward(edit self) {
-  var typing = @current_typing()
+  // An overwritten letter is put back. If it were removed, mending a slip would lose a letter.
+  if @typing is some(last) and last.overwrites and not last.change.letters.is_empty() {
+    var shorter = copy last
+    _ = shorter.change.letters.pop()
+    shorter.change.end -= 1
+    return @apply(shorter)
+  }
+
+  var typing = @resume_typing(overwrites: false)
   if not @has_selection() {
     if @cursor == 0 { return }
     if typing.change.letters.pop() is none { typing.change.start -= 1 }
@@ -77,7 +90,7 @@ pub fn Editor.delete_backward(edit self) {
 }
 
 pub fn Editor.delete_forward(edit self) {
-  var typing = @current_typing()
+  var typing = @resume_typing(overwrites: false)
   if not @has_selection() {
     if @cursor == @length() { return }
     typing.change.end += 1
@@ -137,9 +150,10 @@ pub fn Editor.end_typing(edit self) {
 
 fn Editor.has_selection(self) -> Bool { @anchor is some(anchor) and anchor != @cursor }
 
-fn Editor.current_typing(self) -> Typing {
+fn Editor.resume_typing(edit self, overwrites: Bool) -> Typing {
+  if @typing?.overwrites != overwrites { @end_typing() }
   (start, end) = @selection()
-  @typing else Typing { before: @snapshot(), change: Edit { start, end } }
+  @typing else Typing { before: @snapshot(), change: Edit { start, end }, overwrites }
 }
 
 fn Editor.apply(edit self, take typing: Typing) {

@@ -56,6 +56,23 @@ test "a flip keeps the cursor and the selection on their letters" {
   expect editor.selection() == (3, 5)
 }
 
+test "mending a slip while overwriting loses no letter" {
+  var editor = opened_at(8)
+  editor.toggle_overwriting()
+  editor.type_letters([:a])
+  editor.delete_backward()
+  editor.type_letters([:c])
+  expect editor.listed() == ["changes protein: T to C at 9; opsin W3R"]
+}
+
+test "an overwritten letter keeps its label, even straight after a removal" {
+  var editor = opened_at(1)
+  editor.toggle_overwriting()
+  editor.delete_forward()
+  editor.type_letters([:c])
+  expect editor.listed() == ["harmless: removed C at 2", "changes protein: A to C at 2; opsin M1L"]
+}
+
 type Position = Int where -1 <= it <= 30
 type Step = move(Position, selects: Bool) | letter(Base) | backspace | delete | toggle
 
@@ -65,20 +82,31 @@ fn Editor.follow(edit self, step: Step) {
     :letter(base) => @type_letters([base])
     :backspace => @delete_backward()
     :delete => @delete_forward()
-    :toggle => @is_overwriting = not @is_overwriting
+    :toggle => @toggle_overwriting()
   }
 }
 
 test "the letters are those that a plain text editor would have" (steps: List<Step>) {
   var editor = opened_at(0), letters = copy editor.revision.gene.letters
-  var cursor = 0, anchor = 0, overwrites = false
+  var cursor = 0, anchor = 0, overwrites = false, overwritten = List<Base>()
   for step in steps {
     editor.follow(step)
+    is_overwrite = step is :letter(_) and overwrites and anchor == cursor and cursor < letters.size
+    if is_overwrite {
+      overwritten.push(letters[cursor])
+    } else if step is not :backspace {
+      overwritten.clear()
+    }
+
     if step is :move(position, selects) {
       cursor = min(max(position, 0), letters.size)
       if not selects { anchor = cursor }
     } else if step is :toggle {
       overwrites = not overwrites
+    } else if step is :backspace and overwritten.pop() is some(base) {
+      cursor -= 1
+      anchor = cursor
+      letters[cursor] = base
     } else {
       var start = min(cursor, anchor), end = max(cursor, anchor)
       if start == end and step is :backspace {

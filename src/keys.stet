@@ -40,7 +40,7 @@ pub fn handle(edit app: App, event: Event) -> Bool {
     :key(:char(char), :plain) => app.type_char(char)
     :key(:backspace, _) => app.editor.delete_backward()
     :key(:delete, _) => app.editor.delete_forward()
-    :key(:insert | :tab, _) => app.editor.is_overwriting = not app.editor.is_overwriting
+    :key(:insert | :tab, _) => app.editor.toggle_overwriting()
     :key(:enter | :escape, _) => app.editor.move_to(app.editor.cursor)
     :key(key, mods) => {
       position = destination(app, key, mods) else return false
