@@ -1,7 +1,7 @@
 part of dialogs
 
 fn labels(edit app: App, earlier_selection: Size) {
-  revision = app.editor.revision
+  revision = copy app.editor.revision
   regions = revision.gene.labels
   ui.dialog("labels", "Labels", width: :percent(96), height: :percent(90), () => {
     if regions.is_empty() {
@@ -38,11 +38,12 @@ fn edit_label(edit app: App, take form: LabelForm) {
     has_entered_place = field("Place", edit form.place, "10..40,70..90 or complement(10..90)")
     ui.checkbox("coding", "Codes for a protein", edit form.is_coding)
     app.dialog = :label_form(form)
-    if ui.is_pressed(:enter, help: "apply") or has_entered_name or has_entered_place {
-      app.submit(form)
-    }
+    if ui.is_pressed(:enter) or has_entered_name or has_entered_place { app.submit(form) }
 
-    ui.label("Tab goes to the next field, and Space ticks the box.", style: ui.theme().muted)
+    ui.label(
+      "Tab goes to the next field, Space ticks the box, Enter applies.",
+      style: ui.theme().muted,
+    )
     footer(edit app)
   })
 }
