@@ -116,3 +116,16 @@ pub fn Label.flipped(self, length: Size) -> Label {
 pub fn Label.after(self, change: Edit) -> Label {
   Label { pieces: @pieces.filter_map(part => part.after(change)), details: @details }
 }
+
+// Whether an edit disturbs the two letters at either end of a gap between pieces, by which a cell
+// recognizes an intron, or parts them from their piece.
+pub fn Label.has_splice_site_at(self, change: Edit) -> Bool {
+  is_insertion = change.start == change.end
+  @pieces.any(part => {
+    follows = change.start < part.end + 2
+      and (change.end > part.end or (is_insertion and change.end == part.end))
+    precedes = change.end > part.start - 2
+      and (change.start < part.start or (is_insertion and change.start == part.start))
+    (follows and part.end < @end()) or (precedes and part.start > @start())
+  })
+}

@@ -40,6 +40,10 @@ pub fn Revision.edited(self, change: Edit, code: Code) -> Revision {
       outcome.after.set_details(kept, region.details.without("translation"))
     }
 
+    if region.is_coding() and region.has_splice_site_at(change) {
+      remarks.push_unique("at a splice site of {region.details.name()}")
+    }
+
     kept += 1
   }
 

@@ -60,3 +60,10 @@ test "adding or removing a label matters only if it codes" {
     "harmless: unlabeled first intron at 10..15",
   ]
 }
+
+test "an edit to the ends of an intron is pointed out" {
+  at = each(0..25)
+  expect listed(replacing(at, at + 1, "N")).ends_with("; at a splice site of opsin")
+    == [9, 10, 13, 14].has(at)
+  expect listed(replacing(at, at, "N")).contains("splice site") == [9, 10, 14, 15].has(at)
+}
