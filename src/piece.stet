@@ -34,6 +34,12 @@ pub fn Piece.letters_before(self, position: Size) -> Size {
 pub fn Piece.read(self, sequence: [Base]) -> List<Base> {
   require @end <= sequence.size
 
+  claim result.size == @end - @start
+  claim every i in 0..result.size {
+    result[i]
+      == if @strand is :top { sequence[@start + i] } else { dna.complement(sequence[@end - 1 - i]) }
+  }
+
   match @strand {
     :top => copy sequence[@start..@end]
     :bottom => dna.opposite(sequence[@start..@end])
