@@ -3,13 +3,30 @@
 ## Open questions
 - **Who supplies the table?** The user may, with `--table`. Otherwise the standard genetic code, which comes with the program, is used. One table serves every coding region in a file.
 - **Does a protein end at its first stop?** Here it doesn't: the whole coding region is read. A sequence under correction often has a false stop, and an edit beyond it would otherwise be called harmless.
-- **Is a letter typed at the very edge of a label part of it?** Here it isn't. A label grows only when letters are inserted between two of the letters of one piece.
+- **Is a letter typed at the very edge of a label part of it?** Here it isn't. Inserted letters join a label only between two letters of one piece.
+- **Is an edit to a splice site harmless?** The triplets don't change, so here it's listed as harmless. But an edit to the two letters at either end of an intron also says "at a splice site", since a cell might not agree.
 
 ## Rules that must always hold
 1. My labels stay on the same letters when I insert or remove text elsewhere.
 2. Flipping to the opposite strand twice gives me back the sequence and every label exactly, and flipping once changes no protein.
 3. A triplet that spans two pieces of a coding region is read as one.
-4. An edit is listed as harmless only if every protein is what it was, and as shifting the reading only if a coding region gained or lost letters that don't make whole triplets.
+4. An edit is listed as harmless only if every protein is what it was, and as shifting the reading only if it puts a coding region's triplets out of step.
 5. An edit changes only the letters that I edited, and undo takes it back exactly.
 6. What I save is what I get when I open the file again, and a save that fails leaves the old file whole.
 7. My unsaved work, or what someone else saved meanwhile, is never thrown away without my say.
+
+## Other rules
+- Letters that replace some of a piece's letters belong to that piece. Where a replacement crosses an edge, the new letters take the old ones' places from the left.
+- A piece whose letters are all removed goes, and so does a label with no pieces. The edit's entry names the label. Losing a whole coding region changes the protein.
+- An edit that touches several coding regions is listed with its worst effect. Each edit is judged against the sequence just before it, and its positions are from then.
+- Flips, and adding, changing or removing a label, are listed too. Undo takes an edit off the list, and reaches back to when the file was opened.
+- Saving, pasting, and switching to or from overwriting also end an edit. Keys that put back what was there are no edit.
+- Backspace straight after overwriting puts the old letter back.
+- U is read as T, and case isn't kept. Digits and white space are skipped. A paste with any other character is refused whole.
+- A triplet with uncertain letters has an amino acid if all that it could be agree. An edit to one that stays unknown changes the protein.
+- A coding region is a CDS feature, and its `/codon_start` is honored. Its first triplet is read like any other. Amino acids after its first stop are dimmed.
+- A file whose `/transl_table` isn't the standard code opens with a warning, unless `--table` is given.
+- An edit that changes a protein drops that region's `/translation`, and a save drops BASE COUNT. All other header lines and qualifiers are kept as written, so positions inside them, as in `/transl_except`, aren't used or moved.
+- A file is refused if it has several records, a length that disagrees with its LOCUS line, or a location that's between two letters (`4^5`) or in another record.
+- `--from` refuses a FILE that exists.
+- After a hangup or a signal, unsaved work goes to a new file in unsaved-genes/, in the working folder. A kill or a power cut loses it.
