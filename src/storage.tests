@@ -1,0 +1,20 @@
+import system { FakeDisk }
+import tasks
+
+const texts: List<Text> = ["first", "second"]
+
+fn tries_to_save(index: Int) -> Bool {
+  var file = File.new("gene.gb", "old")
+  file.save(texts[index]) catch ChangedByOthers(_) { return false }
+  true
+}
+
+test "of two saves at once, exactly one succeeds"
+    with Fs, Disk, FileInfo, FileControl = FakeDisk.new() {
+  io.save("gene.gb", "old")
+  simulate(only: [], () => {
+    saved = tasks.map_index(2, index => tries_to_save(index))
+    expect saved[0] != saved[1]
+    expect io.read_text("gene.gb") == texts[if saved[0] { 0 } else { 1 }]
+  })
+}
