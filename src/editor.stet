@@ -16,7 +16,6 @@ type Typing { before: Snapshot, change: Edit, overwrites: Bool }
 pub type Editor {
   pub readonly code: Frozen<Code>,
   pub readonly revision: Frozen<Revision>,
-  // Two revisions in one session never have the same version.
   pub readonly version: Int = 0,
   // The cursor is just before the letter at this position.
   pub readonly cursor: Size = 0,
@@ -27,10 +26,25 @@ pub type Editor {
   past: List<Snapshot> = [],
   future: List<Snapshot> = [],
   last_version: Int = 0,
+  // Every revision that the session has had, at the position of its version.
+  versions: ProofOnly<List<Frozen<Revision>>>,
+}
+  // A version never comes to stand for another revision, even after an undo. That's what lets the
+  // version tell whether the work is saved.
+  claim every method { (old @versions).is_prefix_of(@versions) }
+  claim @versions.size == @last_version + 1
+  claim 0 <= @version <= @last_version and @versions[@version] == @revision
+  claim every earlier in @past { is_among(earlier, @versions) }
+  claim every later in @future { is_among(later, @versions) }
+  claim if @typing is some(typing) { is_among(typing.before, @versions) }
+
+spec fn is_among(snapshot: Snapshot, versions: [Frozen<Revision>]) -> Bool {
+  0 <= snapshot.version < versions.size and versions[snapshot.version] == snapshot.revision
 }
 
 pub fn Editor.new(take revision: Revision, take code: Code) -> Editor {
-  Editor { code: Frozen.of(code), revision: Frozen.of(revision) }
+  first = Frozen.of(revision)
+  Editor { code: Frozen.of(code), revision: first, versions: proof_only([first]) }
 }
 
 pub fn Editor.length(self) -> Size { @revision.gene.letters.size }
@@ -157,6 +171,8 @@ fn Editor.resume_typing(edit self, overwrites: Bool) -> Typing {
 }
 
 fn Editor.apply(edit self, take typing: Typing) {
+  proved require is_among(typing.before, @versions)
+
   change = typing.change
   @restore(typing.before)
 
@@ -179,9 +195,12 @@ fn Editor.advance(edit self, take next: Revision) {
   @revision = Frozen.of(next)
   @last_version += 1
   @version = @last_version
+  @versions = proof_only(@versions + [@revision])
 }
 
 fn Editor.remember(edit self, take earlier: Snapshot) {
+  proved require is_among(earlier, @versions)
+
   @past.push(earlier)
   @future.clear()
 }
@@ -191,6 +210,8 @@ fn Editor.snapshot(self) -> Snapshot {
 }
 
 fn Editor.restore(edit self, snapshot: Snapshot) {
+  proved require is_among(snapshot, @versions)
+
   @revision = snapshot.revision
   @version = snapshot.version
   @cursor = snapshot.cursor

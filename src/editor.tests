@@ -142,3 +142,77 @@ test "undo goes back one listed edit at a time, and redo comes forward" (steps: 
   for _ in last.edits { expect editor.redo() }
   expect editor.revision == last
 }
+
+// All that can be done to an editor, on few enough places that the actions meet.
+type Action =
+  | key(Step)
+  | paste(List<Base>)
+  | flip
+  | add_label(is_coding: Bool, start: u8)
+  | move_label(index: u8, start: u8)
+  | remove_label(index: u8)
+  | undo
+  | redo
+
+fn Editor.label_at(self, is_coding: Bool, start: u8) -> Label {
+  first = start % @length() + 1
+  kind = if is_coding { "CDS" } else { "exon" }
+  samples.region(kind, "new", "{first}..{min(first + 5, @length())}")
+}
+
+// Returns false if there's nothing for the action to act on.
+fn Editor.perform(edit self, action: Action) -> Bool {
+  count = @revision.gene.labels.size
+  match action {
+    :key(step) => @follow(step)
+    :paste(letters) => @paste(letters)
+    :flip => @flip()
+    :add_label(is_coding, start) if @length() > 0 => @add_label(@label_at(is_coding, start))
+    :move_label(index, start) if count > 0 => @replace_label(index % count, @label_at(true, start))
+    :remove_label(index) if count > 0 => @remove_label(index % count)
+    :add_label(_, _) | :move_label(_, _) | :remove_label(_) => return false
+    :undo => return @undo()
+    :redo => return @redo()
+  }
+
+  true
+}
+
+const common_actions: List<Action> = [
+  :key(:letter(:g)),
+  :key(:backspace),
+  :key(:move(8, true)),
+  :paste([:a, :c]),
+  :flip,
+  :add_label(true, 0),
+  :move_label(0, 5),
+  :remove_label(0),
+  :undo,
+  :redo,
+]
+
+fn short_sessions() -> List<List<Action>> {
+  var sessions: List<List<Action>> = [[]]
+  for _ in 0..4 {
+    sessions = sessions.flat_map(begun => common_actions.map(next => begun + [next]))
+  }
+
+  sessions
+}
+
+// Quitting asks unless the version is the one that was saved, and a save may come at any moment.
+fn check_versions(actions: [Action]) {
+  var editor = opened_at(5), seen = Map.of_pairs([(editor.version, editor.revision)])
+  for action in actions {
+    _ = editor.perform(action)
+    expect seen.get_or_insert(editor.version, editor.revision) == editor.revision
+  }
+}
+
+test "a version always stands for the same revision" (actions: List<Action>) {
+  check_versions(actions)
+}
+
+test "a version stands for one revision in every short session" {
+  for actions in short_sessions() { check_versions(actions) }
+}
