@@ -60,7 +60,12 @@ pub fn App.save(edit self, overwrites: Bool = false) {
   } catch e {
     match e {
       storage.ChangedByOthers(_) => @dialog = :confirm_overwrite
-      io.Error(reason) => @notice = "Not saved: {reason}"
+      io.Error(reason) => {
+        // A disk can fail after the new file has taken the old one's place, so the file may now
+        // hold either, and undoing back to the last save mustn't count as saved.
+        @saved_version = none
+        @notice = "Not saved: {reason}"
+      }
     }
 
     return
