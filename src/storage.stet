@@ -24,7 +24,8 @@ pub fn File.save(edit self, take text: Text) {
 }
 
 pub fn File.overwrite(edit self, take text: Text) {
-  io.save(@path, text)
+  // Unlike io.save, this waits for another editor's save, which might otherwise undo this one.
+  io.update(@path, _ => copy text.bytes)
   @known = Frozen.of(text)
 }
 

@@ -18,3 +18,19 @@ test "of two saves at once, exactly one succeeds"
     expect io.read_text("gene.gb") == texts[if saved[0] { 0 } else { 1 }]
   })
 }
+
+// The other editor hasn't agreed to lose anything, so it has to come first or be refused.
+test "a save never undoes an overwrite that races with it"
+    with Fs, Disk, FileInfo, FileControl = FakeDisk.new() {
+  io.save("gene.gb", "old")
+  simulate(only: [], () => {
+    _ = tasks.map_index(2, index => {
+      if index == 0 { return tries_to_save(0) }
+      var file = File.new("gene.gb", "older")
+      file.overwrite(texts[1])
+      true
+    })
+
+    expect io.read_text("gene.gb") == texts[1]
+  })
+}
