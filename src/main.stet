@@ -11,6 +11,14 @@ import ./opening { Failure, Options }
 import ./storage
 import ./view
 
+// These are the only ways in which the program writes to a file.
+claim never uses files except [
+  files.read,
+  storage.File.save,
+  storage.File.overwrite,
+  storage.rescue,
+]
+
 // How long the program has to finish after a signal such as SIGTERM.
 const time_to_stop = 5s
 
@@ -29,6 +37,10 @@ fn run_on_screen(edit app: App) -> ui.Ending {
 
 // The user hasn't said whether to save, so their file is left alone and the work goes elsewhere.
 fn rescue_unsaved(app: App) {
+  claim if succeeds and not app.is_saved() {
+    any storage.rescue(text) returned _ { text == app.contents() }
+  }
+
   if app.is_saved() { return }
 
   path = storage.rescue(app.contents()) catch e {
@@ -39,6 +51,8 @@ fn rescue_unsaved(app: App) {
 }
 
 fn run(options: Options) -> u8 {
+  claim if succeeds { run_on_screen returned :quit or rescue_unsaved returned _ }
+
   var app = opening.open(options)
   ending = run_on_screen(edit app) catch e {
     fail Failure { message: "can't use the terminal: {e}" }

@@ -5,11 +5,24 @@ import ./app { App }
 import ./dialogs
 import ./edit_list
 import ./keys
+import ./storage
 
 const key_hints = "^S save  ^Q quit  ^Z undo  ^R flip  ^N new label  ^L labels  ^E edits  ? help"
 const latest_edit_count = 3
 
 pub fn show(edit app: App) {
+  // Work is lost only at the key that says so: X for one's own, and O for someone else's.
+  claim before ui.quit() {
+    last App.is_saved returned true
+      or (last ui.is_pressed(key, _, _) returned true and key is :char('x'))
+  }
+
+  claim before storage.File.overwrite(_, _) {
+    last ui.is_pressed(key, _, _) returned true and key is :char('o')
+  }
+
+  claim if App.save never called { app.saved_version == old app.saved_version }
+
   ui.intercept_keys(event => keys.handle(edit app, event))
 
   title_bar(app)
