@@ -37,9 +37,37 @@ pub type Editor {
   claim every earlier in @past { is_among(earlier, @versions) }
   claim every later in @future { is_among(later, @versions) }
   claim if @typing is some(typing) { is_among(typing.before, @versions) }
+  // A call makes at most one listed edit, and keeps what came before it for undo. Only a key that
+  // carries on with the last edit may make that one afresh, or take it back.
+  claim every pub method except [undo, redo] {
+    is_at_most_one_edit_on(trail(old self), trail(self))
+      or (@typing is some(typing)
+        and (old @typing)?.before == typing.before
+        and is_at_most_one_edit_on(undoable(old self), trail(self)))
+  }
 
 spec fn is_among(snapshot: Snapshot, versions: [Frozen<Revision>]) -> Bool {
   0 <= snapshot.version < versions.size and versions[snapshot.version] == snapshot.revision
+}
+
+// The revisions that undo goes back through, from the oldest.
+spec fn undoable(editor: Editor) -> [Frozen<Revision>] {
+  finished = editor.past.map(snapshot => snapshot.revision)
+  if editor.typing is some(typing) and typing.before.version != editor.version {
+    finished + [typing.before.revision]
+  } else {
+    finished
+  }
+}
+
+spec fn trail(editor: Editor) -> [Frozen<Revision>] { undoable(editor) + [editor.revision] }
+
+spec fn is_at_most_one_edit_on(was: [Frozen<Revision>], now: [Frozen<Revision>]) -> Bool {
+  now == was
+    or (was.size > 0
+      and now.size == was.size + 1
+      and was.is_prefix_of(now)
+      and revision.lists_one_more(was[was.size - 1].value, now[was.size].value))
 }
 
 pub fn Editor.new(take revision: Revision, take code: Code) -> Editor {
@@ -140,6 +168,10 @@ pub fn Editor.remove_label(edit self, index: Size) {
 
 // Returns false if there's nothing to undo.
 pub fn Editor.undo(edit self) -> Bool {
+  claim result == (undoable(old self).size > 0)
+  claim trail(self) == if result { undoable(old self) } else { trail(old self) }
+  claim if result { @future.last()?.revision == old @revision }
+
   @end_typing()
   earlier = @past.pop() else return false
   @future.push(@snapshot())
@@ -149,6 +181,10 @@ pub fn Editor.undo(edit self) -> Bool {
 
 // Returns false if there's nothing to redo.
 pub fn Editor.redo(edit self) -> Bool {
+  claim if old @typing is none { result == ((old @future).size > 0) }
+  claim (if result { undoable(self) } else { trail(self) }) == trail(old self)
+  claim if result { (old @future).last()?.revision == @revision }
+
   @end_typing()
   later = @future.pop() else return false
   @past.push(@snapshot())

@@ -216,3 +216,64 @@ test "a version always stands for the same revision" (actions: List<Action>) {
 test "a version stands for one revision in every short session" {
   for actions in short_sessions() { check_versions(actions) }
 }
+
+// `listed[n]` is the revision that had n edits, and `undone` is what redo should bring back.
+fn check_undo(actions: [Action]) {
+  var editor = opened_at(5), listed: List<Frozen<Revision>> = [editor.revision]
+  var undone = List<Frozen<Revision>>(), undone_from = editor.revision
+  for action in actions {
+    before = editor.revision
+    if action is :undo | :redo and before != undone_from { undone.clear() }
+
+    has_acted = editor.perform(action)
+    if action is :undo {
+      expect has_acted == (before.edits.size > 0)
+      expect editor.revision == listed[max(before.edits.size - 1, 0)]
+      if has_acted { undone.push(before) }
+    } else if action is :redo {
+      expect has_acted == not undone.is_empty()
+      expect editor.revision == (undone.pop() else before)
+    } else if editor.revision != before {
+      // Only a key can carry on with the last edit, or take it back.
+      growth = editor.revision.edits.size - before.edits.size
+      expect growth == 1 or (action is :key(_) and -1 <= growth <= 0)
+    }
+
+    if action is :undo | :redo { undone_from = editor.revision }
+    listed.truncate(editor.revision.edits.size)
+    listed.push(editor.revision)
+  }
+
+  for earlier in reverse listed[..listed.size - 1] {
+    expect editor.undo() and editor.revision == earlier
+  }
+
+  expect not editor.undo() and editor.revision.value == Revision { gene: samples.opsin() }
+  for later in listed[1..] { expect editor.redo() and editor.revision == later }
+}
+
+test "each undo and redo gives exactly the revision next to this one" (actions: List<Action>) {
+  check_undo(actions)
+}
+
+test "undo and redo are exact in every short session" {
+  for actions in short_sessions() { check_undo(actions) }
+}
+
+test "a move, a paste and a switch of mode each end an edit" {
+  var editor = opened_at(0)
+  editor.type_letters([:g])
+  expect editor.perform(each(Action.key(:move(1, false)), Action.key(:toggle), Action.paste([])))
+  editor.type_letters([:g])
+  expect editor.revision.edits.size == 2
+}
+
+test "a paste is apart from the keys on either side of it, and undo returns to where it began" {
+  var editor = opened_at(0)
+  editor.type_letters([:g])
+  editor.paste([:a, :a])
+  editor.type_letters([:t])
+  expect editor.listed()
+    == ["harmless: inserted G at 1", "harmless: inserted AA at 2", "harmless: inserted T at 4"]
+  expect editor.undo() and editor.undo() and editor.cursor == 1
+}

@@ -10,11 +10,18 @@ import ./piece { Edit }
 // Entries are shared, since undo keeps many revisions.
 pub data Revision { gene: Gene, edits: List<Frozen<Entry>> = [] }
 
+// The list of edits has gained one entry, and is otherwise as it was.
+pub spec fn lists_one_more(before: Revision, after: Revision) -> Bool {
+  after.edits.size == before.edits.size + 1 and before.edits.is_prefix_of(after.edits)
+}
+
 fn Revision.followed_by(self, take next: Gene, take line: Entry) -> Revision {
   Revision { gene: next, edits: @edits + [Frozen.of(line)] }
 }
 
 pub fn Revision.edited(self, change: Edit, code: Code) -> Revision {
+  claim lists_one_more(self, result)
+
   var outcome = effect.apply(@gene, change, code)
   var remarks: List<Text> = [entry.describe_edit(change, @gene.letters)], kept = 0
   for region in @gene.labels {
