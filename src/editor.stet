@@ -37,6 +37,13 @@ pub type Editor {
   claim every earlier in @past { is_among(earlier, @versions) }
   claim every later in @future { is_among(later, @versions) }
   claim if @typing is some(typing) { is_among(typing.before, @versions) }
+  // The edit that's being typed has been made, and the cursor is just after it.
+  claim if @typing is some(typing) {
+    is_spliced(typing.before.revision.gene.letters, typing.change, @revision.gene.letters)
+      and @cursor == typing.change.start + typing.change.letters.size
+      and @anchor is none
+      and (if typing.overwrites { typing.change.end == @cursor })
+  }
   // A call makes at most one listed edit, and keeps what came before it for undo. Only a key that
   // carries on with the last edit may make that one afresh, or take it back.
   claim every pub method except [undo, redo] {
@@ -48,6 +55,11 @@ pub type Editor {
 
 spec fn is_among(snapshot: Snapshot, versions: [Frozen<Revision>]) -> Bool {
   0 <= snapshot.version < versions.size and versions[snapshot.version] == snapshot.revision
+}
+
+spec fn is_spliced(before: [Base], change: Edit, after: [Base]) -> Bool {
+  change.end <= before.size
+    and after == before[..change.start] + change.letters + before[change.end..]
 }
 
 // The revisions that undo goes back through, from the oldest.
@@ -96,11 +108,29 @@ pub fn Editor.toggle_overwriting(edit self) {
 }
 
 pub fn Editor.type_letters(edit self, letters: [Base]) {
+  spec was = old @revision.gene.letters
+  spec start = (old self).selection().0
+  spec end = (old self).selection().1
+  spec covered = if (old @is_overwriting) and start == end {
+    min(end + letters.size, was.size)
+  } else {
+    end
+  }
+
+  claim if letters.size > 0 {
+    @revision.gene.letters == was[..start] + letters + was[covered..]
+  }
+
   if letters.is_empty() { return }
 
   overwrites = @is_overwriting and not @has_selection() and @cursor < @length()
   var typing = @resume_typing(overwrites)
-  if overwrites { typing.change.end += min(letters.size, @length() - @cursor) }
+  if overwrites {
+    typing.change.end += min(letters.size, @length() - @cursor)
+
+    // Letters that run past the end have taken no letter's place, so Backspace can't put one back.
+    typing.overwrites = letters.size <= @length() - @cursor
+  }
 
   typing.change.letters.extend(letters)
   @apply(typing)
@@ -114,6 +144,17 @@ pub fn Editor.paste(edit self, letters: [Base]) {
 }
 
 pub fn Editor.delete_backward(edit self) {
+  spec was = old @revision.gene.letters
+  spec start = (old self).selection().0
+  spec end = (old self).selection().1
+  spec first = if start == end { max(start - 1, 0) } else { start }
+  claim @revision.gene.letters
+    == if old @typing is some(last) and last.overwrites and last.change.letters.size > 0 {
+      was.with_item_at(first, last.before.revision.gene.letters[first])
+    } else {
+      was[..first] + was[end..]
+    }
+
   // An overwritten letter is put back. If it were removed, mending a slip would lose a letter.
   if @typing is some(last) and last.overwrites and not last.change.letters.is_empty() {
     var shorter = copy last
@@ -132,6 +173,12 @@ pub fn Editor.delete_backward(edit self) {
 }
 
 pub fn Editor.delete_forward(edit self) {
+  spec was = old @revision.gene.letters
+  spec start = (old self).selection().0
+  spec end = (old self).selection().1
+  spec covered = if start == end { min(end + 1, was.size) } else { end }
+  claim @revision.gene.letters == was[..start] + was[covered..]
+
   var typing = @resume_typing(overwrites: false)
   if not @has_selection() {
     if @cursor == @length() { return }
@@ -208,8 +255,12 @@ fn Editor.resume_typing(edit self, overwrites: Bool) -> Typing {
 
 fn Editor.apply(edit self, take typing: Typing) {
   proved require is_among(typing.before, @versions)
+  proved require if typing.overwrites {
+    typing.change.end == typing.change.start + typing.change.letters.size
+  }
 
   change = typing.change
+  @typing = none
   @restore(typing.before)
 
   // Keys that have put back what was there aren't an edit at all.
@@ -228,6 +279,8 @@ fn Editor.commit(edit self, take next: Revision) {
 }
 
 fn Editor.advance(edit self, take next: Revision) {
+  proved require @typing is none
+
   @revision = Frozen.of(next)
   @last_version += 1
   @version = @last_version
@@ -246,7 +299,7 @@ fn Editor.snapshot(self) -> Snapshot {
 }
 
 fn Editor.restore(edit self, snapshot: Snapshot) {
-  proved require is_among(snapshot, @versions)
+  proved require is_among(snapshot, @versions), @typing is none
 
   @revision = snapshot.revision
   @version = snapshot.version

@@ -73,6 +73,23 @@ test "an overwritten letter keeps its label, even straight after a removal" {
   expect editor.listed() == ["harmless: removed C at 2", "changes protein: A to C at 2; opsin M1L"]
 }
 
+test "letters that overwrite past the end have no old letter for Backspace to put back" {
+  var editor = opened_at(24)
+  editor.toggle_overwriting()
+  editor.type_letters([:g, :t])
+  editor.delete_backward()
+  expect editor.revision.gene.letters == samples.opsin().letters[..24] + [:g]
+}
+
+test "a paste takes the place of the selection, or of as many letters when overwriting" {
+  var editor = opened_at(2)
+  editor.move_to(8, selects: true)
+  editor.paste([:n, :n])
+  editor.toggle_overwriting()
+  editor.paste([:c, :c, :c])
+  expect dna.spell(editor.revision.gene.letters) == "CCNNCCCAAAGGGAAATAACC" and editor.cursor == 7
+}
+
 type Position = Int where -1 <= it <= 30
 type Step = move(Position, selects: Bool) | letter(Base) | backspace | delete | toggle
 

@@ -20,7 +20,11 @@ fn Revision.followed_by(self, take next: Gene, take line: Entry) -> Revision {
 }
 
 pub fn Revision.edited(self, change: Edit, code: Code) -> Revision {
+  require change.end <= @gene.letters.size
+
   claim lists_one_more(self, result)
+  claim result.gene.letters
+    == @gene.letters[..change.start] + change.letters + @gene.letters[change.end..]
 
   var outcome = effect.apply(@gene, change, code)
   var remarks: List<Text> = [entry.describe_edit(change, @gene.letters)], kept = 0
