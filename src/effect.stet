@@ -21,7 +21,7 @@ pub fn on_label(region: Label, change: Edit, before: [Base], after: [Base], code
   if (moved.size() - region.size()) % 3 == 0 { :changes_protein } else { :shifts_reading }
 }
 
-spec fn keeps_protein(
+pub spec fn keeps_protein(
   region: Label,
   change: Edit,
   before: [Base],

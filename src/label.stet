@@ -39,6 +39,13 @@ pub fn Details.title(self) -> Text {
 }
 
 pub fn Details.without(self, key: Str) -> Details {
+  claim result.kind == @kind and result.is_joined == @is_joined
+  claim every qualifier: Qualifier {
+    result.qualifiers.has(qualifier) == (@qualifiers.has(qualifier) and qualifier.key != key)
+  }
+
+  claim if key != "codon_start" { result.skipped_letters() == @skipped_letters() }
+
   Details { ..self, qualifiers: @qualifiers.filter(qualifier => qualifier.key != key) }
 }
 
@@ -46,6 +53,8 @@ pub fn Details.without(self, key: Str) -> Details {
 // one.
 pub fn Details.skipped_letters(self) -> Size {
   claim result <= 2
+  claim (result == 1) == (@get("codon_start") == "2")
+    and (result == 2) == (@get("codon_start") == "3")
 
   first = @get("codon_start")
   if first == "2" { 1 } else if first == "3" { 2 } else { 0 }

@@ -1,11 +1,14 @@
 // A gene together with the list of the edits that led to it.
+import ./dna { Base }
 import ./effect
 import ./entry { Entry }
 import ./gene { Gene }
-import ./genetic_code { Code }
+import ./genetic_code { Code, Residue }
 import ./label { Label }
 import ./location
 import ./piece { Edit }
+
+part revision_lemmas
 
 // Entries are shared, since undo keeps many revisions.
 pub data Revision { gene: Gene, edits: List<Frozen<Entry>> = [] }
@@ -19,16 +22,90 @@ fn Revision.followed_by(self, take next: Gene, take line: Entry) -> Revision {
   Revision { gene: next, edits: @edits + [Frozen.of(line)] }
 }
 
+// Every protein that a gene codes for, in the order of its labels.
+spec fn proteins(labels: [Label], letters: [Base], code: Code) -> [List<Residue>] {
+  labels.filter(region => region.is_coding()).map(region => region.protein(letters, code))
+}
+
+// Whether a label has all that it had before an edit, less its translation if its protein changed.
+spec fn has_true_details(
+  now: Label,
+  was: Label,
+  change: Edit,
+  before: [Base],
+  after: [Base],
+  code: Code,
+) -> Bool {
+  now.details.value
+    == if was.is_coding() and not effect.keeps_protein(was, change, before, after, code) {
+      was.details.without("translation")
+    } else {
+      was.details.value
+    }
+}
+
 pub fn Revision.edited(self, change: Edit, code: Code) -> Revision {
   require change.end <= @gene.letters.size
 
   claim lists_one_more(self, result)
   claim result.gene.letters
     == @gene.letters[..change.start] + change.letters + @gene.letters[change.end..]
+  claim result.edits[@edits.size].effect == effect.apply(@gene, change, code).effect
+
+  // Each label that's left is where the edit moved it, and has lost only a false translation.
+  spec left = @gene.labels.filter(region => region.after(change).pieces.size > 0)
+  claim result.gene.labels.size == left.size
+  claim every i, was in left {
+    result.gene.labels[i].pieces == was.after(change).pieces
+      and has_true_details(
+        result.gene.labels[i],
+        was,
+        change,
+        @gene.letters,
+        result.gene.letters,
+        code,
+      )
+  }
+
+  // After all that's done to the labels, a harmless edit leaves the very same proteins.
+  claim if result.edits[@edits.size].effect is :harmless {
+    proteins(result.gene.labels, result.gene.letters, code)
+      == proteins(@gene.labels, @gene.letters, code)
+  } by {
+    coding_regions_stay(@gene.labels, change)
+    prove every i, was in left { result.gene.labels[i].is_coding() == was.is_coding() }
+    prove every i, was in left {
+      if was.is_coding() {
+        effect.keeps_protein(was, change, @gene.letters, result.gene.letters, code)
+      }
+    }
+
+    prove every i, was in left {
+      if was.is_coding() { result.gene.labels[i] == was.after(change) }
+    }
+
+    same_proteins(left, @gene.letters, result.gene.labels, result.gene.letters, code)
+  }
 
   var outcome = effect.apply(@gene, change, code)
+  spec letters = outcome.after.letters
+  spec verdict = outcome.effect
+  proof moved_labels(@gene.labels, change)
   var remarks: List<Text> = [entry.describe_edit(change, @gene.letters)], kept = 0
-  for region in @gene.labels {
+  for at, region in @gene.labels {
+    invariant outcome.after.letters == letters and outcome.effect == verdict
+    invariant outcome.after.labels.size == left.size
+    invariant kept == @gene.labels[..at].filter(other => other.after(change).pieces.size > 0).size
+    invariant every i, was in left {
+      outcome.after.labels[i].pieces == was.after(change).pieces
+        and if i < kept {
+          has_true_details(outcome.after.labels[i], was, change, @gene.letters, letters, code)
+        } else {
+          outcome.after.labels[i].details == was.details
+        }
+    }
+
+    proof next_one_left(@gene.labels, change, at)
     moved = region.after(change)
     if moved.pieces.is_empty() {
       remarks.push("{region.details.title()} is gone")
