@@ -74,8 +74,23 @@ pub fn apply(before: Gene, change: Edit, code: Code) -> Outcome {
   Outcome { after, effect: worst }
 }
 
+// Whether two labels code for the same protein, or neither codes for any.
+pub spec fn code_alike(one: Label, other: Label, letters: [Base], code: Code) -> Bool {
+  one.is_coding() == other.is_coding()
+    and if one.is_coding() {
+      one.fits(letters.size)
+        and other.fits(letters.size)
+        and one.protein(letters, code) == other.protein(letters, code)
+    }
+}
+
 // Returns the effect of adding, changing or removing a label while the letters stay as they are.
 pub fn of_relabeling(before: Label?, after: Label?, letters: [Base], code: Code) -> Effect {
+  claim if before is some(one) and after is some(other) {
+    (result is :harmless) == code_alike(one, other, letters, code)
+      and if result is :shifts_reading { one.is_coding() and other.is_coding() }
+  }
+
   was = if_coding(before)
   now = if_coding(after)
   if was is none and now is none { return :harmless }

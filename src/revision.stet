@@ -1,6 +1,6 @@
 // A gene together with the list of the edits that led to it.
 import ./dna { Base }
-import ./effect
+import ./effect { Effect }
 import ./entry { Entry }
 import ./gene { Gene }
 import ./genetic_code { Code, Residue }
@@ -16,6 +16,10 @@ pub data Revision { gene: Gene, edits: List<Frozen<Entry>> = [] }
 // The list of edits has gained one entry, and is otherwise as it was.
 pub spec fn lists_one_more(before: Revision, after: Revision) -> Bool {
   after.edits.size == before.edits.size + 1 and before.edits.is_prefix_of(after.edits)
+}
+
+spec fn lists_one_more_as(before: Revision, after: Revision, verdict: Effect) -> Bool {
+  lists_one_more(before, after) and after.edits[before.edits.size].effect == verdict
 }
 
 fn Revision.followed_by(self, take next: Gene, take line: Entry) -> Revision {
@@ -47,10 +51,9 @@ spec fn has_true_details(
 pub fn Revision.edited(self, change: Edit, code: Code) -> Revision {
   require change.end <= @gene.letters.size
 
-  claim lists_one_more(self, result)
+  claim lists_one_more_as(self, result, effect.apply(@gene, change, code).effect)
   claim result.gene.letters
     == @gene.letters[..change.start] + change.letters + @gene.letters[change.end..]
-  claim result.edits[@edits.size].effect == effect.apply(@gene, change, code).effect
 
   // Each label that's left is where the edit moved it, and has lost only a false translation.
   spec left = @gene.labels.filter(region => region.after(change).pieces.size > 0)
@@ -140,6 +143,8 @@ pub fn Revision.edited(self, change: Edit, code: Code) -> Revision {
 
 // A flip is listed, because the positions in later entries count from the other end.
 pub fn Revision.flipped(self) -> Revision {
+  claim result.gene == @gene.flipped() and lists_one_more_as(self, result, :harmless)
+
   @followed_by(@gene.flipped(), Entry {
     effect: :harmless,
     summary: "flipped to the opposite strand",
@@ -147,6 +152,17 @@ pub fn Revision.flipped(self) -> Revision {
 }
 
 pub fn Revision.with_label(self, region: Label, code: Code) -> Revision {
+  claim succeeds == region.fits(@gene.letters.size)
+  claim if succeeds {
+    result.gene.letters == @gene.letters
+      and result.gene.labels == @gene.labels + [region]
+      and lists_one_more_as(
+        self,
+        result,
+        if region.is_coding() { :changes_protein } else { :harmless },
+      )
+  }
+
   var next = copy @gene
   next.insert_label(next.labels.size, region)
   @followed_by(next, Entry {
@@ -156,6 +172,16 @@ pub fn Revision.with_label(self, region: Label, code: Code) -> Revision {
 }
 
 pub fn Revision.without_label(self, index: Size, code: Code) -> Revision {
+  require index < @gene.labels.size
+
+  claim result.gene.letters == @gene.letters
+  claim result.gene.labels == @gene.labels[..index] + @gene.labels[index + 1..]
+  claim lists_one_more_as(
+    self,
+    result,
+    if @gene.labels[index].is_coding() { :changes_protein } else { :harmless },
+  )
+
   region = @gene.labels[index]
   var next = copy @gene
   next.remove_label(index)
@@ -166,6 +192,27 @@ pub fn Revision.without_label(self, index: Size, code: Code) -> Revision {
 }
 
 pub fn Revision.relabeled(self, index: Size, region: Label, code: Code) -> Revision {
+  require index < @gene.labels.size
+
+  spec verdict = effect.of_relabeling(@gene.labels[index], region, @gene.letters, code)
+  claim succeeds == region.fits(@gene.letters.size)
+  claim if succeeds {
+    result.gene.letters == @gene.letters
+      and result.gene.labels == @gene.labels.with_item_at(index, result.gene.labels[index])
+      and result.gene.labels[index].pieces == region.pieces
+      and lists_one_more_as(self, result, verdict)
+  }
+
+  // A recorded translation stays only with the protein that it recorded.
+  claim if succeeds {
+    result.gene.labels[index].details.value
+      == if effect.code_alike(@gene.labels[index], region, @gene.letters, code) {
+        region.details.value
+      } else {
+        region.details.without("translation")
+      }
+  }
+
   earlier = @gene.labels[index]
   var next = copy @gene
   next.remove_label(index)

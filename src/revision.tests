@@ -1,5 +1,5 @@
 import ./label { Details, Qualifier }
-import ./samples { opsin, replacing }
+import ./samples { AnyRegion, opsin, replacing }
 
 fn listed(change: Edit) -> Text {
   line = Revision { gene: opsin() }.edited(change, genetic_code.standard()).edits[0]
@@ -35,7 +35,7 @@ test "a recorded translation is dropped only when its protein changes" {
   expect cut.gene.labels[0].details.get("translation") is none
 }
 
-fn effect_of_moving(place: Str) -> effect.Effect {
+fn effect_of_moving(place: Str) -> Effect {
   moved = samples.region("CDS", "opsin", place)
   Revision { gene: opsin() }.relabeled(0, moved, genetic_code.standard()).edits[0].effect
 }
@@ -45,6 +45,42 @@ test "moving a coding region's edges is an edit too" {
   expect effect_of_moving(each("6..9,16..23", "3..9,16..22", "complement(3..9,16..23)"))
     == :changes_protein
   expect effect_of_moving(each("3..10,16..23", "4..9,16..24")) == :shifts_reading
+}
+
+test "a changed label keeps its translation only if it keeps its protein" {
+  (kind, place, verdict) = each(
+    ("CDS", "3..9,16..24", Effect.harmless),
+    ("CDS", "6..9,16..23", Effect.changes_protein),
+    ("CDS", "3..10,16..23", Effect.shifts_reading),
+    ("exon", "3..9,16..23", Effect.changes_protein),
+  )
+  noted = samples.noted(samples.region(kind, "opsin", place), "note", `"red"`)
+  recorded = samples.noted(noted, "translation", `"MAWK"`)
+  after = Revision { gene: opsin() }.relabeled(0, recorded, genetic_code.standard())
+  expect after.edits[0].effect == verdict
+  expect after.gene.labels == [if verdict is :harmless { recorded } else { noted }]
+}
+
+test "a changed label shifts the reading if a letter gets another place in its triplet" (
+  one: AnyRegion,
+  other: AnyRegion,
+) {
+  code = genetic_code.standard()
+  (was, now) = (one.to_label(), other.to_label())
+  before = samples.gene_with("ATGGCTTGTAAAGGGAAATAACCGTCATCG", [was])
+  var is_shifted = false
+  for i, letter in samples.reading_order(was) {
+    for j, twin in samples.reading_order(now) {
+      if letter == twin
+          and (i - one.codon_start).floor_mod(3) != (j - other.codon_start).floor_mod(3) {
+        is_shifted = true
+      }
+    }
+  }
+
+  is_same = was.protein(before.letters, code) == now.protein(before.letters, code)
+  expect Revision { gene: before }.relabeled(0, now, code).edits[0].effect
+    == if is_same { :harmless } else if is_shifted { :shifts_reading } else { :changes_protein }
 }
 
 test "adding or removing a label matters only if it codes" {

@@ -3,7 +3,7 @@ import ./dna
 import ./gene { Gene }
 import ./label { Details, Label, Qualifier }
 import ./location
-import ./piece { Edit }
+import ./piece { Edit, Piece, Strand }
 
 pub fn region(kind: Str, name: Str, place: Str) -> Label {
   found = location.parse(place) else panic("the test's location is invalid")
@@ -24,4 +24,36 @@ pub fn opsin() -> Gene {
 
 pub fn replacing(start: Size, end: Size, letters: Str) -> Edit {
   Edit { start, end, letters: dna.parse(letters) }
+}
+
+// Returns the label with one more qualifier, whose value is as a file would write it.
+pub fn noted(plain: Label, key: Str, value: Str) -> Label {
+  var details = copy plain.details.value
+  details.qualifiers.push(Qualifier { key, value })
+  Label { pieces: plain.pieces, details: Frozen.of(details) }
+}
+
+// Any coding region within 30 letters. Its pieces may overlap, and be in any order on any strand.
+pub data AnyRegion { first: AnyPiece, rest: [AnyPiece?; 3], codon_start: CodonStart }
+pub data AnyPiece { start: Position, size: PieceSize, strand: Strand }
+pub type Position = Int where 0 <= it < 30
+pub type PieceSize = Int where 1 <= it <= 15
+pub type CodonStart = Int where 1 <= it <= 3
+
+pub fn AnyRegion.to_label(self) -> Label {
+  pieces = ([@first] + @rest.filter_map(part => part)).map(part => Piece {
+    start: part.start,
+    end: min(part.start + part.size, 30),
+    strand: part.strand,
+  })
+
+  noted(Label { ..region("CDS", "any", "1"), pieces }, "codon_start", "{@codon_start}")
+}
+
+// A slow model of reading: each letter's position and strand, in the order that they're read.
+pub fn reading_order(read: Label) -> List<(Size, Strand)> {
+  read.pieces.flat_map(part => {
+    forward = List.filled_by(part.end - part.start, i => (Size(part.start + i), part.strand))
+    if part.strand is :top { forward } else { forward.reversed() }
+  })
 }
