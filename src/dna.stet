@@ -39,6 +39,7 @@ pub table complement(base: Base) -> Base {
 }
 
 claim every base: Base { complement(complement(base)) == base }
+claim complement(:a) == :t and complement(:c) == :g
 
 // Returns the opposite strand, in its own reading direction.
 pub fn opposite(letters: [Base]) -> List<Base> {

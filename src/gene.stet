@@ -68,6 +68,11 @@ pub proof fn labels_stay_on_their_letters(before: Gene, change: Edit, after: Gen
 // Makes the opposite strand the top one.
 pub fn Gene.flipped(self) -> Gene {
   claim result.letters == dna.opposite(@letters)
+  claim result.labels.size == @labels.size
+  claim every i, region in @labels {
+    result.labels[i].details == region.details
+      and result.labels[i].pieces == region.pieces.map(part => part.flipped(@letters.size))
+  }
 
   Gene {
     letters: dna.opposite(@letters),

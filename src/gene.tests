@@ -1,3 +1,6 @@
+import ./location
+import ./samples
+
 type Position = Int where 0 <= it <= 12
 
 fn region_at(start: Size, end: Size) -> Label {
@@ -48,4 +51,13 @@ test "a flip moves a label to the other strand and the other end" {
   turned = labeled(0, 4).flipped()
   expect dna.spell(turned.letters) == "GGACTTGCAACGT"
   expect turned.labels[0].pieces == [Piece { start: 9, end: 13, strand: :bottom }]
+}
+
+fn place_in(placed: Gene) -> Text { location.format(placed.labels[0].pieces) }
+
+test "an open end stays with its letter through a flip and through edits" {
+  open = samples.gene_with("A".repeat(30), [samples.region("5'UTR", "leader", "<1..12")])
+  expect place_in(open.flipped()) == "complement(19..>30)"
+  expect place_in(open.edited(samples.replacing(0, 0, "CC"))) == "<3..14"
+  expect place_in(open.flipped().edited(samples.replacing(20, 25, ""))) == "complement(19..>25)"
 }

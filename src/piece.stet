@@ -46,9 +46,23 @@ pub fn Piece.read(self, sequence: [Base]) -> List<Base> {
   }
 }
 
+spec fn begins_open(part: Piece) -> Bool {
+  if part.strand is :top { part.is_open_left } else { part.is_open_right }
+}
+
+spec fn ends_open(part: Piece) -> Bool {
+  if part.strand is :top { part.is_open_right } else { part.is_open_left }
+}
+
 // Returns where the piece is once a sequence of `length` letters has been flipped.
 pub fn Piece.flipped(self, length: Size) -> Piece {
   require @end <= length
+
+  claim result.start == length - @end and result.end == length - @start
+  claim result.strand != @strand
+
+  // A feature whose beginning or ending wasn't known is still open there, and nowhere else.
+  claim begins_open(result) == begins_open(self) and ends_open(result) == ends_open(self)
 
   Piece {
     start: length - @end,
@@ -62,11 +76,39 @@ pub fn Piece.flipped(self, length: Size) -> Piece {
 // Returns where the piece is after an edit, or none if nothing is left of it. Where a replacement
 // crosses the piece's edge, the new letters take the old ones' places from the left.
 pub fn Piece.after(self, change: Edit) -> Piece? {
+  spec growth = change.letters.size - (change.end - change.start)
+  claim if result is some(moved) {
+    moved.strand == @strand
+      and moved.is_open_left == @is_open_left
+      and moved.is_open_right == @is_open_right
+  }
+
+  // A letter that the edit leaves alone is in the piece if it was before, and only then.
+  claim every at in 0..change.start { covers(result, at) == covers(self, at) }
+  claim every at: Size {
+    if at >= change.end { covers(result, at + growth) == covers(self, at) }
+  }
+
+  // An inserted letter joins the piece only between two of its letters. Any other new letter
+  // takes an old one's place from the left, and those that are left over go with the last.
+  claim every i in 0..change.letters.size {
+    covers(result, change.start + i)
+      == if change.start == change.end {
+        @start < change.start < @end
+      } else {
+        covers(self, min(change.start + i, change.end - 1))
+      }
+  }
+
   if @end <= change.start { return self }
 
   start = moved_edge(@start, change)
   end = moved_edge(@end, change)
   if start < end { Piece { ..self, start, end } } else { none }
+}
+
+spec fn covers(part: Piece?, at: Int) -> Bool {
+  part is some(found) and found.start <= at < found.end
 }
 
 fn moved_edge(edge: Size, change: Edit) -> Size {
