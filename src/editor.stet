@@ -44,6 +44,10 @@ pub type Editor {
       and @anchor is none
       and (if typing.overwrites { typing.change.end == @cursor })
   }
+  claim if @typing is some(typing) and @version != typing.before.version {
+    typing.change.end <= typing.before.revision.gene.letters.size
+      and @revision.value == typing.before.revision.edited(typing.change, @code.value)
+  }
   // A call makes at most one listed edit, and keeps what came before it for undo. Only a key that
   // carries on with the last edit may make that one afresh, or take it back.
   claim every pub method except [undo, redo] {
@@ -190,6 +194,8 @@ pub fn Editor.delete_forward(edit self) {
 
 // The cursor stays on its letter, and a selection stays on its letters.
 pub fn Editor.flip(edit self) {
+  claim @revision.value == (old @revision).flipped()
+
   @commit(@revision.flipped())
   if @has_selection() {
     @anchor = @anchor.map(anchor => Size(@length() - anchor))
@@ -200,16 +206,26 @@ pub fn Editor.flip(edit self) {
 }
 
 pub fn Editor.add_label(edit self, region: Label) {
+  claim if succeeds {
+    @revision.value == (old @revision).with_label(region, @code.value)
+  }
+
   @commit(@revision.with_label(region, @code.value))
 }
 
 pub fn Editor.replace_label(edit self, index: Size, region: Label) {
+  claim if succeeds and region != (old @revision).gene.labels[index] {
+    @revision.value == (old @revision).relabeled(index, region, @code.value)
+  }
+
   if region != @revision.gene.labels[index] {
     @commit(@revision.relabeled(index, region, @code.value))
   }
 }
 
 pub fn Editor.remove_label(edit self, index: Size) {
+  claim @revision.value == (old @revision).without_label(index, @code.value)
+
   @commit(@revision.without_label(index, @code.value))
 }
 

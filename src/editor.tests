@@ -103,8 +103,15 @@ fn Editor.follow(edit self, step: Step) {
   }
 }
 
-test "the letters are those that a plain text editor would have" (steps: List<Step>) {
-  var editor = opened_at(0), letters = copy editor.revision.gene.letters
+// Each letter begins with a label of its own, which `tags` follows until that letter is edited.
+test "the letters are a plain text editor's, and those not edited keep their labels" (
+  steps: List<Step>,
+) {
+  var letters = copy samples.opsin().letters
+  own = List.filled_by(letters.size, at => samples.region("exon", "{at}", "{at + 1}"))
+  var tags: List<Label?> = own.map(region => some(region))
+  var editor =
+    Editor.new(Revision { gene: samples.gene_with(dna.spell(letters), own) }, standard_code)
   var cursor = 0, anchor = 0, overwrites = false, overwritten = List<Base>()
   for step in steps {
     editor.follow(step)
@@ -133,9 +140,11 @@ test "the letters are those that a plain text editor would have" (steps: List<St
       }
 
       letters.remove_range(start, end)
+      tags.remove_range(start, end)
       cursor = start
       if step is :letter(base) {
         letters.insert(cursor, base)
+        tags.insert(cursor, none)
         cursor += 1
       }
 
@@ -143,6 +152,14 @@ test "the letters are those that a plain text editor would have" (steps: List<St
     }
 
     expect editor.revision.gene.letters == letters and editor.cursor == cursor
+    for at, tag in tags {
+      if tag is some(region) {
+        expect editor.revision.gene.labels.has(Label {
+          ..region,
+          pieces: [piece.Piece { start: at, end: at + 1 }],
+        })
+      }
+    }
   }
 }
 
