@@ -73,9 +73,18 @@ pub fn Label.end(self) -> Size {
   @pieces.max_by(part => part.end)?.end else panic("a label is empty")
 }
 
+pub spec fn size_before(pieces: [Piece], index: Int) -> Int {
+  pieces[..min(max(index, 0), pieces.size)].sum(part => part.end - part.start)
+}
+
 // Pairs each piece with the number of letters that are read before it, from the first whole
 // triplet.
 pub fn Label.pieces_with_offsets(self) -> List<(Piece, Int)> {
+  claim result.size == @pieces.size
+  claim every i, part in @pieces {
+    result[i].0 == part and result[i].1 == size_before(@pieces, i) - @details.skipped_letters()
+  }
+
   var pairs = List<(Piece, Int)>(), offset = 0 - @details.skipped_letters()
   for part in @pieces {
     pairs.push((part, offset))
@@ -94,6 +103,34 @@ pub fn Label.read(self, sequence: [Base]) -> List<Base> {
   require @fits(sequence.size)
 
   @pieces.flat_map(part => part.read(sequence))
+}
+
+// Counting a letter's place by its piece's offset, as the screen does, finds that letter among
+// those that the protein is read from.
+pub proof fn offsets_find_their_letters(region: Label, sequence: [Base], index: Size, at: Size) {
+  require region.fits(sequence.size), index < region.pieces.size
+  require region.pieces[index].start <= at < region.pieces[index].end
+
+  spec part = region.pieces[index]
+  claim region.read(sequence)[size_before(region.pieces, index) + part.letters_before(at)]
+    == if part.strand is :top { sequence[at] } else { dna.complement(sequence[at]) }
+
+  spec earlier = region.pieces[..index]
+  flat_map_join(earlier, region.pieces[index..], other => other.read(sequence))
+  flat_map_join([part], region.pieces[index + 1..], other => other.read(sequence))
+  prove region.pieces == earlier + region.pieces[index..]
+  prove region.pieces[index..] == [part] + region.pieces[index + 1..]
+  prove earlier.flat_map(other => other.read(sequence)).size
+      == size_before(region.pieces, index) by {
+    reads_its_size(earlier, sequence)
+  }
+}
+
+proof fn reads_its_size(pieces: [Piece], sequence: [Base]) {
+  require every part in pieces { part.end <= sequence.size }
+
+  claim pieces.flat_map(part => part.read(sequence)).size
+    == pieces.sum(part => part.end - part.start)
 }
 
 pub fn Label.protein(self, sequence: [Base], code: Code) -> List<Residue> {

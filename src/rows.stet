@@ -27,6 +27,13 @@ pub fn letters_per_row(columns: Size) -> Size {
 }
 
 pub fn Row.strand_lines(self, letters: [Base], selection: (Size, Size)) -> List<Line> {
+  claim result.size == 2 and result[0].size == result[1].size
+  claim result[0].size == 1 + max(min(@end, letters.size) - @start, 0)
+  claim every at in @start..min(@end, letters.size) {
+    result[0][1 + at - @start].text == "{letters[at].letter}"
+      and result[1][1 + at - @start].text == "{dna.complement(letters[at]).letter}"
+  }
+
   var top = begin_line("{@start + 1}", Style { bold: true }), bottom = begin_line("", muted)
   for at in @start..min(@end, letters.size) {
     style = Style {
@@ -79,26 +86,67 @@ fn Row.bar_line(self, region: Label, style: Style) -> Line {
   begin_line(region.details.title(), style) + cells
 }
 
+// What goes under the letter at this position, given a region's first `count` pieces. Where pieces
+// overlap, the later one is shown.
+spec fn mark_under(at: Int, region: Label, count: Int, protein: [Residue]) -> Char {
+  if not 0 < count <= region.pieces.size { return ' ' }
+  part = region.pieces[count - 1]
+  if not part.start <= at < part.end { return mark_under(at, region, count - 1, protein) }
+
+  along = if part.strand is :top { at - part.start } else { part.end - 1 - at }
+  read = label.size_before(region.pieces, count - 1) + along - region.details.skipped_letters()
+  if not 0 <= read < 3 * protein.size { return '.' }
+  if read % 3 == 1 { return protein[read / 3].letter() }
+  if part.strand is :top {
+    if read % 3 == 0 { '[' } else { ']' }
+  } else {
+    if read % 3 == 0 { ']' } else { '[' }
+  }
+}
+
 // Draws each triplet as [M], a mark under each of its letters, even when a gap comes between them.
 // The margin has the number of the leftmost amino acid.
 fn Row.protein_line(self, region: Label, protein: [Residue]) -> Line {
+  claim result.size == 1 + @end - @start
+  claim every at in @start..@end {
+    result[1 + at - @start].text == "{mark_under(at, region, region.pieces.size, protein)}"
+  }
+
   first_stop = protein.find(:stop) else protein.size
-  var cells = @blank_cells(), leftmost = @end, number = ""
-  for (part, offset) in region.pieces_with_offsets() {
+  var cells = @blank_cells(), numbers = List.filled(cells.size, 0)
+  for done, (part, offset) in region.pieces_with_offsets() {
+    invariant cells.size == @end - @start
+    invariant every other in @start..@end {
+      cells[other - @start].text == "{mark_under(other, region, done, protein)}"
+    }
+
     for at in max(part.start, @start)..min(part.end, @end) {
+      invariant cells.size == @end - @start
+      invariant every other in @start..@end {
+        cells[other - @start].text
+          == "{mark_under(other, region, if other < at { done + 1 } else { done }, protein)}"
+      }
+
       read = offset + part.letters_before(at)
       if not 0 <= read < 3 * protein.size {
         cells[at - @start] = cell('.', muted)
+        numbers[at - @start] = 0
         continue
       }
 
       index = read / 3
       cells[at - @start] = triplet_cell(protein[index], read % 3, part, index > first_stop)
-      if at < leftmost { (leftmost, number) = (at, "{index + 1}") }
+      numbers[at - @start] = index + 1
     }
   }
 
-  begin_line(number, muted) + cells
+  title = if numbers.first_where(number => number > 0) is some(leftmost) {
+    "{leftmost}"
+  } else {
+    ""
+  }
+
+  begin_line(title, muted) + cells
 }
 
 fn triplet_cell(residue: Residue, place: Int, part: Piece, is_past_stop: Bool) -> Run {
