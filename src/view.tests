@@ -4,9 +4,12 @@ import ./genbank { Header, Record }
 import ./gene { Gene }
 import ./genetic_code
 import ./revision { Revision }
+import ./rows { Row }
 import ./samples { opsin }
 import ./storage
 
+const left = "\x1b[D"
+const up = "\x1b[A"
 const right = "\x1b[C"
 const down = "\x1b[B"
 const shift_right = "\x1b[1;2C"
@@ -14,9 +17,14 @@ const ctrl_end = "\x1b[1;5F"
 const page_down = "\x1b[6~"
 const delete = "\x1b[3~"
 const home = "\x1b[H"
+const end = "\x1b[F"
+const shift_end = "\x1b[1;2F"
+const ctrl_home = "\x1b[1;5H"
+const page_up = "\x1b[5~"
 const escape = "\x1b"
 const ctrl_e = "\x05"
 const ctrl_g = "\x07"
+const ctrl_h = "\x08"
 const ctrl_l = "\x0c"
 const ctrl_n = "\x0e"
 const ctrl_u = "\x15"
@@ -108,9 +116,29 @@ test "at any size, the terminal's cursor is on the editor's letter" (
   }
 }
 
+test "each key that moves the cursor goes where the help says" {
+  (key, cursor) = each(
+    (left, 129),
+    (right, 131),
+    (up, 70),
+    (down, 190),
+    (home, 120),
+    (end, 179),
+    (shift_end, 180),
+    (ctrl_home, 0),
+    (ctrl_end, 1000),
+    (page_down, 490),
+    (page_down + page_down + page_up, 490),
+  )
+  var screen = opened(Gene.new(dna.parse("ACGT".repeat(250))))
+  _ = screen.press(ctrl_g + "131\r")
+  _ = screen.press(key)
+  expect screen.app.editor.cursor == cursor
+}
+
 test "Delete and Backspace remove a letter each" {
   var screen = opened(opsin())
-  expect screen.press(right + delete + "\x7f").contains("1 ATGGCT")
+  expect screen.press(right + delete + each("\x7f", ctrl_h)).contains("1 ATGGCT")
 }
 
 test "each edit is listed with its effect as it's made" {
@@ -208,4 +236,69 @@ test "after any keys, what would be saved reads back" (choices: List<u8>) {
   var screen = opened(opsin(), (50, 14))
   for choice in choices { _ = screen.press(any_keys[choice % any_keys.size]) }
   expect genbank.parse(screen.app.contents()).revision == screen.app.editor.revision.value
+}
+
+const editing_keys: List<Text> = [
+  "a",
+  "g",
+  "\t",
+  "\x7f",
+  delete,
+  left,
+  right,
+  up,
+  down,
+  shift_right,
+  ctrl_end,
+  page_up,
+  page_down,
+  ctrl_r,
+  ctrl_z,
+  ctrl_y,
+]
+
+fn long_gene() -> Gene {
+  samples.gene_with("ATGTAACTTAGCTGATTACCGGTCATAGCC".repeat(5), [
+    samples.noted(samples.region("CDS", "one", "<3..41,75..140"), "codon_start", "2"),
+    samples.region("primer_bind", "probe", "38..52"),
+    samples.noted(samples.region("CDS", "two", "complement(20..64,90..>111)"), "codon_start", "3"),
+  ])
+}
+
+// The text of the rows from this one on, each with a blank line after it.
+fn rows_from(first: Size, width: Size, shown: Gene) -> List<Text> {
+  var lines = List<Text>()
+  for start in first..=shown.letters.size by width {
+    row = Row { start, end: start + width }
+    for line in row.strand_lines(shown.letters, (0, 0)) + row.label_lines(shown, standard_code) {
+      lines.push(line.map(run => run.text).join("").trim_end())
+    }
+
+    lines.push("")
+  }
+
+  lines
+}
+
+test "after each key, the screen has the gene's rows in order, and all of the cursor's" (
+  choices: List<u8>,
+  is_wide: Bool,
+) {
+  (columns, width) = if is_wide { (80, 60) } else { (40, 20) }
+  height = 14
+  var screen = opened(long_gene(), (columns, height + 6))
+  for choice in choices.first_items(30) {
+    lines = screen.press(editing_keys[choice % editing_keys.size]).lines()
+    body = lines[1..=height].map(line => Text(line.trim_end()))
+    top = (body[0].words().first()?.to_int() else panic("a row has no number")) - 1
+    expected = rows_from(top, width, screen.gene()) + List.filled(height, "")
+    expect top % width == 0 and body == expected[..height]
+
+    cursor = screen.app.editor.cursor
+    own_row = cursor - cursor % width
+    (x, y) = screen.frame().cursor else panic("there's no cursor")
+    expect x == rows.margin + cursor % width and lines[y].words().first() == "{own_row + 1}"
+    own_size = rows_from(own_row, width, screen.gene()).find("") else panic("a row has no end")
+    expect y - 1 + own_size <= height
+  }
 }
