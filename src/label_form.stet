@@ -32,6 +32,20 @@ pub fn for_label(index: Size, region: Label) -> LabelForm {
 
 // Whatever the form doesn't show is kept from the original.
 pub fn LabelForm.to_label(self) -> Label {
+  claim if succeeds {
+    result.details.without("label").qualifiers == @original.without("label").qualifiers
+      and result.details.skipped_letters() == @original.skipped_letters()
+      and result.is_coding() == @is_coding
+      and (if @is_coding == (@original.kind == label.coding_kind) {
+        result.details.kind == @original.kind
+      })
+  }
+
+  claim succeeds == (not @name.is_blank() and location.parse(@place) is not none)
+  claim if succeeds and location.parse(@place) is some(typed) {
+    result.pieces == typed.pieces and result.details.is_joined == typed.is_joined
+  }
+
   if @name.is_blank() { fail Problem.no_name }
   found = location.parse(@place) else fail Problem.bad_place
 

@@ -203,6 +203,19 @@ test "a label can be visited, changed and removed from the list" {
   expect screen.gene() == opsin()
 }
 
+test "renaming a coding region is harmless, and keeps its reading and its translation" {
+  coding =
+    samples.noted(samples.noted(opsin().labels[0], "codon_start", "2"), "translation", `"WLGN"`)
+  other = samples.region("exon", "first", "1..9")
+  var screen = opened(samples.gene_with(dna.spell(opsin().letters), [other, coding]))
+  shown = screen.press(ctrl_l + down + "e" + ctrl_u + "red\r")
+  expect shown.contains(".[W][L]      [G][N]..") and shown.contains("1  harmless")
+
+  [first, renamed] = screen.gene().labels else panic("a label was lost")
+  expect first == other and renamed.details.name() == "red"
+  expect renamed.details.without("label") == coding.details.without("label")
+}
+
 const any_keys: List<Text> = [
   "a",
   "n",
