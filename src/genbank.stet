@@ -18,6 +18,8 @@ pub data Header {
   // The lines above the features, and those below them.
   opening: List<Text> = [],
   closing: List<Text> = [],
+  // What follows the word ORIGIN, which may say where on a chromosome the letters begin.
+  origin: Text = "",
 }
 
 pub data Record { header: Header, revision: Revision }

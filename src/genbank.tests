@@ -2,6 +2,8 @@ import ./genetic_code
 import ./samples
 
 const example: Str = embed "../examples/opsin.gb"
+const database: Str = embed "../test/database.gb"
+const base_count = "BASE COUNT       39 a     51 c     55 g     44 t      1 others\n"
 
 fn problem_with(from: Str, to: Str) -> Text {
   _ = parse(example.replace(from, to)) catch e { return "{e}" }
@@ -37,13 +39,57 @@ test "a damaged file is refused, with its line" {
     == "line 11: the location 95^96 isn't made of this sequence's letters"
   expect problem_with("start=1", "start=4") == "line 6: codon_start has to be 1, 2 or 3"
   expect problem_with(`site"`, "site") == "line 13: a quote above this isn't closed"
+  expect problem_with(`R1"`, "R1") == "line 15: a quote above this isn't closed"
+  expect problem_with("5'UTR ", "      ") == "line 5: this belongs to no feature"
+  expect problem_with("=1\n", "\n{" ".repeat(21)}1\n") == "line 9: this belongs to no qualifier"
+  expect problem_with("     primer", "{base_count}     primer")
+    == "line 14: this belongs to no feature"
 }
 
 fn reads_back(record: Record) -> Bool { parse(format(record.header, record.revision)) == record }
 
+fn resaved(text: Str) -> Text {
+  record = parse(text)
+  format(record.header, record.revision)
+}
+
 test "a file that wasn't edited is written as it was read" {
-  record = parse(example)
-  expect format(record.header, record.revision) == example
+  text = each(example, database, database.replace("\n\n", "\n{" ".repeat(12)}\n"))
+  expect resaved(text) == text
+}
+
+test "a save drops BASE COUNT, and nothing else" {
+  next = each("FEATURES  ", "CONTIG  ", "ORIGIN  ")
+  expect resaved(database.replace(next, base_count + next)) == database
+}
+
+test "a database's features are understood" {
+  found = parse(database).revision.gene
+  expect found.labels.map(region => region.details.title())
+    == ["source", "LWS gene", "LWS CDS", "variation", "misc_binding"]
+
+  coding = found.labels[2]
+  expect genetic_code.spell(coding.protein(found.letters, genetic_code.standard()))
+    == (coding.details.get("translation") else "").replace(" ", "")
+  expect coding.details.qualifiers.map(qualifier => qualifier.key)
+    == ["gene", "note", "note", "codon_start", "transl_table", "translation"]
+}
+
+test "an edit changes only the lines of the file that it has to" {
+  record = parse(database)
+  edited = record.revision.edited(samples.replacing(180, 190, "ATC"), genetic_code.standard())
+  expected = database
+    .replace(" 190 bp", " 183 bp")
+    .replace(
+      "\nFEATURES",
+      "\nCOMMENT     Edit (shifts reading): ATCGACTTTT to ATC at 181; LWS differs from amino acid 48\nFEATURES",
+    )
+    .replace(" 1..190", " 1..183")
+    .replace(">190", ">183")
+    .replace("{" ".repeat(21)}/translation=\"DSNDGSRPGVPERLVPEMCHLRAISKPSKSPLLLSRPCEILSGV\n", "")
+    .replace("{" ".repeat(21)}GQHRL\"\n", "")
+    .replace("181 atcgactttt", "181 atc")
+  expect format(record.header, edited) == expected
 }
 
 test "a long location is wrapped, and reads back" {
@@ -56,14 +102,28 @@ test "a long location is wrapped, and reads back" {
   expect reads_back(Record { header: Header { name: "long" }, revision: long })
 }
 
-type Step = flip | splice(at: u16, removed: u8, letters: List<Base>)
+type Step =
+  | flip
+  | splice(at: u16, removed: u8, letters: List<Base>)
+  | add_label(samples.AnyRegion)
+  | move_label(index: u8, samples.AnyRegion)
+  | remove_label(index: u8)
 
 test "the letters, labels and edits read back after any edits" (steps: List<Step>) {
-  var record = parse(example)
+  var record = parse(each(example, database))
   code = genetic_code.standard()
   for step in steps {
     length = record.revision.gene.letters.size
+    labels = copy record.revision.gene.labels
     record.revision = match step {
+      :add_label(region) if length >= 30 => record.revision.with_label(region.to_label(), code)
+      :move_label(index, region) if length >= 30 and labels.size > 0 => {
+        moved = Label { ..labels[index % labels.size], pieces: region.to_label().pieces }
+        record.revision.relabeled(index % labels.size, moved, code)
+      }
+      :remove_label(index) if labels.size > 0 =>
+        record.revision.without_label(index % labels.size, code)
+      :add_label(_) | :move_label(_, _) | :remove_label(_) => continue
       :flip => record.revision.flipped()
       :splice(at, removed, letters) => {
         start = at % (length + 1)
@@ -79,7 +139,7 @@ test "the letters, labels and edits read back after any edits" (steps: List<Step
 }
 
 test "a damaged file is refused, or else what was read survives a save" (at: u16, byte: u8?) {
-  var bytes = copy example.bytes
+  var bytes = copy each(example, database).bytes
   if byte is some(other) {
     bytes[at % bytes.size] = other
   } else {
@@ -88,4 +148,21 @@ test "a damaged file is refused, or else what was read survives a save" (at: u16
 
   record = parse(bytes.utf8_lossy()) catch BadFile(_) { return }
   expect reads_back(record)
+}
+
+test "a file with a line out of place is refused, or else a save loses none of its lines" {
+  lines = database.replace("CONTIG", base_count + "CONTIG").lines()
+  for from in 0..lines.size {
+    for to in 0..lines.size {
+      var moved = copy lines
+      moved.insert(to, moved.remove(from))
+      record = parse(moved.join("\n")) catch BadFile(_) { continue }
+      saved = format(record.header, record.revision)
+      expect reads_back(record) and not saved.contains("BASE COUNT")
+      for line in moved {
+        is_letters = line.words().first()?.to_int() is not none
+        expect saved.contains(line.trim()) or is_letters or line.starts_with("BASE COUNT")
+      }
+    }
+  }
 }

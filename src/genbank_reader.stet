@@ -45,12 +45,16 @@ fn Reader.read_line(edit self, line: Str) {
 
   match @section {
     :locus => @read_locus(line)
-    :opening | :closing if line.starts_with("ORIGIN") => @section = :letters
+    :opening | :closing if line.strip_prefix("ORIGIN") is some(origin) => {
+      @header.origin = origin
+      @section = :letters
+    }
+    // BASE COUNT is obsolete, and any edit would make it wrong.
+    :opening | :closing if line.starts_with("BASE COUNT") => {}
     :opening if line.starts_with("FEATURES") => @section = :features
     :opening => @read_opening(line)
     :features => @read_feature(line)
-    // BASE COUNT is obsolete, and any edit would make it wrong.
-    :closing => if not line.starts_with("BASE COUNT") { @header.closing.push(line) }
+    :closing => @read_closing(line)
     :letters if line.trim() == "//" => @section = :ended
     :letters => @letters.append(dna.parse(line) catch e { fail @error("{e}") })
     :ended => fail @error("the file goes on after its first record")
@@ -76,6 +80,15 @@ fn Reader.read_opening(edit self, line: Str) {
   }
 
   @header.opening.push(line)
+}
+
+fn Reader.read_closing(edit self, line: Str) {
+  // Once the BASE COUNT above it was dropped, this would read back as part of the features.
+  if @header.closing.is_empty() and line.starts_with(" ") {
+    fail @error("this belongs to no feature")
+  }
+
+  @header.closing.push(line)
 }
 
 fn Reader.read_feature(edit self, line: Str) {

@@ -14,7 +14,7 @@ pub fn format(header: Header, saved: Revision) -> Text {
   for region in saved.gene.labels { text += format_feature(region) }
   for line in header.closing { text += "{line}\n" }
 
-  text += "ORIGIN\n"
+  text += "ORIGIN{header.origin}\n"
   for index, row in saved.gene.letters.chunks(letters_per_line) {
     text += "{index * letters_per_line + 1}".pad_start(9)
     for group in row.chunks(letters_per_group) { text += " {dna.spell(group).lower_ascii()}" }
