@@ -7,6 +7,7 @@ import server/scenarios {
 import ./genbank
 
 const example: Str = embed "../examples/opsin.gb"
+const database: Str = embed "../test/database.gb"
 const mitochondrial_table: Str = embed "../tables/vertebrate-mitochondrial.txt"
 const quit = "\x11"
 const save = "\x13"
@@ -52,6 +53,12 @@ test "it says why it can't start" with scenarios {
       == "gene-edit: list.txt: milk isn't a triplet of A, C, G and T\n"
     expect run_command("new.gb --from list.txt").stderr
       == "gene-edit: list.txt: 'i' isn't a DNA letter\n"
+    write_file("two.fa", ">a\nATG\n>b\nATG\n")
+    expect run_command("new.gb --from two.fa").stderr
+      == "gene-edit: two.fa: it holds more than one sequence\n"
+    write_file("short.txt", "ATG M")
+    expect run_command("opsin.gb --table short.txt").stderr
+      == "gene-edit: short.txt: AAA is missing\n"
     expect run_command("new.gb --from no.fa").stderr == "gene-edit: no.fa: no such file\n"
     expect run_command("opsin.gb --from list.txt").stderr.contains("only starts a new file")
     expect run_command("").exit_code == 2
@@ -76,6 +83,20 @@ test "a new sequence is saved with its edits, and opens again" with scenarios {
     expect second.wait_for_exit(5s) == 0
     expect (read_file("new.gb") else "").contains("        1 catg\n")
     expect saved_edits("new.gb") == ["inserted ATG at 1", "inserted C at 1"]
+  })
+}
+
+test "a database's record opens with no warning, and a save keeps its other lines" with scenarios {
+  text = database.replace("transl_table=1", each("transl_table=1", "transl_table=11"))
+  with_machine(() => {
+    write_file("lws.gb", text)
+    process = start("lws.gb")
+    press(process, "", ".[D][S][N][D]")
+    press(process, "", "^S save")
+    press(process, "\tt" + save, "Saved.")
+    expect read_file("lws.gb") == text
+      .replace(" 1 cgat", " 1 tgat")
+      .replace("\nFEATURES", "\nCOMMENT     Edit (harmless): C to T at 1\nFEATURES")
   })
 }
 
@@ -141,7 +162,11 @@ test "a supplied table is used, and a file that needs one says so" with scenario
     plain = start("mt.gb")
     press(plain, "", "[M][*][E]")
     press(plain, "", "asks for genetic code 2")
-    press(start("mt.gb --table table.txt"), "", "[M][W][E]")
+    supplied = start("mt.gb --table table.txt")
+    press(supplied, "", "[M][W][E]")
+
+    // TGA and TGG are synonyms only in the table that was supplied.
+    press(supplied, "\x0718\r\tg", "harmless         A to G at 18")
   })
 }
 

@@ -181,6 +181,16 @@ test "the selection can be labeled, with any name, and saved" {
   expect (made.details.name(), made.start(), made.end()) == (name, 1, 4)
 }
 
+test "whatever is pasted as a name, what would be saved reads back" (name: Text) {
+  var screen = opened(opsin())
+  _ = screen.press(
+    ctrl_l + "e" + ctrl_u + pasted(each(name, "a\nb", "a\r//\r", "a\tb ", "\"a\n")) + "\r"
+  )
+  _ = screen.press(escape)
+  _ = screen.press(ctrl_g + "6\rt")
+  expect genbank.parse(screen.app.contents()).revision == screen.app.editor.revision.value
+}
+
 test "a label that's refused stays on the screen, with the reason" {
   (typed, reason) = each(
     ("\t1..3", "needs a name"),
