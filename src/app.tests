@@ -63,6 +63,14 @@ test "an edit that takes the place of a saved one isn't saved" {
   expect not app.is_saved()
 }
 
+test "a save ends an edit, so undo can come back to what was saved" {
+  var app = opened()
+  app.type_char('a')
+  app.save()
+  app.type_char('c')
+  expect app.editor.undo() and app.is_saved() and app.contents() == io.read_text(path)
+}
+
 test "wherever a save fails, what counts as saved is what the file holds" {
   var app = opened()
   before = app.contents()

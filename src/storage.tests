@@ -34,3 +34,20 @@ test "a save never undoes an overwrite that races with it"
     expect io.read_text("gene.gb") == texts[1]
   })
 }
+
+test "a new file's first save is refused if someone else has made that file meanwhile"
+    with Fs, Disk, FileInfo, FileControl = FakeDisk.new() {
+  var file = File.new("gene.gb", none)
+  theirs = each("theirs", "")
+  io.save("gene.gb", theirs)
+  expect file.save("mine") fails ChangedByOthers {}
+  expect io.read_text("gene.gb") == theirs
+}
+
+test "a change by someone else is noticed even if the file's size is the same"
+    with Fs, Disk, FileInfo, FileControl = FakeDisk.new() {
+  var file = File.new("gene.gb", "acgt")
+  io.save("gene.gb", "acgg")
+  expect file.save("mine") fails ChangedByOthers {}
+  expect io.read_text("gene.gb") == "acgg"
+}
