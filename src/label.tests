@@ -30,8 +30,11 @@ test "a region may start partway through a triplet" {
 
 test "a label is named by its qualifiers, or else by its kind" {
   gene = Qualifier { key: "gene", value: `"LWS"` }
+  product = Qualifier { key: "product", value: `"opsin"` }
   own = Qualifier { key: "label", value: "\"the \"\"red\"\"\nopsin\"" }
   expect Details { kind: "exon" }.name() == "exon"
+  expect Details { kind: "exon", qualifiers: [product] }.name() == "opsin"
+  expect Details { kind: "exon", qualifiers: [product, gene] }.name() == "LWS"
   expect Details { kind: "exon", qualifiers: [gene] }.name() == "LWS"
   expect Details { kind: "exon", qualifiers: [gene, own] }.name() == `the "red" opsin`
 }

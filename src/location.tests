@@ -3,6 +3,7 @@ fn rewritten(text: Str) -> Text? {
 }
 
 expect parse("3..9")?.pieces == [Piece { start: 2, end: 9 }]
+expect parse("<3")?.pieces == [Piece { start: 2, end: 3, is_open_left: true }]
 expect rewritten("1..4, 9..13") == "join(1..4,9..13)"
 
 test "the bottom strand reads its pieces from right to left" {

@@ -19,6 +19,21 @@ test "an entry says what was done, and what became of the protein" {
     == "changes protein: removed 25 letters at 1; opsin CDS is gone"
 }
 
+test "an entry has the worst effect, and names each coding region that's affected" {
+  labels = [
+    samples.region("CDS", "a", "1..9"),
+    samples.region("CDS", "b", "6..11"),
+    samples.region("mRNA", "c", "1..3,10..12"),
+    samples.region("CDS", "d", "10..12"),
+  ]
+  line = Revision { gene: samples.gene_with("ATGGCTTGGAAA", labels) }.edited(
+    replacing(3, 6, ""),
+    genetic_code.standard(),
+  ).edits[0]
+  expect line.effect is :shifts_reading
+  expect line.summary == "removed GCT at 4; a loses A at 2; b differs from amino acid 1"
+}
+
 test "a recorded translation is dropped only when its protein changes" {
   var recorded = opsin()
   qualifiers: List<Qualifier> = [Qualifier { key: "translation", value: `"MAWK"` }]

@@ -49,6 +49,21 @@ test "where pieces overlap, a row is numbered by the amino acid that's shown" {
   expect drawn(slipping, 2, 8)[2] == "               2 [A][K]"
 }
 
+test "coding regions that overlap each have their own protein" {
+  labels = [
+    samples.region("CDS", "a", "1..6"),
+    samples.region("exon", "b", "2..3"),
+    samples.region("CDS", "c", "complement(1..6)"),
+  ]
+  expect drawn(samples.gene_with("ATGGCT", labels), 0, 10)[2..] == [
+    "               1 [M][A]",
+    "           a CDS >>>>>>",
+    "               2 [H][S]",
+    "           c CDS <<<<<<",
+    "          b exon  >>",
+  ]
+}
+
 test "spare letters are dotted, long names are cut, and coding regions come first" {
   labels = [
     samples.region("misc_feature", "a name that is far too long", "2..3"),

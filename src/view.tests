@@ -15,6 +15,7 @@ const down = "\x1b[B"
 const shift_right = "\x1b[1;2C"
 const ctrl_end = "\x1b[1;5F"
 const page_down = "\x1b[6~"
+const insert = "\x1b[2~"
 const delete = "\x1b[3~"
 const home = "\x1b[H"
 const end = "\x1b[F"
@@ -85,6 +86,14 @@ test "a paste replaces the selection" {
   var screen = opened(opsin())
   expect screen.press(shift_right.repeat(2)).contains("1..2 of 25")
   expect screen.press(pasted("1 tt\r3 g")).contains("1 TTGATGGCT")
+}
+
+test "the screen shows what's selected, and whether keys overwrite" {
+  var screen = opened(opsin())
+  expect screen.press(right.repeat(2) + shift_right.repeat(3)).lines()[0].contains("insert")
+  highlighted = screen.frame().runs()[1].filter(run => run.style.reverse)
+  expect highlighted.map(run => run.text).join("") == "ATG"
+  expect screen.press(each("\t", insert)).lines()[0].contains("overwrite")
 }
 
 test "the rows scroll to follow the cursor" {
@@ -211,6 +220,18 @@ test "a label can be visited, changed and removed from the list" {
   _ = screen.press(escape)
   _ = screen.press(ctrl_z + ctrl_z)
   expect screen.gene() == opsin()
+}
+
+test "it's the chosen label that's visited or removed" {
+  labels = [
+    samples.region("exon", "a", "1..3"),
+    samples.region("exon", "b", "8..9"),
+    samples.region("exon", "c", "4..5"),
+  ]
+  var screen = opened(samples.gene_with("ATGGCTTGT", labels))
+  expect screen.press(ctrl_l + down + "\r").contains("at 8 of 9")
+  _ = screen.press(ctrl_l + down + delete)
+  expect screen.gene().labels == [labels[0], labels[2]]
 }
 
 test "renaming a coding region is harmless, and keeps its reading and its translation" {
