@@ -116,10 +116,6 @@ pub proof fn offsets_find_their_letters(region: Label, sequence: [Base], index: 
     == if part.strand is :top { sequence[at] } else { dna.complement(sequence[at]) }
 
   spec earlier = region.pieces[..index]
-  flat_map_join(earlier, region.pieces[index..], other => other.read(sequence))
-  flat_map_join([part], region.pieces[index + 1..], other => other.read(sequence))
-  prove region.pieces == earlier + region.pieces[index..]
-  prove region.pieces[index..] == [part] + region.pieces[index + 1..]
   prove earlier.flat_map(other => other.read(sequence)).size
       == size_before(region.pieces, index) by {
     reads_its_size(earlier, sequence)

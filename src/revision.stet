@@ -92,11 +92,9 @@ pub fn Revision.edited(self, change: Edit, code: Code) -> Revision {
 
   var outcome = effect.apply(@gene, change, code)
   spec letters = outcome.after.letters
-  spec verdict = outcome.effect
   proof moved_labels(@gene.labels, change)
   var remarks: List<Text> = [entry.describe_edit(change, @gene.letters)], kept = 0
   for at, region in @gene.labels {
-    invariant outcome.after.letters == letters and outcome.effect == verdict
     invariant outcome.after.labels.size == left.size
     invariant kept == @gene.labels[..at].filter(other => other.after(change).pieces.size > 0).size
     invariant every i, was in left {

@@ -16,8 +16,6 @@ proof fn next_one_left(labels: [Label], change: Edit, at: Int) {
   claim if labels[at].after(change).pieces.size > 0 {
     kept < left.size and left[kept] == labels[at]
   }
-
-  filter_join(labels[..at], labels[at..], region => region.after(change).pieces.size > 0)
 }
 
 proof fn coding_regions_stay(labels: [Label], change: Edit) {
