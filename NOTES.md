@@ -25,9 +25,10 @@
 - U is read as T, and case isn't kept. Digits and white space are skipped. A paste with any other character is refused whole.
 - A triplet with uncertain letters has an amino acid if all that it could be agree. An edit to one that stays unknown changes the protein.
 - A coding region is a CDS feature, and its `/codon_start` is honored. Its first triplet is read like any other. Amino acids after its first stop are dimmed.
+- Where a coding region's pieces overlap, the shared letters are read twice, and the screen shows the later reading.
 - A file whose `/transl_table` isn't the standard code opens with a warning, unless `--table` is given.
-- An edit that changes a protein drops that region's `/translation`, and a save drops BASE COUNT. All other header lines and qualifiers are kept as written, so positions inside them, as in `/transl_except`, aren't used or moved.
-- A file is refused if it has several records, a length that disagrees with its LOCUS line, or a location that's between two letters (`4^5`) or in another record.
+- An edit or a change of label that changes a protein drops that region's `/translation`, and a save drops BASE COUNT. All other qualifiers, and lines above and below the features, including any text after ORIGIN, are kept as written, so positions inside them, as in `/transl_except`, aren't used or moved.
+- A file is refused if it has several records, a length that disagrees with its LOCUS line, a feature below BASE COUNT, or a location that's between two letters (`4^5`) or in another record.
 - A disk that fails at the very end of a save may leave the new file, whole, in place of the old. So after any failed save, quitting asks until a save succeeds.
 - `--from` refuses a FILE that exists.
 - After a hangup or a signal, unsaved work goes to a new file in unsaved-genes/, in the working folder. A kill or a power cut loses it.

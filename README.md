@@ -44,21 +44,45 @@ What you type and delete in one place counts as one edit, until you move the cur
 
 ## What's proved
 
-These hold for every sequence, label, edit and table, whenever the call finishes.
+These hold for every sequence, label, edit and table, whenever the call finishes. Each group ends with where its proof stops.
 
-- An edit changes only the letters that it covers.
-- An edit that's outside all of a label's pieces keeps the label, and leaves each piece on the same letters. No label is ever empty or past the end of the sequence.
-- Flipping twice restores the sequence and every label exactly. Flipping once changes neither the letters that a label reads nor its protein.
-- A protein is the triplets of its region's pieces joined together, so a triplet that spans pieces is read as one.
-- An edit to the letters is judged harmless exactly when every coding region is still there and gives the same protein. It's judged a shift exactly when some region that's still there has a different protein, and gained or lost a number of letters that isn't a multiple of three.
+**Edits and labels**
+- An edit changes only the letters that it covers. Typing, Backspace and Delete change only the selection, or the letters at the cursor.
+- An edit that's outside all of a label's pieces keeps the label, and leaves each piece on the same letters. An edit to a piece's own letters moves its edges as NOTES.md says. No label is ever empty or past the end of the sequence.
+- An edit takes nothing else from a label that's left, apart from its `/translation`, which goes exactly when its protein changes.
+- Flipping twice restores the sequence and every label exactly. Flipping once changes neither the letters that a label reads nor its protein, and a piece that was open at its beginning or its end still is.
+- Adding, changing or removing a label changes no letter and no other label. The form keeps every qualifier but `/label`, and a changed label loses its `/translation` unless it codes for the same protein as before, or neither did nor does code.
+
+Which key does what, which label a dialog acts on, the name that the form gives, and reading a typed place are only tested.
+
+**Proteins and the list of edits**
+- A protein is the triplets of its region's pieces joined together, from its `/codon_start`, so a triplet that spans pieces is read as one.
+- An edit to the letters is listed as harmless exactly when every coding region is still there and gives the same protein. It's listed as a shift exactly when some region that's still there has a different protein, and gained or lost a number of letters that isn't a multiple of three.
+- Adding, changing or removing a label is listed as harmless exactly when it adds, changes or removes no protein.
+
+Reading a table, looking a triplet up in it, finding a qualifier's value, and which uncertain letters pair are only tested. So are an entry's words, and whether a change to a label counts as a shift.
+
+**Undo**
+- Each action lists at most one edit, and only a key that carries on with the last edit can rewrite it. Undo goes back exactly one listed edit, with its letters and labels, and redo brings back what was undone.
+
+Where one run of keys ends and the next edit begins, that a new edit ends redo, and where undo leaves the cursor are only tested.
+
+**The screen**
+- A row has its own letters, with their partners beneath. Its protein line has each amino acid under the middle one of the letters that it's read from, and brackets under the other two. Where pieces overlap, it shows the later one.
+
+Which rows and lines are shown, that they're given the current protein, and the numbers, bars, colors and scrolling are only tested. A row is compared with a slow model, for coding regions of any shape.
+
+**Unsaved work**
+- The editor tells saved work by a version number, and one number never stands for two states of the work, even after an undo.
+- The program quits over unsaved work only at the key X, and overwrites a file unchecked only at the key O. A save makes the work count as saved only by writing it. If the editor is interrupted, it writes unsaved work to a new file, or fails. Nothing else writes a file.
+
+Comparing the version with the saved one, and noticing that someone else has changed the file, are only tested.
 
 ## What's only tested
 
-- Reading a table, looking a triplet up in it, and which letters pair.
-- Where a label's edges go when an edit covers some of its own letters.
-- Turning keys into edits, and undo and redo.
-- Writing an edit's entry in the list, and judging a change to a label.
-- All that's drawn, including which letters an amino acid is drawn under.
-- Reading and saving files, including a failing disk, two editors on one file and a hangup.
+Beyond those edges, nothing is proved about GenBank's format or the disk. The tests cover:
 
-Indexes and arithmetic that the compiler can't prove safe are checked at run time.
+- That a file reads back as it was saved, after any edits and after damage, and that a record with a database's lines ([test/database.gb](test/database.gb)) is written exactly as it was read.
+- A disk that fails at any step of a save, two editors on one file, a hangup, and a gene of 2.5 million letters.
+
+Indexes, arithmetic and a function's requirements are checked at run time where the compiler can't prove them safe.

@@ -44,6 +44,7 @@ pub type Editor {
       and @anchor is none
       and (if typing.overwrites { typing.change.end == @cursor })
   }
+  // It was made by Revision.edited, so that function's claims hold of what the user sees.
   claim if @typing is some(typing) and @version != typing.before.version {
     typing.change.end <= typing.before.revision.gene.letters.size
       and @revision.value == typing.before.revision.edited(typing.change, @code.value)
