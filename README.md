@@ -51,9 +51,9 @@ These hold for every sequence, label, edit and table, whenever the call finishes
 - An edit that's outside all of a label's pieces keeps the label, and leaves each piece on the same letters. An edit to a piece's own letters moves its edges as NOTES.md says. No label is ever empty or past the end of the sequence.
 - An edit takes nothing else from a label that's left, apart from its `/translation`, which goes exactly when its protein changes.
 - Flipping twice restores the sequence and every label exactly. Flipping once changes neither the letters that a label reads nor its protein, and a piece that was open at its beginning or its end still is.
-- Adding, changing or removing a label changes no letter and no other label. The form keeps every qualifier but `/label`, and a changed label loses its `/translation` unless it codes for the same protein as before, or neither did nor does code.
+- Adding, changing or removing a label changes no letter and no other label. The form keeps every qualifier but `/label`, and a changed label loses its `/translation` exactly when the change adds, changes or removes a protein.
 
-Which key does what, which label a dialog acts on, the name that the form gives, and reading a typed place are only tested.
+Which key does what, which letters are selected, which label a dialog acts on, the name that the form gives, and reading a typed place are only tested.
 
 **Proteins and the list of edits**
 - A protein is the triplets of its region's pieces joined together, from its `/codon_start`, so a triplet that spans pieces is read as one.
