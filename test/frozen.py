@@ -22,6 +22,20 @@ def while_idle(keyboard, terminal):
     termios.tcflow(terminal, termios.TCOOFF)
 
 
+def before_a_frame(keyboard, terminal):
+    termios.tcflow(terminal, termios.TCOOFF)
+    os.write(keyboard, b"?")
+
+
+def partway_through_a_frame(keyboard, terminal):
+    # Nothing reads these frames, so the terminal's buffer fills.
+    for _ in range(100):
+        os.write(keyboard, b"\x0e")  # Ctrl-N
+        time.sleep(0.002)
+        os.write(keyboard, b"a\t1\r")
+        time.sleep(0.002)
+
+
 def check(freeze, stop):
     folder = tempfile.mkdtemp(dir=".")
     keyboard, terminal = pty.openpty()
@@ -55,4 +69,6 @@ def check(freeze, stop):
 
 
 signal.alarm(120)
-check(while_idle, signal.SIGTERM)
+for freeze in [while_idle, before_a_frame, partway_through_a_frame]:
+    for stop in [signal.SIGTERM, signal.SIGHUP, signal.SIGINT]:
+        check(freeze, stop)
