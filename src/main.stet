@@ -4,9 +4,11 @@
 import cli
 import io
 import screen_io { ScreenIo }
+import system
 import terminal
 import extra/term_ui as ui
 import ./app { App }
+import ./impatient_screen { ImpatientScreen }
 import ./opening { Failure, Options }
 import ./storage
 import ./view
@@ -24,15 +26,25 @@ const time_to_stop = 5s
 
 // Takes over the terminal, runs the view until it ends, and then puts the terminal back.
 fn run_on_screen(edit app: App) -> ui.Ending {
-  (ending, received) = terminal.full_screen(time_to_stop, screen => with ScreenIo = screen.io() {
-    ui.run(edit app, (edit draft, edit provider) => with ui.View = edit provider {
-      view.show(edit draft)
-    })
+  (ending, received) = terminal.full_screen(time_to_stop, screen => {
+    how = with ScreenIo = screen.io() { run_view(edit app) }
+
+    // This can't wait until the terminal is put back, since a frozen one never is.
+    if how is not :quit { as_cleanup(() => rescue_unsaved(app)) }
+    how
   })
 
   // If a signal stopped the program, it exits by that signal once main has returned.
   if received is some(signal) { Signals.exit_with_signal(signal) }
   ending
+}
+
+fn run_view(edit app: App) -> ui.Ending {
+  with ScreenIo = ImpatientScreen {} {
+    ui.run(edit app, (edit draft, edit provider) => with ui.View = edit provider {
+      view.show(edit draft)
+    })
+  }
 }
 
 // The user hasn't said whether to save, so their file is left alone and the work goes elsewhere.
@@ -55,11 +67,14 @@ fn run(options: Options) -> u8 {
 
   var app = opening.open(options)
   ending = run_on_screen(edit app) catch e {
-    fail Failure { message: "can't use the terminal: {e}" }
+    fail match e {
+      Failure(failure) => failure
+      terminal.NoTerminal(reason) => Failure { message: "can't use the terminal: {reason}" }
+      system.FsError(reason) => Failure { message: "can't use the terminal: {reason}" }
+    }
   }
 
   if ending is :quit { return 0 }
-  rescue_unsaved(app)
   130  // as a shell reports an interruption
 }
 

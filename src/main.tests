@@ -195,3 +195,14 @@ test "after a hangup or a signal, unsaved work is kept in a new file" with scena
     expect saved_edits("unsaved-genes/2.gb") == ["inserted C at 1"]
   })
 }
+
+test "if unsaved work can't be kept after a signal, it says so" with scenarios {
+  with_machine(() => {
+    process = start("opsin.gb")
+    press(process, "a", "unsaved")
+    main_host().edit_disk(disk => { disk.free_bytes = 0 })
+    process.signal(:term)
+    expect process.wait_for_exit(10s) == 143 and read_file("opsin.gb") == example
+    expect screen(process).contains("gene-edit: your unsaved edits couldn't be kept")
+  })
+}
