@@ -311,3 +311,12 @@ test "a paste is apart from the keys on either side of it, and undo returns to w
     == ["harmless: inserted G at 1", "harmless: inserted AA at 2", "harmless: inserted T at 4"]
   expect editor.undo() and editor.undo() and editor.cursor == 1
 }
+
+test "deleting an intron's first letter leaves what was just typed in its exon" {
+  var editor = opened_at(9)
+  editor.delete_backward()
+  editor.type_letters([:t, :g, :g, :g])
+  editor.delete_forward()
+  expect editor.revision.gene.labels == [samples.region("CDS", "opsin", "3..12,18..25")]
+  expect editor.revision.edits.map(line => line.effect) == [:changes_protein, :harmless]
+}
