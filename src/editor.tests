@@ -320,3 +320,38 @@ test "deleting an intron's first letter leaves what was just typed in its exon" 
   expect editor.revision.gene.labels == [samples.region("CDS", "opsin", "3..12,18..25")]
   expect editor.revision.edits.map(line => line.effect) == [:changes_protein, :harmless]
 }
+
+fn Editor.labeled_letters(self) -> List<Bool> {
+  pieces = @revision.gene.labels.flat_map(region => region.pieces)
+  List.filled_by(@length(), at => pieces.any(part => part.start <= at < part.end))
+}
+
+// Tries every run of `depth` keys. Each is judged by what the screen showed just before it.
+fn check_label_stays(before: Editor, depth: Int) {
+  if depth == 0 { return }
+
+  select = Step.move(min(before.cursor + 2, 30), true)
+  for step in [Step.letter(:g), Step.backspace, Step.delete, Step.toggle, select] {
+    var after = copy before
+    after.follow(step)
+    (was, now) = (before.labeled_letters(), after.labeled_letters())
+    following = now.size - after.cursor
+    expect now.last_items(following) == was.last_items(following)
+
+    // What was typed may take the place of a labeled letter that's then deleted.
+    may_join = step is :delete and was.get(before.cursor) == true
+    for at in 0..min(before.selection().0, after.cursor) {
+      expect now[at] == was[at] or (may_join and now[at])
+    }
+
+    check_label_stays(after, depth - 1)
+  }
+}
+
+test "no key takes a label off a letter that it leaves, or puts one on from elsewhere" {
+  first = each(1..=7)
+  site = samples.region("exon", "site", "{first}..{each(first..=7)}")
+  var editor = Editor.new(Revision { gene: samples.gene_with("ACGTGCA", [site]) }, standard_code)
+  editor.move_to(3)
+  check_label_stays(editor, 5)
+}
