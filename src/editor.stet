@@ -184,6 +184,7 @@ pub fn Editor.delete_forward(edit self) {
   spec covered = if start == end { min(end + 1, was.size) } else { end }
   claim @revision.gene.letters == was[..start] + was[covered..]
 
+  if @has_lengthened_a_piece_at_its_end() { @end_typing() }
   var typing = @resume_typing(overwrites: false)
   if not @has_selection() {
     if @cursor == @length() { return }
@@ -263,6 +264,14 @@ pub fn Editor.end_typing(edit self) {
 }
 
 fn Editor.has_selection(self) -> Bool { @anchor is some(anchor) and anchor != @cursor }
+
+// The spare letters of a replacement go with the last letter that it covers. So if this edit went
+// on to cover the next one, they would leave their piece.
+fn Editor.has_lengthened_a_piece_at_its_end(self) -> Bool {
+  @typing is some(typing)
+    and @cursor > typing.change.end
+    and @revision.gene.labels.any(region => region.pieces.any(part => part.end == @cursor))
+}
 
 fn Editor.resume_typing(edit self, overwrites: Bool) -> Typing {
   if @typing?.overwrites != overwrites { @end_typing() }
