@@ -62,6 +62,23 @@ test "moving a coding region's edges is an edit too" {
   expect effect_of_moving(each("3..10,16..23", "4..9,16..24")) == :shifts_reading
 }
 
+test "trimming a coding region's last letters shifts nothing" {
+  expect listed(replacing(21, 25, "")) == "changes protein: removed AACC at 22; opsin loses * at 5"
+}
+
+test "shortening a coding region that reads a letter twice shifts nothing" {
+  slipping = samples.gene_with("ATGCTAAA", [samples.region("CDS", "a", "1..3,3..8")])
+  shorter = samples.region("CDS", "a", "1..3,3..5")
+  expect Revision { gene: slipping }.relabeled(0, shorter, genetic_code.standard()).edits[0].effect
+    == :changes_protein
+}
+
+test "three letters that are taken from a region's two ends shift all of it" {
+  reordered = samples.gene_with("TGGTAAATGGCT", [samples.region("CDS", "a", "7..12,1..6")])
+  after = Revision { gene: reordered }.edited(replacing(5, 8, ""), genetic_code.standard())
+  expect after.edits[0].effect == :shifts_reading
+}
+
 test "a changed label keeps its translation only if it keeps its protein" {
   (kind, place, verdict) = each(
     ("CDS", "3..9,16..24", Effect.harmless),
