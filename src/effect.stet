@@ -3,7 +3,7 @@ import ./dna { Base }
 import ./gene { Gene }
 import ./genetic_code { Code }
 import ./label { Label }
-import ./piece { Edit }
+import ./piece { Edit, Piece }
 
 pub table Effect  | words: Str {
   harmless        | "harmless"
@@ -33,13 +33,37 @@ pub spec fn keeps_protein(
     and region.after(change).protein(after, code) == region.protein(before, code)
 }
 
-// Whether a region that's still there has gained or lost letters that don't make whole triplets.
+spec fn size_after(part: Piece, change: Edit) -> Int {
+  if part.after(change) is some(moved) { moved.end - moved.start } else { 0 }
+}
+
+// How many more of a piece's letters are read before this one, which the edit leaves alone.
+spec fn delay_of(at: Int, part: Piece, change: Edit) -> Int {
+  moved = part.after(change) else return 0
+  now = if at < change.start { at } else { at - change.end + change.start + change.letters.size }
+  if part.strand is :top {
+    (now - moved.start) - (at - part.start)
+  } else {
+    (moved.end - now) - (part.end - at)
+  }
+}
+
+// Whether a letter that the edit leaves alone gets another place in its triplet, when the pieces
+// before its own have gained this many letters.
+spec fn displaces_a_letter(part: Piece, change: Edit, gained: Int) -> Bool {
+  any at in part.start..part.end {
+    (at < change.start or at >= change.end) and (gained + delay_of(at, part, change)) % 3 != 0
+  }
+}
+
+spec fn gained_by(pieces: [Piece], change: Edit) -> Int {
+  pieces.sum(part => size_after(part, change) - (part.end - part.start))
+}
+
 spec fn breaks_triplets(region: Label, change: Edit) -> Bool {
-  left = region.after(change).pieces
-  left.size > 0
-    and (left.sum(part => part.end - part.start) - region.pieces.sum(part => part.end - part.start))
-        % 3
-      != 0
+  any i, part in region.pieces {
+    displaces_a_letter(part, change, gained_by(region.pieces[..i], change))
+  }
 }
 
 pub data Outcome { after: Gene, effect: Effect }

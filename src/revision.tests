@@ -1,6 +1,8 @@
 import ./label { Details, Qualifier }
 import ./samples { AnyRegion, opsin, replacing }
 
+const standard_code = genetic_code.standard()
+
 fn listed(change: Edit) -> Text {
   line = Revision { gene: opsin() }.edited(change, genetic_code.standard()).edits[0]
   "{line.effect.words}: {line.summary}"
@@ -93,6 +95,25 @@ test "a changed label keeps its translation only if it keeps its protein" {
   expect after.gene.labels == [if verdict is :harmless { recorded } else { noted }]
 }
 
+// Where pieces overlap, a letter has a place in more than one triplet.
+fn places_of(letter: (Size, piece.Strand), region: AnyRegion) -> Set<Int> {
+  var places = Set<Int>()
+  for i, read in samples.reading_order(region.to_label()) {
+    if read == letter { places.add((i - region.codon_start).floor_mod(3)) }
+  }
+
+  places
+}
+
+test "ending any coding region sooner never shifts it" (region: AnyRegion) {
+  was = region.to_label()
+  before = Revision { gene: samples.gene_with("ATGGCTTGTAAAGGGAAATAACCGTCATCG", [was]) }
+  for count in 1..was.pieces.size {
+    shorter = Label { ..was, pieces: was.pieces[..count] }
+    expect before.relabeled(0, shorter, standard_code).edits[0].effect is not :shifts_reading
+  }
+}
+
 test "a changed label shifts the reading if a letter gets another place in its triplet" (
   one: AnyRegion,
   other: AnyRegion,
@@ -100,15 +121,10 @@ test "a changed label shifts the reading if a letter gets another place in its t
   code = genetic_code.standard()
   (was, now) = (one.to_label(), other.to_label())
   before = samples.gene_with("ATGGCTTGTAAAGGGAAATAACCGTCATCG", [was])
-  var is_shifted = false
-  for i, letter in samples.reading_order(was) {
-    for j, twin in samples.reading_order(now) {
-      if letter == twin
-          and (i - one.codon_start).floor_mod(3) != (j - other.codon_start).floor_mod(3) {
-        is_shifted = true
-      }
-    }
-  }
+  is_shifted = samples.reading_order(was).any(letter => {
+    (had, has) = (places_of(letter, one), places_of(letter, other))
+    not has.is_empty() and not has.has_any(had)
+  })
 
   is_same = was.protein(before.letters, code) == now.protein(before.letters, code)
   expect Revision { gene: before }.relabeled(0, now, code).edits[0].effect
