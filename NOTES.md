@@ -18,6 +18,7 @@
 ## Other rules
 - Letters that replace some of a piece's letters belong to that piece. Where a replacement crosses an edge, the new letters take the old ones' places from the left.
 - A piece whose letters are all removed goes, and so does a label with no pieces. The edit's entry names the label. Losing a whole coding region changes the protein.
+- Removing a coding region's last letters shifts nothing. Replacing them does if the two counts differ by other than whole triplets, since the new letters aren't lined up with the old.
 - An edit that touches several coding regions is listed with its worst effect. Each edit is judged against the sequence just before it, and its positions are from then.
 - Flips, and adding, changing or removing a label, are listed too. Undo takes an edit off the list, and reaches back to when the file was opened.
 - Saving, pasting, and switching to or from overwriting also end an edit. So does a Delete just past a piece that the edit has lengthened. Keys that put back what was there are no edit.

@@ -57,7 +57,7 @@ Which key does what, which letters are selected, which label a dialog acts on, t
 
 **Proteins and the list of edits**
 - A protein is the triplets of its region's pieces joined together, from its `/codon_start`, so a triplet that spans pieces is read as one.
-- An edit to the letters is listed as harmless exactly when every coding region is still there and gives the same protein. It's listed as a shift exactly when some region that's still there has a different protein, and gained or lost a number of letters that isn't a multiple of three.
+- An edit to the letters is listed as harmless exactly when every coding region is still there and gives the same protein. It's listed as a shift exactly when some region that's still there has a different protein, and either a letter that's left has another place in its triplet, or new letters end at another place than the old ones did.
 - Adding, changing or removing a label is listed as harmless exactly when it adds, changes or removes no protein.
 
 Reading a table, looking a triplet up in it, finding a qualifier's value, and which uncertain letters pair are only tested. So are an entry's words, and whether a change to a label counts as a shift.

@@ -33,6 +33,11 @@ test "only coding letters count toward a shift" {
   expect effect_of(opsin(), change) == :shifts_reading
 }
 
+test "pasting over a whole coding region, with one letter fewer, shifts it" {
+  whole = gene_with("ATG GCT TGG TAA", [samples.region("CDS", "a", "1..12")])
+  expect effect_of(whole, replacing(0, 12, "ATG CT TGG TAA")) == :shifts_reading
+}
+
 test "removing a whole coding region changes its protein" {
   expect effect_of(opsin(), replacing(0, 25, "")) == :changes_protein
 }

@@ -62,8 +62,6 @@ pub fn Details.skipped_letters(self) -> Size {
 
 pub fn Label.is_coding(self) -> Bool { @details.kind == coding_kind }
 
-pub fn Label.size(self) -> Int { @pieces.sum(part => part.end - part.start) }
-
 // The leftmost and rightmost edges, whatever the order of the pieces.
 pub fn Label.start(self) -> Size {
   @pieces.min_by(part => part.start)?.start else panic("a label is empty")
