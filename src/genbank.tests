@@ -166,3 +166,8 @@ test "a file with a line out of place is refused, or else a save loses none of i
     }
   }
 }
+
+test "a qualifier that's indented with tabs doesn't hide the features below it" {
+  expect problem_with("{" ".repeat(21)}/gene", "\t\t     /gene")
+    == "line 7: a line among the features has to begin with spaces"
+}
