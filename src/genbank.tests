@@ -171,3 +171,28 @@ test "a qualifier that's indented with tabs doesn't hide the features below it" 
   expect problem_with("{" ".repeat(21)}/gene", "\t\t     /gene")
     == "line 7: a line among the features has to begin with spaces"
 }
+
+// What's kept as text is neither shown nor moved by an edit.
+test "wherever a line is moved, removed or indented anew, no feature is kept as mere text" {
+  lines = database.lines()
+  of_features = lines.filter(line => line.trim().starts_with("/") or line.bytes.skip(0, " ") == 5)
+  from = each(0..lines.size)
+  var others = copy lines
+  line = others.remove(from)
+
+  var damaged: List<Text> = [others.join("\n")]
+  for to in 0..lines.size {
+    damaged.push((others[..to] + [line] + others[to..]).join("\n"))
+  }
+
+  for indent in ["", "\t", " ", "\u{a0}"] {
+    damaged.push(database.replace("\n{line}\n", "\n{indent}{line.trim()}\n"))
+  }
+
+  for text in damaged {
+    header = parse(text).header catch BadFile(_) { continue }
+    for kept in header.opening + header.closing {
+      expect not of_features.any(own => kept.ends_with(own.trim()))
+    }
+  }
+}
