@@ -24,7 +24,10 @@ pub data Header {
 
 pub data Record { header: Header, revision: Revision }
 
-// A feature's kind starts left of this column, and its location and qualifiers start at it.
+// Where a feature's kind usually starts. Anywhere left of its details will do.
+const kind_column = 5
+
+// Where a feature's location and qualifiers start.
 const detail_column = 21
 
 fn edit_prefix(kind: Effect) -> Text { "COMMENT     Edit ({kind.words}): " }

@@ -43,6 +43,8 @@ test "a damaged file is refused, with its line" {
   expect problem_with("5'UTR ", "      ") == "line 5: this belongs to no feature"
   expect problem_with("=1\n", "\n{" ".repeat(21)}1\n") == "line 9: this belongs to no qualifier"
   expect problem_with("     primer", "{base_count}     primer")
+    == "line 14: this belongs under FEATURES"
+  expect problem_with("     primer", "{base_count}  primer")
     == "line 14: this belongs to no feature"
 }
 

@@ -11,6 +11,12 @@ type Feature { line: Int, kind: Text, place: Text, qualifiers: List<Qualifier> =
 
 type Section = locus | opening | features | closing | letters | ended
 
+// How GenBank's other entries begin. Only one of these can end the features.
+const keywords = [
+  "DEFINITION", "ACCESSION", "VERSION", "DBLINK", "KEYWORDS", "SEGMENT", "SOURCE", "REFERENCE",
+  "COMMENT", "PRIMARY", "BASE COUNT", "CONTIG", "WGS", "TSA", "TLS", "ORIGIN", "//",
+]
+
 type Reader {
   section: Section = :locus,
   line: Int = 1,
@@ -40,6 +46,10 @@ fn Reader.read_line(edit self, line: Str) {
 
   if @section is :features and not line.starts_with(" ") {
     if @is_in_quotes { fail @error("a quote above this isn't closed") }
+    if not keywords.any(keyword => line.starts_with(keyword)) {
+      fail @error("a line among the features has to begin with spaces")
+    }
+
     @section = :closing
   }
 
@@ -52,6 +62,9 @@ fn Reader.read_line(edit self, line: Str) {
     // BASE COUNT is obsolete, and any edit would make it wrong.
     :opening | :closing if line.starts_with("BASE COUNT") => {}
     :opening if line.starts_with("FEATURES") => @section = :features
+    // If this were kept as text, it wouldn't be shown, and an edit wouldn't move it.
+    :opening | :closing if is_laid_out_as_feature(line) =>
+      fail @error("this belongs under FEATURES")
     :opening => @read_opening(line)
     :features => @read_feature(line)
     :closing => @read_closing(line)
@@ -59,6 +72,15 @@ fn Reader.read_line(edit self, line: Str) {
     :letters => @letters.append(dna.parse(line) catch e { fail @error("{e}") })
     :ended => fail @error("the file goes on after its first record")
   }
+}
+
+// Outside the features, a line is indented by at most 3 spaces, or else by 12 as it carries on.
+fn is_laid_out_as_feature(line: Str) -> Bool {
+  indent = line.bytes.skip(0, " ")
+  if indent == detail_column { return line.trim_start().starts_with("/") }
+  indent == kind_column
+    and line.words().list() is [_, place]
+    and place.bytes.any(byte => byte.is_digit())
 }
 
 fn Reader.read_locus(edit self, line: Str) {
