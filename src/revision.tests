@@ -151,3 +151,8 @@ test "an edit to the ends of an intron is pointed out" {
     == [9, 10, 13, 14].has(at)
   expect listed(replacing(at, at, "N")).contains("splice site") == [9, 10, 14, 15].has(at)
 }
+
+test "once an intron has been removed, the letters beside it aren't a splice site" {
+  spliced = Revision { gene: opsin() }.edited(replacing(9, 15, ""), standard_code)
+  expect spliced.edited(replacing(7, 8, "C"), standard_code).edits[1].summary == "T to C at 8"
+}
