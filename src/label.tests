@@ -38,3 +38,30 @@ test "a label is named by its qualifiers, or else by its kind" {
   expect Details { kind: "exon", qualifiers: [gene] }.name() == "LWS"
   expect Details { kind: "exon", qualifiers: [gene, own] }.name() == `the "red" opsin`
 }
+
+test "a region that skips no letter has no splice site, however it's cut into pieces" {
+  // Twelve letters of a circular twenty, cut in two where they pass its end or anywhere else.
+  cut = each(3..12)
+  pieces: List<Piece> = if each(true, false) {
+    [top(20 - cut, 20), top(0, 12 - cut)]
+  } else {
+    [top(4, 4 + cut), top(4 + cut - each(0..=2), 16)]
+  }
+
+  region = Label { pieces, details: Frozen.of(Details { kind: "CDS" }) }
+  for at in 0..20 {
+    change = Edit { start: at, end: at + 1 }
+    expect not region.has_splice_site_at(change)
+    expect not region.flipped(20).has_splice_site_at(change)
+  }
+}
+
+test "an intron of any size has its splice sites among its own letters, on either strand" {
+  (end, is_flipped) = (each(6..12), each(false, true))
+  region = Label { pieces: [top(2, 5), top(end, 15)], details: Frozen.of(Details { kind: "CDS" }) }
+  for at in 0..20 {
+    (shown, start) = if is_flipped { (region.flipped(20), 19 - at) } else { (region, at) }
+    expect shown.has_splice_site_at(Edit { start, end: start + 1 })
+      == (5 <= at < end and not 7 <= at < end - 2)
+  }
+}
