@@ -160,12 +160,25 @@ pub fn Label.after(self, change: Edit) -> Label {
 // Whether an edit disturbs the two letters at either end of a gap between pieces, by which a cell
 // recognizes an intron, or parts them from their piece.
 pub fn Label.has_splice_site_at(self, change: Edit) -> Bool {
-  is_insertion = change.start == change.end
-  @pieces.any(part => {
-    follows = change.start < part.end + 2
-      and (change.end > part.end or (is_insertion and change.end == part.end))
-    precedes = change.end > part.start - 2
-      and (change.start < part.start or (is_insertion and change.start == part.start))
-    (follows and part.end < @end()) or (precedes and part.start > @start())
-  })
+  for index in 1..@pieces.size {
+    (earlier, later) = (@pieces[index - 1], @pieces[index])
+    gap = max(earlier.start, later.start) - min(earlier.end, later.end)
+    if gap < 0 { continue }
+
+    size = min(gap, 2)
+    if disturbs_flank(change, earlier, size, is_on_right: earlier.strand is :top)
+        or disturbs_flank(change, later, size, is_on_right: later.strand is :bottom) {
+      return true
+    }
+  }
+
+  false
+}
+
+// A flank is the `size` letters on one side of a piece.
+fn disturbs_flank(change: Edit, part: Piece, size: Int, is_on_right: Bool) -> Bool {
+  edge = if is_on_right { part.end } else { part.start }
+  (start, end) = if is_on_right { (edge, edge + size) } else { (edge - size, edge) }
+  if change.start == change.end { return change.start == edge or start < change.start < end }
+  max(start, change.start) < min(end, change.end)
 }
