@@ -222,6 +222,13 @@ test "a label can be visited, changed and removed from the list" {
   expect screen.gene() == opsin()
 }
 
+test "a label that's removed from the list can be brought back there" {
+  var screen = opened(opsin())
+  expect screen.press(ctrl_l + delete + ctrl_z).contains("join(3..9,16..23)")
+  expect screen.gene() == opsin()
+  expect screen.press(ctrl_y).contains("There are no labels.")
+}
+
 test "it's the chosen label that's visited or removed" {
   labels = [
     samples.region("exon", "a", "1..3"),
