@@ -12,6 +12,7 @@ const mitochondrial_table: Str = embed "../tables/vertebrate-mitochondrial.txt"
 const quit = "\x11"
 const save = "\x13"
 const undo = "\x1a"
+const leave_screen = "\x1b[?1049l"
 
 fn with_machine(scene: fn()) {
   scenarios.run(main, autostart: false, files: [("opsin.gb", example), ("list.txt", "milk")], scene)
@@ -107,6 +108,36 @@ test "quitting asks first, even when the change is an undo after a save" with sc
     press(process, "a" + save + undo + key, "Your edits aren't saved")
     process.type_text("x")
     expect process.wait_for_exit(5s) == 0
+    expect saved_edits("opsin.gb") == ["inserted A at 1"]
+  })
+}
+
+test "Ctrl-Z never leaves the screen, and undoes only where its result can be seen" with scenarios {
+  (keys, title, undoes) = each(
+    ("\x0c", "Labels", true),
+    ("\x05", "Edits", true),
+    ("\x0ce", "Codes for a protein", false),
+    ("\x07", "Go to position", false),
+    ("?", "Keys", false),
+    (quit, "Your edits aren't saved", false),
+    (save, "has changed the file", false),
+  )
+  with_machine(() => {
+    process = start("opsin.gb")
+    press(process, "a", "unsaved")
+    write_file("opsin.gb", "someone else's work")
+    press(process, keys, title)
+    process.type_text(undo)
+    scenarios.wait(1s)
+    expect not process.terminal_output().contains(leave_screen)
+    expect screen(process).contains(title) and screen(process).contains("unsaved") != undoes
+  })
+}
+
+test "Ctrl-S saves from either list" with scenarios {
+  list = each("\x0c", "\x05")
+  with_machine(() => {
+    press(start("opsin.gb"), "a" + list + save, "Saved.")
     expect saved_edits("opsin.gb") == ["inserted A at 1"]
   })
 }
