@@ -22,6 +22,7 @@
 - An edit that touches several coding regions is listed with its worst effect. Each edit is judged against the sequence just before it, and its positions are from then.
 - Flips, and adding, changing or removing a label, are listed too. Undo takes an edit off the list, and reaches back to when the file was opened.
 - Saving, pasting, and switching to or from overwriting also end an edit. So does a Delete just past a piece that the edit has lengthened. Keys that put back what was there are no edit.
+- Undo, redo and save work in the lists of labels and edits, and in no other dialog. Ctrl-Z never suspends the editor.
 - Backspace straight after overwriting puts the old letter back.
 - U is read as T, and case isn't kept. Digits and white space are skipped. A paste with any other character is refused whole.
 - A triplet with uncertain letters has an amino acid if all that it could be agree. An edit to one that stays unknown changes the protein.

@@ -29,7 +29,7 @@ pub fn handle(edit app: App, event: Event) -> Bool {
     return true
   }
 
-  if app.dialog is not none { return false }
+  if app.dialog is not none { return handle_in_dialog(edit app, event) }
 
   match event {
     :paste(text) => app.paste(text)
@@ -50,6 +50,18 @@ pub fn handle(edit app: App, event: Event) -> Bool {
   }
 
   true
+}
+
+fn handle_in_dialog(edit app: App, event: Event) -> Bool {
+  :key(:char(letter), :ctrl) = event else return false
+
+  // A list follows the gene, but an undo could take away the label that a form is changing.
+  if app.dialog is some(:labels(_) | :edits(_)) and letter is 'z' | 'y' | 's' {
+    return run_command(edit app, letter)
+  }
+
+  // If nothing took Ctrl-Z, it would suspend the program.
+  letter == 'z'
 }
 
 fn run_command(edit app: App, letter: Char) -> Bool {
