@@ -84,3 +84,12 @@ test "wherever a save fails, what counts as saved is what the file holds" {
   expect app.editor.undo()
   expect not app.is_saved() or io.read_text(path) == before
 }
+
+test "work that someone else has since saved over doesn't count as saved, once that's known" {
+  var app = opened()
+  app.type_char('a')
+  app.save()
+  io.save(path, "someone else's work")
+  app.save()
+  expect app.dialog is some(:confirm_overwrite) and not app.is_saved()
+}
