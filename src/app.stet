@@ -53,11 +53,10 @@ pub fn App.is_saved(self) -> Bool { @saved_version == @editor.version }
 pub fn App.contents(self) -> Text { genbank.format(@header, @editor.revision.value) }
 
 pub fn App.save(edit self, overwrites: Bool = false) {
-  // The work comes to count as saved only by being written.
-  claim if @is_saved() and not (old self).is_saved() {
-    (any storage.File.save(_, text) returned _ { text == @contents() })
-      or (any storage.File.overwrite(_, text) returned _ { text == @contents() })
-  }
+  // After a save, the work counts as saved exactly when that save wrote it.
+  claim @is_saved()
+    == ((any storage.File.save(_, text) returned _ { text == @contents() })
+      or (any storage.File.overwrite(_, text) returned _ { text == @contents() }))
 
   @dialog = none
   @editor.end_typing()
