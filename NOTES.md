@@ -31,6 +31,6 @@
 - A file whose `/transl_table` isn't the standard code opens with a warning, unless `--table` is given.
 - An edit or a change of label that changes a protein drops that region's `/translation`, and a save drops BASE COUNT. All other qualifiers, and lines above and below the features, including any text after ORIGIN, are kept as written, so positions inside them, as in `/transl_except`, aren't used or moved.
 - A file is refused if it has several records, a length that disagrees with its LOCUS line, a feature that isn't under FEATURES or isn't indented with spaces, or a location that's between two letters (`4^5`) or in another record.
-- A disk that fails at the very end of a save may leave the new file, whole, in place of the old. So after any failed save, quitting asks until a save succeeds.
+- A disk that fails at the very end of a save may leave the new file, whole, in place of the old. After a save that fails, or finds that something else has changed the file, quitting asks until a save succeeds.
 - `--from` refuses a FILE that exists.
 - After a hangup or a signal, unsaved work goes to a new file in unsaved-genes/, in the working folder. A kill or a power cut loses it.

@@ -74,7 +74,7 @@ Which rows and lines are shown, that they're given the current protein, and the 
 
 **Unsaved work**
 - The editor tells saved work by a version number, and one number never stands for two states of the work, even after an undo.
-- The program quits over unsaved work only at the key X, and overwrites a file unchecked only at the key O. A save makes the work count as saved only by writing it. If the editor is interrupted, it writes unsaved work to a new file, or fails. Nothing else writes a file.
+- The program quits over unsaved work only at the key X, and overwrites a file unchecked only at the key O. After a save, the work counts as saved exactly when that save wrote it. If the editor is interrupted, it writes unsaved work to a new file, or fails. Nothing else writes a file.
 
 Comparing the version with the saved one, and noticing that someone else has changed the file, are only tested.
 

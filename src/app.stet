@@ -63,14 +63,12 @@ pub fn App.save(edit self, overwrites: Bool = false) {
   {
     if overwrites { @file.overwrite(@contents()) } else { @file.save(@contents()) }
   } catch e {
+    // Someone else has replaced the file, or the disk may have failed after this save did. Either
+    // way, it can't be relied on to hold the last version that was saved.
+    @saved_version = none
     match e {
       storage.ChangedByOthers(_) => @dialog = :confirm_overwrite
-      io.Error(reason) => {
-        // A disk can fail after the new file has taken the old one's place, so the file may now
-        // hold either, and undoing back to the last save mustn't count as saved.
-        @saved_version = none
-        @notice = "Not saved: {reason}"
-      }
+      io.Error(reason) => @notice = "Not saved: {reason}"
     }
 
     return
