@@ -353,3 +353,9 @@ test "after each key, the screen has the gene's rows in order, and all of the cu
     expect y - 1 + own_size <= height
   }
 }
+
+test "a label whose pieces aren't joined is listed as it was typed" {
+  var screen = opened(opsin())
+  expect screen.press(ctrl_n + "site\torder(1..2,5)\r").contains("site at order(1..2,5)")
+  expect screen.press(ctrl_l).lines().any(line => line.contains("  order(1..2,5)"))
+}
