@@ -56,7 +56,7 @@ fn parse_position(edit input: Scanner) -> Size? {
   if position >= 1 { Size.of(position) } else { none }
 }
 
-pub fn format(pieces: [Piece], is_joined: Bool = true) -> Text {
+pub fn format(pieces: [Piece], is_joined: Bool) -> Text {
   if pieces.all(part => part.strand is :bottom) {
     return "complement({format_list(pieces.reversed().map(format_range), is_joined)})"
   }
