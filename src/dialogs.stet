@@ -4,7 +4,6 @@ import ./app { App, Dialog }
 import ./edit_list
 import ./keys
 import ./label_form { LabelForm }
-import ./location
 
 part label_dialogs
 

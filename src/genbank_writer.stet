@@ -25,7 +25,7 @@ pub fn format(header: Header, saved: Revision) -> Text {
 }
 
 fn format_feature(region: Label) -> Text {
-  var lines = wrap_location(location.format(region.pieces, region.details.is_joined))
+  var lines = wrap_location(region.place())
   for qualifier in region.details.qualifiers {
     lines += "\n/{qualifier.key}"
     if qualifier.value is some(value) { lines += "={value}" }

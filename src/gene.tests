@@ -1,4 +1,3 @@
-import ./location
 import ./samples
 
 type Position = Int where 0 <= it <= 12
@@ -53,7 +52,7 @@ test "a flip moves a label to the other strand and the other end" {
   expect turned.labels[0].pieces == [Piece { start: 9, end: 13, strand: :bottom }]
 }
 
-fn place_in(placed: Gene) -> Text { location.format(placed.labels[0].pieces) }
+fn place_in(placed: Gene) -> Text { placed.labels[0].place() }
 
 test "an open end stays with its letter through a flip and through edits" {
   open = samples.gene_with("A".repeat(30), [samples.region("5'UTR", "leader", "<1..12")])

@@ -1,6 +1,7 @@
 // A labeled region, which may come in several pieces and may code for a protein.
 import ./dna { Base }
 import ./genetic_code { Code, Residue }
+import ./location
 import ./piece { Edit, Piece }
 
 pub const coding_kind = "CDS"
@@ -61,6 +62,8 @@ pub fn Details.skipped_letters(self) -> Size {
 }
 
 pub fn Label.is_coding(self) -> Bool { @details.kind == coding_kind }
+
+pub fn Label.place(self) -> Text { location.format(@pieces, @details.is_joined) }
 
 // The leftmost and rightmost edges, whatever the order of the pieces.
 pub fn Label.start(self) -> Size {

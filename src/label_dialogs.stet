@@ -11,9 +11,7 @@ fn labels(edit app: App, earlier_selection: Size) {
     }
 
     selected = ui.list("labels", regions.size, earlier_selection, index => {
-      ui.label(
-        "{regions[index].details.title().pad_end(24)} {location.format(regions[index].pieces)}"
-      )
+      ui.label("{regions[index].details.title().pad_end(24)} {regions[index].place()}")
     })
 
     app.dialog = :labels(selected)

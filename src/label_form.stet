@@ -25,7 +25,7 @@ pub fn for_label(index: Size, region: Label) -> LabelForm {
     index,
     original: region.details.value,
     name: region.details.name(),
-    place: location.format(region.pieces, region.details.is_joined),
+    place: region.place(),
     is_coding: region.is_coding(),
   }
 }

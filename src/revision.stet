@@ -5,7 +5,6 @@ import ./entry { Entry }
 import ./gene { Gene }
 import ./genetic_code { Code, Residue }
 import ./label { Label }
-import ./location
 import ./piece { Edit }
 
 part revision_lemmas
@@ -227,6 +226,4 @@ pub fn Revision.relabeled(self, index: Size, region: Label, code: Code) -> Revis
   })
 }
 
-fn describe(region: Label) -> Text {
-  "{region.details.title()} at {location.format(region.pieces)}"
-}
+fn describe(region: Label) -> Text { "{region.details.title()} at {region.place()}" }
