@@ -30,4 +30,9 @@ test "the description and the letters are kept" {
   expect dna.spell(record.revision.gene.letters) == "ATGGCN"
 }
 
+test "a file reads the same however its lines end" {
+  text = ">LWS exon 1\nATG\ngcn\n"
+  expect parse(text.replace("\n", each("\r", "\r\n")), "lws") == parse(text, "lws")
+}
+
 expect parse(">a\nATG\n>b\nATG", "lws") fails SeveralSequences {}
