@@ -12,7 +12,7 @@ pub SeveralSequences is Shown {
 
 pub fn parse(text: Str, name: Str) -> Record {
   var header = Header { name }, letters = List<dna.Base>()
-  for line in text.lines() {
+  for line in text.replace("\r", "\n").lines() {
     if line.strip_prefix(">") is some(description) {
       if not (header.opening.is_empty() and letters.is_empty()) { fail SeveralSequences {} }
       header.opening.push("DEFINITION  {description.trim()}")
