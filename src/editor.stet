@@ -208,6 +208,7 @@ pub fn Editor.flip(edit self) {
 }
 
 pub fn Editor.add_label(edit self, region: Label) {
+  claim succeeds == region.fits((old self).length())
   claim if succeeds {
     @revision.value == (old @revision).with_label(region, @code.value)
   }
@@ -216,6 +217,7 @@ pub fn Editor.add_label(edit self, region: Label) {
 }
 
 pub fn Editor.replace_label(edit self, index: Size, region: Label) {
+  claim succeeds == region.fits((old self).length())
   claim if succeeds and region != (old @revision).gene.labels[index] {
     @revision.value == (old @revision).relabeled(index, region, @code.value)
   }

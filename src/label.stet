@@ -96,6 +96,8 @@ pub fn Label.pieces_with_offsets(self) -> List<(Piece, Int)> {
 }
 
 pub fn Label.fits(self, length: Size) -> Bool {
+  claim result == (not @pieces.is_empty() and not any part in @pieces { part.end > length })
+
   @pieces.size > 0 and @pieces.all(part => part.end <= length)
 }
 
@@ -157,6 +159,9 @@ pub fn Label.flipped(self, length: Size) -> Label {
 
 // The result has no pieces if the edit removes all of the label's letters.
 pub fn Label.after(self, change: Edit) -> Label {
+  // The claims about an edit all call this, so it's what ties them to those of Piece.after.
+  claim result.pieces == @pieces.filter_map(part => part.after(change))
+
   Label { pieces: @pieces.filter_map(part => part.after(change)), details: @details }
 }
 
