@@ -1,10 +1,14 @@
 # Notes
 
 ## Open questions
-- **Who supplies the table?** The user may, with `--table`. Otherwise the standard genetic code, which comes with the program, is used. One table serves every coding region in a file.
+- **Who supplies the table?** The user may, with `--table`. Otherwise the standard genetic code, which comes with the program, is used. One table serves every coding region in a file. A file that asks for another code only gets a warning, after which an edit that makes a stop in its own code can be listed as harmless. It could be refused instead.
 - **Does a protein end at its first stop?** Here it doesn't: the whole coding region is read. A sequence under correction often has a false stop, and an edit beyond it would otherwise be called harmless.
-- **Is a letter typed at the very edge of a label part of it?** Here it isn't. Inserted letters join a label only between two letters of one piece.
+- **Is a letter typed at the very edge of a label part of it?** Here it isn't. Inserted letters join a label only between two letters of one piece. So a letter typed where an intron has been removed makes a new intron, and is harmless. Merging pieces that touch would make it a shift.
 - **Is an edit to a splice site harmless?** The triplets don't change, so here it's listed as harmless. But an edit to the two letters at either end of an intron also says "at a splice site", since a cell might not agree.
+- **Should trimming the start of a partial coding region move its `/codon_start`?** Here it doesn't, so the edit shifts the reading, and the label's place has to be moved by hand.
+- **Should positions inside qualifiers and other lines follow edits?** Here `/transl_except`, `/anticodon` and CONTIG are saved with their old positions, and `source` is moved and flipped like any label. They could be rewritten, or dropped as `/translation` is.
+- **Should there be a "save as"?** Here there isn't, since the program may write only FILE and unsaved-genes/. So when the file has changed, the editor can't keep both versions, and a hangup in a folder that can't be written loses unsaved work.
+- **Should undo have a limit?** Here it has none, and each edit keeps a copy of the letters. That's little for an opsin, but 500 MB for 200 edits to 2.5 million letters.
 
 ## Rules that must always hold
 1. My labels stay on the same letters when I insert or remove text elsewhere.
@@ -31,6 +35,6 @@
 - A file whose `/transl_table` isn't the standard code opens with a warning, unless `--table` is given.
 - An edit or a change of label that changes a protein drops that region's `/translation`, and a save drops BASE COUNT. All other qualifiers, and lines above and below the features, including any text after ORIGIN, are kept as written, so positions inside them, as in `/transl_except`, aren't used or moved.
 - A file is refused if it has several records, a length that disagrees with its LOCUS line, a feature that isn't under FEATURES or isn't indented with spaces, or a location that's between two letters (`4^5`) or in another record.
-- A disk that fails at the very end of a save may leave the new file, whole, in place of the old. After a save that fails, or finds that something else has changed the file, quitting asks until a save succeeds.
+- A disk that fails at the very end of a save may leave the new file, whole, in place of the old, and the next save then asks before overwriting it. After a save that fails, or finds that something else has changed the file, quitting asks until a save succeeds.
 - `--from` refuses a FILE that exists.
-- After a hangup or a signal, unsaved work goes to a new file in unsaved-genes/, in the working folder. A kill or a power cut loses it.
+- After a hangup or a signal, unsaved work goes to a new file in unsaved-genes/, in the working folder, even if the terminal has frozen. A kill or a power cut loses it.

@@ -53,7 +53,7 @@ These hold for every sequence, label, edit and table, whenever the call finishes
 - Flipping twice restores the sequence and every label exactly. Flipping once changes neither the letters that a label reads nor its protein, and a piece that was open at its beginning or its end still is.
 - Adding, changing or removing a label changes no letter and no other label. The form keeps every qualifier but `/label`, and a changed label loses its `/translation` exactly when the change adds, changes or removes a protein.
 
-Which key does what, which letters are selected, which label a dialog acts on, the name that the form gives, and reading a typed place are only tested.
+That labels stay put from one key to the next within an edit, which key does what, which letters are selected, which label a dialog acts on, the name that the form gives, and reading a typed place are only tested.
 
 **Proteins and the list of edits**
 - A protein is the triplets of its region's pieces joined together, from its `/codon_start`, so a triplet that spans pieces is read as one.
@@ -83,6 +83,6 @@ Comparing the version with the saved one, and noticing that someone else has cha
 Beyond those edges, nothing is proved about GenBank's format or the disk. The tests cover:
 
 - That a file reads back as it was saved, after any edits and after damage, and that a record with a database's lines ([test/database.gb](test/database.gb)) is written exactly as it was read.
-- A disk that fails at any step of a save, two editors on one file, a hangup, and a gene of 2.5 million letters.
+- A disk that fails at any step of a save, two editors on one file, a hangup, a signal while the terminal is frozen, and a gene of 2.5 million letters.
 
 Indexes, arithmetic and a function's requirements are checked at run time where the compiler can't prove them safe.
