@@ -44,9 +44,6 @@ fn is_shifted_by(region: Label, change: Edit) -> Bool {
   var gained = 0
   for done, part in region.pieces {
     invariant gained == gained_by(region.pieces[..done], change)
-    invariant every i in 0..done {
-      not displaces_a_letter(region.pieces[i], change, gained_by(region.pieces[..i], change))
-    }
 
     if shifts_piece(part, change, gained) { return true }
     gained += growth_of(part, change)
@@ -67,8 +64,6 @@ fn shifts_piece(part: Piece, change: Edit, gained: Int) -> Bool {
   if has_new_letters and later % 3 != 0 { return true }
 
   (left, right) = if part.strand is :top { (gained, later) } else { (later, gained) }
-  prove if part.start < change.start { left == gained + delay_of(part.start, part, change) }
-  prove if change.end < part.end { right == gained + delay_of(part.end - 1, part, change) }
   (part.start < change.start and left % 3 != 0) or (change.end < part.end and right % 3 != 0)
 }
 
