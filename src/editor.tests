@@ -1,6 +1,9 @@
+import ./genbank
 import ./samples
 
 const standard_code = genetic_code.standard()
+const example: Str = embed "../examples/opsin.gb"
+const database: Str = embed "../test/database.gb"
 
 fn opened_at(position: Size) -> Editor {
   var editor = Editor.new(Revision { gene: samples.opsin() }, standard_code)
@@ -354,4 +357,82 @@ test "no key takes a label off a letter that it leaves, or puts one on from else
   var editor = Editor.new(Revision { gene: samples.gene_with("ACGTGCA", [site]) }, standard_code)
   editor.move_to(3)
   check_label_stays(editor, 5)
+}
+
+// The protein in test/database.gb, after its first amino acid, D.
+const rest_of_protein = "SNDGSRPGVPERLVPEMCHLRAISKPSKSPLLLSRPCEILSGVGQHRL"
+
+fn opened(text: Str) -> Editor { Editor.new(genbank.parse(text).revision, standard_code) }
+
+fn Editor.coding(self) -> Label {
+  @revision.gene.labels.first_where(region => region.is_coding()) else panic("nothing codes")
+}
+
+// The coding region's place and /codon_start, and the effect of the last edit.
+fn Editor.reading(self) -> Text {
+  last = @revision.edits.last() else panic("there's no edit")
+  "{@coding().place()} from {@coding().details.get("codon_start") else "none"}: {last.effect.words}"
+}
+
+fn Editor.protein(self) -> Text {
+  genetic_code.spell(@coding().protein(@revision.gene.letters, standard_code))
+}
+
+test "trimming a read's start keeps the rest of its protein, whichever keys do it" {
+  var editor = opened(database)
+  steps: List<Step> = each(
+    List.filled(4, Step.delete),
+    [Step.move(4, false)] + List.filled(4, Step.backspace),
+    [Step.move(4, true), Step.delete],
+    [Step.move(4, true), Step.backspace],
+  )
+  for step in steps { editor.follow(step) }
+  expect editor.reading() == "join(<1..66,107..>186) from 1: changes protein"
+  expect editor.listed() == ["changes protein: removed CGAT at 1; LWS loses D at 1"]
+  expect editor.protein() == rest_of_protein and editor.coding().details.get("translation") is none
+  expect editor.undo() and editor.revision == opened(database).revision
+}
+
+test "trimming a read is harmless until it reaches a whole triplet" {
+  var editor = opened(database)
+  editor.delete_forward()
+  expect editor.reading() == "join(<1..69,110..>189) from 1: harmless"
+  expect editor.coding().details.without("codon_start")
+    == opened(database).coding().details.without("codon_start")
+
+  editor.end_typing()
+  editor.delete_forward()
+  expect editor.reading() == "join(<1..68,109..>188) from 3: changes protein"
+  expect editor.protein() == rest_of_protein
+}
+
+test "a read stays open at its beginning when its first piece goes" {
+  var editor = opened(database)
+  editor.move_to(70, selects: true)
+  editor.delete_forward()
+  expect editor.reading() == "<41..>120 from 1: changes protein"
+  expect editor.protein() == "ISKPSKSPLLLSRPCEILSGVGQHRL"
+}
+
+test "a read on the bottom strand is trimmed from the sequence's end" {
+  var editor = opened(database)
+  editor.flip()
+  editor.move_to(190)
+  for _ in 0..4 { editor.delete_backward() }
+  expect editor.reading() == "complement(join(<1..80,121..>186)) from 1: changes protein"
+  expect editor.protein() == rest_of_protein
+}
+
+test "removing the first letter of a region with a closed beginning shifts it" {
+  var editor = opened(example)
+  editor.move_to(12)
+  editor.delete_forward()
+  expect editor.reading() == "join(13..39,56..156,197..301) from 1: shifts reading"
+}
+
+test "typing straight after a trim makes it a replacement, which keeps /codon_start" {
+  var editor = opened(database)
+  for _ in 0..2 { editor.delete_forward() }
+  editor.type_letters([:t])
+  expect editor.reading() == "join(<1..69,110..>189) from 2: shifts reading"
 }
