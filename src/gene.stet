@@ -4,6 +4,8 @@ import ./genetic_code { Code }
 import ./label { Label }
 import ./piece { Edit, Piece }
 
+part gene_trimming
+
 pub type Gene { pub readonly letters: List<Base>, pub readonly labels: List<Label> }
   // No label is empty, or reaches past the last letter.
   claim every region in @labels { region.fits(@letters.size) }

@@ -46,7 +46,7 @@ pub fn Piece.read(self, sequence: [Base]) -> List<Base> {
   }
 }
 
-spec fn begins_open(part: Piece) -> Bool {
+pub spec fn begins_open(part: Piece) -> Bool {
   if part.strand is :top { part.is_open_left } else { part.is_open_right }
 }
 

@@ -156,3 +156,50 @@ test "once an intron has been removed, the letters beside it aren't a splice sit
   spliced = Revision { gene: opsin() }.edited(replacing(9, 15, ""), standard_code)
   expect spliced.edited(replacing(7, 8, "C"), standard_code).edits[1].summary == "T to C at 8"
 }
+
+fn with_open_beginning(region: Label) -> Label {
+  var pieces = copy region.pieces
+  pieces[0].is_open_left = pieces[0].strand is :top
+  pieces[0].is_open_right = pieces[0].strand is :bottom
+  Label { ..region, pieces }
+}
+
+// Each removal is compared with a slow model, which follows the region a letter at a time.
+test "a removal makes up for an open region's first letters, and for no others" (
+  region: AnyRegion,
+  start: samples.Position,
+) {
+  is_open = each(true, false)
+  was = if is_open { with_open_beginning(region.to_label()) } else { region.to_label() }
+  before = Revision { gene: samples.gene_with("ATGGCTTGTAAAGGGAAATAACCGTCATCG", [was]) }
+  protein = was.protein(before.gene.letters, standard_code)
+  for end in start + 1..=30 {
+    // For each letter that's left, how many were read before it.
+    var ranks = List<Int>()
+    for rank, (at, _) in samples.reading_order(was) {
+      if not start <= at < end { ranks.push(rank) }
+    }
+
+    after = before.edited(replacing(start, end, ""), standard_code)
+    expect after.gene.labels.is_empty() == ranks.is_empty()
+    now = after.gene.labels.first() else return
+    made_up_for = if is_open { ranks[0] } else { 0 }
+    expect (now.details.skipped_letters() + made_up_for) % 3 == region.codon_start - 1
+    expect (now == with_open_beginning(now)) == is_open
+
+    rest = now.protein(after.gene.letters, standard_code)
+    if is_open and ranks[ranks.size - 1] - ranks[0] == ranks.size - 1 {
+      expect protein[min((ranks[0] + 3 - region.codon_start) / 3, protein.size)..].starts_with(rest)
+    }
+
+    moves = List.filled_by(ranks.size, i => ranks[i] - made_up_for - i)
+    expect after.edits[0].effect
+      == if rest == protein {
+        :harmless
+      } else if moves.all(move => move % 3 == 0) {
+        :changes_protein
+      } else {
+        :shifts_reading
+      }
+  }
+}
