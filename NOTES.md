@@ -5,7 +5,6 @@
 - **Does a protein end at its first stop?** Here it doesn't: the whole coding region is read. A sequence under correction often has a false stop, and an edit beyond it would otherwise be called harmless.
 - **Is a letter typed at the very edge of a label part of it?** Here it isn't. Inserted letters join a label only between two letters of one piece. So a letter typed where an intron has been removed makes a new intron, and is harmless. Merging pieces that touch would make it a shift.
 - **Is an edit to a splice site harmless?** The triplets don't change, so here it's listed as harmless. But an edit to the two letters at either end of an intron also says "at a splice site", since a cell might not agree.
-- **Should trimming the start of a partial coding region move its `/codon_start`?** Here it doesn't, so the edit shifts the reading, and the label's place has to be moved by hand.
 - **Should positions inside qualifiers and other lines follow edits?** Here `/transl_except`, `/anticodon` and CONTIG are saved with their old positions, and `source` is moved and flipped like any label. They could be rewritten, or dropped as `/translation` is.
 - **Should there be a "save as"?** Here there isn't, since the program may write only FILE and unsaved-genes/. So when the file has changed, the editor can't keep both versions, and a hangup in a folder that can't be written loses unsaved work.
 - **Should undo have a limit?** Here it has none, and each edit keeps a copy of the letters. That's little for an opsin, but 500 MB for 200 edits to 2.5 million letters.
@@ -18,11 +17,14 @@
 5. An edit changes only the letters that I edited, and undo takes it back exactly.
 6. What I save is what I get when I open the file again, and a save that fails leaves the old file whole.
 7. My unsaved work, or what someone else saved meanwhile, is never thrown away without my say.
+8. Trimming the start of a coding region that's open there leaves the rest of its protein as it was.
 
 ## Other rules
 - Letters that replace some of a piece's letters belong to that piece. Where a replacement crosses an edge, the new letters take the old ones' places from the left.
 - A piece whose letters are all removed goes, and so does a label with no pieces. The edit's entry names the label. Losing a whole coding region changes the protein.
 - Removing a coding region's last letters shifts nothing. Replacing them does if the two counts differ by other than whole triplets, since the new letters aren't lined up with the old.
+- A coding region's first letters are those that it reads before the first one that a removal leaves. If its pieces overlap or are out of order, a trim may take later letters too, and those can shift it.
+- A trim gives a region that has no `/codon_start` one only for 2 or 3, after its other qualifiers. Only a coding region keeps its open mark when its first piece goes.
 - An edit that touches several coding regions is listed with its worst effect. Each edit is judged against the sequence just before it, and its positions are from then.
 - Flips, and adding, changing or removing a label, are listed too. Undo takes an edit off the list, and reaches back to when the file was opened.
 - Saving, pasting, and switching to or from overwriting also end an edit. So does a Delete just past a piece that the edit has lengthened. Keys that put back what was there are no edit.

@@ -42,6 +42,8 @@ Without `--table`, triplets are read through the standard code. A table lists al
 
 What you type and delete in one place counts as one edit, until you move the cursor or press Enter. So a whole triplet isn't listed as three shifts.
 
+You can trim a read's start. If a coding region's first letter is marked `<`, or `>` on the bottom strand, removing its first letters sets `/codon_start` to make up for them, and the region stays open there. That's no shift. Press Enter before you type in the same place, or the edit becomes a replacement, which leaves `/codon_start` alone.
+
 ## What's proved
 
 These hold for every sequence, label, edit and table, whenever the call finishes. Each group ends with where its proof stops.
@@ -49,7 +51,8 @@ These hold for every sequence, label, edit and table, whenever the call finishes
 **Edits and labels**
 - An edit changes only the letters that it covers. Typing, Backspace and Delete change only the selection, or the letters at the cursor.
 - An edit that's outside all of a label's pieces keeps the label, and leaves each piece on the same letters. An edit to a piece's own letters moves its edges as NOTES.md says. No label is ever empty or past the end of the sequence.
-- An edit takes nothing else from a label that's left, apart from its `/translation`, which goes exactly when its protein changes.
+- An edit changes nothing else in a label that's left, apart from its `/translation`, which goes exactly when its protein changes, and its `/codon_start` and open mark when its start is trimmed.
+- Removing the first letters of a coding region that's open there, and none of its others, leaves it open. Its protein loses just the amino acids whose triplets lost a letter.
 - Flipping twice restores the sequence and every label exactly. Flipping once changes neither the letters that a label reads nor its protein, and a piece that was open at its beginning or its end still is.
 - Adding, changing or removing a label changes no letter and no other label. The form keeps every qualifier but `/label`, and a changed label loses its `/translation` exactly when the change adds, changes or removes a protein.
 
@@ -57,7 +60,7 @@ That labels stay put from one key to the next within an edit, which key does wha
 
 **Proteins and the list of edits**
 - A protein is the triplets of its region's pieces joined together, from its `/codon_start`, so a triplet that spans pieces is read as one.
-- An edit to the letters is listed as harmless exactly when every coding region is still there and gives the same protein. It's listed as a shift exactly when some region that's still there has a different protein, and either a letter that's left has another place in its triplet, or new letters end at another place than the old ones did.
+- An edit to the letters is listed as harmless exactly when every coding region is still there and gives the same protein. It's listed as a shift exactly when some region that's still there has a different protein, and either a letter that's left has another place in its triplet, or new letters end at another place than the old ones did. Letters that are trimmed from an open beginning move no others.
 - Adding, changing or removing a label is listed as harmless exactly when it adds, changes or removes no protein.
 
 Reading a table, looking a triplet up in it, finding a qualifier's value, and which uncertain letters pair are only tested. So are an entry's words, and whether a change to a label counts as a shift.

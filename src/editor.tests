@@ -436,3 +436,14 @@ test "typing straight after a trim makes it a replacement, which keeps /codon_st
   editor.type_letters([:t])
   expect editor.reading() == "join(<1..69,110..>189) from 2: shifts reading"
 }
+
+test "a read with no /codon_start gets one only when it needs one" {
+  (count, expected) = each(
+    (1, "join(<1..69,110..>189) from 3"),
+    (2, "join(<1..68,109..>188) from 2"),
+    (3, "join(<1..67,108..>187) from none"),
+  )
+  var editor = opened(database.replace("/codon_start=2", ""))
+  for _ in 0..count { editor.delete_forward() }
+  expect editor.reading() == "{expected}: changes protein"
+}

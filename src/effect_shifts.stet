@@ -32,18 +32,24 @@ spec fn gained_by(pieces: [Piece], change: Edit) -> Int {
   pieces.sum(part => size_after(part, change) - (part.end - part.start))
 }
 
+// Letters that are trimmed from an open beginning don't count, since /codon_start makes up for
+// them.
 spec fn breaks_triplets(region: Label, change: Edit) -> Bool {
   any i, part in region.pieces {
-    displaces_a_letter(part, change, gained_by(region.pieces[..i], change))
+    displaces_a_letter(
+      part,
+      change,
+      region.trimmed_letters(change) + gained_by(region.pieces[..i], change),
+    )
   }
 }
 
 fn is_shifted_by(region: Label, change: Edit) -> Bool {
   claim result == breaks_triplets(region, change)
 
-  var gained = 0
+  var gained: Int = region.trimmed_letters(change)
   for done, part in region.pieces {
-    invariant gained == gained_by(region.pieces[..done], change)
+    invariant gained == region.trimmed_letters(change) + gained_by(region.pieces[..done], change)
 
     if shifts_piece(part, change, gained) { return true }
     gained += growth_of(part, change)

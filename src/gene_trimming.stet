@@ -40,6 +40,98 @@ pub proof fn trimming_keeps_the_rest_of_the_protein(
   // An amino acid goes only if its triplet has lost a letter.
   spec lost = label.size_before(region.pieces, whole) + letters
   spec broken = (lost - region.details.skipped_letters() + 2) / 3
-  spec was = region.protein(before.letters, code)
-  claim moved.protein(after.letters, code) == was[min(broken, was.size)..]
+  claim if region.protein(before.letters, code) returns was
+      and moved.protein(after.letters, code) returns now {
+    now == was[min(broken, was.size)..]
+  } by {
+    find_at(region.pieces, part => part.after(change) is not none, whole)
+    prove (moved.details.skipped_letters() + lost) % 3 == region.details.skipped_letters()
+    keeps_the_other_pieces(region.pieces, change, whole, letters)
+    reads_the_rest(
+      region.pieces, before.letters, change, moved.pieces, after.letters, whole, letters,
+    )
+    translates_the_rest(region, before.letters, moved, after.letters, lost, code)
+  }
+}
+
+proof fn keeps_the_other_pieces(pieces: [Piece], change: Edit, whole: Size, letters: Size) {
+  require is_trim(change, pieces, whole, letters)
+
+  spec left = pieces.filter_map(part => part.after(change))
+  claim left.size == pieces.size - whole
+  claim every i, part in left { part == pieces[whole + i].after(change) }
+
+  spec rest = pieces[whole..]
+  prove pieces == pieces[..whole] + rest
+  prove pieces[..whole].filter_map(part => part.after(change)).size == 0
+  prove left == rest.filter_map(part => part.after(change))
+  prove left.size == rest.size and every i, part in rest { left[i] == part.after(change) }
+}
+
+proof fn reads_the_rest(
+  was: [Piece],
+  before: [Base],
+  change: Edit,
+  now: [Piece],
+  after: [Base],
+  whole: Size,
+  letters: Size,
+) {
+  require is_trim(change, was, whole, letters), every part in was { part.end <= before.size }
+  require change.end <= before.size, after == before[..change.start] + before[change.end..]
+  require now.size == was.size - whole
+  require every i, part in now {
+    was[whole + i].after(change) is some(moved)
+      and (part.start, part.end, part.strand) == (moved.start, moved.end, moved.strand)
+      and part.end <= after.size
+  }
+
+  claim label.size_before(was, whole) + letters <= was.flat_map(part => part.read(before)).size
+  claim now.flat_map(part => part.read(after))
+    == was.flat_map(part => part.read(before))[label.size_before(was, whole) + letters..]
+
+  label.reads_its_size(was[..whole], before)
+  prove now[0].read(after) == was[whole].read(before)[letters..]
+  prove every i in 1..now.size { now[i].read(after) == was[whole + i].read(before) }
+  reads_alike(now[1..], after, was[whole + 1..], before)
+  prove now.flat_map(part => part.read(after))
+    == now[0].read(after) + now[1..].flat_map(part => part.read(after))
+  prove was.flat_map(part => part.read(before))
+    == was[..whole].flat_map(part => part.read(before))
+      + was[whole].read(before)
+      + was[whole + 1..].flat_map(part => part.read(before))
+}
+
+proof fn reads_alike(now: [Piece], after: [Base], was: [Piece], before: [Base]) {
+  require now.size == was.size
+  require every part in now { part.end <= after.size },
+    every part in was { part.end <= before.size }
+  require every i, part in now { part.read(after) == was[i].read(before) }
+
+  claim now.flat_map(part => part.read(after)) == was.flat_map(part => part.read(before))
+
+  if now.size > 0 {
+    reads_alike(now[..now.size - 1], after, was[..was.size - 1], before)
+  }
+}
+
+proof fn translates_the_rest(
+  was: Label,
+  before: [Base],
+  now: Label,
+  after: [Base],
+  lost: Int,
+  code: Code,
+) {
+  require was.fits(before.size), now.fits(after.size)
+  require 0 <= lost <= was.pieces.flat_map(part => part.read(before)).size
+  require now.pieces.flat_map(part => part.read(after))
+    == was.pieces.flat_map(part => part.read(before))[lost..]
+  require (now.details.skipped_letters() + lost) % 3 == was.details.skipped_letters()
+
+  spec broken = (lost - was.details.skipped_letters() + 2) / 3
+  spec protein = was.protein(before, code)
+  claim now.protein(after, code) == protein[min(broken, protein.size)..]
+
+  prove lost + now.details.skipped_letters() == was.details.skipped_letters() + 3 * broken
 }

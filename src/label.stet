@@ -61,6 +61,26 @@ pub fn Details.skipped_letters(self) -> Size {
   if first == "2" { 1 } else if first == "3" { 2 } else { 0 }
 }
 
+// Sets /codon_start, which stays as it's written, or absent, if it's right already.
+fn Details.skipping(self, letters: Size) -> Details {
+  require letters <= 2
+
+  claim result.skipped_letters() == letters
+  claim result.without("codon_start") == @without("codon_start")
+
+  if letters == @skipped_letters() { return self }
+
+  start = Qualifier { key: "codon_start", value: "{letters + 1}" }
+  var qualifiers = copy @qualifiers
+  if qualifiers.find_where(qualifier => qualifier.key == start.key) is some(index) {
+    qualifiers[index] = start
+  } else {
+    qualifiers.push(start)
+  }
+
+  Details { ..self, qualifiers }
+}
+
 pub fn Label.is_coding(self) -> Bool { @details.kind == coding_kind }
 
 pub fn Label.place(self) -> Text { location.format(@pieces, @details.is_joined) }
@@ -125,7 +145,7 @@ pub proof fn offsets_find_their_letters(region: Label, sequence: [Base], index: 
   }
 }
 
-proof fn reads_its_size(pieces: [Piece], sequence: [Base]) {
+pub proof fn reads_its_size(pieces: [Piece], sequence: [Base]) {
   require every part in pieces { part.end <= sequence.size }
 
   claim pieces.flat_map(part => part.read(sequence)).size
@@ -157,12 +177,44 @@ pub fn Label.flipped(self, length: Size) -> Label {
   Label { pieces: @pieces.map(part => part.flipped(length)), details: @details }
 }
 
+// Counts the first letters that a removal takes from a coding region that's open at its beginning.
+// It's 0 for any other edit or label, and if nothing is left of the region.
+pub fn Label.trimmed_letters(self, change: Edit) -> Size {
+  claim (result > 0)
+    == (change.letters.is_empty()
+      and @is_coding()
+      and @pieces.any(part => part.after(change) is not none)
+      and piece.begins_open(@pieces[0])
+      and @pieces[0].first_letters_in(change) > 0)
+
+  if not (change.letters.is_empty() and @is_coding()) { return 0 }
+
+  first_left = @pieces.find_where(part => part.after(change) is not none) else return 0
+  if not piece.begins_open(@pieces[0]) { return 0 }
+  @pieces[..first_left].sum(part => part.size()) + @pieces[first_left].first_letters_in(change)
+}
+
 // The result has no pieces if the edit removes all of the label's letters.
 pub fn Label.after(self, change: Edit) -> Label {
   // The claims about an edit all call this, so it's what ties them to those of Piece.after.
-  claim result.pieces == @pieces.filter_map(part => part.after(change))
+  spec left = @pieces.filter_map(part => part.after(change))
+  spec is_trimmed = @trimmed_letters(change) > 0
+  claim result.pieces
+    == if is_trimmed { left.with_item_at(0, left[0].with_open_beginning()) } else { left }
 
-  Label { pieces: @pieces.filter_map(part => part.after(change)), details: @details }
+  // Only /codon_start changes, and only to make up for the letters that were trimmed.
+  claim result.details.without("codon_start") == @details.without("codon_start")
+  claim if @trimmed_letters(change) % 3 == 0 { result.details == @details }
+  claim (result.details.skipped_letters() + @trimmed_letters(change)) % 3
+    == @details.skipped_letters()
+
+  var pieces = @pieces.filter_map(part => part.after(change))
+  trimmed = @trimmed_letters(change)
+  if trimmed == 0 { return Label { pieces, details: @details } }
+
+  pieces[0] = pieces[0].with_open_beginning()
+  skipped = (@details.skipped_letters() - trimmed).floor_mod(3)
+  Label { pieces, details: Frozen.of(@details.skipping(skipped)) }
 }
 
 // Whether an edit disturbs the two letters at either end of a gap between pieces, by which a cell

@@ -46,12 +46,37 @@ pub fn Piece.read(self, sequence: [Base]) -> List<Base> {
   }
 }
 
-pub spec fn begins_open(part: Piece) -> Bool {
+// Whether the first letter that the piece reads is marked as open.
+pub fn begins_open(part: Piece) -> Bool {
   if part.strand is :top { part.is_open_left } else { part.is_open_right }
 }
 
 spec fn ends_open(part: Piece) -> Bool {
   if part.strand is :top { part.is_open_right } else { part.is_open_left }
+}
+
+pub fn Piece.with_open_beginning(self) -> Piece {
+  claim begins_open(result) and ends_open(result) == ends_open(self)
+  claim result.start == @start and result.end == @end and result.strand == @strand
+
+  match @strand {
+    :top => Piece { ..self, is_open_left: true }
+    :bottom => Piece { ..self, is_open_right: true }
+  }
+}
+
+// Counts the letters that the piece reads before the first one that an edit leaves alone.
+pub fn Piece.first_letters_in(self, change: Edit) -> Size {
+  claim result <= @size()
+  claim every at in @start..@end {
+    if @letters_before(at) <= result {
+      (change.start <= at < change.end) == (@letters_before(at) < result)
+    }
+  }
+
+  (start, end) = (max(@start, change.start), min(@end, change.end))
+  has_first = start < end and if @strand is :top { start == @start } else { end == @end }
+  if has_first { end - start } else { 0 }
 }
 
 // Returns where the piece is once a sequence of `length` letters has been flipped.

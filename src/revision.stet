@@ -30,7 +30,7 @@ spec fn proteins(labels: [Label], letters: [Base], code: Code) -> [List<Residue>
   labels.filter(region => region.is_coding()).map(region => region.protein(letters, code))
 }
 
-// Whether a label has all that it had before an edit, less its translation if its protein changed.
+// Whether a label has all that Label.after leaves it, less its translation if its protein changed.
 spec fn has_true_details(
   now: Label,
   was: Label,
@@ -41,9 +41,9 @@ spec fn has_true_details(
 ) -> Bool {
   now.details.value
     == if was.is_coding() and not effect.keeps_protein(was, change, before, after, code) {
-      was.details.without("translation")
+      was.after(change).details.without("translation")
     } else {
-      was.details.value
+      was.after(change).details.value
     }
 }
 
@@ -101,7 +101,7 @@ pub fn Revision.edited(self, change: Edit, code: Code) -> Revision {
         and if i < kept {
           has_true_details(outcome.after.labels[i], was, change, @gene.letters, letters, code)
         } else {
-          outcome.after.labels[i].details == was.details
+          outcome.after.labels[i].details == was.after(change).details
         }
     }
 
@@ -125,7 +125,7 @@ pub fn Revision.edited(self, change: Edit, code: Code) -> Revision {
       remarks.push_unique("{region.details.name()} {how}")
 
       // The protein that the file recorded is no longer true.
-      outcome.after.set_details(kept, region.details.without("translation"))
+      outcome.after.set_details(kept, moved.details.without("translation"))
     }
 
     if region.is_coding() and region.has_splice_site_at(change) {
