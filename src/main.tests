@@ -5,6 +5,7 @@ import server/scenarios {
   write_file,
 }
 import ./genbank
+import ./samples
 
 const example: Str = embed "../examples/opsin.gb"
 const database: Str = embed "../test/database.gb"
@@ -199,6 +200,28 @@ test "a supplied table is used, and a file that needs one says so" with scenario
     // TGA and TGG are synonyms only in the table that was supplied.
     press(supplied, "\x0718\r\tg", "harmless         A to G at 18")
   })
+}
+
+test "a file in another genetic code opens only with a table" with scenarios {
+  with_machine(() => {
+    write_file("table.txt", mitochondrial_table)
+    write_file("mt.gb", samples.file_with(["/transl_table=2"]))
+    expect start("mt.gb").wait_for_exit(5s) == 1
+    expect run_command("mt.gb") == refusal_of_code("2")
+
+    supplied = start("mt.gb --table table.txt")
+    press(supplied, "\x0711\r\ta", "changes protein  G to A at 11; CDS W3*")
+
+    write_file("plastid.gb", samples.file_with(["/transl_table=11"]))
+    press(start("plastid.gb"), "", "[M][A][*][K][G][*]")
+  })
+}
+
+fn refusal_of_code(number: Str) -> CommandResult {
+  CommandResult {
+    exit_code: 1,
+    stderr: "gene-edit: mt.gb: it names genetic code {number}, so supply that code with --table\n",
+  }
 }
 
 test "a FASTA file starts a new file, which is unsaved until it's saved" with scenarios {
