@@ -217,6 +217,26 @@ test "a file in another genetic code opens only with a table" with scenarios {
   })
 }
 
+test "without a table, a file opens just if every code that it names is standard" with scenarios {
+  // The second code is on the same label, on another coding region, or on a label that isn't one.
+  between = each("", "\n     CDS             1..6", "\n     gene            1..6")
+  (margin, quote) = (" ".repeat(21), each("", `"`))
+  numbers = ["1", "11", "2", "12", "111"]
+  with_machine(() => {
+    for first in numbers {
+      for second in numbers {
+        more = "{between}\n{margin}/transl_table={quote}{second}{quote}\nORIGIN"
+        write_file("mt.gb", samples.file_with(["/transl_table={first}"]).replace("\nORIGIN", more))
+        if [first, second].first_where(number => number is "2" | "12" | "111") is some(other) {
+          expect run_command("mt.gb") == refusal_of_code(other)
+        } else {
+          press(start("mt.gb"), "", "^S save")
+        }
+      }
+    }
+  })
+}
+
 fn refusal_of_code(number: Str) -> CommandResult {
   CommandResult {
     exit_code: 1,
