@@ -1,7 +1,6 @@
 # Notes
 
 ## Open questions
-- **Who supplies the table?** The user may, with `--table`. Otherwise the standard genetic code, which comes with the program, is used. One table serves every coding region in a file. A file that asks for another code only gets a warning, after which an edit that makes a stop in its own code can be listed as harmless. It could be refused instead.
 - **Does a protein end at its first stop?** Here it doesn't: the whole coding region is read. A sequence under correction often has a false stop, and an edit beyond it would otherwise be called harmless.
 - **Is a letter typed at the very edge of a label part of it?** Here it isn't. Inserted letters join a label only between two letters of one piece. So a letter typed where an intron has been removed makes a new intron, and is harmless. Merging pieces that touch would make it a shift.
 - **Is an edit to a splice site harmless?** The triplets don't change, so here it's listed as harmless. But an edit to the two letters at either end of an intron also says "at a splice site", since a cell might not agree.
@@ -34,7 +33,6 @@
 - A triplet with uncertain letters has an amino acid if all that it could be agree. An edit to one that stays unknown changes the protein.
 - A coding region is a CDS feature, and its `/codon_start` is honored. Its first triplet is read like any other. Amino acids after its first stop are dimmed.
 - Where a coding region's pieces overlap, the shared letters are read twice, and the screen shows the later reading.
-- A file whose `/transl_table` isn't the standard code opens with a warning, unless `--table` is given.
 - An edit or a change of label that changes a protein drops that region's `/translation`, and a save drops BASE COUNT. All other qualifiers, and lines above and below the features, including any text after ORIGIN, are kept as written, so positions inside them, as in `/transl_except`, aren't used or moved.
 - A file is refused if it has several records, a length that disagrees with its LOCUS line, a feature that isn't under FEATURES or isn't indented with spaces, or a location that's between two letters (`4^5`) or in another record.
 - A disk that fails at the very end of a save may leave the new file, whole, in place of the old, and the next save then asks before overwriting it. After a save that fails, or finds that something else has changed the file, quitting asks until a save succeeds.

@@ -23,7 +23,7 @@ Each `[M]` sits under its three letters, even when an intron comes between them.
 
 The file is in GenBank's format, and is made at the first save if it doesn't exist. To start a new file from a FASTA sequence, add `--from` and that file's name. The list of edits is saved in the file's COMMENT lines.
 
-Without `--table`, triplets are read through the standard code. A table lists all 64 triplets, each followed by its amino acid, as [tables/standard.txt](tables/standard.txt) does.
+Without `--table`, triplets are read through the standard code, and a file that names any `/transl_table` but 1 or 11 is refused. A table lists all 64 triplets, each followed by its amino acid, as [tables/standard.txt](tables/standard.txt) does. The one table serves every coding region, and is taken on trust: nothing checks that it's the code that the file names.
 
 | Keys | What they do |
 |-|-|
@@ -86,6 +86,7 @@ Comparing the version with the saved one, and noticing that someone else has cha
 Beyond those edges, nothing is proved about GenBank's format or the disk. The tests cover:
 
 - That a file reads back as it was saved, after any edits and after damage, and that a record with a database's lines ([test/database.gb](test/database.gb)) is written exactly as it was read.
+- That a file in another genetic code is refused without `--table`.
 - A disk that fails at any step of a save, two editors on one file, a hangup, a signal while the terminal is frozen, and a gene of 2.5 million letters.
 
 Indexes, arithmetic and a function's requirements are checked at run time where the compiler can't prove them safe.

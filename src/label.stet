@@ -20,10 +20,20 @@ pub data Label { pieces: List<Piece>, details: Frozen<Details> }
 
 pub fn quoted(text: Str) -> Text { `"` + text.replace(`"`, `""`) + `"` }
 
-// Returns the first value for this key, as one line without its quotes.
+// Returns the value as one line, without its quotes.
+fn Qualifier.unquoted(self) -> Text? {
+  (try @value).trim_prefix(`"`).trim_suffix(`"`).replace(`""`, `"`).replace("\n", " ")
+}
+
+// Returns the first value for this key.
 pub fn Details.get(self, key: Str) -> Text? {
-  value = try @qualifiers.first_where(qualifier => qualifier.key == key)?.value
-  value.trim_prefix(`"`).trim_suffix(`"`).replace(`""`, `"`).replace("\n", " ")
+  (try @qualifiers.first_where(qualifier => qualifier.key == key)).unquoted()
+}
+
+pub fn Details.get_all(self, key: Str) -> List<Text> {
+  @qualifiers
+    .filter(qualifier => qualifier.key == key)
+    .filter_map(qualifier => qualifier.unquoted())
 }
 
 pub fn Details.name(self) -> Text {

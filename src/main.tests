@@ -191,9 +191,7 @@ test "a supplied table is used, and a file that needs one says so" with scenario
       "mt.gb",
       example.replace("atatggccga", "atatgtgaga").replace("codon_start=1", "transl_table=2"),
     )
-    plain = start("mt.gb")
-    press(plain, "", "[M][*][E]")
-    press(plain, "", "asks for genetic code 2")
+    expect run_command("mt.gb") == refusal_of_code("2")
     supplied = start("mt.gb --table table.txt")
     press(supplied, "", "[M][W][E]")
 

@@ -33,14 +33,15 @@ pub fn open(options: Options) -> App {
     new_record(options)
   }
 
+  // Read through the wrong code, an edit that makes a stop could be listed as harmless.
+  if options.table is none and other_table(record.revision.gene) is some(number) {
+    fail refusal(options.file, "it names genetic code {number}, so supply that code with --table")
+  }
+
   var app =
     App.new(storage.File.new(options.file.path(), contents), record, load_code(options.table))
   if contents is none { app.notice = "This is a new file." }
   if options.from is not none { app.saved_version = none }
-  if options.table is none and other_table(record.revision.gene) is some(number) {
-    app.notice = "This file asks for genetic code {number}, but the standard one is in use. Supply it with --table."
-  }
-
   app
 }
 
@@ -67,7 +68,7 @@ fn load_code(supplied: cli.File?) -> Code {
 
 // NCBI's tables 1 and 11 give every triplet its standard meaning.
 fn other_table(opened: Gene) -> Text? {
-  numbers = opened.labels.filter_map(region => region.details.get("transl_table"))
+  numbers = opened.labels.flat_map(region => region.details.get_all("transl_table"))
   numbers.first_where(number => number is not "1" | "11")
 }
 

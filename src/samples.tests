@@ -60,6 +60,7 @@ pub fn reading_order(read: Label) -> List<(Size, Strand)> {
 
 // A file whose coding region, at 4..21, has these qualifiers. Its third triplet is TGA.
 pub fn file_with(qualifiers: [Text]) -> Text {
-  feature = (["     CDS             4..21"] + qualifiers).join("\n").replace("\n", "\n{" ".repeat(21)}")
+  feature =
+    (["     CDS             4..21"] + qualifiers).join("\n").replace("\n", "\n{" ".repeat(21)}")
   "LOCUS       test 24 bp\nFEATURES\n{feature}\nORIGIN\ncccatggcctgaaaagggtaaccc\n//\n"
 }
