@@ -447,3 +447,30 @@ test "a read with no /codon_start gets one only when it needs one" {
   for _ in 0..count { editor.delete_forward() }
   expect editor.reading() == "{expected}: changes protein"
 }
+
+fn Editor.saved(self) -> Text {
+  genbank.format(genbank.Header { name: "test" }, @revision.value)
+}
+
+// The qualifiers of every label, as a save writes them.
+fn Editor.saved_qualifiers(self) -> List<Text> {
+  genbank.parse(@saved()).revision.gene.labels
+    .flat_map(region => copy region.details.qualifiers)
+    .map(qualifier => "/{qualifier.key}={qualifier.value else ""}")
+}
+
+test "a position in /transl_except follows its letters, and goes with them" {
+  var editor = opened(samples.file_with(["/transl_except=(pos:10..12,aa:Sec)"]))
+  for _ in 0..2 { editor.type_letters([:a]) }
+  expect editor.saved_qualifiers() == ["/transl_except=(pos:12..14,aa:Sec)"]
+  expect editor.protein() == "MA*KG*"
+  editor.flip()
+  expect editor.saved_qualifiers() == ["/transl_except=(pos:complement(13..15),aa:Sec)"]
+  editor.flip()
+  expect editor.saved_qualifiers() == ["/transl_except=(pos:12..14,aa:Sec)"]
+
+  editor.move_to(11)
+  for _ in 0..3 { editor.delete_forward() }
+  expect editor.saved_qualifiers().is_empty()
+  expect editor.undo() and editor.saved_qualifiers() == ["/transl_except=(pos:12..14,aa:Sec)"]
+}
