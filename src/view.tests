@@ -359,3 +359,12 @@ test "a label whose pieces aren't joined is listed as it was typed" {
   expect screen.press(ctrl_n + "site\torder(1..2,5)\r").contains("site at order(1..2,5)")
   expect screen.press(ctrl_l).lines().any(line => line.contains("  order(1..2,5)"))
 }
+
+test "the label form leaves a place in a qualifier on its letters" {
+  text = samples.file_with(["/transl_except=(pos:10..12,aa:Sec)"])
+  var screen = opened(genbank.parse(text).revision.gene)
+  expect screen.press("aa" + ctrl_l + "e\t" + ctrl_u + "1..9\r").contains("is now CDS at 1..9")
+  expect screen.app.contents().contains("(pos:12..14,aa:Sec)")
+  _ = screen.press("a")
+  expect screen.app.contents().contains("(pos:13..15,aa:Sec)")
+}
