@@ -4,7 +4,7 @@
 - **Does a protein end at its first stop?** Here it doesn't: the whole coding region is read. A sequence under correction often has a false stop, and an edit beyond it would otherwise be called harmless.
 - **Is a letter typed at the very edge of a label part of it?** Here it isn't. Inserted letters join a label only between two letters of one piece. So a letter typed where an intron has been removed makes a new intron, and is harmless. Merging pieces that touch would make it a shift.
 - **Is an edit to a splice site harmless?** The triplets don't change, so here it's listed as harmless. But an edit to the two letters at either end of an intron also says "at a splice site", since a cell might not agree.
-- **Should positions inside qualifiers and other lines follow edits?** Here `/transl_except`, `/anticodon` and CONTIG are saved with their old positions, and `source` is moved and flipped like any label. They could be rewritten, or dropped as `/translation` is.
+- **Should positions in other lines follow edits?** Here CONTIG is saved with its old positions, and `source` is moved and flipped like any label. They could be rewritten, or dropped as `/translation` is.
 - **Should there be a "save as"?** Here there isn't, since the program may write only FILE and unsaved-genes/. So when the file has changed, the editor can't keep both versions, and a hangup in a folder that can't be written loses unsaved work.
 - **Should undo have a limit?** Here it has none, and each edit keeps a copy of the letters. That's little for an opsin, but 500 MB for 200 edits to 2.5 million letters.
 
@@ -17,6 +17,7 @@
 6. What I save is what I get when I open the file again, and a save that fails leaves the old file whole.
 7. My unsaved work, or what someone else saved meanwhile, is never thrown away without my say.
 8. Trimming the start of a coding region that's open there leaves the rest of its protein as it was.
+9. A position in `/transl_except` or `/anticodon` stays on the same letters when I edit elsewhere, and two flips put it back.
 
 ## Other rules
 - Letters that replace some of a piece's letters belong to that piece. Where a replacement crosses an edge, the new letters take the old ones' places from the left.
@@ -26,14 +27,15 @@
 - A trim gives a region that has no `/codon_start` one only for 2 or 3, after its other qualifiers. Only a coding region keeps its open mark when its first piece goes.
 - An edit that touches several coding regions is listed with its worst effect. Each edit is judged against the sequence just before it, and its positions are from then.
 - Flips, and adding, changing or removing a label, are listed too. Undo takes an edit off the list, and reaches back to when the file was opened.
-- Saving, pasting, and switching to or from overwriting also end an edit. So does a Delete just past a piece that the edit has lengthened. Keys that put back what was there are no edit.
+- Saving, pasting, and switching to or from overwriting also end an edit. So does a Delete just past a piece that the edit has lengthened, whether of a label or of a place in a qualifier. Keys that put back what was there are no edit.
 - Undo, redo and save work in the lists of labels and edits, and in no other dialog. Ctrl-Z never suspends the editor.
 - Backspace straight after overwriting puts the old letter back.
 - U is read as T, and case isn't kept. Digits and white space are skipped. A paste with any other character is refused whole.
 - A triplet with uncertain letters has an amino acid if all that it could be agree. An edit to one that stays unknown changes the protein.
 - A coding region is a CDS feature, and its `/codon_start` is honored. Its first triplet is read like any other. Amino acids after its first stop are dimmed.
 - Where a coding region's pieces overlap, the shared letters are read twice, and the screen shows the later reading.
-- An edit or a change of label that changes a protein drops that region's `/translation`, and a save drops BASE COUNT. All other qualifiers, and lines above and below the features, including any text after ORIGIN, are kept as written, so positions inside them, as in `/transl_except`, aren't used or moved.
+- An edit or a change of label that changes a protein drops that region's `/translation`, and a save drops BASE COUNT. All other qualifiers, and lines above and below the features, including any text after ORIGIN, are kept as written, apart from a trim's `/codon_start` and the places below.
+- The place after `pos:` runs to the qualifier's next `name:` field, or else to its last parenthesis. One that can't be read, or runs past the last letter when the file is opened, is kept as written. So is one that's back where it was then. One that has moved is spelled as a label's place is, on one line.
 - A file is refused if it has several records, a length that disagrees with its LOCUS line, a feature that isn't under FEATURES or isn't indented with spaces, or a location that's between two letters (`4^5`) or in another record.
 - A disk that fails at the very end of a save may leave the new file, whole, in place of the old, and the next save then asks before overwriting it. After a save that fails, or finds that something else has changed the file, quitting asks until a save succeeds.
 - `--from` refuses a FILE that exists.

@@ -272,7 +272,7 @@ fn Editor.has_selection(self) -> Bool { @anchor is some(anchor) and anchor != @c
 fn Editor.has_lengthened_a_piece_at_its_end(self) -> Bool {
   @typing is some(typing)
     and @cursor > typing.change.end
-    and @revision.gene.labels.any(region => region.pieces.any(part => part.end == @cursor))
+    and @revision.gene.labels.any(region => region.all_pieces().any(part => part.end == @cursor))
 }
 
 fn Editor.resume_typing(edit self, overwrites: Bool) -> Typing {

@@ -30,8 +30,8 @@ pub spec fn keeps_protein(
   after: [Base],
   code: Code,
 ) -> Bool {
-  region.fits(before.size)
-    and region.after(change).fits(after.size)
+  region.pieces_fit(before.size)
+    and region.after(change).pieces_fit(after.size)
     and region.after(change).protein(after, code) == region.protein(before, code)
 }
 
@@ -71,8 +71,8 @@ pub fn apply(before: Gene, change: Edit, code: Code) -> Outcome {
 pub spec fn code_alike(one: Label, other: Label, letters: [Base], code: Code) -> Bool {
   one.is_coding() == other.is_coding()
     and if one.is_coding() {
-      one.fits(letters.size)
-        and other.fits(letters.size)
+      one.pieces_fit(letters.size)
+        and other.pieces_fit(letters.size)
         and one.protein(letters, code) == other.protein(letters, code)
     }
 }

@@ -5,10 +5,10 @@ import ./effect { Effect }
 import ./entry { Entry }
 import ./gene { Gene }
 import ./label { Details, Label, Qualifier }
-import ./location
+import ./location { Location }
 import ./revision { Revision }
 
-part genbank_reader, genbank_writer
+part genbank_places, genbank_reader, genbank_writer
 
 // The parts of a record that the editor carries along without changing them.
 pub data Header {

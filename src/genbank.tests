@@ -5,6 +5,11 @@ const example: Str = embed "../examples/opsin.gb"
 const database: Str = embed "../test/database.gb"
 const base_count = "BASE COUNT       39 a     51 c     55 g     44 t      1 others\n"
 
+const with_places = samples.file_with([
+  "/transl_except=(pos:10..12,aa:Sec)",
+  "/anticodon=(pos:complement(join(5,\n20..21)),aa:Leu,seq:taa)",
+])
+
 fn problem_with(from: Str, to: Str) -> Text {
   _ = parse(example.replace(from, to)) catch e { return "{e}" }
   "nothing"
@@ -141,7 +146,7 @@ test "the letters, labels and edits read back after any edits" (steps: List<Step
 }
 
 test "a damaged file is refused, or else what was read survives a save" (at: u16, byte: u8?) {
-  var bytes = copy each(example, database).bytes
+  var bytes = copy each(example, database, with_places).bytes
   if byte is some(other) {
     bytes[at % bytes.size] = other
   } else {

@@ -146,7 +146,10 @@ fn Reader.finish(take self) -> Record {
 
   var labeled = Gene.new(take @letters)
   for index, feature in @features {
-    labeled.insert_label(index, feature.to_label()) catch gene.OutsideSequence(_) {
+    labeled.insert_label(
+      index,
+      feature.to_label(labeled.letters.size),
+    ) catch gene.OutsideSequence(_) {
       fail BadFile { line: feature.line, problem: "{feature.place} runs past the last letter" }
     }
   }
@@ -154,13 +157,14 @@ fn Reader.finish(take self) -> Record {
   Record { header: @header, revision: Revision { gene: labeled, edits: @edits } }
 }
 
-fn Feature.to_label(self) -> Label {
+fn Feature.to_label(self, length: Size) -> Label {
   found = location.parse(@place) else fail BadFile {
     line: @line,
     problem: "the location {@place} isn't made of this sequence's letters",
   }
 
-  details = Details { kind: @kind, qualifiers: @qualifiers, is_joined: found.is_joined }
+  qualifiers = @qualifiers.map(qualifier => with_place(qualifier, length))
+  details = Details { kind: @kind, qualifiers, is_joined: found.is_joined }
   if (details.get("codon_start") else "1") is not "1" | "2" | "3" {
     fail BadFile { line: @line, problem: "codon_start has to be 1, 2 or 3" }
   }

@@ -28,7 +28,7 @@ fn format_feature(region: Label) -> Text {
   var lines = wrap_location(region.place())
   for qualifier in region.details.qualifiers {
     lines += "\n/{qualifier.key}"
-    if qualifier.value is some(value) { lines += "={value}" }
+    if format_value(qualifier) is some(value) { lines += "={value}" }
   }
 
   margin = " ".repeat(detail_column)

@@ -1,7 +1,7 @@
 // A sequence and its labels, which move together.
 import ./dna { Base }
 import ./genetic_code { Code }
-import ./label { Label }
+import ./label { Label, Qualifier }
 import ./piece { Edit, Piece }
 
 part gene_trimming
@@ -29,13 +29,20 @@ pub fn Gene.remove_label(edit self, index: Size) {
 
 pub fn Gene.set_details(edit self, index: Size, take details: label.Details) {
   require index < @labels.size
+  proved require details.fits(@letters.size)
+
+  claim @letters == old @letters
+  claim @labels == (old @labels).with_item_at(index, Label {
+    ..(old @labels)[index],
+    details: Frozen.of(old details),
+  })
 
   @labels[index].details = Frozen.of(details)
 }
 
-// An edit between two of a label's pieces is elsewhere, and so is one that ends at its edge.
-pub spec fn is_elsewhere(change: Edit, region: Label) -> Bool {
-  every part in region.pieces { part.end <= change.start or change.end <= part.start }
+// An edit between two pieces is elsewhere, and so is one that ends at a piece's edge.
+pub spec fn is_elsewhere(change: Edit, pieces: [Piece]) -> Bool {
+  every part in pieces { part.end <= change.start or change.end <= part.start }
 }
 
 pub fn Gene.edited(self, change: Edit) -> Gene {
@@ -44,6 +51,13 @@ pub fn Gene.edited(self, change: Edit) -> Gene {
   claim result.letters == @letters[..change.start] + change.letters + @letters[change.end..]
   claim result.labels
     == @labels.map(region => region.after(change)).filter(region => region.pieces.size > 0)
+
+  spec length = @letters.size + change.letters.size - (change.end - change.start)
+  prove every region in @labels {
+    if region.after(change) returns moved { moved.pieces.is_empty() or moved.fits(length) }
+  } by {
+    label.still_fits(region, change, @letters.size, length)
+  }
 
   Gene {
     letters: @letters[..change.start] + change.letters + @letters[change.end..],
@@ -54,12 +68,13 @@ pub fn Gene.edited(self, change: Edit) -> Gene {
 // An edit elsewhere keeps a label, with its details, and leaves each piece on the same letters.
 pub proof fn labels_stay_on_their_letters(before: Gene, change: Edit, after: Gene, index: Size) {
   require change.end <= before.letters.size, after == before.edited(change)
-  require index < before.labels.size, is_elsewhere(change, before.labels[index])
+  require index < before.labels.size, is_elsewhere(change, before.labels[index].pieces)
 
   spec region = before.labels[index]
   spec moved = region.after(change)
   spec growth = change.letters.size - (change.end - change.start)
-  claim moved.details == region.details and moved.pieces.size == region.pieces.size
+  claim moved.details == label.places_after(region.details, change)
+    and moved.pieces.size == region.pieces.size
   claim after.labels.has(moved)
   claim every i, part in region.pieces {
     moved.pieces[i].start == part.start + (if part.start >= change.end { growth } else { 0 })
@@ -67,12 +82,34 @@ pub proof fn labels_stay_on_their_letters(before: Gene, change: Edit, after: Gen
   }
 }
 
+// The same goes for a place in a qualifier, even when the edit is to the rest of its label.
+pub proof fn places_stay_on_their_letters(
+  before: Gene,
+  change: Edit,
+  after: Gene,
+  index: Size,
+  qualifier: Qualifier,
+) {
+  require change.end <= before.letters.size, after == before.edited(change)
+  require index < before.labels.size, before.labels[index].details.qualifiers.has(qualifier)
+  require not qualifier.place.is_empty(), is_elsewhere(change, qualifier.place)
+
+  spec growth = change.letters.size - (change.end - change.start)
+  claim qualifier.after(change) is some(moved)
+    and before.labels[index].after(change).details.qualifiers.has(moved)
+    and moved.place.size == qualifier.place.size
+    and every i, part in qualifier.place {
+      moved.place[i].start == part.start + (if part.start >= change.end { growth } else { 0 })
+        and moved.place[i].read(after.letters) == part.read(before.letters)
+    }
+}
+
 // Makes the opposite strand the top one.
 pub fn Gene.flipped(self) -> Gene {
   claim result.letters == dna.opposite(@letters)
   claim result.labels.size == @labels.size
   claim every i, region in @labels {
-    result.labels[i].details == region.details
+    result.labels[i].details == label.places_flipped(region.details, @letters.size)
       and result.labels[i].pieces == region.pieces.map(part => part.flipped(@letters.size))
   }
 

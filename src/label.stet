@@ -4,12 +4,19 @@ import ./genetic_code { Code, Residue }
 import ./location
 import ./piece { Edit, Piece }
 
+part label_places
+
 pub const coding_kind = "CDS"
 pub const plain_kind = "misc_feature"
 
 // One of GenBank's `/key=value` notes. The value is kept as the file wrote it, with its quotes and
-// line breaks, so that saving doesn't alter it.
-pub data Qualifier { key: Text, value: Text? }
+// line breaks, so that saving alters nothing but a place that has moved.
+pub data Qualifier {
+  key: Text,
+  value: Text?,
+  // Where the letters that the value points to are now. It's empty if the value points to none.
+  place: List<Piece> = [],
+} where place.is_empty() or can_have_place(key)
 
 // All that's known of a label apart from where it is. `is_joined` is false for GenBank's `order`,
 // which doesn't say that the pieces make one molecule.
@@ -125,7 +132,9 @@ pub fn Label.pieces_with_offsets(self) -> List<(Piece, Int)> {
   pairs
 }
 
-pub fn Label.fits(self, length: Size) -> Bool {
+pub fn Label.fits(self, length: Size) -> Bool { @pieces_fit(length) and @details.fits(length) }
+
+pub fn Label.pieces_fit(self, length: Size) -> Bool {
   claim result == (not @pieces.is_empty() and not any part in @pieces { part.end > length })
 
   @pieces.size > 0 and @pieces.all(part => part.end <= length)
@@ -133,7 +142,7 @@ pub fn Label.fits(self, length: Size) -> Bool {
 
 // Returns the letters of all the pieces, joined in reading order.
 pub fn Label.read(self, sequence: [Base]) -> List<Base> {
-  require @fits(sequence.size)
+  require @pieces_fit(sequence.size)
 
   @pieces.flat_map(part => part.read(sequence))
 }
@@ -163,7 +172,7 @@ pub proof fn reads_its_size(pieces: [Piece], sequence: [Base]) {
 }
 
 pub fn Label.protein(self, sequence: [Base], code: Code) -> List<Residue> {
-  require @fits(sequence.size)
+  require @pieces_fit(sequence.size)
 
   // Triplets are counted along the joined letters, so one that spans two pieces is read as one.
   spec joined = @pieces.flat_map(part => part.read(sequence))
@@ -184,7 +193,10 @@ pub fn Label.protein(self, sequence: [Base], code: Code) -> List<Residue> {
 pub fn Label.flipped(self, length: Size) -> Label {
   require @fits(length)
 
-  Label { pieces: @pieces.map(part => part.flipped(length)), details: @details }
+  Label {
+    pieces: @pieces.map(part => part.flipped(length)),
+    details: places_flipped(@details, length),
+  }
 }
 
 // Counts the first letters that a removal takes from a coding region that's open at its beginning.
@@ -212,19 +224,21 @@ pub fn Label.after(self, change: Edit) -> Label {
   claim result.pieces
     == if is_trimmed { left.with_item_at(0, left[0].with_open_beginning()) } else { left }
 
-  // Only /codon_start changes, and only to make up for the letters that were trimmed.
-  claim result.details.without("codon_start") == @details.without("codon_start")
-  claim if @trimmed_letters(change) % 3 == 0 { result.details == @details }
+  // Places in qualifiers move, and /codon_start makes up for the letters that were trimmed.
+  spec moved = places_after(@details, change)
+  claim result.details.without("codon_start") == moved.without("codon_start")
+  claim if @trimmed_letters(change) % 3 == 0 { result.details == moved }
   claim (result.details.skipped_letters() + @trimmed_letters(change)) % 3
     == @details.skipped_letters()
 
   var pieces = @pieces.filter_map(part => part.after(change))
+  details = places_after(@details, change)
   trimmed = @trimmed_letters(change)
-  if trimmed == 0 { return Label { pieces, details: @details } }
+  if trimmed == 0 { return Label { pieces, details } }
 
   pieces[0] = pieces[0].with_open_beginning()
   skipped = (@details.skipped_letters() - trimmed).floor_mod(3)
-  Label { pieces, details: Frozen.of(@details.skipping(skipped)) }
+  Label { pieces, details: Frozen.of(details.skipping(skipped)) }
 }
 
 // Whether an edit disturbs the two letters at either end of a gap between pieces, by which a cell

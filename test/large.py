@@ -23,7 +23,10 @@ signal.alarm(120)
 letters = "".join(random.Random(1).choices("acgt", k=LENGTH))
 with open("large.gb", "w") as file:
     file.write(f"LOCUS       large {LENGTH} bp\nFEATURES\n")
-    file.write(f"     CDS             {location(EXONS)}\nORIGIN\n{letters}\n//\n")
+    file.write(f"     CDS             {location(EXONS)}\n")
+    for first, _ in EXONS:
+        file.write(f"{' ' * 21}/transl_except=(pos:{first}..{first + 2},aa:Sec)\n")
+    file.write(f"ORIGIN\n{letters}\n//\n")
 
 keyboard, terminal = pty.openpty()
 fcntl.ioctl(terminal, termios.TIOCSWINSZ, struct.pack("4H", 24, 80, 0, 0))
@@ -49,4 +52,5 @@ with open("large.gb") as file:
 assert re.sub("[^acgt]", "", sequence) == "t" * 100 + letters[:1009] + "ggg" + letters[1009:]
 moved = [(1101, 1404)] + [(first + 103, last + 103) for first, last in EXONS[1:]]
 assert location(moved) in "".join(head.split())
+assert re.findall(r"pos:(.*),aa", head) == [f"{first}..{first + 2}" for first, _ in moved]
 assert re.findall(r"Edit \((.*?)\)", head) == ["changes protein"] + ["harmless"] * 3

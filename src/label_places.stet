@@ -1,0 +1,96 @@
+// Places inside a label's qualifiers, which follow edits and flips as the label's own pieces do.
+part of label
+
+pub fn can_have_place(key: Str) -> Bool { key is "transl_except" | "anticodon" }
+
+pub fn Details.fits(self, length: Size) -> Bool {
+  claim result == not any qualifier in @qualifiers {
+    any part in qualifier.place { part.end > length }
+  }
+
+  @qualifiers.all(qualifier => qualifier.place.all(part => part.end <= length))
+}
+
+// Returns the label's own pieces, and then those in its qualifiers.
+pub fn Label.all_pieces(self) -> List<Piece> {
+  @pieces + @details.qualifiers.flat_map(qualifier => qualifier.place)
+}
+
+// Returns none if the edit removes all the letters that the qualifier points to.
+pub fn Qualifier.after(self, change: Edit) -> Qualifier? {
+  claim (result is none)
+    == (@place.size > 0 and every part in @place { part.after(change) is none })
+  claim if result is some(moved) {
+    moved.key == @key
+      and moved.value == @value
+      and moved.place == @place.filter_map(part => part.after(change))
+  }
+
+  if @place.is_empty() { return self }
+
+  place = @place.filter_map(part => part.after(change))
+  if place.is_empty() { none } else { Qualifier { ..self, place } }
+}
+
+fn Qualifier.flipped(self, length: Size) -> Qualifier {
+  require every part in @place { part.end <= length }
+
+  Qualifier { ..self, place: @place.map(part => part.flipped(length)) }
+}
+
+// Details with no places can be shared between revisions, which undo keeps many of.
+fn Details.has_places(self) -> Bool { @qualifiers.any(qualifier => not qualifier.place.is_empty()) }
+
+pub fn places_after(details: Frozen<Details>, change: Edit) -> Frozen<Details> {
+  claim result.kind == details.kind and result.is_joined == details.is_joined
+  claim result.skipped_letters() == details.skipped_letters()
+  claim result.qualifiers
+      == details.qualifiers.filter_map(qualifier => qualifier.after(change)) by {
+    if not details.has_places() { others_stay(details.qualifiers, change) }
+  }
+
+  if not details.has_places() { return details }
+
+  qualifiers = details.qualifiers.filter_map(qualifier => qualifier.after(change))
+  Frozen.of(Details { ..details.value, qualifiers })
+}
+
+pub fn places_flipped(details: Frozen<Details>, length: Size) -> Frozen<Details> {
+  require details.fits(length)
+
+  claim result.kind == details.kind and result.is_joined == details.is_joined
+  claim result.fits(length) and result.skipped_letters() == details.skipped_letters()
+  claim result.qualifiers.size == details.qualifiers.size
+  claim every i, was in details.qualifiers {
+    result.qualifiers[i].key == was.key
+      and result.qualifiers[i].value == was.value
+      and result.qualifiers[i].place == was.place.map(part => part.flipped(length))
+  }
+
+  if not details.has_places() { return details }
+
+  qualifiers = details.qualifiers.map(qualifier => qualifier.flipped(length))
+  Frozen.of(Details { ..details.value, qualifiers })
+}
+
+pub proof fn still_fits(region: Label, change: Edit, before: Size, after: Size) {
+  require region.fits(before), change.end <= before
+  require after == before + change.letters.size - (change.end - change.start)
+
+  claim if region.after(change) returns moved { moved.pieces.is_empty() or moved.fits(after) }
+
+  if region.after(change) returns moved {
+    prove places_after(region.details, change).fits(after)
+    prove moved.details.fits(after)
+  }
+}
+
+proof fn others_stay(qualifiers: [Qualifier], change: Edit) {
+  require every qualifier in qualifiers { qualifier.place.is_empty() }
+
+  claim qualifiers.filter_map(qualifier => qualifier.after(change)) == qualifiers
+
+  prove every qualifier in qualifiers { qualifier.after(change) == qualifier }
+
+  if qualifiers.size > 0 { others_stay(qualifiers[..qualifiers.size - 1], change) }
+}
