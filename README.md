@@ -31,6 +31,7 @@ Without `--table`, triplets are read through the standard code, and a file that 
 | Backspace, Delete | Remove a letter, or the selection |
 | Tab or Insert | Switch between inserting and overwriting |
 | Arrows, Home, End, Page Up, Page Down | Move, or with Shift, select |
+| `[`, `]` | Scroll the labels of a row that has too many for the screen |
 | Ctrl-G | Go to a position |
 | Ctrl-R | Flip to the opposite strand |
 | Ctrl-N | Make a label, at a place such as `10..40,70..90` or `complement(10..90)` |

@@ -11,6 +11,7 @@ pub const help = [
   ("Enter", "End this edit, as moving the cursor does"),
   ("Arrows PgUp PgDn", "Move, or with Shift, select"),
   ("Home End", "Go to the row's edge, or with Ctrl, the sequence's"),
+  ("[ ]", "Scroll the labels of a row that has too many"),
   ("Ctrl-G", "Go to a position"),
   ("Ctrl-R", "Flip to the opposite strand"),
   ("Ctrl-N", "Make a new label, on the selection if there is one"),

@@ -173,7 +173,9 @@ test "a position outside the sequence is refused" {
 
 test "? shows the keys" {
   var screen = opened(opsin())
-  expect screen.press("?").contains("Flip to the opposite strand")
+  shown = screen.press("?")
+  expect shown.contains("Flip to the opposite strand") and shown.contains("Save and quit")
+  expect shown.contains("[ ]               Scroll the labels of a row that has too many")
 }
 
 test "a new coding region shows its protein" {
