@@ -1,12 +1,7 @@
 # Notes
 
 ## Open questions
-- **Does a protein end at its first stop?** Here it doesn't: the whole coding region is read. A sequence under correction often has a false stop, and an edit beyond it would otherwise be called harmless.
-- **Is a letter typed at the very edge of a label part of it?** Here it isn't. Inserted letters join a label only between two letters of one piece. So a letter typed where an intron has been removed makes a new intron, and is harmless. Merging pieces that touch would make it a shift.
-- **Is an edit to a splice site harmless?** The triplets don't change, so here it's listed as harmless. But an edit to the two letters at either end of an intron also says "at a splice site", since a cell might not agree.
-- **Should positions in other lines follow edits?** Here CONTIG is saved with its old positions, and `source` is moved and flipped like any label. They could be rewritten, or dropped as `/translation` is.
-- **Should there be a "save as"?** Here there isn't, since the program may write only FILE and unsaved-genes/. So when the file has changed, the editor can't keep both versions, and a hangup in a folder that can't be written loses unsaved work.
-- **Should undo have a limit?** Here it has none, and each edit keeps a copy of the letters. That's little for an opsin, but 500 MB for 200 edits to 2.5 million letters.
+None.
 
 ## Rules that must always hold
 1. My labels stay on the same letters when I insert or remove text elsewhere.
@@ -20,7 +15,7 @@
 9. A position in `/transl_except` or `/anticodon` stays on the same letters when I edit elsewhere, and two flips put it back.
 
 ## Other rules
-- Letters that replace some of a piece's letters belong to that piece. Where a replacement crosses an edge, the new letters take the old ones' places from the left.
+- Inserted letters join a label only between two letters of one piece. Letters that replace some of a piece's letters belong to that piece. Where a replacement crosses an edge, the new letters take the old ones' places from the left.
 - A piece whose letters are all removed goes, and so does a label with no pieces. The edit's entry names the label. Losing a whole coding region changes the protein.
 - Removing a coding region's last letters shifts nothing. Replacing them does if the two counts differ by other than whole triplets, since the new letters aren't lined up with the old.
 - A coding region's first letters are those that it reads before the first one that a removal leaves. If its pieces overlap or are out of order, a trim may take later letters too, and those can shift it.

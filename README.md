@@ -47,6 +47,15 @@ You can trim a read's start. If a coding region's first letter is marked `<`, or
 
 The place after `pos:` in `/transl_except` and `/anticodon` follows edits and flips as a label there would, and the qualifier goes if you remove all of those letters. They play no part in the protein, and the label form doesn't move them.
 
+## Limits
+
+- The standard code is the default, and a protein is read past its first stop.
+- A letter typed at a piece's edge is outside it, even where two pieces touch. So you can remove an intron and paste in a better one.
+- An edit to a splice site is listed as harmless, with the remark "at a splice site".
+- CONTIG is kept as written, with its old positions, and `source` flips like any label.
+- There's no "save as". So if something else has changed the file, the editor can't keep both versions, and a hangup in a folder that can't be written loses unsaved work.
+- Undo has no limit, and each edit keeps a copy of the letters. That's little for an opsin, but 500 MB for 200 edits to 2.5 million letters.
+
 ## What's proved
 
 These hold for every sequence, label, edit and table, whenever the call finishes. Each group ends with where its proof stops.
