@@ -92,14 +92,7 @@ proof fn reads_the_rest(
 
   label.reads_its_size(was[..whole], before)
   prove now[0].read(after) == was[whole].read(before)[letters..]
-  prove every i in 1..now.size { now[i].read(after) == was[whole + i].read(before) }
   reads_alike(now[1..], after, was[whole + 1..], before)
-  prove now.flat_map(part => part.read(after))
-    == now[0].read(after) + now[1..].flat_map(part => part.read(after))
-  prove was.flat_map(part => part.read(before))
-    == was[..whole].flat_map(part => part.read(before))
-      + was[whole].read(before)
-      + was[whole + 1..].flat_map(part => part.read(before))
 }
 
 proof fn reads_alike(now: [Piece], after: [Base], was: [Piece], before: [Base]) {
@@ -132,6 +125,4 @@ proof fn translates_the_rest(
   spec broken = (lost - was.details.skipped_letters() + 2) / 3
   spec protein = was.protein(before, code)
   claim now.protein(after, code) == protein[min(broken, protein.size)..]
-
-  prove lost + now.details.skipped_letters() == was.details.skipped_letters() + 3 * broken
 }

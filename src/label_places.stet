@@ -44,10 +44,7 @@ fn Details.has_places(self) -> Bool { @qualifiers.any(qualifier => not qualifier
 pub fn places_after(details: Frozen<Details>, change: Edit) -> Frozen<Details> {
   claim result.kind == details.kind and result.is_joined == details.is_joined
   claim result.skipped_letters() == details.skipped_letters()
-  claim result.qualifiers
-      == details.qualifiers.filter_map(qualifier => qualifier.after(change)) by {
-    if not details.has_places() { others_stay(details.qualifiers, change) }
-  }
+  claim result.qualifiers == details.qualifiers.filter_map(qualifier => qualifier.after(change))
 
   if not details.has_places() { return details }
 
@@ -83,14 +80,4 @@ pub proof fn still_fits(region: Label, change: Edit, before: Size, after: Size) 
     prove places_after(region.details, change).fits(after)
     prove moved.details.fits(after)
   }
-}
-
-proof fn others_stay(qualifiers: [Qualifier], change: Edit) {
-  require every qualifier in qualifiers { qualifier.place.is_empty() }
-
-  claim qualifiers.filter_map(qualifier => qualifier.after(change)) == qualifiers
-
-  prove every qualifier in qualifiers { qualifier.after(change) == qualifier }
-
-  if qualifiers.size > 0 { others_stay(qualifiers[..qualifiers.size - 1], change) }
 }
