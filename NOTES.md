@@ -1,7 +1,7 @@
 # Notes
 
 ## Open questions
-None.
+- **Should a label that doesn't code stay open when its first piece is trimmed away?** Here only a coding region does, so an mRNA at the same place loses its `<`.
 
 ## Rules that must always hold
 1. My labels stay on the same letters when I insert or remove text elsewhere.
@@ -19,7 +19,7 @@ None.
 - A piece whose letters are all removed goes, and so does a label with no pieces. The edit's entry names the label. Losing a whole coding region changes the protein.
 - Removing a coding region's last letters shifts nothing. Replacing them does if the two counts differ by other than whole triplets, since the new letters aren't lined up with the old.
 - A coding region's first letters are those that it reads before the first one that a removal leaves. If its pieces overlap or are out of order, a trim may take later letters too, and those can shift it.
-- A trim gives a region that has no `/codon_start` one only for 2 or 3, after its other qualifiers. Only a coding region keeps its open mark when its first piece goes.
+- A trim gives a region that has no `/codon_start` one only for 2 or 3, after its other qualifiers.
 - An edit that touches several coding regions is listed with its worst effect. Each edit is judged against the sequence just before it, and its positions are from then.
 - Flips, and adding, changing or removing a label, are listed too. Undo takes an edit off the list, and reaches back to when the file was opened.
 - Saving, pasting, and switching to or from overwriting also end an edit. So does a Delete just past a piece that the edit has lengthened, whether of a label or of a place in a qualifier. Keys that put back what was there are no edit.
