@@ -50,6 +50,8 @@ pub proof fn trimming_keeps_the_rest_of_the_protein(
     reads_the_rest(
       region.pieces, before.letters, change, moved.pieces, after.letters, whole, letters,
     )
+    label.still_fits(region, change, before.letters.size, after.letters.size)
+    prove moved.pieces_fit(after.letters.size)
     translates_the_rest(region, before.letters, moved, after.letters, lost, code)
   }
 }
@@ -116,7 +118,7 @@ proof fn translates_the_rest(
   lost: Int,
   code: Code,
 ) {
-  require was.fits(before.size), now.fits(after.size)
+  require was.pieces_fit(before.size), now.pieces_fit(after.size)
   require 0 <= lost <= was.pieces.flat_map(part => part.read(before)).size
   require now.pieces.flat_map(part => part.read(after))
     == was.pieces.flat_map(part => part.read(before))[lost..]

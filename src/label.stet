@@ -132,7 +132,14 @@ pub fn Label.pieces_with_offsets(self) -> List<(Piece, Int)> {
   pairs
 }
 
-pub fn Label.fits(self, length: Size) -> Bool { @pieces_fit(length) and @details.fits(length) }
+pub fn Label.fits(self, length: Size) -> Bool {
+  claim result
+    == not (@pieces.is_empty()
+      or (any part in @pieces { part.end > length })
+      or not @details.fits(length))
+
+  @pieces_fit(length) and @details.fits(length)
+}
 
 pub fn Label.pieces_fit(self, length: Size) -> Bool {
   claim result == (not @pieces.is_empty() and not any part in @pieces { part.end > length })
@@ -212,7 +219,7 @@ pub fn Label.trimmed_letters(self, change: Edit) -> Size {
   if not (change.letters.is_empty() and @is_coding()) { return 0 }
 
   first_left = @pieces.find_where(part => part.after(change) is not none) else return 0
-  if not piece.begins_open(@pieces[0]) { return 0 }
+  if not @pieces[0].has_open_beginning() { return 0 }
   @pieces[..first_left].sum(part => part.size()) + @pieces[first_left].first_letters_in(change)
 }
 

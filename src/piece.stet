@@ -46,13 +46,20 @@ pub fn Piece.read(self, sequence: [Base]) -> List<Base> {
   }
 }
 
-// Whether the first letter that the piece reads is marked as open.
-pub fn begins_open(part: Piece) -> Bool {
+pub spec fn begins_open(part: Piece) -> Bool {
   if part.strand is :top { part.is_open_left } else { part.is_open_right }
 }
 
 spec fn ends_open(part: Piece) -> Bool {
   if part.strand is :top { part.is_open_right } else { part.is_open_left }
+}
+
+// Whether the first letter that the piece reads is marked as open.
+pub fn Piece.has_open_beginning(self) -> Bool {
+  match @strand {
+    :top => @is_open_left
+    :bottom => @is_open_right
+  }
 }
 
 pub fn Piece.with_open_beginning(self) -> Piece {
