@@ -45,6 +45,8 @@ What you type and delete in one place counts as one edit, until you move the cur
 
 You can trim a read's start. If a coding region's first letter is marked `<`, or `>` on the bottom strand, removing its first letters sets `/codon_start` to make up for them, and the region stays open there. That's no shift. Press Enter before you type in the same place, or the edit becomes a replacement, which leaves `/codon_start` alone.
 
+A label that's open at its beginning or its end stays open there when you only remove letters, even if whole pieces go.
+
 The place after `pos:` in `/transl_except` and `/anticodon` follows edits and flips as a label there would, and the qualifier goes if you remove all of those letters. They play no part in the protein, and the label form doesn't move them.
 
 ## Limits
@@ -64,7 +66,8 @@ These hold for every sequence, label, edit and table, whenever the call finishes
 - An edit changes only the letters that it covers. Typing, Backspace and Delete change only the selection, or the letters at the cursor.
 - An edit that's outside all of a label's pieces keeps the label, and leaves each piece on the same letters. An edit to a piece's own letters moves its edges as NOTES.md says. No label is ever empty or past the end of the sequence.
 - A place in `/transl_except` or `/anticodon` moves just as a label's pieces do, in an edit and in a flip, so an edit elsewhere leaves it on the same letters. A label that's left loses the qualifier exactly when nothing is left of the place.
-- An edit changes nothing else in a label that's left, apart from its `/translation`, which goes exactly when its protein changes, and its `/codon_start` and open mark when its start is trimmed.
+- An edit changes nothing else in a label that's left, apart from its `/translation`, which goes exactly when its protein changes, its `/codon_start` when its start is trimmed, and its open marks.
+- After a removal, a label that's left is still open at its beginning and its end if it was. No edit opens a piece anywhere else.
 - Removing the first letters of a coding region that's open there, and none of its others, leaves it open. Its protein loses just the amino acids whose triplets lost a letter.
 - Flipping twice restores the sequence and every label exactly. Flipping once changes neither the letters that a label reads nor its protein, and a piece that was open at its beginning or its end still is.
 - Adding, changing or removing a label changes no letter and no other label. The form keeps every qualifier but `/label`, and a changed label loses its `/translation` exactly when the change adds, changes or removes a protein.

@@ -414,6 +414,28 @@ test "a read stays open at its beginning when its first piece goes" {
   expect editor.protein() == "ISKPSKSPLLLSRPCEILSGVGQHRL"
 }
 
+fn Editor.remove(edit self, first: Size, last: Size) {
+  @move_to(first - 1)
+  @move_to(last, selects: true)
+  @delete_forward()
+}
+
+test "a read stays open at its end when its last piece goes" {
+  var editor = opened(database)
+  editor.remove(100, 190)
+  expect editor.reading() == "<1..>70 from 2: changes protein"
+}
+
+test "a label that doesn't code stays open when its first piece goes, and gets no /codon_start" {
+  var editor = opened(database)
+  editor.remove(100, 190)
+  expect editor.undo()
+  editor.add_label(samples.region("mRNA", "read", "join(<1..70,111..>190)"))
+  editor.remove(1, 70)
+  made = editor.revision.gene.labels.last() else panic("the label is gone")
+  expect made.place() == "<41..>120" and made.details.get("codon_start") is none
+}
+
 test "a read on the bottom strand is trimmed from the sequence's end" {
   var editor = opened(database)
   editor.flip()
@@ -538,6 +560,13 @@ test "a place in a qualifier follows every short run of keys as a label does" {
   var twins = Twins(["10..12", "complement(join(14,16..17))", "19"])
   twins.check(:key(:move(each(9..=19), false)))
   check_every_run(twins, 4)
+}
+
+test "a place in a qualifier stays open as a label does" {
+  var twins = Twins(["join(<3..4,12..>14)", "complement(join(<3..4,12..>14))"])
+  for step in [Step.move(each(1, 10), false), Step.move(each(6, 16), true), Step.delete] {
+    twins.check(:key(step))
+  }
 }
 
 test "a place is saved as it was written, if it's where it was or can't be read" {

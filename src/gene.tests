@@ -60,3 +60,25 @@ test "an open end stays with its letter through a flip and through edits" {
   expect place_in(open.edited(samples.replacing(0, 0, "CC"))) == "<3..14"
   expect place_in(open.flipped().edited(samples.replacing(20, 25, ""))) == "complement(19..>25)"
 }
+
+test "a removal leaves a label open at just the ends where it was, on either strand" {
+  (place, without_first, without_last) = each(
+    ("join(<3..5,11..>15)", "<6..>10", "<3..>5"),
+    ("join(<3..5,11..15)", "<6..10", "<3..5"),
+    ("join(3..5,11..>15)", "6..>10", "3..>5"),
+    ("join(3..5,11..15)", "6..10", "3..5"),
+    ("join(3..>5,<11..15)", "<6..10", "3..>5"),
+    ("complement(join(<3..5,11..15))", "complement(<6..10)", "complement(<3..5)"),
+    ("complement(join(3..5,11..>15))", "complement(6..>10)", "complement(3..>5)"),
+    ("join(<3..5,complement(11..15))", "complement(6..>10)", "<3..5"),
+    ("join(<11..15,3..5)", "<6..10", "<3..5"),
+  )
+  open = samples.gene_with("A".repeat(20), [samples.region(each("CDS", "mRNA"), "read", place)])
+  expect place_in(open.edited(samples.replacing(0, 5, ""))) == without_first
+  expect place_in(open.edited(samples.replacing(10, 20, ""))) == without_last
+}
+
+test "a replacement that takes away an open piece opens no other" {
+  open = samples.gene_with("A".repeat(20), [samples.region("mRNA", "read", "<3..5,11..>15")])
+  expect place_in(open.edited(samples.replacing(8, 20, "C"))) == "<3..5"
+}

@@ -225,11 +225,16 @@ pub fn Label.trimmed_letters(self, change: Edit) -> Size {
 
 // The result has no pieces if the edit removes all of the label's letters.
 pub fn Label.after(self, change: Edit) -> Label {
-  // The claims about an edit all call this, so it's what ties them to those of Piece.after.
-  spec left = @pieces.filter_map(part => part.after(change))
-  spec is_trimmed = @trimmed_letters(change) > 0
-  claim result.pieces
-    == if is_trimmed { left.with_item_at(0, left[0].with_open_beginning()) } else { left }
+  // The claims about an edit all call this, so it's what ties them to those of piece.all_after.
+  claim result.pieces == piece.all_after(@pieces, change)
+
+  // No removal makes a partial label look whole.
+  claim if change.letters.is_empty() and result.pieces.size > 0 {
+    (if piece.begins_open(@pieces[0]) { piece.begins_open(result.pieces[0]) })
+      and if piece.ends_open(@pieces[@pieces.size - 1]) {
+        piece.ends_open(result.pieces[result.pieces.size - 1])
+      }
+  }
 
   // Places in qualifiers move, and /codon_start makes up for the letters that were trimmed.
   spec moved = places_after(@details, change)
@@ -238,12 +243,11 @@ pub fn Label.after(self, change: Edit) -> Label {
   claim (result.details.skipped_letters() + @trimmed_letters(change)) % 3
     == @details.skipped_letters()
 
-  var pieces = @pieces.filter_map(part => part.after(change))
+  pieces = piece.all_after(@pieces, change)
   details = places_after(@details, change)
   trimmed = @trimmed_letters(change)
   if trimmed == 0 { return Label { pieces, details } }
 
-  pieces[0] = pieces[0].with_open_beginning()
   skipped = (@details.skipped_letters() - trimmed).floor_mod(3)
   Label { pieces, details: Frozen.of(details.skipping(skipped)) }
 }

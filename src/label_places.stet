@@ -21,14 +21,12 @@ pub fn Qualifier.after(self, change: Edit) -> Qualifier? {
   claim (result is none)
     == (@place.size > 0 and every part in @place { part.after(change) is none })
   claim if result is some(moved) {
-    moved.key == @key
-      and moved.value == @value
-      and moved.place == @place.filter_map(part => part.after(change))
+    moved.key == @key and moved.value == @value and moved.place == piece.all_after(@place, change)
   }
 
   if @place.is_empty() { return self }
 
-  place = @place.filter_map(part => part.after(change))
+  place = piece.all_after(@place, change)
   if place.is_empty() { none } else { Qualifier { ..self, place } }
 }
 

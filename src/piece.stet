@@ -50,7 +50,7 @@ pub spec fn begins_open(part: Piece) -> Bool {
   if part.strand is :top { part.is_open_left } else { part.is_open_right }
 }
 
-spec fn ends_open(part: Piece) -> Bool {
+pub spec fn ends_open(part: Piece) -> Bool {
   if part.strand is :top { part.is_open_right } else { part.is_open_left }
 }
 
@@ -62,13 +62,27 @@ pub fn Piece.has_open_beginning(self) -> Bool {
   }
 }
 
-pub fn Piece.with_open_beginning(self) -> Piece {
+fn Piece.has_open_end(self) -> Bool {
+  match @strand {
+    :top => @is_open_right
+    :bottom => @is_open_left
+  }
+}
+
+fn Piece.with_open_beginning(self) -> Piece {
   claim begins_open(result) and ends_open(result) == ends_open(self)
   claim result.start == @start and result.end == @end and result.strand == @strand
 
   match @strand {
     :top => Piece { ..self, is_open_left: true }
     :bottom => Piece { ..self, is_open_right: true }
+  }
+}
+
+fn Piece.with_open_end(self) -> Piece {
+  match @strand {
+    :top => Piece { ..self, is_open_right: true }
+    :bottom => Piece { ..self, is_open_left: true }
   }
 }
 
@@ -137,6 +151,33 @@ pub fn Piece.after(self, change: Edit) -> Piece? {
   start = moved_edge(@start, change)
   end = moved_edge(@end, change)
   if start < end { Piece { ..self, start, end } } else { none }
+}
+
+// Returns what an edit leaves of a place, whose pieces are in reading order. After a removal it's
+// still open at whichever ends it was, or a partial gene would pass for a whole one.
+pub fn all_after(pieces: [Piece], change: Edit) -> List<Piece> {
+  spec left = pieces.filter_map(part => part.after(change))
+  spec is_removal = change.letters.is_empty()
+  claim result.size == left.size
+  claim every i, part in left {
+    result[i].start == part.start and result[i].end == part.end and result[i].strand == part.strand
+  }
+
+  claim every i, part in left {
+    begins_open(result[i])
+        == (begins_open(part) or (is_removal and i == 0 and begins_open(pieces[0])))
+      and ends_open(result[i])
+        == (ends_open(part)
+          or (is_removal and i == left.size - 1 and ends_open(pieces[pieces.size - 1])))
+  }
+
+  var moved = pieces.filter_map(part => part.after(change))
+  if moved.is_empty() or not change.letters.is_empty() { return moved }
+
+  last = moved.size - 1
+  if pieces[0].has_open_beginning() { moved[0] = moved[0].with_open_beginning() }
+  if pieces[pieces.size - 1].has_open_end() { moved[last] = moved[last].with_open_end() }
+  moved
 }
 
 spec fn covers(part: Piece?, at: Int) -> Bool {
