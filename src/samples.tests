@@ -1,5 +1,6 @@
 // Small genes that the tests of several modules share.
-import ./dna
+import random { Rng }
+import ./dna { Base }
 import ./gene { Gene }
 import ./label { Details, Label, Qualifier }
 import ./location
@@ -63,4 +64,24 @@ pub fn file_with(qualifiers: [Text]) -> Text {
   feature =
     (["     CDS             4..21"] + qualifiers).join("\n").replace("\n", "\n{" ".repeat(21)}")
   "LOCUS       test 24 bp\nFEATURES\n{feature}\nORIGIN\ncccatggcctgaaaagggtaaccc\n//\n"
+}
+
+pub fn drawn_letters(edit rng: Rng, size: Size, alphabet: Str) -> List<Base> {
+  bases = dna.parse(alphabet)
+  var letters = List<Base>()
+  for _ in 0..size { letters.push(bases[rng.below(bases.size)]) }
+  letters
+}
+
+// Makes this many slips, each of which puts up to three letters in the place of up to three.
+pub fn misread(edit rng: Rng, letters: [Base], slips: Size) -> List<Base> {
+  var result = copy letters
+  for _ in 0..slips {
+    start = rng.below(result.size + 1)
+    end = min(start + rng.below(4), result.size)
+    size = rng.below(4)
+    result = result[..start] + drawn_letters(edit rng, size, "ACGT") + result[end..]
+  }
+
+  result
 }
