@@ -85,3 +85,26 @@ pub fn misread(edit rng: Rng, letters: [Base], slips: Size) -> List<Base> {
 
   result
 }
+
+// A reference of up to 200 letters, which may be mostly repeats, and a poor read of part of either
+// strand.
+pub fn reference_and_read(edit rng: Rng) -> (List<Base>, List<Base>) {
+  alphabet = ["AC", "AT", "ACGT", "ACGTNR"][rng.below(4)]
+  unit_size = 1 + rng.below([4, 20, 200][rng.below(3)])
+  unit = drawn_letters(edit rng, unit_size, alphabet)
+  repeats = List.filled_by(20 + rng.below(170), i => unit[i % unit.size])
+  (defects, slips) = (rng.below(3), rng.below(10))
+  reference = misread(edit rng, repeats, defects)
+  (one, other) = (rng.below(reference.size + 1), rng.below(reference.size + 1))
+  read = misread(edit rng, reference[min(one, other)..max(one, other)], slips)
+  (reference, if rng.below(2) == 0 { read } else { dna.opposite(read) })
+}
+
+// Every sequence of these letters, from the empty one up.
+pub fn all_sequences(alphabet: Str, longest: Size) -> List<List<Base>> {
+  if longest == 0 { return [[]] }
+
+  bases = dna.parse(alphabet)
+  longer = all_sequences(alphabet, longest - 1).flat_map(rest => bases.map(base => rest + [base]))
+  [List<Base>()] + longer
+}
