@@ -1,0 +1,93 @@
+// How a sequence differs from a reference, as edits that would correct it and as marks to show.
+import ./dna { Base }
+import ./line_up { Step }
+import ./piece { Edit, Piece }
+
+pub const match_mark = '.'
+
+pub data Comparison {
+  // What's covered of the reference. It's none if the sequence is empty or too different.
+  stretch: Piece? = none,
+  // These are in order, and each is an edit to the sequence as it is now. A difference's first mark
+  // is at its start.
+  differences: List<Edit> = [],
+  // There's one for each letter, unless the sequence is too different.
+  marks: List<Char> = [],
+  is_too_different: Bool = false,
+}
+
+// The first `size` letters, with all of these edits made.
+spec fn corrected(letters: [Base], size: Int, edits: [Edit]) -> [Base] {
+  if not 0 <= size <= letters.size { return [] }
+  last = edits.last() else return letters[..size]
+  if last.end > size { return [] }
+  corrected(letters, last.start, edits[..edits.size - 1]) + last.letters + letters[last.end..size]
+}
+
+pub fn of(letters: [Base], reference: [Base]) -> Comparison {
+  require reference.size > 0
+
+  claim (result.stretch is none) == (letters.is_empty() or result.is_too_different)
+  claim if result.stretch is some(stretch) {
+    corrected(letters, letters.size, result.differences) == stretch.read(reference)
+  } else {
+    result.differences.is_empty()
+  }
+
+  if letters.is_empty() { return Comparison {} }
+
+  found = line_up.find(letters, reference) else return Comparison { is_too_different: true }
+  stretch = Piece { start: found.start, end: found.end, strand: found.strand }
+  wanted = stretch.read(reference)
+  Comparison {
+    stretch,
+    differences: differences(letters, wanted, found.steps),
+    marks: marks(letters, wanted, found.steps),
+  }
+}
+
+// Returns an edit for whatever lies between one matching pair and the next.
+fn differences(letters: [Base], wanted: [Base], steps: [Step]) -> List<Edit> {
+  claim corrected(letters, letters.size, result) == wanted
+
+  // Each has a position in `letters`, and one in `wanted`. `from` is just past the last match.
+  var found = List<Edit>(), from: (Size, Size) = (0, 0), at: (Size, Size) = (0, 0)
+  for step in steps {
+    invariant from.0 <= at.0 and from.1 <= at.1 and from.0 <= letters.size and from.1 <= wanted.size
+    invariant corrected(letters, from.0, found) == wanted[..from.1]
+
+    if step is :pair and letters[at.0] == wanted[at.1] {
+      if at != from {
+        found.push(Edit { start: from.0, end: at.0, letters: wanted[from.1..at.1] })
+      }
+
+      from = (at.0 + 1, at.1 + 1)
+    }
+
+    if step is not :missing { at.0 += 1 }
+    if step is not :extra { at.1 += 1 }
+  }
+
+  if from != (letters.size, wanted.size) {
+    found.push(Edit { start: from.0, end: letters.size, letters: wanted[from.1..] })
+  }
+
+  found
+}
+
+fn marks(letters: [Base], wanted: [Base], steps: [Step]) -> List<Char> {
+  var made = List<Char>(), at = 0
+  for index, step in steps {
+    if steps.get(index - 1) is some(:missing) and step is not :missing {
+      made.push('+')
+    } else if step is :extra {
+      made.push('-')
+    } else if step is :pair {
+      made.push(if letters[made.size] == wanted[at] { match_mark } else { wanted[at].letter })
+    }
+
+    if step is not :extra { at += 1 }
+  }
+
+  made
+}
