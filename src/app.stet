@@ -1,11 +1,13 @@
 // The state of the interface, and the commands that need more than the editor.
 import io
+import ./comparison { Comparison }
 import ./dna
 import ./editor { Editor }
 import ./genbank { Header, Record }
 import ./gene
 import ./genetic_code { Code }
 import ./label_form { LabelForm }
+import ./reference { Reference }
 import ./storage
 import ./viewport { Viewport }
 
@@ -23,6 +25,7 @@ pub data App {
   header: Header,
   editor: Editor,
   viewport: Viewport,
+  reference: Reference? = none,
   saved_version: Int? = 0,
   dialog: Dialog? = none,
   // This is shown until the next key.
@@ -46,6 +49,14 @@ pub fn App.type_char(edit self, char: Char) {
 pub fn App.paste(edit self, text: Str) {
   letters = dna.parse(text) catch e { return @notice.add("Nothing was pasted: {e}.") }
   @editor.paste(letters)
+}
+
+// Compares the letters as they are now. Returns none if there's no reference.
+pub fn App.compare(edit self) -> Frozen<Comparison>? {
+  claim identical(self, App { ..old self, reference: @reference })
+
+  edit known = @reference else return none
+  known.compare(@editor.revision.gene.letters)
 }
 
 pub fn App.is_saved(self) -> Bool { @saved_version == @editor.version }

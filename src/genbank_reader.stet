@@ -28,14 +28,20 @@ type Reader {
   letters: List<Base> = [],
 }
 
-pub fn parse(text: Str) -> Record {
+pub fn parse(text: Str) -> Record { read_all(text).into_record() }
+
+// This accepts a file whose features couldn't be made into labels.
+pub fn parse_letters(text: Str) -> List<Base> { read_all(text).letters }
+
+fn read_all(text: Str) -> Reader {
   var reader = Reader {}
   for index, line in text.lines() {
     reader.line = index + 1
     reader.read_line(line)
   }
 
-  reader.finish()
+  reader.check_end()
+  reader
 }
 
 fn Reader.error(self, problem: Str) -> BadFile { BadFile { line: @line, problem } }
@@ -138,12 +144,14 @@ fn Reader.read_feature(edit self, line: Str) {
   if content.count(`"`) % 2 == 1 { @is_in_quotes = not @is_in_quotes }
 }
 
-fn Reader.finish(take self) -> Record {
+fn Reader.check_end(self) {
   if @section is not :ended { fail @error("the file ends before its sequence and // do") }
   if @letters.size != @declared_length {
     fail @error("there are {@letters.size} letters, but LOCUS says {@declared_length}")
   }
+}
 
+fn Reader.into_record(take self) -> Record {
   var labeled = Gene.new(take @letters)
   for index, feature in @features {
     labeled.insert_label(

@@ -1,4 +1,4 @@
-// gene-edit FILE [--table FILE] [--from FILE]
+// gene-edit FILE [--table FILE] [--from FILE] [--reference REF]
 //
 // Edits the annotated DNA sequence in a GenBank file, on the whole terminal.
 import cli

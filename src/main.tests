@@ -278,3 +278,40 @@ test "if unsaved work can't be kept after a signal, it says so" with scenarios {
     expect screen(process).contains("gene-edit: your unsaved edits couldn't be kept")
   })
 }
+
+test "a file can be its own reference, which a save doesn't change" with scenarios {
+  with_machine(() => {
+    process = start("opsin.gb --reference opsin.gb")
+    press(process, "", "0 differences, 1..340")
+    press(process, "\x0757\r\tc" + save, "Saved.")
+    press(process, "", "1 difference, 1..340")
+    expect saved_edits("opsin.gb") == ["T to C at 57; LWS F10S"]
+  })
+}
+
+test "a reference that can't be used is refused by name" with scenarios {
+  (text, reason) = each(
+    ("", "it has no letters"),
+    (">nothing\n", "it has no letters"),
+    ("LOCUS       none 0 bp\nORIGIN\n//\n", "it has no letters"),
+    ("A".repeat(20_001), "it has 20,001 letters, and a reference may have 20,000"),
+    (">a\nATG\n>b\nATG\n", "it holds more than one sequence"),
+    (example + example, "line 23: the file goes on after its first record"),
+    ("milk", "'i' isn't a DNA letter"),
+  )
+  with_machine(() => {
+    expect run_command("opsin.gb --reference ref.fa")
+      == CommandResult { exit_code: 1, stderr: "gene-edit: ref.fa: no such file\n" }
+    write_file("ref.fa", text)
+    expect run_command("opsin.gb --reference ref.fa")
+      == CommandResult { exit_code: 1, stderr: "gene-edit: ref.fa: {reason}\n" }
+  })
+}
+
+test "a reference opens with 20,000 letters, or in another genetic code" with scenarios {
+  text = each("A".repeat(20_000), samples.file_with(["/transl_table=2"]))
+  with_machine(() => {
+    write_file("ref.txt", text)
+    press(start("new.gb --reference ref.txt"), "aaa", "0 differences, ")
+  })
+}

@@ -7,17 +7,19 @@ import ./fasta
 import ./genbank { Header, Record }
 import ./gene { Gene }
 import ./genetic_code { Code }
+import ./reference { Reference }
 import ./revision { Revision }
 import ./storage
 
 // Edits the DNA sequence in the GenBank file FILE, and shows its labels and proteins.
 pub data Options {
   file: cli.File,
-  table: cli.File?,  // read triplets through this table, in place of the standard code
-  from: cli.File?,   // start a new FILE from the sequence in this FASTA file
+  table: cli.File?,      // read triplets through this table, in place of the standard code
+  from: cli.File?,       // start a new FILE from the sequence in this FASTA file
+  reference: cli.File?,  // compare the sequence with the one in this FASTA or GenBank file
 }
 
-pub Options is cli.Cli { file as "FILE" }
+pub Options is cli.Cli { file as "FILE", reference as "--reference REF" }
 
 pub data Failure { message: LogLine }
 
@@ -40,6 +42,7 @@ pub fn open(options: Options) -> App {
 
   var app =
     App.new(storage.File.new(options.file.path(), contents), record, load_code(options.table))
+  if options.reference is some(file) { app.reference = load_reference(file) }
   if contents is none { app.notice = "This is a new file." }
   if options.from is not none { app.saved_version = none }
   app
@@ -64,6 +67,11 @@ fn load_code(supplied: cli.File?) -> Code {
   file = supplied else return genetic_code.standard()
   text = read(file)
   genetic_code.parse(text) catch e { fail refusal(file, "{e}") }
+}
+
+fn load_reference(file: cli.File) -> Reference {
+  text = read(file)
+  reference.parse(text) catch e { fail refusal(file, "{e}") }
 }
 
 // NCBI's tables 1 and 11 give every triplet its standard meaning.

@@ -1,6 +1,7 @@
 // Lays out one numbered row: its letters, the opposite strand, and a line for each label and
 // protein.
 import extra/tui { Color, Run, Style }
+import ./comparison
 import ./dna { Base }
 import ./gene { Gene }
 import ./genetic_code { Code, Residue }
@@ -16,6 +17,7 @@ pub data Row { start: Size, end: Size } where start <= end
 pub type Line = List<Run>
 
 const muted = Style { dim: true }
+const differing = Style { color: :red, bold: true }
 const label_colors = [Color.cyan, Color.magenta, Color.yellow, Color.green]
 
 // Rows hold a multiple of ten letters if they can, so that their numbers are easy to count from.
@@ -47,6 +49,19 @@ pub fn Row.strand_lines(self, letters: [Base], selection: (Size, Size)) -> List<
   }
 
   [top, bottom]
+}
+
+// `marks` has one for each letter of the sequence, or none at all.
+pub fn Row.reference_line(self, marks: [Char]) -> Line {
+  claim result.size == 1 + max(min(@end, marks.size) - @start, 0)
+  claim every at in @start..min(@end, marks.size) { result[1 + at - @start].text == "{marks[at]}" }
+
+  var line = begin_line("ref", muted)
+  for at in @start..min(@end, marks.size) {
+    line.push(cell(marks[at], if marks[at] == comparison.match_mark { muted } else { differing }))
+  }
+
+  line
 }
 
 // Coding regions come first, so that a protein is as near as it can be to its letters.

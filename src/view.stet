@@ -2,6 +2,7 @@
 import extra/term_ui as ui
 import extra/tui { Style }
 import ./app { App }
+import ./comparison { Comparison }
 import ./dialogs
 import ./edit_list
 import ./keys
@@ -25,9 +26,10 @@ pub fn show(edit app: App) {
 
   ui.intercept_keys(event => keys.handle(edit app, event))
 
-  title_bar(app)
+  compared = app.compare()
+  title_bar(app, compared)
   ui.with_size((columns, height) => {
-    app.viewport.follow(app.editor, columns, height)
+    app.viewport.follow(app.editor, compared, columns, height)
     ui.canvas(
       (edit frame) => app.viewport.draw(app.editor, edit frame, shows_cursor: app.dialog is none)
     )
@@ -44,14 +46,24 @@ pub fn show(edit app: App) {
   if app.dialog is some(dialog) { dialogs.show(edit app, dialog) }
 }
 
-fn title_bar(app: App) {
+fn title_bar(app: App, compared: Frozen<Comparison>?) {
   (start, end) = app.editor.selection()
   place = if start == end { "at {start + 1}" } else { "{start + 1}..{end}" }
   mode = if app.editor.is_overwriting { "overwrite" } else { "insert" }
   ui.row(gap: 2, padding: (1, 0), style: Style { reverse: true }, () => {
     ui.label(app.header.name, width: :fill)
+    if compared is some(found) { ui.label(summary(found.value)) }
     if not app.is_saved() { ui.label("unsaved") }
     ui.label("{place} of {app.editor.length()}")
     ui.label(mode)
   })
+}
+
+// This is terse so that the title fits 80 columns. The other strand is often called the minus one.
+fn summary(found: Comparison) -> Text {
+  if found.is_too_different { return "too different to compare" }
+
+  count = found.differences.size.with_noun("difference", "differences")
+  stretch = found.stretch else return count
+  "{count}, {stretch.start + 1}..{stretch.end}{if stretch.strand is :top { "" } else { "(-)" }}"
 }

@@ -3,6 +3,7 @@ import ./dna
 import ./genbank { Header, Record }
 import ./gene { Gene }
 import ./genetic_code
+import ./reference
 import ./revision { Revision }
 import ./rows { Row }
 import ./samples { opsin }
@@ -34,6 +35,7 @@ const ctrl_y = "\x19"
 const ctrl_z = "\x1a"
 
 const standard_code = genetic_code.standard()
+const example: Str = embed "../examples/opsin.gb"
 
 type Screen { app: App, session: ui.Session }
 
@@ -369,4 +371,93 @@ test "the label form leaves a place in a qualifier on its letters" {
   expect screen.app.contents().contains("(pos:12..14,aa:Sec)")
   _ = screen.press("a")
   expect screen.app.contents().contains("(pos:13..15,aa:Sec)")
+}
+
+fn comparing(shown: Gene, known: Str, size: (Int, Int) = (80, 24)) -> Screen {
+  var screen = opened(shown, size)
+  screen.app.reference = reference.parse(known)
+  screen
+}
+
+fn example_with_itself() -> Screen { comparing(genbank.parse(example).revision.gene, example) }
+
+fn go_to(position: Int) -> Text { "{ctrl_g}{position}\r" }
+
+fn removing(first: Int, last: Int) -> Text {
+  go_to(first) + shift_right.repeat(last - first + 1) + delete
+}
+
+fn Screen.title(edit self, typed: Str) -> Text { @press(typed).lines()[0] }
+
+test "the title follows each key with the differences and the stretch" {
+  var screen = example_with_itself()
+  expect screen.title("").contains(" 0 differences, 1..340  ")
+  expect screen.title(removing(64, 69)).contains(" 1 difference, 1..340  ")
+  expect screen.title(ctrl_r).contains(" 1 difference, 1..340(-)  ")
+  expect screen.title(ctrl_z + go_to(64) + "tcggc").contains(" 1 difference, 1..340  ")
+  expect screen.title("g").contains(" 0 differences, 1..340  ")
+  expect screen.title(removing(1, 340)).contains(" 0 differences  ")
+}
+
+test "a sequence that's too different can be edited until it isn't" {
+  var screen = comparing(Gene.new(dna.parse("A".repeat(501))), "C".repeat(600))
+  expect screen.title("").contains(" too different to compare  ")
+  expect screen.title(delete).contains(" 1 difference, 1..500  ")
+}
+
+test "a title with the largest numbers still has all but the name" {
+  known = "G".repeat(10_000) + "ACCCCCCCCC".repeat(1000)
+  read = dna.parse("ACCCCCCCCC".repeat(900) + "ACCCCNCCCC".repeat(100))
+  var screen = comparing(Gene.new(dna.opposite(read)), known)
+  expect screen.title(ctrl_end + left + "\tn" + left + shift_right)
+    .ends_with("101 differences, 10001..20000(-)  unsaved  10000..10000 of 10000  overwrite")
+}
+
+// The marks on the screen's `ref` lines, each after the position of the letter above it.
+fn Screen.marks(edit self, typed: Str) -> List<Text> {
+  lines = @press(typed).lines()
+  var found = List<Text>()
+  for y, line in lines {
+    if line.words().first() != "ref" { continue }
+
+    first = lines[y - 2].words().first()?.to_int() else panic("a ref line isn't under its strands")
+    for x, mark in line.char_list() {
+      if x >= rows.margin and mark != '.' { found.push("{first + x - rows.margin}{mark}") }
+    }
+  }
+
+  found
+}
+
+test "a row has its ref line between its strands and its labels" {
+  var screen = comparing(opsin(), "CCATGGCATGTAAAGGGAAATAACC")
+  expect screen.press("").lines()[1..=5] == [
+    "               1 CCATGGCTTGTAAAGGGAAATAACC",
+    "                 GGTACCGAACATTTCCCTTTATTGG",
+    "             ref .......A.................",
+    "               1   [M][A][      W][K][*]",
+    "       opsin CDS   >>>>>>>------>>>>>>>>",
+  ]
+}
+
+test "the marks follow each key, in any row" {
+  var screen = example_with_itself()
+  expect screen.marks("").is_empty()
+  expect screen.marks(removing(28, 28)) == ["26+"]
+  expect screen.marks(ctrl_r) == ["315+"]
+  expect screen.marks(ctrl_z + go_to(61) + "n") == ["26+", "61-"]
+  expect screen.marks(delete) == ["26+", "61G"]
+}
+
+test "a sequence that's too different has no marks, and no dots either" {
+  var screen = comparing(Gene.new(dna.parse("A".repeat(501))), "C".repeat(600))
+  expect screen.press("").lines()[3].trim() == "ref"
+}
+
+test "every label of a crowded row can be scrolled to under a ref line" {
+  crowd = List.filled_by(each(15, 16, 40), i => samples.region("exon", "n{i}", "1..3"))
+  var screen = comparing(samples.gene_with("ATG", crowd), "ATG")
+  shown = screen.press("]".repeat(40))
+  expect shown.contains("ref ...") and shown.contains("n{crowd.size - 1} exon")
+  expect shown.contains("more lines") == (crowd.size > 15)
 }

@@ -1,5 +1,6 @@
 // The part of the screen that shows the rows, and scrolls to follow the cursor.
 import extra/tui { Frame, Run, Style }
+import ./comparison { Comparison }
 import ./editor { Editor }
 import ./rows { Line, Row }
 
@@ -9,14 +10,24 @@ pub type Viewport {
   top_row: Size = 0,
   // How many label lines are scrolled away, in a row that has too many for the screen.
   skipped_lines: Size = 0,
+  // If there's a reference, each row has a line for this.
+  compared: Frozen<Comparison>? = none,
 }
 
 const strand_line_count = 2
 
 pub fn Viewport.new() -> Viewport { Viewport {} }
 
-// Takes on the screen's size, and scrolls no further than it takes to show the cursor's whole row.
-pub fn Viewport.follow(edit self, editor: Editor, columns: Size, height: Size) {
+// Takes on the comparison and the screen's size, and scrolls no further than it takes to show the
+// cursor's whole row.
+pub fn Viewport.follow(
+  edit self,
+  editor: Editor,
+  compared: Frozen<Comparison>?,
+  columns: Size,
+  height: Size,
+) {
+  @compared = compared
   @letters_per_row = rows.letters_per_row(columns)
   @height = height
 
@@ -65,11 +76,15 @@ fn Viewport.row(self, index: Size) -> Row {
   Row { start: index * @letters_per_row, end: (index + 1) * @letters_per_row }
 }
 
-// The label lines that fit between the strands and the line that says there are more.
-fn Viewport.crowded_room(self) -> Size { max(@height - strand_line_count - 1, 0) }
+// The label lines that fit between a row's first lines and the one that says there are more.
+fn Viewport.crowded_room(self) -> Size {
+  max(@height - strand_line_count - Int(@compared is not none) - 1, 0)
+}
 
 fn Viewport.lines(self, editor: Editor, index: Size) -> List<Line> {
-  strands = @row(index).strand_lines(editor.revision.gene.letters, editor.selection())
+  var strands = @row(index).strand_lines(editor.revision.gene.letters, editor.selection())
+  if @compared is some(found) { strands.push(@row(index).reference_line(found.marks)) }
+
   labels = @row(index).label_lines(editor.revision.gene, editor.code.value)
   room = @crowded_room()
   if labels.size <= room + 1 { return strands + labels }
