@@ -20,6 +20,9 @@ pub type Dialog =
   | labels(selected: Size)
   | label_form(LabelForm)
 
+const no_reference = "There's no reference. To compare with one, start with --reference."
+const too_different = "The sequence is too different to compare."
+
 pub data App {
   file: storage.File,
   header: Header,
@@ -57,6 +60,41 @@ pub fn App.compare(edit self) -> Frozen<Comparison>? {
 
   edit known = @reference else return none
   known.compare(@editor.revision.gene.letters)
+}
+
+// If there's no line-up for a key to act on, this says why, and returns none.
+fn App.lined_up(edit self) -> Frozen<Comparison>? {
+  found = @compare() else {
+    @notice = no_reference
+    return none
+  }
+
+  if not found.is_too_different { return found }
+  @notice = too_different
+  none
+}
+
+pub fn App.go_to_next_difference(edit self) {
+  found = @lined_up() else return
+  next =
+    found.next_difference(@editor.cursor) else return @notice.add("There's no next difference.")
+  @editor.move_to(next.start)
+}
+
+pub fn App.go_to_previous_difference(edit self) {
+  found = @lined_up() else return
+  previous = found.previous_difference(@editor.cursor)
+    else return @notice.add("There's no previous difference.")
+
+  @editor.move_to(previous.start)
+}
+
+pub fn App.take_difference(edit self) {
+  found = @lined_up() else return
+  change = found.difference_at(@editor.cursor)
+    else return @notice.add("There's no difference marked at the cursor.")
+
+  @editor.make_edit(change)
 }
 
 pub fn App.is_saved(self) -> Bool { @saved_version == @editor.version }

@@ -46,6 +46,21 @@ pub fn of(letters: [Base], reference: [Base]) -> Comparison {
   }
 }
 
+// Returns the difference whose mark is under the letter at this position. That may be a `+` just
+// past the letters that it would change.
+pub fn Comparison.difference_at(self, position: Size) -> Edit? {
+  if (try @marks.get(position)) == match_mark { return none }
+  @differences.last_where(change => change.start <= position)
+}
+
+pub fn Comparison.next_difference(self, position: Size) -> Edit? {
+  @differences.first_where(change => change.start > position)
+}
+
+pub fn Comparison.previous_difference(self, position: Size) -> Edit? {
+  @differences.last_where(change => change.start < position)
+}
+
 // Returns an edit for whatever lies between one matching pair and the next.
 fn differences(letters: [Base], wanted: [Base], steps: [Step]) -> List<Edit> {
   claim corrected(letters, letters.size, result) == wanted

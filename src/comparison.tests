@@ -75,6 +75,7 @@ fn check_marks(letters: [Base], reference: [Base]) {
   found = of(letters, reference)
   is_top = found.stretch?.strand is some(:top)
   var expected = List.filled(letters.size, '.')
+  var owners: List<Edit?> = List.filled(letters.size, none)
   for change in found.differences {
     size = change.end - change.start
     paired = min(size, change.letters.size)
@@ -86,15 +87,19 @@ fn check_marks(letters: [Base], reference: [Base]) {
       }
 
       expected[mine] = if i < paired { change.letters[theirs].letter } else { '-' }
+      owners[mine] = change
       expect expected[mine] != letters[mine].letter
     }
 
     if change.letters.size > size {
-      expected[if is_top { change.start } else { change.end }] = '+'
+      after_gap = if is_top { change.start } else { change.end }
+      expected[after_gap] = '+'
+      owners[after_gap] = change
     }
   }
 
   expect found.marks == expected
+  expect List.filled_by(letters.size + 1, at => found.difference_at(at)) == owners + [none]
   for i in 1..found.differences.size {
     expect found.differences[i - 1].end < found.differences[i].start
   }

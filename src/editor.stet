@@ -148,6 +148,17 @@ pub fn Editor.paste(edit self, letters: [Base]) {
   @end_typing()
 }
 
+// Makes an edit of its own, whatever the mode and the selection. Undo returns to its start.
+pub fn Editor.make_edit(edit self, change: Edit) {
+  require change.end <= @length()
+
+  claim @revision.value == (old @revision).edited(change, @code.value)
+
+  @move_to(change.start)
+  @commit(@revision.edited(change, @code.value))
+  @cursor = change.start + change.letters.size
+}
+
 pub fn Editor.delete_backward(edit self) {
   spec was = old @revision.gene.letters
   spec start = (old self).selection().0

@@ -184,6 +184,7 @@ test "undo goes back one listed edit at a time, and redo comes forward" (steps: 
 type Action =
   | key(Step)
   | paste(List<Base>)
+  | make_edit(start: u8, removed: u8, letter: Base)
   | flip
   | add_label(is_coding: Bool, start: u8)
   | move_label(index: u8, start: u8)
@@ -203,6 +204,10 @@ fn Editor.perform(edit self, action: Action) -> Bool {
   match action {
     :key(step) => @follow(step)
     :paste(letters) => @paste(letters)
+    :make_edit(start, removed, letter) => {
+      first = start % (@length() + 1)
+      @make_edit(Edit { start: first, end: min(first + removed % 4, @length()), letters: [letter] })
+    }
     :flip => @flip()
     :add_label(is_coding, start) if @length() > 0 => @add_label(@label_at(is_coding, start))
     :move_label(index, start) if count > 0 => @replace_label(index % count, @label_at(true, start))

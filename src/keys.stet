@@ -17,6 +17,8 @@ pub const help = [
   ("Ctrl-N", "Make a new label, on the selection if there is one"),
   ("Ctrl-L", "List the labels, to visit, change or remove one"),
   ("Ctrl-E", "List the edits"),
+  ("> <", "Go to the next or the previous difference"),
+  ("Ctrl-T", "Take the reference's letters for this difference"),
   ("Ctrl-Z Ctrl-Y", "Undo and redo"),
   ("Ctrl-S Ctrl-Q", "Save and quit"),
 ]
@@ -38,6 +40,8 @@ pub fn handle(edit app: App, event: Event) -> Bool {
     :key(:char('?') | :function(1), :plain) => app.dialog = :help
     :key(:char('['), :plain) => app.viewport.scroll_labels(app.editor, -1)
     :key(:char(']'), :plain) => app.viewport.scroll_labels(app.editor, 1)
+    :key(:char('>'), :plain) => app.go_to_next_difference()
+    :key(:char('<'), :plain) => app.go_to_previous_difference()
     :key(:char(char), :plain) => app.type_char(char)
     :key(:backspace, _) => app.editor.delete_backward()
     :key(:delete, _) => app.editor.delete_forward()
@@ -79,6 +83,7 @@ fn run_command(edit app: App, letter: Char) -> Bool {
       app.dialog = :label_form(label_form.for_selection(start, end))
     }
     'l' => app.dialog = :labels(0)
+    't' => app.take_difference()
     's' => app.save()
     else => return false
   }

@@ -31,11 +31,13 @@ const ctrl_l = "\x0c"
 const ctrl_n = "\x0e"
 const ctrl_u = "\x15"
 const ctrl_r = "\x12"
+const ctrl_t = "\x14"
 const ctrl_y = "\x19"
 const ctrl_z = "\x1a"
 
 const standard_code = genetic_code.standard()
 const example: Str = embed "../examples/opsin.gb"
+const database: Str = embed "../test/database.gb"
 
 type Screen { app: App, session: ui.Session }
 
@@ -460,4 +462,103 @@ test "every label of a crowded row can be scrolled to under a ref line" {
   shown = screen.press("]".repeat(40))
   expect shown.contains("ref ...") and shown.contains("n{crowd.size - 1} exon")
   expect shown.contains("more lines") == (crowd.size > 15)
+}
+
+fn Screen.listed(self) -> List<Text> {
+  @app.editor.revision.edits.map(line => "{line.effect.words}: {line.summary}")
+}
+
+test "a missing letter is gone to and taken, even when overwriting" {
+  var screen = example_with_itself()
+  expect screen.title(removing(28, 28) + ctrl_r + ctrl_r + "\t" + go_to(1) + ">")
+    .contains("at 26 of 339")
+  expect screen.title(ctrl_t).contains("0 differences, 1..340  unsaved  at 27 of 340")
+  expect screen.gene().labels[1].place() == "join(13..40,57..157,198..302)"
+}
+
+test "a read from the other strand is corrected in any order" {
+  var screen = comparing(Gene.new([]), "TTGACCATGGCCGAGGAATGGAAACGTTAGCA")
+  shown = screen.press(pasted("GTAACGTTTTCCATTCCTCGNCCATGG"))
+  expect shown.contains("3 differences, 5..30(-)")
+  expect shown.contains("ref C........-..........G......\n")
+  for key in each("<,<,<", "<<<,>,>", "<<,>,<").split(',') { _ = screen.press(key + ctrl_t) }
+
+  expect dna.spell(screen.gene().letters) == "CTAACGTTTCCATTCCTCGGCCATGG"
+}
+
+test "taking extra letters from a read's start is a trim" {
+  read = genbank.parse(database).revision.gene
+  var screen = comparing(read, dna.spell(read.letters[4..]))
+  expect screen.marks("") == ["1-", "2-", "3-", "4-"]
+  _ = screen.press(right.repeat(each(0..4)) + ctrl_t)
+  expect screen.listed() == ["changes protein: removed CGAT at 1; LWS loses D at 1"]
+  expect screen.gene().labels[2].details.get("codon_start") == "1"
+}
+
+test "taking a difference is an edit of its own, and leaves the selected letters alone" {
+  var screen = comparing(opsin(), "CCATGGCATGTAAAGGGAAATAACC")
+  _ = screen.press(each(go_to(6) + shift_right.repeat(2), "\t" + go_to(6) + "gc") + ctrl_t + "n")
+  expect screen.listed()[0] == "harmless: T to A at 8" and screen.listed().size == 2
+  expect dna.spell(screen.gene().letters).starts_with("CCATGGCAN")
+  expect screen.title(ctrl_z + ctrl_z).contains("at 8 of 25") and screen.gene() == opsin()
+}
+
+test "taking back what was just removed is a second edit" {
+  var screen = example_with_itself()
+  _ = screen.press(go_to(26) + delete + ctrl_t)
+  expect screen.listed().size == 2 and screen.marks("").is_empty()
+  expect screen.marks(ctrl_z) == ["26+"]
+}
+
+test "> and < go from one first mark to another, and stop at the last" {
+  var screen = example_with_itself()
+  _ = screen.press("\t" + go_to(10) + "nnn" + go_to(100) + "nnn")
+  (from, key, expected) = each(
+    (1, ">", "at 10 of"),
+    (10, ">", "at 100 of"),
+    (11, ">", "at 100 of"),
+    (100, ">", "There's no next difference."),
+    (341, "<", "at 100 of"),
+    (101, "<", "at 100 of"),
+    (100, "<", "at 10 of"),
+    (10, "<", "There's no previous difference."),
+  )
+  expect screen.press(go_to(from) + key).contains(expected)
+}
+
+// Presses a key that has to say why it can't act, and do nothing else.
+fn Screen.expect_refusal(edit self, key: Str, reason: Str) {
+  before = copy @app.editor
+  expect @press(key).contains(reason) and @app.dialog is none
+  expect @app.editor.revision == before.revision and @app.editor.selection() == before.selection()
+}
+
+test "a read that's only cut short has nothing to go to or take" {
+  var screen = example_with_itself()
+  expect screen.title(removing(301, 340) + removing(1, 20) + shift_right)
+    .contains("0 differences, 21..300")
+  screen.expect_refusal(ctrl_t, "There's no difference marked at the cursor.")
+  screen.expect_refusal(">", "There's no next difference.")
+}
+
+test "Ctrl-T beside a mark only says so" {
+  var screen = example_with_itself()
+  _ = screen.press(removing(28, 28) + go_to(each(25, 27, 340)))
+  screen.expect_refusal(ctrl_t, "There's no difference marked at the cursor.")
+}
+
+test "with no reference, or too different a one, the keys only say so" {
+  key = each(">", "<", ctrl_t)
+  var alone = opened(opsin())
+  _ = alone.press("a")
+  alone.expect_refusal(key, "There's no reference.")
+  expect alone.press("c").contains("inserted AC at 1")
+
+  var unlike = comparing(Gene.new(dna.parse("A".repeat(501))), "C".repeat(600))
+  unlike.expect_refusal(key, "too different to compare.")
+}
+
+test "an open place can still be typed in the label form" {
+  var screen = example_with_itself()
+  expect screen.press(ctrl_n + "read\t<1..>9\r").contains("labeled read at <1..>9")
 }
