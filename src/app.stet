@@ -17,11 +17,12 @@ pub type Dialog =
   | help
   | go_to(typed: Text)
   | edits(selected: Size)
+  | differences(selected: Size)
   | labels(selected: Size)
   | label_form(LabelForm)
 
 const no_reference = "There's no reference. To compare with one, start with --reference."
-const too_different = "The sequence is too different to compare."
+pub const too_different = "The sequence is too different to compare."
 
 pub data App {
   file: storage.File,
@@ -95,6 +96,11 @@ pub fn App.take_difference(edit self) {
     else return @notice.add("There's no difference marked at the cursor.")
 
   @editor.make_edit(change)
+}
+
+// The list opens even if it's empty, since an undo there may bring differences back.
+pub fn App.list_differences(edit self) {
+  if @reference is none { @notice = no_reference } else { @dialog = :differences(0) }
 }
 
 pub fn App.is_saved(self) -> Bool { @saved_version == @editor.version }

@@ -1,6 +1,6 @@
 // The questions and lists that open over the sequence.
 import extra/term_ui as ui
-import ./app { App, Dialog }
+import ./app { App, Dialog, too_different }
 import ./edit_list
 import ./keys
 import ./label_form { LabelForm }
@@ -16,6 +16,7 @@ pub fn show(edit app: App, dialog: Dialog) {
     :help => help(edit app)
     :go_to(typed) => go_to(edit app, typed)
     :edits(selected) => edits(edit app, selected)
+    :differences(selected) => differences(edit app, selected)
   }
 }
 
@@ -64,6 +65,34 @@ fn go_to(edit app: App, take typed: Text) {
 fn edits(edit app: App, selected: Size) {
   ui.dialog("edits", "Edits", width: :percent(96), height: :percent(90), () => {
     app.dialog = :edits(edit_list.show_all(app.editor.revision.edits, selected))
+    footer(edit app)
+  })
+}
+
+fn differences(edit app: App, earlier_selection: Size) {
+  found = app.compare() else panic("there's no reference to list differences from")
+  changes = found.differences
+  ui.dialog("differences", "Differences", width: :percent(96), height: :percent(90), () => {
+    if changes.is_empty() {
+      ui.label(if found.is_too_different { too_different } else { "There are no differences." })
+      ui.spacer()
+      return footer(edit app)
+    }
+
+    selected = ui.list("differences", changes.size, earlier_selection, index => {
+      edit_list.show_entry(index, app.editor.entry_for(changes[index]).value, wraps: true)
+    })
+
+    app.dialog = :differences(selected)
+    if ui.is_pressed(:enter, help: "go to") {
+      app.editor.move_to(changes[selected].start)
+      app.dialog = none
+    }
+
+    if ui.is_pressed(:char('t'), mods: :ctrl, help: "take") {
+      app.editor.make_edit(changes[selected])
+    }
+
     footer(edit app)
   })
 }

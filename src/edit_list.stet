@@ -33,7 +33,7 @@ pub fn show_all(edits: [Frozen<Entry>], selected: Size) -> Size {
 
 fn show_none() { ui.label("No edits yet.", style: Style { dim: true }) }
 
-fn show_entry(index: Size, line: Entry, wraps: Bool) {
+pub fn show_entry(index: Size, line: Entry, wraps: Bool) {
   runs: List<Run> = [
     Run { text: "{index + 1}  ".pad_start(5) },
     Run {

@@ -1,5 +1,6 @@
 // Typing, the cursor and undo. Nothing here knows about the screen or the disk.
 import ./dna { Base }
+import ./entry { Entry }
 import ./genetic_code { Code }
 import ./label { Label }
 import ./piece { Edit }
@@ -153,10 +154,18 @@ pub fn Editor.make_edit(edit self, change: Edit) {
   require change.end <= @length()
 
   claim @revision.value == (old @revision).edited(change, @code.value)
+  claim @revision.edits.last() == (old self).entry_for(change)
 
   @move_to(change.start)
   @commit(@revision.edited(change, @code.value))
   @cursor = change.start + change.letters.size
+}
+
+// Returns the entry that making this edit would add to the list.
+pub fn Editor.entry_for(self, change: Edit) -> Frozen<Entry> {
+  require change.end <= @length()
+
+  @revision.edited(change, @code.value).edits[@revision.edits.size]
 }
 
 pub fn Editor.delete_backward(edit self) {

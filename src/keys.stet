@@ -19,6 +19,7 @@ pub const help = [
   ("Ctrl-E", "List the edits"),
   ("> <", "Go to the next or the previous difference"),
   ("Ctrl-T", "Take the reference's letters for this difference"),
+  ("Ctrl-D", "List the differences, to visit or take one"),
   ("Ctrl-Z Ctrl-Y", "Undo and redo"),
   ("Ctrl-S Ctrl-Q", "Save and quit"),
 ]
@@ -61,7 +62,7 @@ fn handle_in_dialog(edit app: App, event: Event) -> Bool {
   :key(:char(letter), :ctrl) = event else return false
 
   // A list follows the gene, but an undo could take away the label that a form is changing.
-  if app.dialog is some(:labels(_) | :edits(_)) and letter is 'z' | 'y' | 's' {
+  if app.dialog is some(:labels(_) | :edits(_) | :differences(_)) and letter is 'z' | 'y' | 's' {
     return run_command(edit app, letter)
   }
 
@@ -83,6 +84,7 @@ fn run_command(edit app: App, letter: Char) -> Bool {
       app.dialog = :label_form(label_form.for_selection(start, end))
     }
     'l' => app.dialog = :labels(0)
+    'd' => app.list_differences()
     't' => app.take_difference()
     's' => app.save()
     else => return false

@@ -286,6 +286,12 @@ test "a file can be its own reference, which a save doesn't change" with scenari
     press(process, "\x0757\r\tc" + save, "Saved.")
     press(process, "", "1 difference, 1..340")
     expect saved_edits("opsin.gb") == ["T to C at 57; LWS F10S"]
+
+    // The list of differences takes, undoes and saves.
+    press(process, "\x04\x14", "There are no differences.")
+    press(process, undo, "1 difference, 1..340")
+    press(process, "\x14" + save, "Saved.")
+    expect saved_edits("opsin.gb") == ["T to C at 57; LWS F10S", "C to T at 57; LWS S10F"]
   })
 }
 
@@ -313,5 +319,18 @@ test "a reference opens with 20,000 letters, or in another genetic code" with sc
   with_machine(() => {
     write_file("ref.txt", text)
     press(start("new.gb --reference ref.txt"), "aaa", "0 differences, ")
+  })
+}
+
+test "comparing changes no file, and leaves nothing to save" with scenarios {
+  with_machine(() => {
+    known = example.replace("tttcagttgc", "tttcagctgc")
+    write_file("ref.gb", known)
+    process = start("opsin.gb --reference ref.gb")
+    press(process, "\x14><\x04", "T to C at 57; LWS F10S")
+    press(process, "\r", "at 57 of 340")
+    process.type_text(quit)
+    expect process.wait_for_exit(5s) == 0
+    expect read_file("opsin.gb") == example and read_file("ref.gb") == known
   })
 }

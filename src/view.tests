@@ -1,4 +1,5 @@
 // A Session runs the view with no terminal.
+import random
 import ./dna
 import ./genbank { Header, Record }
 import ./gene { Gene }
@@ -24,6 +25,7 @@ const shift_end = "\x1b[1;2F"
 const ctrl_home = "\x1b[1;5H"
 const page_up = "\x1b[5~"
 const escape = "\x1b"
+const ctrl_d = "\x04"
 const ctrl_e = "\x05"
 const ctrl_g = "\x07"
 const ctrl_h = "\x08"
@@ -180,6 +182,8 @@ test "? shows the keys" {
   shown = screen.press("?")
   expect shown.contains("Flip to the opposite strand") and shown.contains("Save and quit")
   expect shown.contains("[ ]               Scroll the labels of a row that has too many")
+  for (key, action) in keys.help { expect shown.contains("{key.pad_end(18)}{action}") }
+  expect shown.contains("back") and not shown.contains("…")
 }
 
 test "a new coding region shows its protein" {
@@ -552,13 +556,110 @@ test "with no reference, or too different a one, the keys only say so" {
   var alone = opened(opsin())
   _ = alone.press("a")
   alone.expect_refusal(key, "There's no reference.")
+  alone.expect_refusal(ctrl_d, "There's no reference.")
   expect alone.press("c").contains("inserted AC at 1")
 
   var unlike = comparing(Gene.new(dna.parse("A".repeat(501))), "C".repeat(600))
   unlike.expect_refusal(key, "too different to compare.")
+  expect unlike.press(ctrl_d).contains("too different to compare.")
 }
 
 test "an open place can still be typed in the label form" {
   var screen = example_with_itself()
   expect screen.press(ctrl_n + "read\t<1..>9\r").contains("labeled read at <1..>9")
+}
+
+// Opens the list of differences, and returns its entries as `listed` would.
+fn Screen.differences(edit self, typed: Str) -> List<Text> {
+  _ = @press(typed)
+  entries = @press(ctrl_d).lines().filter_map(line => {
+    row = (try line.split_text("│").get(1)).trim()
+    (number, rest) = row.cut_text("  ")
+    _ = try number.to_int()
+    (effect, words) = (try rest).cut_text("  ")
+    "{effect}: {(try words).trim()}"
+  })
+
+  _ = @press(escape)
+  entries
+}
+
+test "a difference is listed as the entry that taking it adds, and undo brings it back" {
+  var screen = example_with_itself()
+  expected = "changes protein: C to T at 57; LWS S10F"
+  expect screen.marks(go_to(57) + "\tc") == ["57T"] and screen.differences("") == [expected]
+  expect screen.press(ctrl_d + ctrl_t).contains("There are no differences.")
+  expect screen.listed()[1..] == [expected]
+  expect screen.press(ctrl_z).contains("C to T at 57; LWS S10F")
+  expect screen.press(ctrl_y).contains("There are no differences.")
+}
+
+test "a missing letter is listed as a shift, from either strand" {
+  var screen = example_with_itself()
+  expect screen.differences(removing(28, 28))
+    == ["shifts reading: inserted G at 26; LWS differs from amino acid 6"]
+  expect screen.differences(ctrl_r)
+    == ["shifts reading: inserted C at 315; LWS differs from amino acid 6"]
+}
+
+test "six missing letters are listed as one difference" {
+  var screen = example_with_itself()
+  [only] = screen.differences(removing(64, 69)) else panic("there isn't just one")
+  expect only.starts_with("changes protein: inserted TCGGCG at 64")
+  expect screen.differences("tcggcg").is_empty()
+}
+
+test "it's the chosen difference that's visited or taken" {
+  read = Gene.new(dna.parse("GTAACGTTTTCCATTCCTCGNCCATGG"))
+  var screen = comparing(read, "TTGACCATGGCCGAGGAATGGAAACGTTAGCA")
+  expect screen.differences("")
+    == ["harmless: G to C at 1", "harmless: removed T at 10", "harmless: N to G at 21"]
+  expect screen.title(ctrl_d + down + "\r").contains("at 10 of 27") and screen.app.dialog is none
+  _ = screen.press(ctrl_d + down + ctrl_t.repeat(4))
+  expect screen.listed()
+    == ["harmless: removed T at 10", "harmless: N to G at 20", "harmless: G to C at 1"]
+  expect dna.spell(screen.gene().letters) == "CTAACGTTTCCATTCCTCGGCCATGG"
+}
+
+test "taking any difference does what selecting its letters and typing over them does" (seed: u64) {
+  var rng = random.new(seed)
+  read = if rng.below(2) == 0 { long_gene() } else { long_gene().flipped() }
+  var screen = comparing(read, dna.spell(samples.misread(edit rng, read.letters[3..], 8)))
+  var by_hand = opened(read)
+  while screen.app.compare()?.differences is some(changes) and changes.size > 0 {
+    index = rng.below(changes.size)
+    change = changes[index]
+    typed = if change.letters.is_empty() { delete } else { dna.spell(change.letters) }
+    _ = by_hand.press(
+      go_to(change.start + 1) + shift_right.repeat(change.end - change.start) + typed
+    )
+    _ = screen.press(
+      if rng.below(2) == 0 {
+        ctrl_d + down.repeat(index) + ctrl_t + escape
+      } else {
+        go_to(change.start + 1) + ctrl_t
+      }
+    )
+
+    expect screen.app.editor.revision == by_hand.app.editor.revision
+    expect screen.app.editor.cursor == by_hand.app.editor.cursor
+  }
+}
+
+test "after any keys, the title and the marks are those of the letters" (choices: List<u8>) {
+  known = "GG CCATGGCATGTAAGGGAAATAACCC"
+  typed = any_keys + ["<", ">", ctrl_t, ctrl_d, ctrl_d + ctrl_t]
+  var screen = comparing(opsin(), known, (200, 40))
+  for choice in choices.first_items(40) {
+    before = screen.app.editor.revision
+    key = typed[choice % typed.size]
+    shown = screen.press(key)
+    if key == "<" or key == ">" or key == ctrl_d { expect screen.app.editor.revision == before }
+
+    fresh = comparison.of(screen.gene().letters, dna.parse(known))
+    expect shown.lines()[0].contains(" {summary(fresh)} ")
+    if screen.app.dialog is none {
+      expect shown.lines()[3].trim() == "ref {fresh.marks.map(mark => "{mark}").join("")}".trim()
+    }
+  }
 }
