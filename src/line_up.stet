@@ -32,7 +32,13 @@ pub fn find(letters: [Base], reference: [Base]) -> LineUp? {
 
   var best: LineUp? = none, fewest_gaps = max_changes + 1
   for side, strand in Strand.all {
+    var tried = Set<List<Base>>()
     for (first, last) in groups_of_ends(counts[side], changes) {
+      if fewest_gaps == 0 { return best }
+
+      // A reference that repeats itself has thousands of ends, but only a few different bands.
+      if not tried.add(reference[max(first - letters.size - changes, 0)..last]) { continue }
+
       band = Band.new(readings[side], reference, first, last, changes)
       if band.gaps() < fewest_gaps {
         fewest_gaps = band.gaps()

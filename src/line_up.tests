@@ -120,3 +120,11 @@ test "one gap of 500 letters is found, whether they're extra or missing" {
   expect find(long, short)?.steps == pairs + List.filled(500, Step.extra) + pairs
   expect find(short, long)?.steps == pairs + List.filled(500, Step.missing) + pairs
 }
+
+test "a later copy of a repeat is taken if it saves a gap" {
+  // Each copy is two changes away. The last has them in one gap, and the others in two.
+  (apart, together) = ("GATTACATGGCCATGTCAGGCTA", "GATTACAGGCCAGTTTCAGGCTA")
+  reference = dna.parse("{apart}NNNN".repeat(5) + together)
+  found = find(dna.parse("GATTACAGGCCAGTCAGGCTA"), reference)
+  expect found?.end == reference.size
+}

@@ -33,21 +33,35 @@ fn Band.new(letters: [Base], reference: [Base], first: Size, last: Size, changes
   costs.extend(above[..width])
 
   for done, letter in letters {
+    // The cells from `from` up to `to` each end just after a letter of the reference. Any cell just
+    // before them ends at 0, where all the letters so far are one gap.
     left_end = done + 1 + offset
-    var missing = i32(unreachable)
-    for column in max(-left_end, 0)..min(reference.size - left_end + 1, width) {
-      end = left_end + column
-      is_match = end > 0 and reference[end - 1] == letter
-      pair = above[column] + (if is_match { 0 } else { change_cost })
-      extra[column] = min(extra[column + 1], above[column + 1] + gap_cost) + change_cost
-      above[column] = min(min(pair, extra[column]), missing)
-      missing = min(missing, above[column] + gap_cost) + change_cost
-    }
-
+    (from, to) = (max(1 - left_end, 0), min(reference.size - left_end + 1, width))
+    if from > 0 { above[from - 1] = i32((done + 1) * change_cost + gap_cost) }
+    bases = reference[left_end + from - 1..left_end + to - 1]
+    advance(letter, bases, edit above[from..=to], edit extra[from..=to])
     costs.extend(above[..width])
   }
 
   Band { letters, reference, first_end: first, last_end: last, offset, width, costs }
+}
+
+// Turns one row of costs into the next. A cell takes the place of the one that's a pair before it.
+// Missing letters have a loop of their own so that the first loop can be vectorized.
+simd fn advance(letter: Base, bases: [Base], edit costs: [i32], edit extra: [i32]) {
+  require costs.size == bases.size + 1, extra.size == bases.size + 1
+
+  for at, base in bases {
+    extra[at] = min(extra[at + 1], costs[at + 1] + gap_cost) + change_cost
+    costs[at] = min(costs[at] + i32(base != letter) * change_cost, extra[at])
+  }
+
+  var missing = i32(unreachable)
+  for edit cost in costs[..bases.size] {
+    opened = cost + gap_cost
+    cost = min(cost, missing)
+    missing = min(missing, opened) + change_cost
+  }
 }
 
 fn Band.cost(self, row: Int, end: Int) -> Int {
