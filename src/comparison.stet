@@ -24,9 +24,14 @@ spec fn corrected(letters: [Base], size: Int, edits: [Edit]) -> [Base] {
   corrected(letters, last.start, edits[..edits.size - 1]) + last.letters + letters[last.end..size]
 }
 
+spec fn are_apart(edits: [Edit]) -> Bool {
+  every i in 1..edits.size { edits[i - 1].end < edits[i].start }
+}
+
 pub fn of(letters: [Base], reference: [Base]) -> Comparison {
   require reference.size > 0
 
+  claim are_apart(result.differences)
   claim (result.stretch is none) == (letters.is_empty() or result.is_too_different)
   claim if result.stretch is some(stretch) {
     corrected(letters, letters.size, result.differences) == stretch.read(reference)
@@ -63,12 +68,13 @@ pub fn Comparison.previous_difference(self, position: Size) -> Edit? {
 
 // Returns an edit for whatever lies between one matching pair and the next.
 fn differences(letters: [Base], wanted: [Base], steps: [Step]) -> List<Edit> {
-  claim corrected(letters, letters.size, result) == wanted
+  claim are_apart(result) and corrected(letters, letters.size, result) == wanted
 
   // Each has a position in `letters`, and one in `wanted`. `from` is just past the last match.
   var found = List<Edit>(), from: (Size, Size) = (0, 0), at: (Size, Size) = (0, 0)
   for step in steps {
     invariant from.0 <= at.0 and from.1 <= at.1 and from.0 <= letters.size and from.1 <= wanted.size
+    invariant are_apart(found) and if found.last() is some(last) { last.end < from.0 }
     invariant corrected(letters, from.0, found) == wanted[..from.1]
 
     if step is :pair and letters[at.0] == wanted[at.1] {
@@ -76,6 +82,8 @@ fn differences(letters: [Base], wanted: [Base], steps: [Step]) -> List<Edit> {
         found.push(Edit { start: from.0, end: at.0, letters: wanted[from.1..at.1] })
       }
 
+      prove corrected(letters, at.0, found) == wanted[..at.1]
+      prove corrected(letters, at.0 + 1, found) == corrected(letters, at.0, found) + [letters[at.0]]
       from = (at.0 + 1, at.1 + 1)
     }
 
