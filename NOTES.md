@@ -1,5 +1,8 @@
 # Notes
 
+## Open questions
+- **Should missing letters that are taken at a piece's edge join the piece?** Here they stay outside, as typed ones do. Remove letter 57 of examples/opsin.gb, an exon's first, and take it back from the reference. There are then no differences, but the coding region is still shifted, and the entry says "harmless" and "at a splice site". A gap in an exon's first letters can also slide into the intron.
+
 ## Rules that must always hold
 1. My labels stay on the same letters when I insert or remove text elsewhere.
 2. Flipping to the opposite strand twice gives me back the sequence and every label exactly, and flipping once changes no protein.

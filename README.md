@@ -20,6 +20,7 @@ Each `[M]` sits under its three letters, even when an intron comes between them.
     ./gene-edit examples/opsin.gb
     ./gene-edit examples/opsin.gb --table tables/vertebrate-mitochondrial.txt
     ./gene-edit new.gb
+    ./gene-edit read.gb --reference known.fa
 
 The file is in GenBank's format, and is made at the first save if it doesn't exist. To start a new file from a FASTA sequence, add `--from` and that file's name. The list of edits is saved in the file's COMMENT lines.
 
@@ -37,6 +38,9 @@ Without `--table`, triplets are read through the standard code, and a file that 
 | Ctrl-N | Make a label, at a place such as `10..40,70..90` or `complement(10..90)` |
 | Ctrl-L | List the labels, to visit, change or remove one |
 | Ctrl-E | List all the edits |
+| `>`, `<` | Go to the next or the previous difference from the reference |
+| Ctrl-T | Take the difference that's marked at the cursor |
+| Ctrl-D | List the differences, to visit or take one |
 | Ctrl-Z, Ctrl-Y | Undo, redo |
 | Ctrl-S, Ctrl-Q | Save, quit |
 | ? | Show the keys |
@@ -49,11 +53,33 @@ A label that's open at its beginning or its end stays open there when you only r
 
 The place after `pos:` in `/transl_except` and `/anticodon` follows edits and flips as a label there would, and the qualifier goes if you remove all of those letters. They play no part in the protein, and the label form doesn't move them.
 
+## Correcting a read against a reference
+
+`--reference` names a FASTA or GenBank file with one sequence, and may name the file that you're editing. Only its letters are used, as they were at opening. After every key, your whole sequence is lined up with the stretch of either strand that it fits best, and each row gets a `ref` line:
+
+```
+ demo_opsin                3 differences, 1..340  unsaved  at 46 of 340  insert
+               1 AGTAAGTGTGATATGGCCGAGGAATGGGTAAGCAAAGTTGTAAGNTGCATTTTCAGCTGC
+                 TCATTCACACTATACCGGCTCCTTACCCATTCGTTTCAACATTCNACGTAAAAGTCGACG
+             ref .........................+..................-...........T...
+```
+
+`.` is a match, `-` is under an extra letter, and `+` is under the letter just after missing ones. Any other mark is the reference's letter, as your top strand would have it. The title has the stretch in the reference's own numbering, followed by `(-)` if your sequence is from its other strand.
+
+A change is one letter that's different, extra or missing, and a gap is a run of extra letters or of missing ones. The line-up has the fewest changes, and of those the fewest gaps. A gap that could slide goes as near the reference's first letter as it can. A difference is a run of changes with no match between them.
+
+Taking a difference makes your letters there the reference's. It's an edit of its own, and goes just as it would by hand. Ctrl-D lists each difference as the entry that taking it would add now. There, Enter goes to one and Ctrl-T takes it.
+
 ## Limits
 
 - The standard code is the default, and a protein is read past its first stop.
 - A letter typed at a piece's edge is outside it, even where two pieces touch. So you can remove an intron and paste in a better one.
 - An edit to a splice site is listed as harmless, with the remark "at a splice site".
+- A reference may have up to 20,000 letters. Past 500 changes, the title says "too different to compare", and you edit on with no differences shown.
+- A reference without introns won't suit a read with them. Each intron counts as extra letters, which taking would remove.
+- Only identical letters match, so N differs from A. Letters that run past the reference's end are extra, and a circular reference isn't followed round its end.
+- The line-up knows nothing of labels. If missing letters belong at a piece's edge, or slide to it or past it, taking them puts them outside the piece, and you have to move its edge with Ctrl-L.
+- With 5,000 letters and 100 changes, a key that edits takes about 20 ms, or 50 if the reference is one long repeat. A long repeat with scattered flaws can take over 100. At 20,000 letters and 500 changes, it takes about 130 ms and 120 MB, and longer in a repeat.
 - CONTIG is kept as written, with its old positions, and `source` flips like any label.
 - There's no "save as". So if something else has changed the file, the editor can't keep both versions, and a hangup in a folder that can't be written loses unsaved work.
 - Undo has no limit, and each edit keeps a copy of the letters. That's little for an opsin, but 500 MB for 200 edits to 2.5 million letters.
@@ -81,13 +107,20 @@ That labels stay put from one key to the next within an edit, which key does wha
 
 Reading a table, looking a triplet up in it, finding a qualifier's value, and which uncertain letters pair are only tested. So are an entry's words, and whether a change to a label counts as a shift.
 
+**The reference**
+- Unless the sequence is empty or called too different, making all of the differences' edits together turns it into exactly the stretch that's covered, on that strand. So with no differences, it is that stretch. They're in order, with a letter between each and the next.
+- A comparison that's remembered is the one that comparing afresh would give. Comparing changes no letter, label or listed edit, and doesn't touch the cursor, undo or what counts as saved.
+- Taking a difference makes its edit as typing does, so all that's said here of an edit holds. It adds exactly the entry that's worked out for the list of differences.
+
+That the line-up has the fewest changes and gaps, where its gaps go, and when it's too different are only tested, against a slow model. So are the marks, that taking the differences one at a time in any order comes to an end, that a flip shows the same ones, and which difference a key acts on. Reading the reference's file, the title and the speed are only tested too.
+
 **Undo**
 - Each action lists at most one edit, and only a key that carries on with the last edit can rewrite it. Undo goes back exactly one listed edit, with its letters and labels, and redo brings back what was undone.
 
 Where one run of keys ends and the next edit begins, that a new edit ends redo, and where undo leaves the cursor are only tested.
 
 **The screen**
-- A row has its own letters, with their partners beneath. Its protein line has each amino acid under the middle one of the letters that it's read from, and brackets under the other two. Where pieces overlap, it shows the later one.
+- A row has its own letters, with their partners beneath, and its `ref` line has each mark under its letter. Its protein line has each amino acid under the middle one of the letters that it's read from, and brackets under the other two. Where pieces overlap, it shows the later one.
 
 Which rows and lines are shown, that they're given the current protein, and the numbers, bars, colors and scrolling are only tested. A row is compared with a slow model, for coding regions of any shape.
 
