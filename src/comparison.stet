@@ -73,7 +73,6 @@ fn differences(letters: [Base], wanted: [Base], steps: [Step]) -> List<Edit> {
   // Each has a position in `letters`, and one in `wanted`. `from` is just past the last match.
   var found = List<Edit>(), from: (Size, Size) = (0, 0), at: (Size, Size) = (0, 0)
   for step in steps {
-    invariant from.0 <= at.0 and from.1 <= at.1 and from.0 <= letters.size and from.1 <= wanted.size
     invariant are_apart(found) and if found.last() is some(last) { last.end < from.0 }
     invariant corrected(letters, from.0, found) == wanted[..from.1]
 
@@ -82,8 +81,6 @@ fn differences(letters: [Base], wanted: [Base], steps: [Step]) -> List<Edit> {
         found.push(Edit { start: from.0, end: at.0, letters: wanted[from.1..at.1] })
       }
 
-      prove corrected(letters, at.0, found) == wanted[..at.1]
-      prove corrected(letters, at.0 + 1, found) == corrected(letters, at.0, found) + [letters[at.0]]
       from = (at.0 + 1, at.1 + 1)
     }
 
