@@ -124,6 +124,12 @@ pub fn Revision.edited(self, change: Edit, code: Code) -> Revision {
 
       remarks.push_unique("{region.details.name()} {how}")
 
+      // Without this step, proving that the details fit takes a long search.
+      prove moved.details.without("translation").fits(letters.size) by {
+        label.still_fits(region, change, @gene.letters.size, letters.size)
+        fits_without(moved.details.value, "translation", letters.size)
+      }
+
       // The protein that the file recorded is no longer true.
       outcome.after.set_details(kept, moved.details.without("translation"))
     }

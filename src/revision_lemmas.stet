@@ -44,3 +44,9 @@ proof fn same_proteins(was: [Label], before: [Base], now: [Label], after: [Base]
     same_proteins(was[..was.size - 1], before, now[..was.size - 1], after, code)
   }
 }
+
+proof fn fits_without(details: label.Details, key: Str, length: Size) {
+  require details.fits(length)
+
+  claim details.without(key).fits(length)
+}
