@@ -126,7 +126,6 @@ pub fn Revision.edited(self, change: Edit, code: Code) -> Revision {
 
       // Without this step, proving that the details fit takes a long search.
       prove moved.details.without("translation").fits(letters.size) by {
-        label.still_fits(region, change, @gene.letters.size, letters.size)
         fits_without(moved.details.value, "translation", letters.size)
       }
 
