@@ -1,7 +1,7 @@
 # Notes
 
 ## Open questions
-- **Should missing letters that are taken at a piece's edge join the piece?** Here they stay outside, as typed ones do. Remove letter 57 of examples/opsin.gb, an exon's first, and take it back from the reference. There are then no differences, but the coding region is still shifted, and the entry says "harmless" and "at a splice site". A gap in an exon's first letters can also slide into the intron.
+- **When differences that are taken together cancel out, is that a shift?** Here it is, if the protein changes and my letters between them get other places in their triplets, as they do between one extra letter and one missing one. The reading is back in step after the last of them, so pasting the same letters over the whole stretch is listed only as changing the protein.
 
 ## Rules that must always hold
 1. My labels stay on the same letters when I insert or remove text elsewhere.
@@ -17,13 +17,15 @@
 11. Up to 500 changes, the differences from the reference are true and complete: taking them one at a time, in any order, until none is left, leaves exactly a stretch of one of its strands.
 12. A flip shows the same differences from the other strand, unless both strands fit equally well.
 13. Comparing alone changes no letter, label, listed edit or file.
+14. Ctrl-T on a selection changes the letters of the differences that are marked in it, and no other letters.
+15. One undo takes all of that back, and one redo makes it again.
 
 ## Other rules
 - Inserted letters join a label only between two letters of one piece. Letters that replace some of a piece's letters belong to that piece. Where a replacement crosses an edge, the new letters take the old ones' places from the left.
 - A piece whose letters are all removed goes, and so does a label with no pieces. The edit's entry names the label. Losing a whole coding region changes the protein.
 - Removing a coding region's last letters shifts nothing. Replacing them does if the two counts differ by other than whole triplets, since the new letters aren't lined up with the old.
 - A coding region's first letters are those that it reads before the first one that a removal leaves. If its pieces overlap or are out of order, a trim may take later letters too, and those can shift it.
-- A label's beginning and end are those of its first and last pieces, in reading order. A place in a qualifier stays open as a label does. An edit that puts in any letters moves no open mark to another piece.
+- A label's beginning and end are those of its first and last pieces, in reading order. A place in a qualifier stays open as a label does. A change that puts in any letters moves no open mark to another piece.
 - A trim gives a region that has no `/codon_start` one only for 2 or 3, after its other qualifiers.
 - An edit that touches several coding regions is listed with its worst effect. Each edit is judged against the sequence just before it, and its positions are from then.
 - Flips, and adding, changing or removing a label, are listed too. Undo takes an edit off the list, and reaches back to when the file was opened.
@@ -43,5 +45,7 @@
 - Of line-ups with equally few changes and gaps, one on the reference's own strand wins, and then the one that ends nearest its first letter. A gap slides past different letters too, if that adds no change.
 - An empty sequence covers no stretch. One that's too different has blank `ref` lines.
 - A `+` belongs to the difference whose letters are missing, even under a letter that matches. From partway through a difference, `<` goes to its own first mark. Neither `<` nor `>` wraps round.
-- Taking a difference drops the selection and leaves the cursor just after the new letters. Undo puts it on that difference's first mark. A key that only says why it can't act doesn't end an edit.
+- Differences that are taken together are only worded as one replacement. Each moves the labels as it would alone, from the last to the first, so my letters between them keep their labels, and a splice site that lies between them isn't remarked on. The proteins are compared once, before and after all of them.
+- Among differences that are taken together, those that only remove letters trim an open coding region as one removal would, whatever the others do.
+- Taking drops the selection and leaves the cursor just after the last difference's new letters. Undo puts it on the first one's first mark. A key that only says why it can't act doesn't end an edit.
 - After a hangup or a signal, unsaved work goes to a new file in unsaved-genes/, in the working folder, even if the terminal has frozen. A kill or a power cut loses it.
