@@ -1,6 +1,7 @@
 // How a sequence differs from a reference, as edits that would correct it and as marks to show.
 import ./dna { Base }
 import ./line_up { Step }
+import ./patch { are_apart, corrected }
 import ./piece { Edit, Piece }
 
 pub const match_mark = '.'
@@ -14,18 +15,6 @@ pub data Comparison {
   // There's one for each letter, unless the sequence is too different.
   marks: List<Char> = [],
   is_too_different: Bool = false,
-}
-
-// The first `size` letters, with all of these edits made.
-spec fn corrected(letters: [Base], size: Int, edits: [Edit]) -> [Base] {
-  if not 0 <= size <= letters.size { return [] }
-  last = edits.last() else return letters[..size]
-  if last.end > size { return [] }
-  corrected(letters, last.start, edits[..edits.size - 1]) + last.letters + letters[last.end..size]
-}
-
-spec fn are_apart(edits: [Edit]) -> Bool {
-  every i in 1..edits.size { edits[i - 1].end < edits[i].start }
 }
 
 pub fn of(letters: [Base], reference: [Base]) -> Comparison {

@@ -1,5 +1,6 @@
 // One unbroken stretch of a label, and where it goes when the sequence changes.
 import ./dna { Base }
+import ./patch { Patch, growth_before, leave_alone }
 
 pub type Strand = top | bottom
 
@@ -20,6 +21,8 @@ pub data Piece {
 // Replaces the letters from `start` up to `end`. Every change to the letters is one of these: an
 // insertion has `start == end`, and a removal has no `letters`.
 pub data Edit { start: Size, end: Size, letters: List<Base> = [] } where start <= end
+
+pub fn Edit.growth(self) -> Int { @letters.size - (@end - @start) }
 
 pub fn Piece.size(self) -> Size { @end - @start }
 
@@ -151,6 +154,28 @@ pub fn Piece.after(self, change: Edit) -> Piece? {
   start = moved_edge(@start, change)
   end = moved_edge(@end, change)
   if start < end { Piece { ..self, start, end } } else { none }
+}
+
+// Each change moves the piece as it would alone. The last goes first, which leaves the others'
+// positions true.
+pub fn Piece.after_all(self, patch: Patch) -> Piece? {
+  claim if patch.changes is [only] { result == @after(only) }
+  claim if result is some(moved) {
+    moved.strand == @strand
+      and moved.is_open_left == @is_open_left
+      and moved.is_open_right == @is_open_right
+  }
+
+  // A letter that's left alone, even between two changes, is in the piece just if it was before.
+  claim every at: Size {
+    if leave_alone(patch.changes, at) {
+      covers(result, at + growth_before(patch.changes, at)) == covers(self, at)
+    }
+  }
+
+  var moved = self
+  for change in reverse patch.changes { moved = try moved.after(change) }
+  moved
 }
 
 // Returns what an edit leaves of a place, whose pieces are in reading order. After a removal it's

@@ -1,0 +1,78 @@
+// All that one listed edit does to the letters, which may be in several places.
+import ./dna { Base }
+import ./piece { Edit }
+
+// Each change has the positions from before any of them is made.
+pub type Patch { pub readonly changes: List<Edit> }
+  claim @changes.size > 0
+  claim every i, change in @changes {
+    every j in 0..i { @changes[j].end < change.start }
+  }
+
+// Whether the changes are in order, with a letter between each and the next.
+pub spec fn are_apart(edits: [Edit]) -> Bool {
+  every i in 1..edits.size { edits[i - 1].end < edits[i].start }
+}
+
+// The first `size` letters, with all of these edits made.
+pub spec fn corrected(letters: [Base], size: Int, edits: [Edit]) -> [Base] {
+  if not 0 <= size <= letters.size { return [] }
+  last = edits.last() else return letters[..size]
+  if last.end > size { return [] }
+  corrected(letters, last.start, edits[..edits.size - 1]) + last.letters + letters[last.end..size]
+}
+
+pub spec fn leave_alone(edits: [Edit], at: Int) -> Bool {
+  every change in edits { at < change.start or change.end <= at }
+}
+
+// How many more letters come before the one at this position, once the edits are made.
+pub spec fn growth_before(edits: [Edit], at: Int) -> Int {
+  edits.sum(change => {
+    if change.end <= at { change.letters.size - (change.end - change.start) } else { 0 }
+  })
+}
+
+pub fn Patch.new(take changes: List<Edit>) -> Patch {
+  require changes.size > 0
+  proved require are_apart(changes)
+
+  claim result.changes == old changes
+
+  Patch { changes }
+}
+
+pub fn Patch.start(self) -> Size { @changes[0].start }
+
+pub fn Patch.end(self) -> Size { @changes[@changes.size - 1].end }
+
+// Returns where the letter at this position goes, if it's left alone. For a change's end, that's
+// just after its new letters.
+pub fn Patch.moved(self, at: Size) -> Int {
+  claim result == at + growth_before(@changes, at)
+
+  at + @changes.sum(change => if change.end <= at { change.growth() } else { 0 })
+}
+
+pub fn Patch.applied_to(self, letters: [Base]) -> List<Base> {
+  require @end() <= letters.size
+
+  claim result == corrected(letters, letters.size, @changes)
+  claim result.size == letters.size + growth_before(@changes, letters.size)
+
+  // No other letter is changed or lost.
+  claim every at in 0..letters.size {
+    if leave_alone(@changes, at) { result[at + growth_before(@changes, at)] == letters[at] }
+  }
+
+  var made = List<Base>(), from: Size = 0
+  made.reserve(@moved(letters.size))
+  for change in @changes {
+    made.extend(letters[from..change.start])
+    made.extend(change.letters)
+    from = change.end
+  }
+
+  made.extend(letters[from..])
+  made
+}
