@@ -3,6 +3,7 @@ import ./dna { Base }
 import ./entry { Entry }
 import ./genetic_code { Code }
 import ./label { Label }
+import ./patch { Patch }
 import ./piece { Edit }
 import ./revision { Revision }
 
@@ -48,7 +49,7 @@ pub type Editor {
   // It was made by Revision.edited, so that function's claims hold of what the user sees.
   claim if @typing is some(typing) and @version != typing.before.version {
     typing.change.end <= typing.before.revision.gene.letters.size
-      and @revision.value == typing.before.revision.edited(typing.change, @code.value)
+      and @revision.value == typing.before.revision.edited(Patch([typing.change]), @code.value)
   }
   // A call makes at most one listed edit, and keeps what came before it for undo. Only a key that
   // carries on with the last edit may make that one afresh, or take it back.
@@ -153,11 +154,11 @@ pub fn Editor.paste(edit self, letters: [Base]) {
 pub fn Editor.make_edit(edit self, change: Edit) {
   require change.end <= @length()
 
-  claim @revision.value == (old @revision).edited(change, @code.value)
+  claim @revision.value == (old @revision).edited(Patch([change]), @code.value)
   claim @revision.edits.last() == (old self).entry_for(change)
 
   @move_to(change.start)
-  @commit(@revision.edited(change, @code.value))
+  @commit(@revision.edited(Patch([change]), @code.value))
   @cursor = change.start + change.letters.size
 }
 
@@ -165,7 +166,7 @@ pub fn Editor.make_edit(edit self, change: Edit) {
 pub fn Editor.entry_for(self, change: Edit) -> Frozen<Entry> {
   require change.end <= @length()
 
-  @revision.edited(change, @code.value).edits[@revision.edits.size]
+  @revision.edited(Patch([change]), @code.value).edits[@revision.edits.size]
 }
 
 pub fn Editor.delete_backward(edit self) {
@@ -313,7 +314,7 @@ fn Editor.apply(edit self, take typing: Typing) {
 
   // Keys that have put back what was there aren't an edit at all.
   if @revision.gene.letters[change.start..change.end] != change.letters {
-    @advance(@revision.edited(change, @code.value))
+    @advance(@revision.edited(Patch([change]), @code.value))
   }
 
   @cursor = change.start + change.letters.size

@@ -3,6 +3,7 @@ import ./dna { Base }
 import ./gene { Gene }
 import ./genetic_code { Code }
 import ./label { Label }
+import ./patch { Patch, growth_before, leave_alone }
 import ./piece { Edit, Piece, Strand }
 
 part effect_shifts
@@ -14,50 +15,50 @@ pub table Effect  | words: Str {
 }
 
 // Returns the effect on one label. `after` is the sequence once the edit has been made.
-pub fn on_label(region: Label, change: Edit, before: [Base], after: [Base], code: Code) -> Effect {
+pub fn on_label(region: Label, patch: Patch, before: [Base], after: [Base], code: Code) -> Effect {
   if not region.is_coding() { return :harmless }
 
-  moved = region.after(change)
+  moved = region.after(patch)
   if moved.pieces.is_empty() { return :changes_protein }
   if moved.protein(after, code) == region.protein(before, code) { return :harmless }
-  if is_shifted_by(region, change) { :shifts_reading } else { :changes_protein }
+  if is_shifted_by(region, patch) { :shifts_reading } else { :changes_protein }
 }
 
 pub spec fn keeps_protein(
   region: Label,
-  change: Edit,
+  patch: Patch,
   before: [Base],
   after: [Base],
   code: Code,
 ) -> Bool {
   region.pieces_fit(before.size)
-    and region.after(change).pieces_fit(after.size)
-    and region.after(change).protein(after, code) == region.protein(before, code)
+    and region.after(patch).pieces_fit(after.size)
+    and region.after(patch).protein(after, code) == region.protein(before, code)
 }
 
 pub data Outcome { after: Gene, effect: Effect }
 
 // Makes an edit, and finds its worst effect on any coding region.
-pub fn apply(before: Gene, change: Edit, code: Code) -> Outcome {
-  require change.end <= before.letters.size
+pub fn apply(before: Gene, patch: Patch, code: Code) -> Outcome {
+  require patch.end() <= before.letters.size
 
-  claim result.after == before.edited(change)
+  claim result.after == before.edited(patch)
   claim (result.effect is :harmless) == every region in before.labels {
     if region.is_coding() {
-      keeps_protein(region, change, before.letters, result.after.letters, code)
+      keeps_protein(region, patch, before.letters, result.after.letters, code)
     }
   }
 
   claim (result.effect is :shifts_reading) == any region in before.labels {
     region.is_coding()
-      and not keeps_protein(region, change, before.letters, result.after.letters, code)
-      and breaks_triplets(region, change)
+      and not keeps_protein(region, patch, before.letters, result.after.letters, code)
+      and breaks_triplets(region, patch)
   }
 
-  after = before.edited(change)
+  after = before.edited(patch)
   var worst = Effect.harmless
   for region in before.labels {
-    match on_label(region, change, before.letters, after.letters, code) {
+    match on_label(region, patch, before.letters, after.letters, code) {
       :harmless => {}
       :changes_protein => worst = :changes_protein
       :shifts_reading => return Outcome { after, effect: :shifts_reading }

@@ -1,14 +1,14 @@
 // Whether an edit, or a change of label, puts a coding region's triplets out of step.
 part of effect
 
-spec fn size_after(part: Piece, change: Edit) -> Int {
-  if part.after(change) is some(moved) { moved.end - moved.start } else { 0 }
+spec fn size_after(part: Piece, patch: Patch) -> Int {
+  if part.after_all(patch) is some(moved) { moved.end - moved.start } else { 0 }
 }
 
 // How many more of a piece's letters are read before this one, which the edit leaves alone.
-spec fn delay_of(at: Int, part: Piece, change: Edit) -> Int {
-  moved = part.after(change) else return 0
-  now = if at < change.start { at } else { at - change.end + change.start + change.letters.size }
+spec fn delay_of(at: Int, part: Piece, patch: Patch) -> Int {
+  moved = part.after_all(patch) else return 0
+  now = at + growth_before(patch.changes, at)
   if part.strand is :top {
     (now - moved.start) - (at - part.start)
   } else {
@@ -16,61 +16,93 @@ spec fn delay_of(at: Int, part: Piece, change: Edit) -> Int {
   }
 }
 
-// Whether a letter gets another place in its triplet, when the pieces before its own have gained
-// this many letters. New letters are judged by where they end, since they may be the old ones with
-// one more or one fewer somewhere among them.
-spec fn displaces_a_letter(part: Piece, change: Edit, gained: Int) -> Bool {
-  (any at in part.start..part.end {
-    (at < change.start or at >= change.end) and (gained + delay_of(at, part, change)) % 3 != 0
-  })
-    or (part.after(change) is some(moved)
-      and max(moved.start, change.start) < min(moved.end, change.start + change.letters.size)
-      and (gained + (moved.end - moved.start) - (part.end - part.start)) % 3 != 0)
+// New letters are judged by where they end, since they may be the old ones with one more or one
+// fewer somewhere among them.
+spec fn ends_elsewhere(change: Edit, part: Piece, patch: Patch, gained: Int) -> Bool {
+  moved = part.after_all(patch) else return false
+  new_end = change.end + growth_before(patch.changes, change.end)
+  (from, to) = (max(moved.start, new_end - change.letters.size), min(moved.end, new_end))
+  (read_now, read_before) = if part.strand is :top {
+    (to - moved.start, min(part.end, change.end) - part.start)
+  } else {
+    (moved.end - from, part.end - max(part.start, change.start))
+  }
+
+  from < to and (gained + read_now - read_before) % 3 != 0
 }
 
-spec fn gained_by(pieces: [Piece], change: Edit) -> Int {
-  pieces.sum(part => size_after(part, change) - (part.end - part.start))
+// Whether a letter gets another place in its triplet, when the pieces before its own have gained
+// this many letters.
+spec fn displaces_a_letter(part: Piece, patch: Patch, gained: Int) -> Bool {
+  (any at in part.start..part.end {
+    leave_alone(patch.changes, at) and (gained + delay_of(at, part, patch)) % 3 != 0
+  }) or any change in patch.changes { ends_elsewhere(change, part, patch, gained) }
+}
+
+spec fn gained_by(pieces: [Piece], patch: Patch) -> Int {
+  pieces.sum(part => size_after(part, patch) - (part.end - part.start))
 }
 
 // Letters that are trimmed from an open beginning don't count, since /codon_start makes up for
 // them.
-spec fn breaks_triplets(region: Label, change: Edit) -> Bool {
+spec fn breaks_triplets(region: Label, patch: Patch) -> Bool {
   any i, part in region.pieces {
     displaces_a_letter(
       part,
-      change,
-      region.trimmed_letters(change) + gained_by(region.pieces[..i], change),
+      patch,
+      region.trimmed_letters(patch) + gained_by(region.pieces[..i], patch),
     )
   }
 }
 
-fn is_shifted_by(region: Label, change: Edit) -> Bool {
-  claim result == breaks_triplets(region, change)
+fn is_shifted_by(region: Label, patch: Patch) -> Bool {
+  claim result == breaks_triplets(region, patch)
 
-  var gained: Int = region.trimmed_letters(change)
+  var gained: Int = region.trimmed_letters(patch)
   for done, part in region.pieces {
-    invariant gained == region.trimmed_letters(change) + gained_by(region.pieces[..done], change)
+    invariant gained == region.trimmed_letters(patch) + gained_by(region.pieces[..done], patch)
 
-    if shifts_piece(part, change, gained) { return true }
-    gained += growth_of(part, change)
+    if shifts_piece(part, patch, gained) { return true }
+    gained += (part.after_all(patch)?.size() else 0) - part.size()
   }
 
   false
 }
 
-fn growth_of(part: Piece, change: Edit) -> Int { (part.after(change)?.size() else 0) - part.size() }
+// The letters between one change and the next move as one, so only the first of them is tried.
+fn shifts_piece(part: Piece, patch: Patch, gained: Int) -> Bool {
+  claim result == displaces_a_letter(part, patch, gained)
 
-// The piece's own growth moves only the letters that its strand reads after the edit.
-fn shifts_piece(part: Piece, change: Edit, gained: Int) -> Bool {
-  claim result == displaces_a_letter(part, change, gained)
+  moved = part.after_all(patch) else return false
 
-  later = gained + growth_of(part, change)
-  removed = max(min(part.end, change.end) - max(part.start, change.start), 0)
-  has_new_letters = growth_of(part, change) + removed > 0
-  if has_new_letters and later % 3 != 0 { return true }
+  is_displaced(part.start, part, moved, patch, gained) or patch.changes.any(change => {
+    is_displaced(change.end, part, moved, patch, gained)
+      or ends_out_of_step(change, part, moved, patch, gained)
+  })
+}
 
-  (left, right) = if part.strand is :top { (gained, later) } else { (later, gained) }
-  (part.start < change.start and left % 3 != 0) or (change.end < part.end and right % 3 != 0)
+// Whether the piece has a letter here that's left alone, and gets another place in its triplet.
+fn is_displaced(at: Size, part: Piece, moved: Piece, patch: Patch, gained: Int) -> Bool {
+  part.start <= at < part.end
+    and not patch.changes.any(change => change.start <= at < change.end)
+    and (gained + read_up_to(patch.moved(at), moved) - read_up_to(at, part)) % 3 != 0
+}
+
+fn ends_out_of_step(change: Edit, part: Piece, moved: Piece, patch: Patch, gained: Int) -> Bool {
+  end = patch.moved(change.end)
+  start = end - change.letters.size
+  (now, was) = if part.strand is :top { (end, change.end) } else { (start, change.start) }
+  max(start, moved.start) < min(end, moved.end)
+    and (gained + read_up_to(now, moved) - read_up_to(was, part)) % 3 != 0
+}
+
+// Counts the letters that a piece reads before it comes to the point just left of this position.
+fn read_up_to(point: Int, part: Piece) -> Int {
+  if part.strand is :top {
+    min(point, part.end) - part.start
+  } else {
+    part.end - max(point, part.start)
+  }
 }
 
 // Whether some letter that both regions read from one strand has another place in its triplet.

@@ -2,7 +2,7 @@
 import ./dna { Base }
 import ./effect { Effect }
 import ./genetic_code { Residue }
-import ./piece { Edit }
+import ./patch { Patch }
 
 // The summary is one line. Its positions are those that the sequence had just before the edit.
 pub data Entry { effect: Effect, summary: Text }
@@ -10,12 +10,14 @@ pub data Entry { effect: Effect, summary: Text }
 // Longer runs are counted instead of spelled.
 const max_spelled = 12
 
-pub fn describe_edit(change: Edit, before: [Base]) -> Text {
-  removed = brief_letters(before[change.start..change.end])
-  added = brief_letters(change.letters)
-  if change.start == change.end { return "inserted {added} at {change.start + 1}" }
-  if change.letters.is_empty() { return "removed {removed} at {change.start + 1}" }
-  "{removed} to {added} at {change.start + 1}"
+// Several changes are worded as one replacement, from the first of them to the last.
+pub fn describe_edit(patch: Patch, before: [Base], after: [Base]) -> Text {
+  start = patch.start()
+  removed = before[start..patch.end()]
+  added = after[start..patch.moved(patch.end())]
+  if removed.is_empty() { return "inserted {brief_letters(added)} at {start + 1}" }
+  if added.is_empty() { return "removed {brief_letters(removed)} at {start + 1}" }
+  "{brief_letters(removed)} to {brief_letters(added)} at {start + 1}"
 }
 
 // Describes how two proteins differ. One amino acid for another is written as usual, as in A164S.

@@ -84,7 +84,7 @@ test "a database's features are understood" {
 
 test "an edit changes only the lines of the file that it has to" {
   record = parse(database)
-  edited = record.revision.edited(samples.replacing(180, 190, "ATC"), genetic_code.standard())
+  edited = record.revision.edited(samples.patching(180, 190, "ATC"), genetic_code.standard())
   expected = database
     .replace(" 190 bp", " 183 bp")
     .replace(
@@ -135,7 +135,7 @@ test "the letters, labels and edits read back after any edits" (steps: List<Step
       :splice(at, removed, letters) => {
         start = at % (length + 1)
         record.revision.edited(
-          samples.replacing(start, min(start + removed, length), dna.spell(letters)),
+          samples.patching(start, min(start + removed, length), dna.spell(letters)),
           code,
         )
       }

@@ -2,6 +2,7 @@
 import ./dna { Base }
 import ./genetic_code { Code }
 import ./label { Label, Qualifier }
+import ./patch { Patch, corrected, growth_before }
 import ./piece { Edit, Piece }
 
 part gene_trimming
@@ -40,44 +41,46 @@ pub fn Gene.set_details(edit self, index: Size, take details: label.Details) {
   @labels[index].details = Frozen.of(details)
 }
 
-// An edit between two pieces is elsewhere, and so is one that ends at a piece's edge.
-pub spec fn is_elsewhere(change: Edit, pieces: [Piece]) -> Bool {
-  every part in pieces { part.end <= change.start or change.end <= part.start }
+// An edit between two pieces is elsewhere, and so is one that ends at a piece's edge, or that has
+// changes on either side of a piece.
+pub spec fn is_elsewhere(patch: Patch, pieces: [Piece]) -> Bool {
+  every part in pieces {
+    every change in patch.changes { part.end <= change.start or change.end <= part.start }
+  }
 }
 
-pub fn Gene.edited(self, change: Edit) -> Gene {
-  require change.end <= @letters.size
+pub fn Gene.edited(self, patch: Patch) -> Gene {
+  require patch.end() <= @letters.size
 
-  claim result.letters == @letters[..change.start] + change.letters + @letters[change.end..]
+  claim result.letters == corrected(@letters, @letters.size, patch.changes)
   claim result.labels
-    == @labels.map(region => region.after(change)).filter(region => region.pieces.size > 0)
+    == @labels.map(region => region.after(patch)).filter(region => region.pieces.size > 0)
 
-  spec length = @letters.size + change.letters.size - (change.end - change.start)
+  spec length = @letters.size + growth_before(patch.changes, @letters.size)
   prove every region in @labels {
-    if region.after(change) returns moved { moved.pieces.is_empty() or moved.fits(length) }
+    if region.after(patch) returns moved { moved.pieces.is_empty() or moved.fits(length) }
   } by {
-    label.still_fits(region, change, @letters.size, length)
+    label.still_fits(region, patch, @letters.size, length)
   }
 
   Gene {
-    letters: @letters[..change.start] + change.letters + @letters[change.end..],
-    labels: @labels.map(region => region.after(change)).filter(region => region.pieces.size > 0),
+    letters: patch.applied_to(@letters),
+    labels: @labels.map(region => region.after(patch)).filter(region => region.pieces.size > 0),
   }
 }
 
 // An edit elsewhere keeps a label, with its details, and leaves each piece on the same letters.
-pub proof fn labels_stay_on_their_letters(before: Gene, change: Edit, after: Gene, index: Size) {
-  require change.end <= before.letters.size, after == before.edited(change)
-  require index < before.labels.size, is_elsewhere(change, before.labels[index].pieces)
+pub proof fn labels_stay_on_their_letters(before: Gene, patch: Patch, after: Gene, index: Size) {
+  require patch.end() <= before.letters.size, after == before.edited(patch)
+  require index < before.labels.size, is_elsewhere(patch, before.labels[index].pieces)
 
   spec region = before.labels[index]
-  spec moved = region.after(change)
-  spec growth = change.letters.size - (change.end - change.start)
-  claim moved.details == label.places_after(region.details, change)
+  spec moved = region.after(patch)
+  claim moved.details == label.places_after(region.details, patch)
     and moved.pieces.size == region.pieces.size
   claim after.labels.has(moved)
   claim every i, part in region.pieces {
-    moved.pieces[i].start == part.start + (if part.start >= change.end { growth } else { 0 })
+    moved.pieces[i].start == part.start + growth_before(patch.changes, part.start)
       and moved.pieces[i].read(after.letters) == part.read(before.letters)
   }
 }
@@ -85,21 +88,20 @@ pub proof fn labels_stay_on_their_letters(before: Gene, change: Edit, after: Gen
 // The same goes for a place in a qualifier, even when the edit is to the rest of its label.
 pub proof fn places_stay_on_their_letters(
   before: Gene,
-  change: Edit,
+  patch: Patch,
   after: Gene,
   index: Size,
   qualifier: Qualifier,
 ) {
-  require change.end <= before.letters.size, after == before.edited(change)
+  require patch.end() <= before.letters.size, after == before.edited(patch)
   require index < before.labels.size, before.labels[index].details.qualifiers.has(qualifier)
-  require not qualifier.place.is_empty(), is_elsewhere(change, qualifier.place)
+  require not qualifier.place.is_empty(), is_elsewhere(patch, qualifier.place)
 
-  spec growth = change.letters.size - (change.end - change.start)
-  claim qualifier.after(change) is some(moved)
-    and before.labels[index].after(change).details.qualifiers.has(moved)
+  claim qualifier.after(patch) is some(moved)
+    and before.labels[index].after(patch).details.qualifiers.has(moved)
     and moved.place.size == qualifier.place.size
     and every i, part in qualifier.place {
-      moved.place[i].start == part.start + (if part.start >= change.end { growth } else { 0 })
+      moved.place[i].start == part.start + growth_before(patch.changes, part.start)
         and moved.place[i].read(after.letters) == part.read(before.letters)
     }
 }

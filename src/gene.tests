@@ -31,8 +31,8 @@ test "after a removal, each letter that's left is labeled as it was" (
   change = Edit { start: min(from, to), end: max(from, to) }
   var expected = marks(before)
   expected.remove_range(change.start, change.end)
-  expect marks(before.edited(change)) == expected
-  expect before.edited(change).labels.is_empty() == not expected.has(true)
+  expect marks(before.edited(Patch([change]))) == expected
+  expect before.edited(Patch([change])).labels.is_empty() == not expected.has(true)
 }
 
 test "a new letter is labeled if both its neighbors are" (
@@ -43,7 +43,7 @@ test "a new letter is labeled if both its neighbors are" (
   before = labeled(min(first, last), max(first, last) + 1)
   var expected = marks(before)
   expected.insert(at, at > 0 and expected[at - 1] and expected[at])
-  expect marks(before.edited(Edit { start: at, end: at, letters: [:a] })) == expected
+  expect marks(before.edited(samples.patching(at, at, "A"))) == expected
 }
 
 test "a flip moves a label to the other strand and the other end" {
@@ -57,8 +57,8 @@ fn place_in(placed: Gene) -> Text { placed.labels[0].place() }
 test "an open end stays with its letter through a flip and through edits" {
   open = samples.gene_with("A".repeat(30), [samples.region("5'UTR", "leader", "<1..12")])
   expect place_in(open.flipped()) == "complement(19..>30)"
-  expect place_in(open.edited(samples.replacing(0, 0, "CC"))) == "<3..14"
-  expect place_in(open.flipped().edited(samples.replacing(20, 25, ""))) == "complement(19..>25)"
+  expect place_in(open.edited(samples.patching(0, 0, "CC"))) == "<3..14"
+  expect place_in(open.flipped().edited(samples.patching(20, 25, ""))) == "complement(19..>25)"
 }
 
 test "a removal leaves a label open at just the ends where it was, on either strand" {
@@ -74,11 +74,19 @@ test "a removal leaves a label open at just the ends where it was, on either str
     ("join(<11..15,3..5)", "<6..10", "<3..5"),
   )
   open = samples.gene_with("A".repeat(20), [samples.region(each("CDS", "mRNA"), "read", place)])
-  expect place_in(open.edited(samples.replacing(0, 5, ""))) == without_first
-  expect place_in(open.edited(samples.replacing(10, 20, ""))) == without_last
+  expect place_in(open.edited(samples.patching(0, 5, ""))) == without_first
+  expect place_in(open.edited(samples.patching(10, 20, ""))) == without_last
 }
 
 test "a replacement that takes away an open piece opens no other" {
   open = samples.gene_with("A".repeat(20), [samples.region("mRNA", "read", "<3..5,11..>15")])
-  expect place_in(open.edited(samples.replacing(8, 20, "C"))) == "<3..5"
+  expect place_in(open.edited(samples.patching(8, 20, "C"))) == "<3..5"
+}
+
+test "a removal leaves a label open, whatever is put in elsewhere in the same edit" {
+  open = samples.gene_with("A".repeat(20), [samples.region("mRNA", "read", "<3..5,11..>15")])
+  expect place_in(open.edited(Patch([samples.replacing(0, 5, ""), samples.replacing(7, 7, "C")])))
+    == "<7..>11"
+  expect place_in(open.edited(Patch([samples.replacing(0, 1, ""), samples.replacing(8, 20, "C")])))
+    == "<2..4"
 }

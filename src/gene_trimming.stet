@@ -22,6 +22,7 @@ spec fn is_trim(change: Edit, pieces: [Piece], whole: Size, letters: Size) -> Bo
 
 pub proof fn trimming_keeps_the_rest_of_the_protein(
   before: Gene,
+  patch: Patch,
   change: Edit,
   after: Gene,
   index: Size,
@@ -29,12 +30,13 @@ pub proof fn trimming_keeps_the_rest_of_the_protein(
   letters: Size,
   code: Code,
 ) {
-  require change.end <= before.letters.size, after == before.edited(change)
+  require patch.changes == [change], change.end <= before.letters.size
+  require after == before.edited(patch)
   require index < before.labels.size, is_trim(change, before.labels[index].pieces, whole, letters)
   require before.labels[index].is_coding(), piece.begins_open(before.labels[index].pieces[0])
 
   spec region = before.labels[index]
-  spec moved = region.after(change)
+  spec moved = region.after(patch)
   claim after.labels.has(moved) and piece.begins_open(moved.pieces[0])
 
   // An amino acid goes only if its triplet has lost a letter.
@@ -44,13 +46,13 @@ pub proof fn trimming_keeps_the_rest_of_the_protein(
       and moved.protein(after.letters, code) returns now {
     now == was[min(broken, was.size)..]
   } by {
-    find_at(region.pieces, part => part.after(change) is not none, whole)
+    find_at(region.pieces, part => not part.is_removed_by(patch), whole)
     prove (moved.details.skipped_letters() + lost) % 3 == region.details.skipped_letters()
     keeps_the_other_pieces(region.pieces, change, whole, letters)
     reads_the_rest(
       region.pieces, before.letters, change, moved.pieces, after.letters, whole, letters,
     )
-    label.still_fits(region, change, before.letters.size, after.letters.size)
+    label.still_fits(region, patch, before.letters.size, after.letters.size)
     prove moved.pieces_fit(after.letters.size)
     translates_the_rest(region, before.letters, moved, after.letters, lost, code)
   }

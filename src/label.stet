@@ -2,6 +2,7 @@
 import ./dna { Base }
 import ./genetic_code { Code, Residue }
 import ./location
+import ./patch { Patch, growth_before }
 import ./piece { Edit, Piece }
 
 part label_places
@@ -206,30 +207,29 @@ pub fn Label.flipped(self, length: Size) -> Label {
   }
 }
 
-// Counts the first letters that a removal takes from a coding region that's open at its beginning.
-// It's 0 for any other edit or label, and if nothing is left of the region.
-pub fn Label.trimmed_letters(self, change: Edit) -> Size {
+// Counts the first letters that removals take from a coding region that's open at its beginning.
+// It's 0 for any other edit or label, and if all of the region is removed.
+pub fn Label.trimmed_letters(self, patch: Patch) -> Size {
   claim (result > 0)
-    == (change.letters.is_empty()
-      and @is_coding()
-      and @pieces.any(part => part.after(change) is not none)
+    == (@is_coding()
+      and @pieces.any(part => not part.is_removed_by(patch))
       and piece.begins_open(@pieces[0])
-      and @pieces[0].first_letters_in(change) > 0)
+      and @pieces[0].first_letters_removed(patch) > 0)
 
-  if not (change.letters.is_empty() and @is_coding()) { return 0 }
+  if not @is_coding() { return 0 }
 
-  first_left = @pieces.find_where(part => part.after(change) is not none) else return 0
+  first_left = @pieces.find_where(part => not part.is_removed_by(patch)) else return 0
   if not @pieces[0].has_open_beginning() { return 0 }
-  @pieces[..first_left].sum(part => part.size()) + @pieces[first_left].first_letters_in(change)
+  @pieces[..first_left].sum(part => part.size()) + @pieces[first_left].first_letters_removed(patch)
 }
 
 // The result has no pieces if the edit removes all of the label's letters.
-pub fn Label.after(self, change: Edit) -> Label {
+pub fn Label.after(self, patch: Patch) -> Label {
   // The claims about an edit all call this, so it's what ties them to those of piece.all_after.
-  claim result.pieces == piece.all_after(@pieces, change)
+  claim result.pieces == piece.all_after(@pieces, patch)
 
   // No removal makes a partial label look whole.
-  claim if change.letters.is_empty() and result.pieces.size > 0 {
+  claim if patch.changes.all(change => change.letters.is_empty()) and result.pieces.size > 0 {
     (if piece.begins_open(@pieces[0]) { piece.begins_open(result.pieces[0]) })
       and if piece.ends_open(@pieces[@pieces.size - 1]) {
         piece.ends_open(result.pieces[result.pieces.size - 1])
@@ -237,15 +237,15 @@ pub fn Label.after(self, change: Edit) -> Label {
   }
 
   // Places in qualifiers move, and /codon_start makes up for the letters that were trimmed.
-  spec moved = places_after(@details, change)
+  spec moved = places_after(@details, patch)
   claim result.details.without("codon_start") == moved.without("codon_start")
-  claim if @trimmed_letters(change) % 3 == 0 { result.details == moved }
-  claim (result.details.skipped_letters() + @trimmed_letters(change)) % 3
+  claim if @trimmed_letters(patch) % 3 == 0 { result.details == moved }
+  claim (result.details.skipped_letters() + @trimmed_letters(patch)) % 3
     == @details.skipped_letters()
 
-  pieces = piece.all_after(@pieces, change)
-  details = places_after(@details, change)
-  trimmed = @trimmed_letters(change)
+  pieces = piece.all_after(@pieces, patch)
+  details = places_after(@details, patch)
+  trimmed = @trimmed_letters(patch)
   if trimmed == 0 { return Label { pieces, details } }
 
   skipped = (@details.skipped_letters() - trimmed).floor_mod(3)

@@ -17,16 +17,16 @@ pub fn Label.all_pieces(self) -> List<Piece> {
 }
 
 // Returns none if the edit removes all the letters that the qualifier points to.
-pub fn Qualifier.after(self, change: Edit) -> Qualifier? {
+pub fn Qualifier.after(self, patch: Patch) -> Qualifier? {
   claim (result is none)
-    == (@place.size > 0 and every part in @place { part.after(change) is none })
+    == (@place.size > 0 and every part in @place { part.after_all(patch) is none })
   claim if result is some(moved) {
-    moved.key == @key and moved.value == @value and moved.place == piece.all_after(@place, change)
+    moved.key == @key and moved.value == @value and moved.place == piece.all_after(@place, patch)
   }
 
   if @place.is_empty() { return self }
 
-  place = piece.all_after(@place, change)
+  place = piece.all_after(@place, patch)
   if place.is_empty() { none } else { Qualifier { ..self, place } }
 }
 
@@ -39,14 +39,14 @@ fn Qualifier.flipped(self, length: Size) -> Qualifier {
 // Details with no places can be shared between revisions, which undo keeps many of.
 fn Details.has_places(self) -> Bool { @qualifiers.any(qualifier => not qualifier.place.is_empty()) }
 
-pub fn places_after(details: Frozen<Details>, change: Edit) -> Frozen<Details> {
+pub fn places_after(details: Frozen<Details>, patch: Patch) -> Frozen<Details> {
   claim result.kind == details.kind and result.is_joined == details.is_joined
   claim result.skipped_letters() == details.skipped_letters()
-  claim result.qualifiers == details.qualifiers.filter_map(qualifier => qualifier.after(change))
+  claim result.qualifiers == details.qualifiers.filter_map(qualifier => qualifier.after(patch))
 
   if not details.has_places() { return details }
 
-  qualifiers = details.qualifiers.filter_map(qualifier => qualifier.after(change))
+  qualifiers = details.qualifiers.filter_map(qualifier => qualifier.after(patch))
   Frozen.of(Details { ..details.value, qualifiers })
 }
 
@@ -68,14 +68,14 @@ pub fn places_flipped(details: Frozen<Details>, length: Size) -> Frozen<Details>
   Frozen.of(Details { ..details.value, qualifiers })
 }
 
-pub proof fn still_fits(region: Label, change: Edit, before: Size, after: Size) {
-  require region.fits(before), change.end <= before
-  require after == before + change.letters.size - (change.end - change.start)
+pub proof fn still_fits(region: Label, patch: Patch, before: Size, after: Size) {
+  require region.fits(before), patch.end() <= before
+  require after == before + growth_before(patch.changes, before)
 
-  claim if region.after(change) returns moved { moved.pieces.is_empty() or moved.fits(after) }
+  claim if region.after(patch) returns moved { moved.pieces.is_empty() or moved.fits(after) }
 
-  if region.after(change) returns moved {
-    prove places_after(region.details, change).fits(after)
+  if region.after(patch) returns moved {
+    prove places_after(region.details, patch).fits(after)
     prove moved.details.fits(after)
   }
 }

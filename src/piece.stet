@@ -90,7 +90,7 @@ fn Piece.with_open_end(self) -> Piece {
 }
 
 // Counts the letters that the piece reads before the first one that an edit leaves alone.
-pub fn Piece.first_letters_in(self, change: Edit) -> Size {
+fn Piece.first_letters_in(self, change: Edit) -> Size {
   claim result <= @size()
   claim every at in @start..@end {
     if @letters_before(at) <= result {
@@ -101,6 +101,33 @@ pub fn Piece.first_letters_in(self, change: Edit) -> Size {
   (start, end) = (max(@start, change.start), min(@end, change.end))
   has_first = start < end and if @strand is :top { start == @start } else { end == @end }
   if has_first { end - start } else { 0 }
+}
+
+// Counts the letters that the piece reads first, and that go with nothing put in their place.
+pub fn Piece.first_letters_removed(self, patch: Patch) -> Size {
+  claim result <= @size()
+  claim every at in @start..@end {
+    if @letters_before(at) <= result { removes(patch, at) == (@letters_before(at) < result) }
+  }
+
+  removal = patch.changes.first_where(change => {
+    change.letters.is_empty() and @first_letters_in(change) > 0
+  }) else return 0
+
+  @first_letters_in(removal)
+}
+
+spec fn removes(patch: Patch, at: Int) -> Bool {
+  any change in patch.changes {
+    change.letters.is_empty() and change.start <= at < change.end
+  }
+}
+
+// Whether all of the piece goes, with nothing put in its place.
+pub fn Piece.is_removed_by(self, patch: Patch) -> Bool {
+  patch.changes.any(change => {
+    change.letters.is_empty() and change.start <= @start and @end <= change.end
+  })
 }
 
 // Returns where the piece is once a sequence of `length` letters has been flipped.
@@ -180,9 +207,8 @@ pub fn Piece.after_all(self, patch: Patch) -> Piece? {
 
 // Returns what an edit leaves of a place, whose pieces are in reading order. After a removal it's
 // still open at whichever ends it was, or a partial gene would pass for a whole one.
-pub fn all_after(pieces: [Piece], change: Edit) -> List<Piece> {
-  spec left = pieces.filter_map(part => part.after(change))
-  spec is_removal = change.letters.is_empty()
+pub fn all_after(pieces: [Piece], patch: Patch) -> List<Piece> {
+  spec left = pieces.filter_map(part => part.after_all(patch))
   claim result.size == left.size
   claim every i, part in left {
     result[i].start == part.start and result[i].end == part.end and result[i].strand == part.strand
@@ -190,18 +216,27 @@ pub fn all_after(pieces: [Piece], change: Edit) -> List<Piece> {
 
   claim every i, part in left {
     begins_open(result[i])
-        == (begins_open(part) or (is_removal and i == 0 and begins_open(pieces[0])))
+        == (begins_open(part)
+          or (i == 0 and begins_open(pieces[0]) and pieces[0].is_removed_by(patch)))
       and ends_open(result[i])
         == (ends_open(part)
-          or (is_removal and i == left.size - 1 and ends_open(pieces[pieces.size - 1])))
+          or (i == left.size - 1
+            and ends_open(pieces[pieces.size - 1])
+            and pieces[pieces.size - 1].is_removed_by(patch)))
   }
 
-  var moved = pieces.filter_map(part => part.after(change))
-  if moved.is_empty() or not change.letters.is_empty() { return moved }
+  var moved = pieces.filter_map(part => part.after_all(patch))
+  if moved.is_empty() { return moved }
 
-  last = moved.size - 1
-  if pieces[0].has_open_beginning() { moved[0] = moved[0].with_open_beginning() }
-  if pieces[pieces.size - 1].has_open_end() { moved[last] = moved[last].with_open_end() }
+  (first, last) = (pieces[0], pieces[pieces.size - 1])
+  if first.has_open_beginning() and first.is_removed_by(patch) {
+    moved[0] = moved[0].with_open_beginning()
+  }
+
+  if last.has_open_end() and last.is_removed_by(patch) {
+    moved[moved.size - 1] = moved[moved.size - 1].with_open_end()
+  }
+
   moved
 }
 

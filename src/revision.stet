@@ -5,7 +5,7 @@ import ./entry { Entry }
 import ./gene { Gene }
 import ./genetic_code { Code, Residue }
 import ./label { Label }
-import ./piece { Edit }
+import ./patch { Patch, corrected }
 
 part revision_lemmas
 
@@ -34,35 +34,34 @@ spec fn proteins(labels: [Label], letters: [Base], code: Code) -> [List<Residue>
 spec fn has_true_details(
   now: Label,
   was: Label,
-  change: Edit,
+  patch: Patch,
   before: [Base],
   after: [Base],
   code: Code,
 ) -> Bool {
   now.details.value
-    == if was.is_coding() and not effect.keeps_protein(was, change, before, after, code) {
-      was.after(change).details.without("translation")
+    == if was.is_coding() and not effect.keeps_protein(was, patch, before, after, code) {
+      was.after(patch).details.without("translation")
     } else {
-      was.after(change).details.value
+      was.after(patch).details.value
     }
 }
 
-pub fn Revision.edited(self, change: Edit, code: Code) -> Revision {
-  require change.end <= @gene.letters.size
+pub fn Revision.edited(self, patch: Patch, code: Code) -> Revision {
+  require patch.end() <= @gene.letters.size
 
-  claim lists_one_more_as(self, result, effect.apply(@gene, change, code).effect)
-  claim result.gene.letters
-    == @gene.letters[..change.start] + change.letters + @gene.letters[change.end..]
+  claim lists_one_more_as(self, result, effect.apply(@gene, patch, code).effect)
+  claim result.gene.letters == corrected(@gene.letters, @gene.letters.size, patch.changes)
 
   // Each label that's left is where the edit moved it, and has lost only a false translation.
-  spec left = @gene.labels.filter(region => region.after(change).pieces.size > 0)
+  spec left = @gene.labels.filter(region => region.after(patch).pieces.size > 0)
   claim result.gene.labels.size == left.size
   claim every i, was in left {
-    result.gene.labels[i].pieces == was.after(change).pieces
+    result.gene.labels[i].pieces == was.after(patch).pieces
       and has_true_details(
         result.gene.labels[i],
         was,
-        change,
+        patch,
         @gene.letters,
         result.gene.letters,
         code,
@@ -74,45 +73,46 @@ pub fn Revision.edited(self, change: Edit, code: Code) -> Revision {
     proteins(result.gene.labels, result.gene.letters, code)
       == proteins(@gene.labels, @gene.letters, code)
   } by {
-    coding_regions_stay(@gene.labels, change)
+    coding_regions_stay(@gene.labels, patch)
     prove every i, was in left { result.gene.labels[i].is_coding() == was.is_coding() }
     prove every i, was in left {
       if was.is_coding() {
-        effect.keeps_protein(was, change, @gene.letters, result.gene.letters, code)
+        effect.keeps_protein(was, patch, @gene.letters, result.gene.letters, code)
       }
     }
 
     prove every i, was in left {
-      if was.is_coding() { result.gene.labels[i] == was.after(change) }
+      if was.is_coding() { result.gene.labels[i] == was.after(patch) }
     }
 
     same_proteins(left, @gene.letters, result.gene.labels, result.gene.letters, code)
   }
 
-  var outcome = effect.apply(@gene, change, code)
+  var outcome = effect.apply(@gene, patch, code)
   spec letters = outcome.after.letters
-  proof moved_labels(@gene.labels, change)
-  var remarks: List<Text> = [entry.describe_edit(change, @gene.letters)], kept = 0
+  proof moved_labels(@gene.labels, patch)
+  var remarks: List<Text> = [entry.describe_edit(patch, @gene.letters, outcome.after.letters)]
+  var kept = 0
   for at, region in @gene.labels {
     invariant outcome.after.labels.size == left.size
-    invariant kept == @gene.labels[..at].filter(other => other.after(change).pieces.size > 0).size
+    invariant kept == @gene.labels[..at].filter(other => other.after(patch).pieces.size > 0).size
     invariant every i, was in left {
-      outcome.after.labels[i].pieces == was.after(change).pieces
+      outcome.after.labels[i].pieces == was.after(patch).pieces
         and if i < kept {
-          has_true_details(outcome.after.labels[i], was, change, @gene.letters, letters, code)
+          has_true_details(outcome.after.labels[i], was, patch, @gene.letters, letters, code)
         } else {
-          outcome.after.labels[i].details == was.after(change).details
+          outcome.after.labels[i].details == was.after(patch).details
         }
     }
 
-    proof next_one_left(@gene.labels, change, at)
-    moved = region.after(change)
+    proof next_one_left(@gene.labels, patch, at)
+    moved = region.after(patch)
     if moved.pieces.is_empty() {
       remarks.push("{region.details.title()} is gone")
       continue
     }
 
-    own_effect = effect.on_label(region, change, @gene.letters, outcome.after.letters, code)
+    own_effect = effect.on_label(region, patch, @gene.letters, outcome.after.letters, code)
     if own_effect is not :harmless {
       was = region.protein(@gene.letters, code)
       now = moved.protein(outcome.after.letters, code)
@@ -133,7 +133,7 @@ pub fn Revision.edited(self, change: Edit, code: Code) -> Revision {
       outcome.after.set_details(kept, moved.details.without("translation"))
     }
 
-    if region.is_coding() and region.has_splice_site_at(change) {
+    if region.is_coding() and patch.changes.any(change => region.has_splice_site_at(change)) {
       remarks.push_unique("at a splice site of {region.details.name()}")
     }
 

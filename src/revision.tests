@@ -1,23 +1,25 @@
+import random
 import ./label { Details, Qualifier }
-import ./samples { AnyRegion, opsin, replacing }
+import ./samples { AnyRegion, opsin, patching, replacing }
+import ./piece { Edit }
 
 const standard_code = genetic_code.standard()
 
-fn listed(change: Edit) -> Text {
-  line = Revision { gene: opsin() }.edited(change, genetic_code.standard()).edits[0]
+fn listed(patch: Patch) -> Text {
+  line = Revision { gene: opsin() }.edited(patch, genetic_code.standard()).edits[0]
   "{line.effect.words}: {line.summary}"
 }
 
 test "an entry says what was done, and what became of the protein" {
-  expect listed(replacing(7, 8, "C")) == "harmless: T to C at 8"
-  expect listed(replacing(5, 6, "T")) == "changes protein: G to T at 6; opsin A2S"
-  expect listed(replacing(15, 16, "A")) == "changes protein: G to A at 16; opsin W3*"
-  expect listed(replacing(5, 5, "GGG")) == "changes protein: inserted GGG at 6; opsin gains G at 2"
-  expect listed(replacing(5, 8, "")) == "changes protein: removed GCT at 6; opsin loses A at 2"
-  expect listed(replacing(4, 6, "AA")) == "changes protein: GG to AA at 5; opsin MA to IT at 1"
-  expect listed(replacing(5, 6, ""))
+  expect listed(patching(7, 8, "C")) == "harmless: T to C at 8"
+  expect listed(patching(5, 6, "T")) == "changes protein: G to T at 6; opsin A2S"
+  expect listed(patching(15, 16, "A")) == "changes protein: G to A at 16; opsin W3*"
+  expect listed(patching(5, 5, "GGG")) == "changes protein: inserted GGG at 6; opsin gains G at 2"
+  expect listed(patching(5, 8, "")) == "changes protein: removed GCT at 6; opsin loses A at 2"
+  expect listed(patching(4, 6, "AA")) == "changes protein: GG to AA at 5; opsin MA to IT at 1"
+  expect listed(patching(5, 6, ""))
     == "shifts reading: removed G at 6; opsin differs from amino acid 2"
-  expect listed(replacing(0, 25, ""))
+  expect listed(patching(0, 25, ""))
     == "changes protein: removed 25 letters at 1; opsin CDS is gone"
 }
 
@@ -29,7 +31,7 @@ test "an entry has the worst effect, and names each coding region that's affecte
     samples.region("CDS", "d", "10..12"),
   ]
   line = Revision { gene: samples.gene_with("ATGGCTTGGAAA", labels) }.edited(
-    replacing(3, 6, ""),
+    patching(3, 6, ""),
     genetic_code.standard(),
   ).edits[0]
   expect line.effect is :shifts_reading
@@ -43,12 +45,12 @@ test "a recorded translation is dropped only when its protein changes" {
   recorded.insert_label(0, samples.region("5'UTR", "leader", "1..2"))
   (letters, expected) = each(("A", "MAWK"), ("C", "nothing"))
   after = Revision { gene: recorded }
-    .edited(replacing(0, 2, ""), genetic_code.standard())
-    .edited(replacing(0, 1, letters), genetic_code.standard())
+    .edited(patching(0, 2, ""), genetic_code.standard())
+    .edited(patching(0, 1, letters), genetic_code.standard())
   expect (after.gene.labels[0].details.get("translation") else "nothing") == expected
 
   // One edit both removes the first label and changes the second.
-  cut = Revision { gene: recorded }.edited(replacing(0, 3, ""), genetic_code.standard())
+  cut = Revision { gene: recorded }.edited(patching(0, 3, ""), genetic_code.standard())
   expect cut.gene.labels[0].details.get("translation") is none
 }
 
@@ -65,7 +67,7 @@ test "moving a coding region's edges is an edit too" {
 }
 
 test "trimming a coding region's last letters shifts nothing" {
-  expect listed(replacing(21, 25, "")) == "changes protein: removed AACC at 22; opsin loses * at 5"
+  expect listed(patching(21, 25, "")) == "changes protein: removed AACC at 22; opsin loses * at 5"
 }
 
 test "shortening a coding region that reads a letter twice shifts nothing" {
@@ -77,7 +79,7 @@ test "shortening a coding region that reads a letter twice shifts nothing" {
 
 test "three letters that are taken from a region's two ends shift all of it" {
   reordered = samples.gene_with("TGGTAAATGGCT", [samples.region("CDS", "a", "7..12,1..6")])
-  after = Revision { gene: reordered }.edited(replacing(5, 8, ""), genetic_code.standard())
+  after = Revision { gene: reordered }.edited(patching(5, 8, ""), genetic_code.standard())
   expect after.edits[0].effect == :shifts_reading
 }
 
@@ -147,14 +149,14 @@ test "adding or removing a label matters only if it codes" {
 
 test "an edit to the ends of an intron is pointed out" {
   at = each(0..25)
-  expect listed(replacing(at, at + 1, "N")).ends_with("; at a splice site of opsin")
+  expect listed(patching(at, at + 1, "N")).ends_with("; at a splice site of opsin")
     == [9, 10, 13, 14].has(at)
-  expect listed(replacing(at, at, "N")).contains("splice site") == [9, 10, 14, 15].has(at)
+  expect listed(patching(at, at, "N")).contains("splice site") == [9, 10, 14, 15].has(at)
 }
 
 test "once an intron has been removed, the letters beside it aren't a splice site" {
-  spliced = Revision { gene: opsin() }.edited(replacing(9, 15, ""), standard_code)
-  expect spliced.edited(replacing(7, 8, "C"), standard_code).edits[1].summary == "T to C at 8"
+  spliced = Revision { gene: opsin() }.edited(patching(9, 15, ""), standard_code)
+  expect spliced.edited(patching(7, 8, "C"), standard_code).edits[1].summary == "T to C at 8"
 }
 
 fn with_open_beginning(region: Label) -> Label {
@@ -180,7 +182,7 @@ test "a removal makes up for an open region's first letters, and for no others" 
       if not start <= at < end { ranks.push(rank) }
     }
 
-    after = before.edited(replacing(start, end, ""), standard_code)
+    after = before.edited(patching(start, end, ""), standard_code)
     expect after.gene.labels.is_empty() == ranks.is_empty()
     now = after.gene.labels.first() else return
     made_up_for = if is_open { ranks[0] } else { 0 }
@@ -202,4 +204,126 @@ test "a removal makes up for an open region's first letters, and for no others" 
         :shifts_reading
       }
   }
+}
+
+test "several changes are worded as one replacement, and judged by what they do together" {
+  (one, other, expected) = each(
+    (replacing(0, 1, ""), replacing(24, 25, ""), "harmless: 25 letters to 23 letters at 1"),
+    (replacing(7, 8, "C"), replacing(11, 12, ""), "harmless: TTGTA to CTGT at 8"),
+    (
+      replacing(5, 6, "T"),
+      replacing(11, 11, "C"),
+      "changes protein: GCTTGT to TCTTGTC at 6; opsin A2S",
+    ),
+    (replacing(17, 17, "A"), replacing(19, 20, ""), "harmless: AAA to AAA at 18"),
+    (
+      replacing(7, 8, "C"),
+      replacing(14, 15, "C"),
+      "harmless: TTGTAAAG to CTGTAAAC at 8; at a splice site of opsin",
+    ),
+  )
+  expect listed(Patch([one, other])) == expected
+}
+
+test "changes that shift the reading, and then shift it back, are a shift" {
+  expect listed(Patch([replacing(5, 6, ""), replacing(18, 18, "C")]))
+    == "shifts reading: 13 letters to 13 letters at 6; opsin differs from amino acid 2"
+}
+
+test "removals that take an open region's first letters between them are one trim" {
+  read = samples.gene_with("ATGGCTTGTAAAGGGAAATAACC", [samples.region("CDS", "a", "<1..4,8..21")])
+  trim = Patch([replacing(0, 4, ""), replacing(6, 8, ""), replacing(22, 23, "A")])
+  after = Revision { gene: read }.edited(trim, standard_code)
+  expect after.edits[0].summary.ends_with("; a loses MG at 1; at a splice site of a")
+  expect after.gene.labels[0].place() == "<3..15"
+  expect after.gene.labels[0].details.get("codon_start") == "2"
+}
+
+// A letter of the edited sequence. It belongs to the pieces that had the letters at both `owners`,
+// which differ only for an inserted letter.
+type Traced { base: Base, owners: (Int, Int), change: Edit? }
+
+fn traced(letters: [Base], patch: Patch) -> List<Traced> {
+  var made = List<Traced>()
+  for at in 0..=letters.size {
+    for change in patch.changes.filter(change => change.start == at) {
+      for i, base in change.letters {
+        owner = min(at + i, change.end - 1)
+        made.push(Traced { base, owners: (owner, max(owner, at)), change })
+      }
+    }
+
+    if at < letters.size and patch.changes.all(change => not change.start <= at < change.end) {
+      made.push(Traced { base: letters[at], owners: (at, at), change: none })
+    }
+  }
+
+  made
+}
+
+// A slow model, which follows a coding region a letter at a time.
+fn check_patch(was: Label, is_open: Bool, patch: Patch) {
+  before = Revision { gene: samples.gene_with("ATGGCTTGTAAAGGGAAATAACCGTCATCG", [was]) }
+  after = before.edited(patch, standard_code)
+  letters = traced(before.gene.letters, patch)
+  expect after.gene.letters == letters.map(letter => letter.base)
+
+  // `moves` has how much later each letter that's left is read, and each run of new ones ends.
+  var order = List<(Size, piece.Strand)>(), moves = List<Int>(), earlier = 0
+  for part in was.pieces {
+    is_top = part.strand is :top
+    own = List
+      .filled_by(letters.size, i => Size(if is_top { i } else { letters.size - 1 - i }))
+      .filter(at => part.start <= letters[at].owners.0 and letters[at].owners.1 < part.end)
+    for i, at in own {
+      order.push((at, part.strand))
+      letter = letters[at]
+      if letter.change is not none
+          and i + 1 < own.size
+          and letters[own[i + 1]].change == letter.change {
+        continue
+      }
+
+      span = letter.change else Edit { start: letter.owners.0, end: letter.owners.0 + 1 }
+      old_letters = List.filled_by(part.size(), n => part.start + n)
+      read = old_letters.count(other => if is_top { other < span.end } else { other >= span.start })
+      moves.push(order.size - (earlier + read))
+    }
+
+    earlier += part.size()
+  }
+
+  now = after.gene.labels.first() else {
+    expect order.is_empty() and after.edits[0].effect is :changes_protein
+    return
+  }
+
+  expect samples.reading_order(now) == order
+  removals = patch.changes.filter(change => change.letters.is_empty())
+  first_kept = samples.reading_order(was)
+      .find_where(((at, _)) => { removals.all(change => not change.start <= at < change.end) })
+    else panic("all of a label that's left was removed")
+  trimmed = if is_open { first_kept } else { 0 }
+  expect (now.details.skipped_letters() + trimmed) % 3 == was.details.skipped_letters()
+  if trimmed > 0 { expect now == with_open_beginning(now) }
+
+  expect after.edits[0].effect
+    == if now.protein(after.gene.letters, standard_code)
+        == was.protein(before.gene.letters, standard_code) {
+          :harmless
+        } else if moves.all(move => (move + trimmed) % 3 == 0) {
+          :changes_protein
+        } else {
+          :shifts_reading
+        }
+}
+
+test "any changes together move a coding region, and are judged, letter by letter" (
+  region: AnyRegion,
+  is_open: Bool,
+  seed: u64,
+) {
+  var rng = random.new(seed)
+  was = if is_open { with_open_beginning(region.to_label()) } else { region.to_label() }
+  for _ in 0..50 { check_patch(was, is_open, samples.drawn_patch(edit rng, 30)) }
 }

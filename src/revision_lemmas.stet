@@ -1,30 +1,28 @@
 // Facts about lists of labels, for the proof of Revision.edited.
 part of revision
 
-proof fn moved_labels(labels: [Label], change: Edit) {
-  claim labels.map(region => region.after(change)).filter(region => region.pieces.size > 0)
+proof fn moved_labels(labels: [Label], patch: Patch) {
+  claim labels.map(region => region.after(patch)).filter(region => region.pieces.size > 0)
     == labels
-      .filter(region => region.after(change).pieces.size > 0)
-      .map(region => region.after(change))
+      .filter(region => region.after(patch).pieces.size > 0)
+      .map(region => region.after(patch))
 }
 
-proof fn next_one_left(labels: [Label], change: Edit, at: Int) {
+proof fn next_one_left(labels: [Label], patch: Patch, at: Int) {
   require 0 <= at < labels.size
 
-  spec left = labels.filter(region => region.after(change).pieces.size > 0)
-  spec kept = labels[..at].filter(region => region.after(change).pieces.size > 0).size
-  claim if labels[at].after(change).pieces.size > 0 {
-    kept < left.size and left[kept] == labels[at]
-  }
+  spec left = labels.filter(region => region.after(patch).pieces.size > 0)
+  spec kept = labels[..at].filter(region => region.after(patch).pieces.size > 0).size
+  claim if labels[at].after(patch).pieces.size > 0 { kept < left.size and left[kept] == labels[at] }
 }
 
-proof fn coding_regions_stay(labels: [Label], change: Edit) {
+proof fn coding_regions_stay(labels: [Label], patch: Patch) {
   require every region in labels {
-    if region.is_coding() { region.after(change).pieces.size > 0 }
+    if region.is_coding() { region.after(patch).pieces.size > 0 }
   }
 
   claim labels
-      .filter(region => region.after(change).pieces.size > 0)
+      .filter(region => region.after(patch).pieces.size > 0)
       .filter(region => region.is_coding())
     == labels.filter(region => region.is_coding())
 }

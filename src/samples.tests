@@ -4,6 +4,7 @@ import ./dna { Base }
 import ./gene { Gene }
 import ./label { Details, Label, Qualifier }
 import ./location
+import ./patch { Patch }
 import ./piece { Edit, Piece, Strand }
 
 pub fn region(kind: Str, name: Str, place: Str) -> Label {
@@ -25,6 +26,10 @@ pub fn opsin() -> Gene {
 
 pub fn replacing(start: Size, end: Size, letters: Str) -> Edit {
   Edit { start, end, letters: dna.parse(letters) }
+}
+
+pub fn patching(start: Size, end: Size, letters: Str) -> Patch {
+  Patch([replacing(start, end, letters)])
 }
 
 // Returns the label with one more qualifier, whose value is as a file would write it.
@@ -84,6 +89,20 @@ pub fn misread(edit rng: Rng, letters: [Base], slips: Size) -> List<Base> {
   }
 
   result
+}
+
+// Changes here and there in a sequence of this length, which only remove letters about half the
+// time.
+pub fn drawn_patch(edit rng: Rng, length: Size) -> Patch {
+  var changes = List<Edit>(), start = rng.below(length + 1) * rng.below(2)
+  while start <= length {
+    end = min(start + rng.below(7), length)
+    size = if start < end and rng.below(2) == 0 { 0 } else { 1 + rng.below(4) }
+    changes.push(Edit { start, end, letters: drawn_letters(edit rng, size, "ACGT") })
+    start = end + 1 + rng.below(12)
+  }
+
+  Patch(changes)
 }
 
 // A reference of up to 200 letters, which may be mostly repeats, and a poor read of part of either
