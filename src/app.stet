@@ -7,6 +7,7 @@ import ./genbank { Header, Record }
 import ./gene
 import ./genetic_code { Code }
 import ./label_form { LabelForm }
+import ./patch { Patch }
 import ./reference { Reference }
 import ./storage
 import ./viewport { Viewport }
@@ -90,12 +91,23 @@ pub fn App.go_to_previous_difference(edit self) {
   @editor.move_to(previous.start)
 }
 
-pub fn App.take_difference(edit self) {
+// Takes the differences that are marked in the selection, or with none, the one at the cursor.
+pub fn App.take_differences(edit self) {
   found = @lined_up() else return
-  change = found.difference_at(@editor.cursor)
-    else return @notice.add("There's no difference marked at the cursor.")
+  (start, end) = @editor.selection()
+  if start == end {
+    change = found.difference_at(@editor.cursor)
+      else return @notice.add("There's no difference marked at the cursor.")
 
-  @editor.make_edit(change)
+    return @editor.make_edit(Patch([change]))
+  }
+
+  changes = found.differences_in(start, end)
+  if changes.is_empty() {
+    return @notice.add("There's no difference in the selection.")
+  }
+
+  @editor.make_edit(Patch(changes))
 }
 
 // The list opens even if it's empty, since an undo there may bring differences back.

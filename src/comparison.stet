@@ -47,6 +47,17 @@ pub fn Comparison.difference_at(self, position: Size) -> Edit? {
   @differences.last_where(change => change.start <= position)
 }
 
+// Returns the differences that have a mark under any of the letters from `start` up to `end`.
+pub fn Comparison.differences_in(self, start: Size, end: Size) -> List<Edit> {
+  claim if are_apart(@differences) { are_apart(result) }
+
+  // No other difference is near enough to have a mark under the letter just past this one.
+  @differences.filter(change => {
+    (from, to) = (max(start, change.start), min(end, change.end + 1))
+    from < to and @marks[from..to].any(mark => mark != match_mark)
+  })
+}
+
 pub fn Comparison.next_difference(self, position: Size) -> Edit? {
   @differences.first_where(change => change.start > position)
 }

@@ -135,3 +135,17 @@ test "all of that holds for every short sequence and reference" {
     }
   }
 }
+
+test "a stretch has the differences whose marks are in it" (seed: u64) {
+  var rng = random.new(seed)
+  (reference, letters) = samples.reference_and_read(edit rng)
+  found = of(letters, reference)
+  start = rng.below(letters.size + 1)
+  var marked = List<Edit>()
+  for at in start..letters.size {
+    if found.difference_at(at) is some(change) { marked.push_unique(change) }
+    expect found.differences_in(start, at + 1) == marked
+  }
+
+  expect found.differences_in(0, letters.size) == found.differences
+}

@@ -4,6 +4,7 @@ import ./app { App, Dialog, too_different }
 import ./edit_list
 import ./keys
 import ./label_form { LabelForm }
+import ./patch { Patch }
 
 part label_dialogs
 
@@ -80,7 +81,7 @@ fn differences(edit app: App, earlier_selection: Size) {
     }
 
     selected = ui.list("differences", changes.size, earlier_selection, index => {
-      edit_list.show_entry(index, app.editor.entry_for(changes[index]).value, wraps: true)
+      edit_list.show_entry(index, app.editor.entry_for(Patch([changes[index]])).value, wraps: true)
     })
 
     app.dialog = :differences(selected)
@@ -90,7 +91,7 @@ fn differences(edit app: App, earlier_selection: Size) {
     }
 
     if ui.is_pressed(:char('t'), mods: :ctrl, help: "take") {
-      app.editor.make_edit(changes[selected])
+      app.editor.make_edit(Patch([changes[selected]]))
     }
 
     footer(edit app)

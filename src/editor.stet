@@ -151,22 +151,25 @@ pub fn Editor.paste(edit self, letters: [Base]) {
 }
 
 // Makes an edit of its own, whatever the mode and the selection. Undo returns to its start.
-pub fn Editor.make_edit(edit self, change: Edit) {
-  require change.end <= @length()
+pub fn Editor.make_edit(edit self, patch: Patch) {
+  require patch.end() <= @length()
 
-  claim @revision.value == (old @revision).edited(Patch([change]), @code.value)
-  claim @revision.edits.last() == (old self).entry_for(change)
+  claim @revision.value == (old @revision).edited(patch, @code.value)
+  claim @revision.edits.last() == (old self).entry_for(patch)
 
-  @move_to(change.start)
-  @commit(@revision.edited(Patch([change]), @code.value))
-  @cursor = change.start + change.letters.size
+  // However many changes it has, it's one step for undo.
+  claim undoable(self) == trail(old self)
+
+  @move_to(patch.start())
+  @commit(@revision.edited(patch, @code.value))
+  @cursor = patch.moved(patch.end())
 }
 
 // Returns the entry that making this edit would add to the list.
-pub fn Editor.entry_for(self, change: Edit) -> Frozen<Entry> {
-  require change.end <= @length()
+pub fn Editor.entry_for(self, patch: Patch) -> Frozen<Entry> {
+  require patch.end() <= @length()
 
-  @revision.edited(Patch([change]), @code.value).edits[@revision.edits.size]
+  @revision.edited(patch, @code.value).edits[@revision.edits.size]
 }
 
 pub fn Editor.delete_backward(edit self) {

@@ -206,7 +206,8 @@ fn Editor.perform(edit self, action: Action) -> Bool {
     :paste(letters) => @paste(letters)
     :make_edit(start, removed, letter) => {
       first = start % (@length() + 1)
-      @make_edit(Edit { start: first, end: min(first + removed % 4, @length()), letters: [letter] })
+      change = Edit { start: first, end: min(first + removed % 4, @length()), letters: [letter] }
+      @make_edit(Patch([change]))
     }
     :flip => @flip()
     :add_label(is_coding, start) if @length() > 0 => @add_label(@label_at(is_coding, start))

@@ -18,7 +18,8 @@ pub const help = [
   ("Ctrl-L", "List the labels, to visit, change or remove one"),
   ("Ctrl-E", "List the edits"),
   ("> <", "Go to the next or the previous difference"),
-  ("Ctrl-T", "Take the reference's letters for this difference"),
+  ("Ctrl-T", "Take the reference's letters for this difference,"),
+  ("", "or for all that are marked in the selection"),
   ("Ctrl-D", "List the differences, to visit or take one"),
   ("Ctrl-Z Ctrl-Y", "Undo and redo"),
   ("Ctrl-S Ctrl-Q", "Save and quit"),
@@ -85,7 +86,7 @@ fn run_command(edit app: App, letter: Char) -> Bool {
     }
     'l' => app.dialog = :labels(0)
     'd' => app.list_differences()
-    't' => app.take_difference()
+    't' => app.take_differences()
     's' => app.save()
     else => return false
   }

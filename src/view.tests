@@ -9,12 +9,14 @@ import ./revision { Revision }
 import ./rows { Row }
 import ./samples { opsin }
 import ./storage
+import ./piece
 
 const left = "\x1b[D"
 const up = "\x1b[A"
 const right = "\x1b[C"
 const down = "\x1b[B"
 const shift_right = "\x1b[1;2C"
+const shift_left = "\x1b[1;2D"
 const ctrl_end = "\x1b[1;5F"
 const page_down = "\x1b[6~"
 const insert = "\x1b[2~"
@@ -389,9 +391,9 @@ fn example_with_itself() -> Screen { comparing(genbank.parse(example).revision.g
 
 fn go_to(position: Int) -> Text { "{ctrl_g}{position}\r" }
 
-fn removing(first: Int, last: Int) -> Text {
-  go_to(first) + shift_right.repeat(last - first + 1) + delete
-}
+fn selecting(first: Int, last: Int) -> Text { go_to(first) + shift_right.repeat(last - first + 1) }
+
+fn removing(first: Int, last: Int) -> Text { selecting(first, last) + delete }
 
 fn Screen.title(edit self, typed: Str) -> Text { @press(typed).lines()[0] }
 
@@ -501,7 +503,7 @@ test "taking extra letters from a read's start is a trim" {
 
 test "taking a difference is an edit of its own, and leaves the selected letters alone" {
   var screen = comparing(opsin(), "CCATGGCATGTAAAGGGAAATAACC")
-  _ = screen.press(each(go_to(6) + shift_right.repeat(2), "\t" + go_to(6) + "gc") + ctrl_t + "n")
+  _ = screen.press(each(selecting(6, 9), "\t" + go_to(6) + "gc") + ctrl_t + "n")
   expect screen.listed()[0] == "harmless: T to A at 8" and screen.listed().size == 2
   expect dna.spell(screen.gene().letters).starts_with("CCATGGCAN")
   expect screen.title(ctrl_z + ctrl_z).contains("at 8 of 25") and screen.gene() == opsin()
@@ -541,8 +543,10 @@ test "a read that's only cut short has nothing to go to or take" {
   var screen = example_with_itself()
   expect screen.title(removing(301, 340) + removing(1, 20) + shift_right)
     .contains("0 differences, 21..300")
-  screen.expect_refusal(ctrl_t, "There's no difference marked at the cursor.")
+  screen.expect_refusal(ctrl_t, "There's no difference in the selection.")
   screen.expect_refusal(">", "There's no next difference.")
+  _ = screen.press(right)
+  screen.expect_refusal(ctrl_t, "There's no difference marked at the cursor.")
 }
 
 test "Ctrl-T beside a mark only says so" {
@@ -662,4 +666,124 @@ test "after any keys, the title and the marks are those of the letters" (choices
       expect shown.lines()[3].trim() == "ref {fresh.marks.map(mark => "{mark}").join("")}".trim()
     }
   }
+}
+
+// The example as its own reference, with letters overwritten. It's left overwriting.
+fn overwritten(slips: [(Int, Str)]) -> Screen {
+  var screen = example_with_itself()
+  _ = screen.press("\t" + slips.map(((at, letters)) => go_to(at) + letters).join(""))
+  screen
+}
+
+// Presses Ctrl-T after these keys, and returns the one entry that it has to add.
+fn Screen.taken(edit self, typed: Str) -> Text {
+  _ = @press(typed)
+  before = @listed()
+  _ = @press(ctrl_t)
+  expect @listed().size == before.size + 1 and @listed().starts_with(before)
+  @listed()[before.size]
+}
+
+test "a selection's differences are taken as one edit, which one undo takes back" {
+  var screen = overwritten([(57, "c"), (71, "c"), (120, "n")])
+  expect screen.taken(each("", "\t") + selecting(50, 80))
+    == "changes protein: 15 letters to 15 letters at 57; LWS SAARRH to FAARRY at 10"
+  expect screen.title("").contains("at 72 of") and screen.marks("") == ["120A"]
+  expect screen.title(ctrl_z).contains("3 differences, 1..340  unsaved  at 57 of")
+  expect screen.title(ctrl_y).contains(" 1 difference, 1..340  unsaved  at 72 of")
+}
+
+test "a selection's differences may be harmless" {
+  var screen = overwritten([(5, "n"), (8, "n")])
+  expect screen.taken(selecting(1, 12)) == "harmless: NGTN to AGTG at 5"
+  expect screen.title("").contains(" 0 differences")
+}
+
+test "missing letters are taken only if their + is selected" {
+  var screen = overwritten([(65, "t")])
+  expect screen.taken(removing(73, 73) + selecting(61, 80))
+    == "shifts reading: TGGCGGTA to CGGCGGTAT at 65; LWS differs from amino acid 13"
+  expect screen.title("").contains(" 0 differences, 1..340  unsaved  at 74 of 340")
+  expect screen.taken(ctrl_z + selecting(61, 72)) == "changes protein: T to C at 65; LWS W13R"
+  expect screen.marks("") == ["73+"]
+}
+
+test "a difference that's partly selected is taken whole" {
+  var screen = overwritten([(64, "nnn"), (71, "c")])
+  expect screen.taken(selecting(66, 71))
+    == "changes protein: NNNGCGGC to TCGGCGGT at 64; LWS XRH to RRY at 13"
+  expect screen.title("").contains(" 0 differences")
+  expect screen.title(ctrl_z).contains("at 64 of")
+}
+
+test "a selection is taken on the other strand, and from right to left" {
+  var screen = overwritten([(57, "c"), (71, "c")])
+  expect screen.taken(ctrl_r + go_to(285) + shift_left.repeat(15))
+    == "changes protein: 15 letters to 15 letters at 270; LWS SAARRH to FAARRY at 10"
+  expect screen.title("").contains(" 0 differences, 1..340(-)  unsaved  at 285 of")
+}
+
+test "a selection with no mark is refused, and the list of differences ignores a selection" {
+  var screen = overwritten([(57, "c"), (71, "c")])
+  _ = screen.press(selecting(50, 56))
+  screen.expect_refusal(ctrl_t, "There's no difference in the selection.")
+  expect screen.title("").contains("50..56 of")
+  expect screen.taken(selecting(50, 80) + ctrl_d) == "changes protein: C to T at 57; LWS S10F"
+  _ = screen.press(escape)
+  expect screen.marks("") == ["71T"]
+}
+
+test "the labels between a selection's differences stay on their letters" {
+  var screen = example_with_itself()
+  labels = copy screen.gene().labels
+  _ = screen.press(removing(169, 170) + go_to(48) + "nnnn")
+  expect screen.taken(selecting(1, 342)) == "harmless: 125 letters to 123 letters at 48"
+  expect screen.gene().labels == labels
+}
+
+test "a read's noisy start is trimmed along with its other differences" {
+  read = genbank.parse(database).revision.gene
+  var screen = comparing(read, dna.spell(read.letters[4..90] + [:n] + read.letters[90..]))
+  expect screen.taken(selecting(1, 100))
+    == "changes protein: 90 letters to 87 letters at 1; LWS loses D at 1"
+  expect screen.gene().labels[2].place() == "join(<1..66,108..>187)"
+  expect screen.gene().labels[2].details.get("codon_start") == "1"
+}
+
+test "taking any selection changes just its marked differences, in one step" (seed: u64) {
+  var rng = random.new(seed)
+  read = if rng.below(2) == 0 { long_gene() } else { long_gene().flipped() }
+  var screen = comparing(read, dna.spell(samples.misread(edit rng, read.letters[3..], 12)))
+  first = rng.below(read.letters.size)
+  last = first + rng.below(read.letters.size - first)
+  found = screen.app.compare() else panic("there's no reference")
+  var marked = List<piece.Edit>()
+  for at in first..=last {
+    if found.difference_at(at) is some(change) { marked.push_unique(change) }
+  }
+
+  _ = screen.press(selecting(first + 1, last + 1))
+  if marked.is_empty() {
+    return screen.expect_refusal(ctrl_t, "no difference in the selection")
+  }
+
+  // Typing over each of them in turn gives the same letters, with the labels on the same ones.
+  var by_hand = opened(read)
+  for change in reverse marked {
+    typed = if change.letters.is_empty() { delete } else { dna.spell(change.letters) }
+    _ = by_hand.press(selecting(change.start + 1, change.end) + typed)
+  }
+
+  _ = screen.taken("")
+  after = screen.app.editor.revision
+  expect after.gene.letters == by_hand.gene().letters
+  expect after.gene.labels.map(samples.reading_order)
+    == by_hand.gene().labels.map(samples.reading_order)
+  cursor = marked[marked.size - 1].end + after.gene.letters.size - read.letters.size
+  expect screen.app.editor.selection() == (cursor, cursor)
+
+  expect screen.title(ctrl_z).contains("at {marked[0].start + 1} of")
+  expect screen.app.editor.revision.value == Revision { gene: read }
+  _ = screen.press(ctrl_y)
+  expect screen.app.editor.revision == after
 }
