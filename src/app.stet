@@ -7,7 +7,7 @@ import ./genbank { Header, Record }
 import ./gene
 import ./genetic_code { Code }
 import ./label_form { LabelForm }
-import ./patch { Patch }
+import ./patch { Patch, are_apart, corrected }
 import ./reference { Reference }
 import ./storage
 import ./viewport { Viewport }
@@ -66,6 +66,8 @@ pub fn App.compare(edit self) -> Frozen<Comparison>? {
 
 // If there's no line-up for a key to act on, this says why, and returns none.
 fn App.lined_up(edit self) -> Frozen<Comparison>? {
+  claim if result is some(found) { are_apart(found.differences) }
+
   found = @compare() else {
     @notice = no_reference
     return none
@@ -95,13 +97,27 @@ pub fn App.go_to_previous_difference(edit self) {
 pub fn App.take_differences(edit self) {
   found = @lined_up() else return
   (start, end) = @editor.selection()
-  if start == end {
-    change = found.difference_at(@editor.cursor)
-      else return @notice.add("There's no difference marked at the cursor.")
+  if start < end { return @take_selection(found.value) }
 
-    return @editor.make_edit(Patch([change]))
-  }
+  change = found.difference_at(@editor.cursor)
+    else return @notice.add("There's no difference marked at the cursor.")
 
+  @editor.make_edit(Patch([change]))
+}
+
+fn App.take_selection(edit self, found: Comparison) {
+  proved require are_apart(found.differences)
+
+  spec was = old @editor.revision.gene.letters
+  spec selected = (old @editor).selection()
+  spec marked = found.differences.filter(change => {
+    comparison.is_marked_in(change, found.marks, selected.0, selected.1)
+  })
+
+  claim @editor.revision.gene.letters == corrected(was, was.size, marked)
+  claim if marked.is_empty() { identical(@editor, old @editor) }
+
+  (start, end) = @editor.selection()
   changes = found.differences_in(start, end)
   if changes.is_empty() {
     return @notice.add("There's no difference in the selection.")

@@ -50,12 +50,19 @@ pub fn Comparison.difference_at(self, position: Size) -> Edit? {
 // Returns the differences that have a mark under any of the letters from `start` up to `end`.
 pub fn Comparison.differences_in(self, start: Size, end: Size) -> List<Edit> {
   claim if are_apart(@differences) { are_apart(result) }
+  claim result == @differences.filter(change => is_marked_in(change, @marks, start, end))
 
-  // No other difference is near enough to have a mark under the letter just past this one.
   @differences.filter(change => {
     (from, to) = (max(start, change.start), min(end, change.end + 1))
     from < to and @marks[from..to].any(mark => mark != match_mark)
   })
+}
+
+// A difference's marks are under its letters, or the next one, which no other difference reaches.
+pub spec fn is_marked_in(change: Edit, marks: [Char], start: Int, end: Int) -> Bool {
+  any at, mark in marks {
+    start <= at < end and change.start <= at <= change.end and mark != match_mark
+  }
 }
 
 pub fn Comparison.next_difference(self, position: Size) -> Edit? {

@@ -3,7 +3,7 @@ import ./dna { Base }
 import ./gene { Gene }
 import ./genetic_code { Code }
 import ./label { Label }
-import ./patch { Patch, growth_before, leave_alone }
+import ./patch { Patch, growth_before, leave_alone, move_together, run_start }
 import ./piece { Edit, Piece, Strand }
 
 part effect_shifts

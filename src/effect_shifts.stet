@@ -74,6 +74,13 @@ fn shifts_piece(part: Piece, patch: Patch, gained: Int) -> Bool {
   claim result == displaces_a_letter(part, patch, gained)
 
   moved = part.after_all(patch) else return false
+  prove every at in part.start..part.end {
+    if leave_alone(patch.changes, at) {
+      delay_of(at, part, patch) == delay_of(run_start(patch.changes, part.start, at), part, patch)
+    }
+  } by {
+    move_together(patch.changes, run_start(patch.changes, part.start, at), at)
+  }
 
   is_displaced(part.start, part, moved, patch, gained) or patch.changes.any(change => {
     is_displaced(change.end, part, moved, patch, gained)

@@ -2,7 +2,7 @@
 import ./dna { Base }
 import ./genetic_code { Code }
 import ./label { Label, Qualifier }
-import ./patch { Patch, corrected, growth_before }
+import ./patch { Patch, corrected, growth_before, leave_alone, move_together }
 import ./piece { Edit, Piece }
 
 part gene_trimming
@@ -44,9 +44,7 @@ pub fn Gene.set_details(edit self, index: Size, take details: label.Details) {
 // An edit between two pieces is elsewhere, and so is one that ends at a piece's edge, or that has
 // changes on either side of a piece.
 pub spec fn is_elsewhere(patch: Patch, pieces: [Piece]) -> Bool {
-  every part in pieces {
-    every change in patch.changes { part.end <= change.start or change.end <= part.start }
-  }
+  every part in pieces { piece.is_missed_by(part, patch.changes) }
 }
 
 pub fn Gene.edited(self, patch: Patch) -> Gene {
@@ -56,15 +54,15 @@ pub fn Gene.edited(self, patch: Patch) -> Gene {
   claim result.labels
     == @labels.map(region => region.after(patch)).filter(region => region.pieces.size > 0)
 
-  spec length = @letters.size + growth_before(patch.changes, @letters.size)
+  letters = patch.applied_to(@letters)
   prove every region in @labels {
-    if region.after(patch) returns moved { moved.pieces.is_empty() or moved.fits(length) }
+    if region.after(patch) returns moved { moved.pieces.is_empty() or moved.fits(letters.size) }
   } by {
-    label.still_fits(region, patch, @letters.size, length)
+    label.still_fits(region, patch, @letters.size, letters.size)
   }
 
   Gene {
-    letters: patch.applied_to(@letters),
+    letters,
     labels: @labels.map(region => region.after(patch)).filter(region => region.pieces.size > 0),
   }
 }
@@ -83,6 +81,8 @@ pub proof fn labels_stay_on_their_letters(before: Gene, patch: Patch, after: Gen
     moved.pieces[i].start == part.start + growth_before(patch.changes, part.start)
       and moved.pieces[i].read(after.letters) == part.read(before.letters)
   }
+
+  pieces_stay(region.pieces, patch, before.letters, after.letters)
 }
 
 // The same goes for a place in a qualifier, even when the edit is to the rest of its label.
@@ -104,6 +104,63 @@ pub proof fn places_stay_on_their_letters(
       moved.place[i].start == part.start + growth_before(patch.changes, part.start)
         and moved.place[i].read(after.letters) == part.read(before.letters)
     }
+
+  pieces_stay(qualifier.place, patch, before.letters, after.letters)
+  if qualifier.after(patch) returns some(moved) and before.labels[index].after(patch) returns now {
+    spec details = label.places_after(before.labels[index].details, patch)
+    prove details.qualifiers.has(moved)
+    prove moved.key != "codon_start"
+    prove details.without("codon_start").qualifiers.has(moved)
+    prove now.details.qualifiers.has(moved)
+  }
+}
+
+proof fn pieces_stay(pieces: [Piece], patch: Patch, before: [Base], after: [Base]) {
+  require patch.end() <= before.size, after == patch.applied_to(before)
+  require is_elsewhere(patch, pieces), every part in pieces { part.end <= before.size }
+
+  claim if piece.all_after(pieces, patch) returns moved {
+    moved.size == pieces.size and every i, part in pieces {
+      moved[i].start == part.start + growth_before(patch.changes, part.start)
+        and moved[i].end <= after.size
+        and moved[i].read(after) == part.read(before)
+    }
+  }
+
+  if piece.all_after(pieces, patch) returns moved {
+    prove moved.size == pieces.size
+    prove every i, part in pieces {
+      piece.is_slid(part, moved[i], growth_before(patch.changes, part.start))
+        and moved[i].strand == part.strand
+    }
+
+    prove every i, part in pieces {
+      moved[i].end <= after.size and moved[i].read(after) == part.read(before)
+    } by {
+      piece_stays(part, moved[i], patch, before, after)
+    }
+  }
+}
+
+proof fn piece_stays(part: Piece, moved: Piece, patch: Patch, before: [Base], after: [Base]) {
+  require patch.end() <= before.size, after == patch.applied_to(before)
+  require part.end <= before.size, piece.is_missed_by(part, patch.changes)
+  require piece.is_slid(part, moved, growth_before(patch.changes, part.start))
+  require moved.strand == part.strand
+
+  claim moved.end <= after.size and moved.read(after) == part.read(before)
+
+  prove every at in part.start..part.end {
+    leave_alone(patch.changes, at)
+      and growth_before(patch.changes, at) == growth_before(patch.changes, part.start)
+  } by {
+    move_together(patch.changes, part.start, at)
+  }
+
+  spec last = part.end - 1
+  prove leave_alone(patch.changes, last)
+  prove growth_before(patch.changes, last) == growth_before(patch.changes, part.start)
+  prove after.get(last + growth_before(patch.changes, last)) == before[last]
 }
 
 // Makes the opposite strand the top one.

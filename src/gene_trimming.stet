@@ -37,7 +37,10 @@ pub proof fn trimming_keeps_the_rest_of_the_protein(
 
   spec region = before.labels[index]
   spec moved = region.after(patch)
-  claim after.labels.has(moved) and piece.begins_open(moved.pieces[0])
+  claim after.labels.has(moved) and piece.begins_open(moved.pieces[0]) by {
+    prove region.pieces[whole].after_all(patch) is not none
+    prove moved.pieces.size > 0
+  }
 
   // An amino acid goes only if its triplet has lost a letter.
   spec lost = label.size_before(region.pieces, whole) + letters
@@ -47,8 +50,12 @@ pub proof fn trimming_keeps_the_rest_of_the_protein(
     now == was[min(broken, was.size)..]
   } by {
     find_at(region.pieces, part => not part.is_removed_by(patch), whole)
+    prove region.pieces[whole].first_letters_removed(patch) == letters
+    prove if whole > 0 { region.pieces[0].first_letters_removed(patch) > 0 }
+    prove region.trimmed_letters(patch) == lost
+    prove after.letters == before.letters[..change.start] + before.letters[change.end..]
     prove (moved.details.skipped_letters() + lost) % 3 == region.details.skipped_letters()
-    keeps_the_other_pieces(region.pieces, change, whole, letters)
+    keeps_the_other_pieces(region.pieces, patch, change, whole, letters)
     reads_the_rest(
       region.pieces, before.letters, change, moved.pieces, after.letters, whole, letters,
     )
@@ -58,18 +65,33 @@ pub proof fn trimming_keeps_the_rest_of_the_protein(
   }
 }
 
-proof fn keeps_the_other_pieces(pieces: [Piece], change: Edit, whole: Size, letters: Size) {
-  require is_trim(change, pieces, whole, letters)
+proof fn keeps_the_other_pieces(
+  pieces: [Piece],
+  patch: Patch,
+  change: Edit,
+  whole: Size,
+  letters: Size,
+) {
+  require patch.changes == [change], is_trim(change, pieces, whole, letters)
 
-  spec left = pieces.filter_map(part => part.after(change))
-  claim left.size == pieces.size - whole
-  claim every i, part in left { part == pieces[whole + i].after(change) }
+  claim if piece.all_after(pieces, patch) returns now {
+    now.size == pieces.size - whole and every i, part in now {
+      pieces[whole + i].after(change) is some(moved)
+        and (part.start, part.end, part.strand) == (moved.start, moved.end, moved.strand)
+    }
+  }
 
-  spec rest = pieces[whole..]
-  prove pieces == pieces[..whole] + rest
-  prove pieces[..whole].filter_map(part => part.after(change)).size == 0
-  prove left == rest.filter_map(part => part.after(change))
-  prove left.size == rest.size and every i, part in rest { left[i] == part.after(change) }
+  if piece.all_after(pieces, patch) returns _ {
+    spec left = pieces.filter_map(part => part.after(change))
+    prove every part in pieces { part.after_all(patch) == part.after(change) }
+    prove left == pieces.filter_map(part => part.after_all(patch))
+
+    spec rest = pieces[whole..]
+    prove pieces == pieces[..whole] + rest
+    prove pieces[..whole].filter_map(part => part.after(change)).size == 0
+    prove left == rest.filter_map(part => part.after(change))
+    prove left.size == rest.size and every i, part in rest { left[i] == part.after(change) }
+  }
 }
 
 proof fn reads_the_rest(

@@ -2,16 +2,22 @@
 import ./dna { Base }
 import ./piece { Edit }
 
+part patch_lemmas
+
 // Each change has the positions from before any of them is made.
 pub type Patch { pub readonly changes: List<Edit> }
-  claim @changes.size > 0
-  claim every i, change in @changes {
-    every j in 0..i { @changes[j].end < change.start }
-  }
+  claim @changes.size > 0 and are_all_apart(@changes)
 
 // Whether the changes are in order, with a letter between each and the next.
 pub spec fn are_apart(edits: [Edit]) -> Bool {
   every i in 1..edits.size { edits[i - 1].end < edits[i].start }
+}
+
+// The same of any two, which is the form that proofs need.
+pub spec fn are_all_apart(edits: [Edit]) -> Bool {
+  every i, change in edits {
+    every j in 0..i { edits[j].end < change.start }
+  }
 }
 
 // The first `size` letters, with all of these edits made.
@@ -58,11 +64,19 @@ pub fn Patch.applied_to(self, letters: [Base]) -> List<Base> {
   require @end() <= letters.size
 
   claim result == corrected(letters, letters.size, @changes)
-  claim result.size == letters.size + growth_before(@changes, letters.size)
+  claim result.size == letters.size + growth_before(@changes, letters.size) by {
+    corrected_size(letters, letters.size, @changes)
+  }
+
+  claim if @changes is [only] {
+    result == letters[..only.start] + only.letters + letters[only.end..]
+  }
 
   // No other letter is changed or lost.
   claim every at in 0..letters.size {
-    if leave_alone(@changes, at) { result[at + growth_before(@changes, at)] == letters[at] }
+    if leave_alone(@changes, at) { result.get(at + growth_before(@changes, at)) == letters[at] }
+  } by {
+    if leave_alone(@changes, at) { corrected_keeps(letters, letters.size, @changes, at) }
   }
 
   var made = List<Base>(), from: Size = 0

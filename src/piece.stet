@@ -1,6 +1,6 @@
 // One unbroken stretch of a label, and where it goes when the sequence changes.
 import ./dna { Base }
-import ./patch { Patch, growth_before, leave_alone }
+import ./patch { Patch, growth_before, leave_alone, move_together, stays_on_its_side }
 
 pub type Strand = top | bottom
 
@@ -200,9 +200,66 @@ pub fn Piece.after_all(self, patch: Patch) -> Piece? {
     }
   }
 
+  claim if is_missed_by(self, patch.changes) {
+    is_slid(self, result, growth_before(patch.changes, @start))
+  }
+
+  spec reach = max(@end, patch.end())
+  claim every length: Size {
+    if length >= reach and result is some(moved) {
+      moved.end <= length + growth_before(patch.changes, length)
+    }
+  } by {
+    move_together(patch.changes, reach, length)
+  }
+
+  // There's a letter between any two changes, so no piece is lost to more than one.
+  claim if result is none and patch.changes.all(change => change.letters.is_empty()) {
+    @is_removed_by(patch)
+  } by {
+    prove not leave_alone(patch.changes, @start)
+    prove every change in patch.changes { leave_alone(patch.changes, change.end) }
+    prove every change in patch.changes { not covers(self, change.end) }
+  }
+
   var moved = self
-  for change in reverse patch.changes { moved = try moved.after(change) }
+  for index, change in reverse patch.changes {
+    invariant every at: Size {
+      if leave_alone(patch.changes[index..], at) {
+        covers(moved, at + growth_before(patch.changes[index..], at)) == covers(self, at)
+      }
+    }
+
+    invariant if is_missed_by(self, patch.changes) {
+      is_slid(self, moved, growth_before(patch.changes[index..], @start))
+    }
+
+    invariant moved.end <= reach + growth_before(patch.changes[index..], reach)
+
+    spec later = patch.changes[index + 1..]
+    prove patch.changes[index..] == [change] + later
+    prove every at: Size {
+      (if at < change.end { growth_before(later, at) == 0 })
+        and if at >= change.end and leave_alone(later, at) {
+          at + growth_before(later, at) >= change.end
+        }
+    } by {
+      stays_on_its_side(later, change.end, at)
+    }
+
+    moved = try moved.after(change)
+  }
+
   moved
+}
+
+// A change that ends at a piece's edge misses it.
+pub spec fn is_missed_by(part: Piece, changes: [Edit]) -> Bool {
+  every change in changes { part.end <= change.start or change.end <= part.start }
+}
+
+pub spec fn is_slid(was: Piece, now: Piece?, distance: Int) -> Bool {
+  now is some(moved) and moved.start == was.start + distance and moved.end == was.end + distance
 }
 
 // Returns what an edit leaves of a place, whose pieces are in reading order. After a removal it's
@@ -225,10 +282,18 @@ pub fn all_after(pieces: [Piece], patch: Patch) -> List<Piece> {
             and pieces[pieces.size - 1].is_removed_by(patch)))
   }
 
+  claim if patch.changes.all(change => change.letters.is_empty()) and result.size > 0 {
+    (if begins_open(pieces[0]) { begins_open(result[0]) })
+      and if ends_open(pieces[pieces.size - 1]) { ends_open(result[result.size - 1]) }
+  }
+
   var moved = pieces.filter_map(part => part.after_all(patch))
   if moved.is_empty() { return moved }
 
   (first, last) = (pieces[0], pieces[pieces.size - 1])
+  prove pieces == [first] + pieces[1..] and pieces == pieces[..pieces.size - 1] + [last]
+  prove if first.after_all(patch) returns some(kept) { moved[0] == kept }
+  prove if last.after_all(patch) returns some(kept) { moved[moved.size - 1] == kept }
   if first.has_open_beginning() and first.is_removed_by(patch) {
     moved[0] = moved[0].with_open_beginning()
   }

@@ -3,6 +3,7 @@ import ./comparison { Comparison }
 import ./dna { Base }
 import ./fasta
 import ./genbank
+import ./patch { are_apart }
 
 const max_letters = 20_000
 
@@ -14,6 +15,7 @@ pub type Reference {
 }
   claim 0 < @letters.size <= max_letters
   claim @last.value == comparison.of(@compared.value, @letters.value)
+  claim are_apart(@last.differences)
 
 pub data WrongSize { size: Size }
 
@@ -42,6 +44,7 @@ pub fn parse(text: Str) -> Reference {
 
 pub fn Reference.compare(edit self, letters: [Base]) -> Frozen<Comparison> {
   claim result.value == comparison.of(letters, @letters.value) and @letters == old @letters
+  claim are_apart(result.differences)
 
   if @compared.value != letters {
     @last = Frozen.of(comparison.of(letters, @letters.value))
