@@ -109,8 +109,6 @@ pub proof fn places_stay_on_their_letters(
   if qualifier.after(patch) returns some(moved) and before.labels[index].after(patch) returns now {
     spec details = label.places_after(before.labels[index].details, patch)
     prove details.qualifiers.has(moved)
-    prove moved.key != "codon_start"
-    prove details.without("codon_start").qualifiers.has(moved)
     prove now.details.qualifiers.has(moved)
   }
 }
@@ -153,14 +151,7 @@ proof fn piece_stays(part: Piece, moved: Piece, patch: Patch, before: [Base], af
   prove every at in part.start..part.end {
     leave_alone(patch.changes, at)
       and growth_before(patch.changes, at) == growth_before(patch.changes, part.start)
-  } by {
-    move_together(patch.changes, part.start, at)
   }
-
-  spec last = part.end - 1
-  prove leave_alone(patch.changes, last)
-  prove growth_before(patch.changes, last) == growth_before(patch.changes, part.start)
-  prove after.get(last + growth_before(patch.changes, last)) == before[last]
 }
 
 // Makes the opposite strand the top one.

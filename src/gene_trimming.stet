@@ -38,7 +38,6 @@ pub proof fn trimming_keeps_the_rest_of_the_protein(
   spec region = before.labels[index]
   spec moved = region.after(patch)
   claim after.labels.has(moved) and piece.begins_open(moved.pieces[0]) by {
-    prove region.pieces[whole].after_all(patch) is not none
     prove moved.pieces.size > 0
   }
 

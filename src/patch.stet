@@ -64,9 +64,7 @@ pub fn Patch.applied_to(self, letters: [Base]) -> List<Base> {
   require @end() <= letters.size
 
   claim result == corrected(letters, letters.size, @changes)
-  claim result.size == letters.size + growth_before(@changes, letters.size) by {
-    corrected_size(letters, letters.size, @changes)
-  }
+  claim result.size == letters.size + growth_before(@changes, letters.size)
 
   claim if @changes is [only] {
     result == letters[..only.start] + only.letters + letters[only.end..]

@@ -8,10 +8,7 @@ pub proof fn stays_on_its_side(edits: [Edit], floor: Int, at: Int) {
   claim if at < floor { growth_before(edits, at) == 0 }
   claim if at >= floor and leave_alone(edits, at) { at + growth_before(edits, at) >= floor }
 
-  if edits.size > 0 {
-    stays_on_its_side(edits[1..], edits[0].end, at)
-    prove edits == [edits[0]] + edits[1..]
-  }
+  if edits.size > 0 { stays_on_its_side(edits[1..], edits[0].end, at) }
 }
 
 // Two letters with no change's end between them move as one.
@@ -33,7 +30,6 @@ proof fn corrected_size(letters: [Base], size: Int, edits: [Edit]) {
   if edits.last() is some(last) {
     spec rest = edits[..edits.size - 1]
     corrected_size(letters, last.start, rest)
-    move_together(rest, last.start, size)
   }
 }
 
@@ -52,7 +48,6 @@ proof fn corrected_keeps(letters: [Base], size: Int, edits: [Edit], at: Int) {
       corrected_keeps(letters, last.start, rest, at)
     } else {
       corrected_size(letters, last.start, rest)
-      move_together(rest, last.start, at)
     }
   }
 }

@@ -209,8 +209,6 @@ pub fn Piece.after_all(self, patch: Patch) -> Piece? {
     if length >= reach and result is some(moved) {
       moved.end <= length + growth_before(patch.changes, length)
     }
-  } by {
-    move_together(patch.changes, reach, length)
   }
 
   // There's a letter between any two changes, so no piece is lost to more than one.
@@ -219,7 +217,6 @@ pub fn Piece.after_all(self, patch: Patch) -> Piece? {
   } by {
     prove not leave_alone(patch.changes, @start)
     prove every change in patch.changes { leave_alone(patch.changes, change.end) }
-    prove every change in patch.changes { not covers(self, change.end) }
   }
 
   var moved = self
@@ -293,7 +290,6 @@ pub fn all_after(pieces: [Piece], patch: Patch) -> List<Piece> {
   (first, last) = (pieces[0], pieces[pieces.size - 1])
   prove pieces == [first] + pieces[1..] and pieces == pieces[..pieces.size - 1] + [last]
   prove if first.after_all(patch) returns some(kept) { moved[0] == kept }
-  prove if last.after_all(patch) returns some(kept) { moved[moved.size - 1] == kept }
   if first.has_open_beginning() and first.is_removed_by(patch) {
     moved[0] = moved[0].with_open_beginning()
   }
