@@ -11,6 +11,7 @@ import subprocess
 import termios
 
 LIST, TAKE, FLIP, SAVE, QUIT = "\x04", "\x14", "\x12", "\x13", "\x11"
+SELECT_ALL = "\x1b[1;6F"
 rng = random.Random(1)
 
 
@@ -79,4 +80,7 @@ assert letters == gene[7000:12_000]
 
 # This is as much as the limits allow.
 letters, edits, _ = edit(gene, gene[:9000] + "N" * 500 + gene[9000:], ">" + TAKE)
+assert letters == gene and edits == 1
+
+letters, edits, _ = edit(gene, misread(gene, 500), SELECT_ALL + TAKE)
 assert letters == gene and edits == 1
