@@ -39,7 +39,7 @@ Without `--table`, triplets are read through the standard code, and a file that 
 | Ctrl-L | List the labels, to visit, change or remove one |
 | Ctrl-E | List all the edits |
 | `>`, `<` | Go to the next or the previous difference from the reference |
-| Ctrl-T | Take the difference that's marked at the cursor |
+| Ctrl-T | Take the difference that's marked at the cursor, or all that are marked in the selection |
 | Ctrl-D | List the differences, to visit or take one |
 | Ctrl-Z, Ctrl-Y | Undo, redo |
 | Ctrl-S, Ctrl-Q | Save, quit |
@@ -70,6 +70,8 @@ A change is one letter that's different, extra or missing, and a gap is a run of
 
 Taking a difference makes your letters there the reference's. It's an edit of its own, and goes just as it would by hand. Ctrl-D lists each difference as the entry that taking it would add now. There, Enter goes to one and Ctrl-T takes it.
 
+With a selection, Ctrl-T takes every difference that has a mark in it, even one that's only partly selected. If it has no mark, nothing changes. That's one edit, with one entry and one undo. The entry is worded as a replacement from the first difference to the last, but your letters between them are left alone, and keep their labels. An extra letter and a missing one that cancel out still count as a shift, if they put the triplets between them out of step.
+
 ## Limits
 
 - The standard code is the default, and a protein is read past its first stop.
@@ -78,7 +80,7 @@ Taking a difference makes your letters there the reference's. It's an edit of it
 - A reference may have up to 20,000 letters. Past 500 changes, the title says "too different to compare", and you edit on with no differences shown.
 - A reference without introns won't suit a read with them. Each intron counts as extra letters, which taking would remove.
 - Only identical letters match, so N differs from A. Letters that run past the reference's end are extra, and a circular reference isn't followed round its end.
-- The line-up knows nothing of labels. If missing letters belong at a piece's edge, or slide to it or past it, taking them puts them outside the piece, and you have to move its edge with Ctrl-L.
+- The line-up knows nothing of labels. If missing letters belong at a piece's edge, or slide to it or past it, taking them puts them outside the piece, since the letters alone can't tell which side they belong to. You then have to move its edge with Ctrl-L.
 - With 5,000 letters and 100 changes, a key that edits takes about 20 ms, or 50 if the reference is one long repeat. A long repeat with scattered flaws can take over 100. At 20,000 letters and 500 changes, it takes about 130 ms and 120 MB, and longer in a repeat.
 - CONTIG is kept as written, with its old positions, and `source` flips like any label.
 - There's no "save as". So if something else has changed the file, the editor can't keep both versions, and a hangup in a folder that can't be written loses unsaved work.
@@ -89,16 +91,16 @@ Taking a difference makes your letters there the reference's. It's an edit of it
 These hold for every sequence, label, edit and table, whenever the call finishes. Each group ends with where its proof stops.
 
 **Edits and labels**
-- An edit changes only the letters that it covers. Typing, Backspace and Delete change only the selection, or the letters at the cursor.
-- An edit that's outside all of a label's pieces keeps the label, and leaves each piece on the same letters. An edit to a piece's own letters moves its edges as NOTES.md says. No label is ever empty or past the end of the sequence.
+- An edit changes only the letters that it covers, and none between the places that it changes. Typing, Backspace and Delete change only the selection, or the letters at the cursor.
+- An edit that's outside all of a label's pieces keeps the label, and leaves each piece on the same letters. A letter that an edit leaves alone is in just the pieces that it was in. An edit in one place to a piece's own letters moves its edges as NOTES.md says. No label is ever empty or past the end of the sequence.
 - A place in `/transl_except` or `/anticodon` moves just as a label's pieces do, in an edit and in a flip, so an edit elsewhere leaves it on the same letters. A label that's left loses the qualifier exactly when nothing is left of the place.
 - An edit changes nothing else in a label that's left, apart from its `/translation`, which goes exactly when its protein changes, its `/codon_start` when its start is trimmed, and its open marks.
 - After a removal, a label that's left is still open at its beginning and its end if it was. No edit opens a piece anywhere else.
-- Removing the first letters of a coding region that's open there, and none of its others, leaves it open. Its protein loses just the amino acids whose triplets lost a letter.
+- Removing one stretch that has the first letters of a coding region that's open there, and none of its others, leaves it open. Its protein loses just the amino acids whose triplets lost a letter.
 - Flipping twice restores the sequence and every label exactly. Flipping once changes neither the letters that a label reads nor its protein, and a piece that was open at its beginning or its end still is.
 - Adding, changing or removing a label changes no letter and no other label. The form keeps every qualifier but `/label`, and a changed label loses its `/translation` exactly when the change adds, changes or removes a protein.
 
-That labels stay put from one key to the next within an edit, which key does what, which letters are selected, which label a dialog acts on, the name that the form gives, and reading a typed place are only tested. So are finding the place in a qualifier's text and writing it back.
+That labels stay put from one key to the next within an edit, which key does what, which letters are selected, which label a dialog acts on, the name that the form gives, and reading a typed place are only tested. So are finding the place in a qualifier's text and writing it back, and, for an edit in several places, which pieces its new letters join and how much it trims.
 
 **Proteins and the list of edits**
 - A protein is the triplets of its region's pieces joined together, from its `/codon_start`, so a triplet that spans pieces is read as one.
@@ -111,13 +113,14 @@ Reading a table, looking a triplet up in it, finding a qualifier's value, and wh
 - Unless the sequence is empty or called too different, making all of the differences' edits together turns it into exactly the stretch that's covered, on that strand. So with no differences, it is that stretch. They're in order, with a letter between each and the next.
 - A comparison that's remembered is the one that comparing afresh would give. Comparing changes no letter, label or listed edit, and doesn't touch the cursor, undo or what counts as saved.
 - Taking a difference makes its edit as typing does, so all that's said here of an edit holds. It adds exactly the entry that's worked out for the list of differences.
+- Taking a selection makes the edits of just the differences that have a mark in it, and changes no other letter. With no such mark, the editor stays exactly as it was. Taking is one step for undo, however many differences it has.
 
-That the line-up has the fewest changes and gaps, where its gaps go, and when it's too different are only tested, against a slow model. So are the marks, that taking the differences one at a time in any order comes to an end, that a flip shows the same ones, and which difference a key acts on. Reading the reference's file, the title and the speed are only tested too.
+That the line-up has the fewest changes and gaps, where its gaps go, and when it's too different are only tested, against a slow model. So are the marks, that taking the differences one at a time in any order comes to an end, that a flip shows the same ones, which difference a key acts on without a selection, and that Ctrl-T acts on the selection when there is one, by the marks on the screen. Reading the reference's file, the title and the speed are only tested too.
 
 **Undo**
 - Each action lists at most one edit, and only a key that carries on with the last edit can rewrite it. Undo goes back exactly one listed edit, with its letters and labels, and redo brings back what was undone.
 
-Where one run of keys ends and the next edit begins, that a new edit ends redo, and where undo leaves the cursor are only tested.
+Where one run of keys ends and the next edit begins, that a new edit ends redo, and where taking and undo leave the cursor are only tested.
 
 **The screen**
 - A row has its own letters, with their partners beneath, and its `ref` line has each mark under its letter. Its protein line has each amino acid under the middle one of the letters that it's read from, and brackets under the other two. Where pieces overlap, it shows the later one.
