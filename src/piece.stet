@@ -125,6 +125,13 @@ spec fn removes(patch: Patch, at: Int) -> Bool {
 
 // Whether all of the piece goes, with nothing put in its place.
 pub fn Piece.is_removed_by(self, patch: Patch) -> Bool {
+  claim result == every at in @start..@end { removes(patch, at) } by {
+    prove every change in patch.changes { not removes(patch, change.end) }
+    prove if not result and removes(patch, @start) {
+      any change in patch.changes { @start < change.end < @end }
+    }
+  }
+
   patch.changes.any(change => {
     change.letters.is_empty() and change.start <= @start and @end <= change.end
   })
