@@ -127,9 +127,6 @@ spec fn removes(patch: Patch, at: Int) -> Bool {
 pub fn Piece.is_removed_by(self, patch: Patch) -> Bool {
   claim result == every at in @start..@end { removes(patch, at) } by {
     prove every change in patch.changes { not removes(patch, change.end) }
-    prove if not result and removes(patch, @start) {
-      any change in patch.changes { @start < change.end < @end }
-    }
   }
 
   patch.changes.any(change => {

@@ -81,10 +81,6 @@ pub fn Revision.edited(self, patch: Patch, code: Code) -> Revision {
       }
     }
 
-    prove every i, was in left {
-      if was.is_coding() { result.gene.labels[i] == was.after(patch) }
-    }
-
     same_proteins(left, @gene.letters, result.gene.labels, result.gene.letters, code)
   }
 
