@@ -88,7 +88,7 @@ With a selection, Ctrl-T takes every difference that has a mark in it, even one 
 
 ## What's proved
 
-These hold for every sequence, label, edit and table, whenever the call finishes. Each group ends with where its proof stops.
+These hold for every sequence, label, edit and table, whenever the call finishes. Each group ends with what's only tested.
 
 **Edits and labels**
 - An edit changes only the letters that it covers, and none between the places that it changes. Typing, Backspace and Delete change only the selection, or the letters at the cursor.
@@ -100,42 +100,56 @@ These hold for every sequence, label, edit and table, whenever the call finishes
 - Flipping twice restores the sequence and every label exactly. Flipping once changes neither the letters that a label reads nor its protein, and a piece that was open at its beginning or its end still is.
 - Adding, changing or removing a label changes no letter and no other label. The form keeps every qualifier but `/label`, and a changed label loses its `/translation` exactly when the change adds, changes or removes a protein.
 
-That labels stay put from one key to the next within an edit, which key does what, which letters are selected, which label a dialog acts on, the name that the form gives, and reading a typed place are only tested. So are finding the place in a qualifier's text and writing it back, and, for an edit in several places, which pieces its new letters join and how much it trims.
+Only tested:
+- Which key does what, which letters are selected, pasting, and that labels stay put from one key to the next within an edit.
+- Which label a dialog acts on, the name that the form gives, and reading a typed place.
+- Finding the place in a qualifier's text, and writing it back.
+- For an edit in several places, which pieces its new letters join, and how much it trims.
 
 **Proteins and the list of edits**
-- A protein is the triplets of its region's pieces joined together, from its `/codon_start`, so a triplet that spans pieces is read as one.
-- An edit to the letters is listed as harmless exactly when every coding region is still there and gives the same protein. It's listed as a shift exactly when some region that's still there has a different protein, and either a letter that's left has another place in its triplet, or new letters end at another place than the old ones did. Letters that are trimmed from an open beginning move no others.
+- A protein is the triplets of its region's pieces joined together, from its `/codon_start`, so a triplet that spans pieces is read as one. It's just what the table reads: splice sites, start codons and `/transl_except` play no part in it, or in what's called harmless.
+- An edit to the letters is listed as harmless exactly when every coding region is still there and gives the same protein.
+- It's listed as a shift exactly when a region that's still there has a different protein, and its triplets are out of step. That means that a letter that's left has another place in its triplet, or that a piece's new letters end at another place in a triplet than its old ones did. Trimming an open beginning puts nothing out of step.
 - Adding, changing or removing a label is listed as harmless exactly when it adds, changes or removes no protein.
 
-Reading a table, looking a triplet up in it, finding a qualifier's value, and which uncertain letters pair are only tested. So are an entry's words, and whether a change to a label counts as a shift.
+New letters aren't lined up with the old. So if you paste over a stretch that runs past a piece's edge, a missing or extra letter in it may be listed only as changing the protein.
+
+Only tested:
+- Reading a table, looking a triplet up in it, finding a qualifier's value, and which uncertain letters pair.
+- An entry's words, and whether a change to a label counts as a shift.
 
 **The reference**
-- Unless the sequence is empty or called too different, making all of the differences' edits together turns it into exactly the stretch that's covered, on that strand. So with no differences, it is that stretch. They're in order, with a letter between each and the next.
+- Unless the sequence is empty or called too different, making all of the differences' edits together turns it into exactly the stretch that's covered, on that strand. So with no differences, its letters are that stretch's, though its labels may still be in the wrong places. The differences are in order, with a letter between each and the next.
 - A comparison that's remembered is the one that comparing afresh would give. Comparing changes no letter, label or listed edit, and doesn't touch the cursor, undo or what counts as saved.
-- Taking a difference makes its edit as typing does, so all that's said here of an edit holds. It adds exactly the entry that's worked out for the list of differences.
-- Taking a selection makes the edits of just the differences that have a mark in it, and changes no other letter. With no such mark, the editor stays exactly as it was. Taking is one step for undo, however many differences it has.
+- Taking a selection changes the letters of just the differences that have a mark in it, and no others. With no such mark, the editor stays exactly as it was.
+- An edit that takes differences is one step for undo, however many it takes, and all that's said above of an edit holds. It adds exactly the entry that's worked out beforehand for the list of differences.
 
-That the line-up has the fewest changes and gaps, where its gaps go, and when it's too different are only tested, against a slow model. So are the marks, that taking the differences one at a time in any order comes to an end, that a flip shows the same ones, which difference a key acts on without a selection, and that Ctrl-T acts on the selection when there is one, by the marks on the screen. Reading the reference's file, the title and the speed are only tested too.
+Only tested:
+- That Ctrl-T does take a selection's differences as one edit, with one entry and one undo, and leaves the labels between them on their letters.
+- That the keys and the screen use the comparison of your current letters, whether Ctrl-T acts on the selection or at the cursor, and which difference a key picks.
+- That the line-up has the fewest changes and gaps, where its gaps go, and when it's too different. These are compared with a slow model.
+- The marks, that taking the differences one at a time in any order comes to an end, and that a flip shows the same ones.
+- Reading the reference's file, the title and the speed.
 
 **Undo**
-- Each action lists at most one edit, and only a key that carries on with the last edit can rewrite it. Undo goes back exactly one listed edit, with its letters and labels, and redo brings back what was undone.
+- Each action lists at most one edit, and only a key that carries on with the last edit can rewrite it. Undo goes back exactly one listed edit, with its letters and labels, and a redo straight after it brings that edit back.
 
-Where one run of keys ends and the next edit begins, that a new edit ends redo, and where taking and undo leave the cursor are only tested.
+Only tested: several redos in a row, that a new edit ends redo, where one edit ends and the next begins, and where taking and undo leave the cursor.
 
 **The screen**
 - A row has its own letters, with their partners beneath, and its `ref` line has each mark under its letter. Its protein line has each amino acid under the middle one of the letters that it's read from, and brackets under the other two. Where pieces overlap, it shows the later one.
 
-Which rows and lines are shown, that they're given the current protein, and the numbers, bars, colors and scrolling are only tested. A row is compared with a slow model, for coding regions of any shape.
+Only tested: which rows and lines are shown, that they're given the current protein, and the numbers, bars, colors and scrolling. A row is compared with a slow model, for coding regions of any shape.
 
 **Unsaved work**
 - The editor tells saved work by a version number, and one number never stands for two states of the work, even after an undo.
-- The program quits over unsaved work only at the key X, and overwrites a file unchecked only at the key O. After a save, the work counts as saved exactly when that save wrote it. If the editor is interrupted, it writes unsaved work to a new file, or fails. Nothing else writes a file.
+- The program quits over unsaved work only at the key X, and overwrites a file unchecked only at the key O. After a save, the work counts as saved exactly when that save wrote it. After a hangup, or a signal that asks it to stop, it writes unsaved work to a spare file, or fails. Nothing else writes a file.
 
-Comparing the version with the saved one, and noticing that someone else has changed the file, are only tested.
+Only tested: comparing the version with the saved one, noticing that someone else has changed the file, and that the spare file never replaces an earlier one.
 
 ## What's only tested
 
-Beyond those edges, nothing is proved about GenBank's format or the disk. The tests cover:
+Nothing is proved about GenBank's format or the disk. The tests cover:
 
 - That a file reads back as it was saved, after any edits and after damage, and that a record with a database's lines ([test/database.gb](test/database.gb)) is written exactly as it was read.
 - That a file in another genetic code is refused without `--table`.
