@@ -59,3 +59,60 @@ README.md said more than the claims do in these places, and is corrected:
 - Redo is proved only straight after an undo. Keeping just the last undone edit would meet the claims.
 - The shift rule counts new letters piece by piece (bug 2), and "the same protein" means only what the table reads.
 - No claim covers pasting, or that unsaved work goes to a file that's new.
+
+## 2027-01-08, a second review, at eea6c43
+
+The program is the one that was reviewed above, so those findings stand and aren't repeated. I read the code, and drove the built program through a terminal where that review didn't go:
+- 250 generated sessions of label forms, lists, mouse clicks, resizing and typing, on 1 to 130 letters with overlapping, mixed-strand labels and references as short as one letter. Each was then undone and redone in full, flipped twice, reopened, and corrected one difference at a time. None went wrong.
+- Edits that go on past a piece's left edge or the sequence's end, paging, long entries, odd names and places in the form, and other terminals' key codes.
+- GenBank's rarer locations, qualifiers of several lines, Latin-1, options in any order, missing folders, hard and dangling links, permissions, and reopening rescued work.
+- A session of 5,000 edits, all undone and redone (14 s and 250 MB), and 500 differences taken one by one from the list (0.1 s each).
+
+Nothing panicked.
+
+### Bugs, worst first
+Each starts from a copy of examples/opsin.gb, on a screen of 80 by 24, unless it says otherwise.
+
+1. **Backspace loses overwritten letters once typing has run past the end.**
+   - Input: press Tab, go to 339, type AAA, and press Backspace three times.
+   - Right: the 340 letters as they were, ending in CG. NOTES.md says that Backspace straight after overwriting puts the old letter back, and AA with two Backspaces does. Only the third A took no letter's place.
+   - Seen: 338 letters, with the entries "CG to AA at 339" and "removed AA at 339". Before the Backspaces, the one run of typing is listed as two edits.
+
+2. **Page Down and Page Up skip rows that were never shown.**
+   - Input: open a file of 1,360 letters whose one label is a CDS at `481..1080`, and press Page Down twice.
+   - Right: the new screen goes on from the last one, so that someone who pages through a sequence to check it sees every letter.
+   - Seen: the screen goes from letters 61..420 to 601..840. Letters 421..600, with the protein's first 40 amino acids, are on no page. With 1,700 letters and a `gene` at the same place too, Ctrl-End and Page Up twice skips 1201..1320.
+
+3. **A GenBank file is refused if a location has a single letter marked `>`.**
+   - Input: in test/database.gb, change the CDS's location to `join(<1..70,>190)`. That's how GenBank writes a partial gene that ends one letter into an exon.
+   - Right: it opens, as `join(<1,111..>190)` does. It's none of the locations that NOTES.md says are refused.
+   - Seen: it exits with 1, and "the location join(<1..70,>190) isn't made of this sequence's letters", which isn't so.
+
+4. **Delete pulls letters that were just typed in an intron into the next exon, and makes a shift.**
+   - Input: go to 55, type CAG, and press Delete twice to remove the old AG. The screen has CAG in the intron, and the exon from 58. Press Delete three more times, to remove the exon's TTG.
+   - Right: the exon still starts at 58 and has lost three letters, which is "LWS FA to S at 10". Pressing Enter before those three gives that. README.md says that labels stay put from one key to the next within an edit.
+   - Seen: the exon starts at 57, on the typed G, and the entry is "shifts reading: AGTTG to CAG at 55". Typing a whole new intron at 41, seven letters longer than the old, puts seven in the exon in the same way. (NOTES.md's rule for a replacement across an edge gives these places, and a test allows them. If the owner wants that, it's README.md's sentence that's wrong.)
+
+5. **A save changes a qualifier's text.**
+   - Input: give the primer a `/note` of four lines: `"alleles:`, then `A 164` indented by four more spaces, a blank line, and `B 181"` indented likewise. Open it, and save.
+   - Right: it's kept as written, as NOTES.md says of qualifiers.
+   - Seen: the blank line and the indentation are gone. A space at a line's end goes too.
+
+6. **The end of a long entry can't be read in the list of edits.**
+   - Input: replace the features with 40 `variation`s at 10 to 49, labeled "tuning site 10" and so on, and then a CDS at `100..330` with `/gene="LWS"`. Select 5..100, and press Delete and Ctrl-E.
+   - Right: the list scrolls to the entry's end, which names the protein that shifted.
+   - Seen: it stops at site 44, and Down, Page Down, End and the wheel do nothing. The end shows only once there's a later entry to select.
+
+### Gaps for the owner to decide
+Nothing written rules these out, but they could hurt a user. I saw each of them.
+
+- **Taking a noisy start can garble the whole protein.** This is the last ticket's own use. Take test/database.gb as the reference, and as the read its letters with NNNNN for the first four, a CDS at `join(<1..71,112..>191)` and `/codon_start=3`. It reads XSNDGSR…. Select 1..10 and press Ctrl-T. There are 0 differences, and it reads IQMTAAG…, listed as a shift. The extra letter touches different ones, so it's a replacement, and no trim.
+- **`/codon_start` can't be seen or set in the label form.** In test/database.gb, remove letter 1, press Enter, type the C back, and move the CDS's start back to `<1`. Its letters and place are the original ones, but it keeps the trim's `/codon_start=1` and reads RFK*…, listed as a shift.
+- **Backspace after a paste while overwriting removes a letter.** Press Tab, paste GCA at 16 and press Backspace, and the reading shifts. After typing the same letters, it puts the old one back.
+- **A shift at a circular sequence's origin is "harmless".** With a CDS at `join(311..340,1..30)` in a `circular` record, a letter typed at 1 or at 341 is in the middle of the gene. It's listed as harmless, "at a splice site".
+- **A place with a thousands comma or a space is taken for another place.** In a sequence of 3,400 letters, the form makes `1..1,200` into `join(1,200)`, and `10..20 30` into `10..2030`.
+- **Ticking "Codes for a protein" and later clearing it loses a label's kind.** The 5'UTR is then saved as a `misc_feature`, though its entry calls it "5'UTR" as before.
+- **If the terminal doesn't mark pastes, a FASTA heading is typed in as DNA.** ">Metriaclima zebra LWS" inserts MTRACMABRAWS. A marked paste is refused whole.
+- **A new file in a folder that doesn't exist opens as "a new file".** The user learns of it only when the first save fails, and there's no "save as".
+- **Rescued work is readable by everyone.** After a hangup while editing a file of mode 600, unsaved-genes/1.gb has mode 644.
+- **One Latin-1 letter, as in an author's name, gets a file refused.** The message is "it isn't UTF-8 text", with no line.
