@@ -1,7 +1,7 @@
 # Notes
 
 ## Open questions
-- **When differences that are taken together cancel out, is that a shift?** Here it is, if the protein changes and my letters between them get other places in their triplets, as they do between one extra letter and one missing one. The reading is back in step after the last of them, so pasting the same letters over the whole stretch is listed only as changing the protein.
+None.
 
 ## Rules that must always hold
 1. My labels stay on the same letters when I insert or remove text elsewhere.
@@ -46,6 +46,7 @@
 - An empty sequence covers no stretch. One that's too different has blank `ref` lines.
 - A `+` belongs to the difference whose letters are missing, even under a letter that matches. From partway through a difference, `<` goes to its own first mark. Neither `<` nor `>` wraps round.
 - Differences that are taken together are only worded as one replacement. Each moves the labels as it would alone, from the last to the first, so my letters between them keep their labels, and a splice site that lies between them isn't remarked on. The proteins are compared once, before and after all of them.
+- Differences that are taken together and cancel out are a shift if the protein changes and my letters between them get other places in their triplets, though the reading is back in step after the last.
 - Among differences that are taken together, those that only remove letters trim an open coding region as one removal would, whatever the others do.
 - Taking drops the selection and leaves the cursor just after the last difference's new letters. Undo puts it on the first one's first mark. A key that only says why it can't act doesn't end an edit.
 - After a hangup or a signal, unsaved work goes to a new file in unsaved-genes/, in the working folder, even if the terminal has frozen. A kill or a power cut loses it.
