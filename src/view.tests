@@ -787,3 +787,15 @@ test "taking any selection changes just its marked differences, in one step" (se
   _ = screen.press(ctrl_y)
   expect screen.app.editor.revision == after
 }
+
+fn opened_example() -> Screen { opened(genbank.parse(example).revision.gene) }
+
+test "typing over a selection inserts until the edit ends, and then overwrites again" {
+  var screen = opened_example()
+  expect screen.title("\t" + selecting(16, 18) + "GCA").contains("of 340")
+  expect screen.listed() == ["harmless: GCC to GCA at 16"]
+  expect screen.title("TTTT" + ctrl_h).contains("of 343")
+  expect screen.listed() == ["changes protein: GCC to GCATTT at 16; LWS gains F at 3"]
+  expect screen.title("\rC").contains("of 343")
+  expect screen.listed()[1..] == ["changes protein: G to C at 22; LWS E4Q"]
+}
