@@ -365,6 +365,42 @@ test "no key takes a label off a letter that it leaves, or puts one on from else
   check_label_stays(editor, 5)
 }
 
+// Gives two editors every run of `depth` keys, as far as their one edit goes.
+fn check_edits_alike(inserting: Editor, overwriting: Editor, depth: Int) {
+  expect overwriting.revision == inserting.revision and overwriting.cursor == inserting.cursor
+
+  has_ended = not inserting.past.is_empty()
+  if has_ended or depth == 0 {
+    var next = copy overwriting
+    if not has_ended { next.end_typing() }
+    next.type_letters([:n])
+    expect next.length() == max(overwriting.length(), next.cursor)
+    return
+  }
+
+  for step in [Step.letter(:g), Step.backspace, Step.delete] {
+    var one = copy inserting, other = copy overwriting
+    one.follow(step)
+    other.follow(step)
+    check_edits_alike(one, other, depth - 1)
+  }
+}
+
+test "an edit that's typed over any selection goes the same way in either mode, until it ends" {
+  labeled = samples.gene_with("ACGTGCA", [samples.region("CDS", "site", "2..4")])
+  (anchor, cursor) = (each(0..=7), each(0..=7))
+  if anchor == cursor { return }
+
+  var inserting = Editor.new(Revision { gene: labeled }, standard_code)
+  inserting.move_to(anchor)
+  inserting.move_to(cursor, selects: true)
+  var overwriting = copy inserting
+  overwriting.toggle_overwriting()
+  inserting.type_letters([:g])
+  overwriting.type_letters([:g])
+  check_edits_alike(inserting, overwriting, 5)
+}
+
 // The protein in test/database.gb, after its first amino acid, D.
 const rest_of_protein = "SNDGSRPGVPERLVPEMCHLRAISKPSKSPLLLSRPCEILSGVGQHRL"
 
