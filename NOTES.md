@@ -19,6 +19,7 @@ None.
 13. Comparing alone changes no letter, label, listed edit or file.
 14. Ctrl-T on a selection changes the letters of the differences that are marked in it, and no other letters.
 15. One undo takes all of that back, and one redo makes it again.
+16. Typing or pasting over a selection changes no letter outside it, whether I'm inserting or overwriting.
 
 ## Other rules
 - Inserted letters join a label only between two letters of one piece. Letters that replace some of a piece's letters belong to that piece. Where a replacement crosses an edge, the new letters take the old ones' places from the left.
@@ -32,6 +33,7 @@ None.
 - Saving, pasting, and switching to or from overwriting also end an edit. So does a Delete just past a piece that the edit has lengthened, whether of a label or of a place in a qualifier. Keys that put back what was there are no edit.
 - Undo, redo and save work in the lists of labels, edits and differences, and in no other dialog. Ctrl-Z never suspends the editor.
 - Backspace straight after overwriting puts the old letter back.
+- Removing a selection isn't typing over it, so if I'm overwriting, the next letter overwrites.
 - U is read as T, and case isn't kept. Digits and white space are skipped. A paste with any other character is refused whole.
 - A triplet with uncertain letters has an amino acid if all that it could be agree. An edit to one that stays unknown changes the protein.
 - A coding region is a CDS feature, and its `/codon_start` is honored. Its first triplet is read like any other. Amino acids after its first stop are dimmed.

@@ -45,7 +45,7 @@ Without `--table`, triplets are read through the standard code, and a file that 
 | Ctrl-S, Ctrl-Q | Save, quit |
 | ? | Show the keys |
 
-What you type and delete in one place counts as one edit, until you move the cursor or press Enter. So a whole triplet isn't listed as three shifts.
+What you type and delete in one place counts as one edit, until you move the cursor or press Enter. So a whole triplet isn't listed as three shifts. An edit that you begin by typing over a selection goes as it does while inserting, even if you're overwriting. Once it ends, you're overwriting again.
 
 You can trim a read's start. If a coding region's first letter is marked `<`, or `>` on the bottom strand, removing its first letters sets `/codon_start` to make up for them, and the region stays open there. That's no shift. Press Enter before you type in the same place, or the edit becomes a replacement, which leaves `/codon_start` alone.
 
@@ -91,7 +91,7 @@ With a selection, Ctrl-T takes every difference that has a mark in it, even one 
 These hold for every sequence, label, edit and table, whenever the call finishes. Each group ends with what's only tested.
 
 **Edits and labels**
-- An edit changes only the letters that it covers, and none between the places that it changes. Typing, Backspace and Delete change only the selection, or the letters at the cursor.
+- An edit changes only the letters that it covers, and none between the places that it changes. Typing, Backspace and Delete change only the selection, or the letters at the cursor. A run of letters that's typed over a selection changes none outside it, in either mode.
 - An edit that's outside all of a label's pieces keeps the label, and leaves each piece on the same letters. A letter that an edit leaves alone is in just the pieces that it was in. An edit in one place to a piece's own letters moves its edges as NOTES.md says. No label is ever empty or past the end of the sequence.
 - A place in `/transl_except` or `/anticodon` moves just as a label's pieces do, in an edit and in a flip, so an edit elsewhere leaves it on the same letters. A label that's left loses the qualifier exactly when nothing is left of the place.
 - An edit changes nothing else in a label that's left, apart from its `/translation`, which goes exactly when its protein changes, its `/codon_start` when its start is trimmed, and its open marks.

@@ -12,8 +12,14 @@ type Snapshot { revision: Frozen<Revision>, version: Int, cursor: Size }
 
 // Keys that are pressed without moving the cursor make one edit, so that typing a whole triplet
 // isn't listed as three shifts. Each key makes that edit afresh, from the state before the first.
-// Overwriting isn't mixed with other keys, so each letter of it takes exactly one letter's place.
-type Typing { before: Snapshot, change: Edit, overwrites: Bool }
+type Typing {
+  before: Snapshot,
+  change: Edit,
+  // Overwriting isn't mixed with other keys, so each letter of it takes exactly one letter's place.
+  overwrites: Bool,
+  // Whether it began with a letter typed over a selection. If so, it inserts in either mode.
+  is_over_selection: Bool = false,
+}
 
 pub type Editor {
   pub readonly code: Frozen<Code>,
@@ -118,7 +124,7 @@ pub fn Editor.type_letters(edit self, letters: [Base]) {
   spec was = old @revision.gene.letters
   spec start = (old self).selection().0
   spec end = (old self).selection().1
-  spec covered = if (old @is_overwriting) and start == end {
+  spec covered = if (old @is_overwriting) and not (old self).types_over_selection() {
     min(end + letters.size, was.size)
   } else {
     end
@@ -128,10 +134,17 @@ pub fn Editor.type_letters(edit self, letters: [Base]) {
     @revision.gene.letters == was[..start] + letters + was[covered..]
   }
 
+  // So no letter of a run that's typed over a selection takes the place of one outside it.
+  claim if start < end or (old self).types_over_selection() {
+    covered == end and @types_over_selection()
+  }
+
   if letters.is_empty() { return }
 
-  overwrites = @is_overwriting and not @has_selection() and @cursor < @length()
+  is_over_selection = @types_over_selection()
+  overwrites = @is_overwriting and not is_over_selection and @cursor < @length()
   var typing = @resume_typing(overwrites)
+  typing.is_over_selection = is_over_selection
   if overwrites {
     typing.change.end += min(letters.size, @length() - @cursor)
 
@@ -290,6 +303,10 @@ pub fn Editor.end_typing(edit self) {
 }
 
 fn Editor.has_selection(self) -> Bool { @anchor is some(anchor) and anchor != @cursor }
+
+fn Editor.types_over_selection(self) -> Bool {
+  @has_selection() or (@typing is some(typing) and typing.is_over_selection)
+}
 
 // The spare letters of a replacement go with the last letter that it covers. So if this edit went
 // on to cover the next one, they would leave their piece.

@@ -76,6 +76,20 @@ test "an overwritten letter keeps its label, even straight after a removal" {
   expect editor.listed() == ["harmless: removed C at 2", "changes protein: A to C at 2; opsin M1L"]
 }
 
+test "removing a selection doesn't stop the next letter from overwriting" {
+  var editor = opened_at(0)
+  for step in [
+    Step.toggle,
+    Step.move(2, true),
+    each(Step.delete, Step.backspace),
+    Step.letter(:c),
+  ] {
+    editor.follow(step)
+  }
+
+  expect editor.listed() == ["harmless: removed CC at 1", "changes protein: A to C at 1; opsin M1L"]
+}
+
 test "letters that overwrite past the end have no old letter for Backspace to put back" {
   var editor = opened_at(24)
   editor.toggle_overwriting()
@@ -116,9 +130,15 @@ test "the letters are a plain text editor's, and those not edited keep their lab
   var editor =
     Editor.new(Revision { gene: samples.gene_with(dna.spell(letters), own) }, standard_code)
   var cursor = 0, anchor = 0, overwrites = false, overwritten = List<Base>()
+  var is_over_selection = false
   for step in steps {
+    finished = editor.past.size
     editor.follow(step)
-    is_overwrite = step is :letter(_) and overwrites and anchor == cursor and cursor < letters.size
+    if step is :move(_, _) | :toggle or editor.past.size > finished { is_over_selection = false }
+    if step is :letter(_) and anchor != cursor { is_over_selection = true }
+
+    is_overwrite =
+      step is :letter(_) and overwrites and not is_over_selection and cursor < letters.size
     if is_overwrite {
       overwritten.push(letters[cursor])
     } else if step is not :backspace {
@@ -138,7 +158,7 @@ test "the letters are a plain text editor's, and those not edited keep their lab
       var start = min(cursor, anchor), end = max(cursor, anchor)
       if start == end and step is :backspace {
         start = max(start - 1, 0)
-      } else if start == end and (step is :delete or overwrites) {
+      } else if start == end and (step is :delete or is_overwrite) {
         end = min(end + 1, letters.size)
       }
 
