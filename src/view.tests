@@ -799,3 +799,39 @@ test "typing over a selection inserts until the edit ends, and then overwrites a
   expect screen.title("\rC").contains("of 343")
   expect screen.listed()[1..] == ["changes protein: G to C at 22; LWS E4Q"]
 }
+
+fn example_letters(first: Size, last: Size) -> Text {
+  dna.spell(genbank.parse(example).revision.gene.letters[first - 1..last])
+}
+
+// The example, after a paste over a selection in either mode.
+fn pasted_over(first: Size, last: Size, letters: Str) -> Screen {
+  var screen = opened_example()
+  _ = screen.press(each("", "\t") + selecting(first, last) + pasted(letters))
+  screen
+}
+
+test "a pasted frameshift is a shift, though the selection runs past its exon" {
+  var screen = pasted_over(61, 170, example_letters(61, 72) + example_letters(74, 170))
+  expect screen.listed() == ["shifts reading: removed T at 73; LWS differs from amino acid 16"]
+  expect screen.gene().labels[1].place() == "join(13..40,57..156,197..301)"
+  expect screen.gene().labels[2].place() == "94..96"
+  expect screen.title("").contains("at 170 of 339")
+}
+
+test "pasting all the letters but one of an intron's is harmless" {
+  screen = pasted_over(1, 340, example_letters(1, 47) + example_letters(49, 340))
+  expect screen.listed() == ["harmless: removed C at 48"]
+  expect screen.gene().labels[1].place() == "join(13..40,56..156,197..301)"
+  expect screen.gene().labels[1].details == opened_example().gene().labels[1].details
+}
+
+test "pasting a longer exon over an exon lengthens it, at either end" {
+  (letters, expected) = each(
+    (example_letters(57, 157) + "GGG", "C to CGGG at 157; LWS gains G at 44"),
+    ("GGG" + example_letters(57, 157), "T to GGGT at 57; LWS F to WV at 10"),
+  )
+  screen = pasted_over(57, 157, letters)
+  expect screen.listed() == ["changes protein: {expected}"]
+  expect screen.gene().labels[1].place() == "join(13..40,57..160,201..305)"
+}
