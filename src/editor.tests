@@ -421,6 +421,62 @@ test "an edit that's typed over any selection goes the same way in either mode, 
   check_edits_alike(inserting, overwriting, 5)
 }
 
+// A slow model of a paste over a selection, which retypes just the letters that differ.
+fn Editor.retype(edit self, letters: [Base]) {
+  (first, last) = @selection()
+  was = copy @revision.gene.letters
+  var start = first, end = last, rest = copy letters
+  while start < end and rest.first() == was[start] {
+    _ = rest.remove(0)
+    start += 1
+  }
+
+  while start < end and rest.last() == was[end - 1] {
+    _ = rest.pop()
+    end -= 1
+  }
+
+  if start == end {
+    if rest.is_empty() { return }
+    if start > first {
+      start -= 1
+      rest.insert(0, was[start])
+    } else {
+      rest.push(was[end])
+      end += 1
+    }
+  }
+
+  @move_to(start)
+  @move_to(end, selects: true)
+  if rest.is_empty() { @delete_forward() } else { @type_letters(rest) }
+}
+
+test "any paste over any selection is an edit of just the letters that differ" {
+  labeled = samples.gene_with("ACCAACAC", [samples.region("CDS", "a", "<1..3,6..8")])
+  (anchor, cursor) = (each(0..=8), each(0..=8))
+  if anchor == cursor { return }
+
+  var before = Editor.new(Revision { gene: labeled }, standard_code)
+  if each(false, true) { before.toggle_overwriting() }
+  before.move_to(anchor)
+  before.move_to(cursor, selects: true)
+  (start, end) = before.selection()
+  for letters in samples.all_sequences("AC", 5)[1..] {
+    var after = copy before, by_hand = copy before
+    after.paste(letters)
+    by_hand.retype(letters)
+    expect after.revision == by_hand.revision
+    expect after.revision.gene.letters
+      == labeled.letters[..start] + letters + labeled.letters[end..]
+    expect after.selection() == (start + letters.size, start + letters.size)
+
+    is_edit = letters != labeled.letters[start..end]
+    expect after.undo() == is_edit and after.version == before.version
+    if is_edit { expect after.cursor == cursor }
+  }
+}
+
 // The protein in test/database.gb, after its first amino acid, D.
 const rest_of_protein = "SNDGSRPGVPERLVPEMCHLRAISKPSKSPLLLSRPCEILSGVGQHRL"
 
