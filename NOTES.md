@@ -34,6 +34,7 @@ None.
 - Undo, redo and save work in the lists of labels, edits and differences, and in no other dialog. Ctrl-Z never suspends the editor.
 - Backspace straight after overwriting puts the old letter back.
 - Removing a selection isn't typing over it, so if I'm overwriting, the next letter overwrites.
+- A paste of the very letters that are selected is no edit. One that only leaves out some in a row is a removal, so it can trim an open coding region.
 - U is read as T, and case isn't kept. Digits and white space are skipped. A paste with any other character is refused whole.
 - A triplet with uncertain letters has an amino acid if all that it could be agree. An edit to one that stays unknown changes the protein.
 - A coding region is a CDS feature, and its `/codon_start` is honored. Its first triplet is read like any other. Amino acids after its first stop are dimmed.

@@ -47,6 +47,8 @@ Without `--table`, triplets are read through the standard code, and a file that 
 
 What you type and delete in one place counts as one edit, until you move the cursor or press Enter. So a whole triplet isn't listed as three shifts. An edit that you begin by typing over a selection goes as it does while inserting, even if you're overwriting. Once it ends, you're overwriting again.
 
+When you paste over a selection, the letters that the two share at their start, and then at their end, are left alone. The edit and its entry are of the rest. If that leaves new letters but no old ones, the selected letter just before them, or else just after, counts as replaced, so pasting a longer exon over an exon lengthens it. The cursor ends after the whole paste.
+
 You can trim a read's start. If a coding region's first letter is marked `<`, or `>` on the bottom strand, removing its first letters sets `/codon_start` to make up for them, and the region stays open there. That's no shift. Press Enter before you type in the same place, or the edit becomes a replacement, which leaves `/codon_start` alone.
 
 A label that's open at its beginning or its end stays open there when you only remove letters, even if whole pieces go.
@@ -76,6 +78,7 @@ With a selection, Ctrl-T takes every difference that has a mark in it, even one 
 
 - The standard code is the default, and a protein is read past its first stop.
 - A letter typed at a piece's edge is outside it, even where two pieces touch. So you can remove an intron and paste in a better one.
+- A paste is lined up with the selection only at its start and its end, and typed letters aren't lined up at all. So if a paste differs in several places, the labels between them may end up on other letters, and a missing or extra letter there may be listed only as changing the protein.
 - An edit to a splice site is listed as harmless, with the remark "at a splice site".
 - A reference may have up to 20,000 letters. Past 500 changes, the title says "too different to compare", and you edit on with no differences shown.
 - A reference without introns won't suit a read with them. Each intron counts as extra letters, which taking would remove.
@@ -91,7 +94,7 @@ With a selection, Ctrl-T takes every difference that has a mark in it, even one 
 These hold for every sequence, label, edit and table, whenever the call finishes. Each group ends with what's only tested.
 
 **Edits and labels**
-- An edit changes only the letters that it covers, and none between the places that it changes. Typing, Backspace and Delete change only the selection, or the letters at the cursor. A run of letters that's typed over a selection changes none outside it, in either mode.
+- An edit changes only the letters that it covers, and none between the places that it changes. Typing, Backspace and Delete change only the selection, or the letters at the cursor. A paste over a selection, or a run of letters that's typed over one, changes no letter outside it, in either mode.
 - An edit that's outside all of a label's pieces keeps the label, and leaves each piece on the same letters. A letter that an edit leaves alone is in just the pieces that it was in. An edit in one place to a piece's own letters moves its edges as NOTES.md says. No label is ever empty or past the end of the sequence.
 - A place in `/transl_except` or `/anticodon` moves just as a label's pieces do, in an edit and in a flip, so an edit elsewhere leaves it on the same letters. A label that's left loses the qualifier exactly when nothing is left of the place.
 - An edit changes nothing else in a label that's left, apart from its `/translation`, which goes exactly when its protein changes, its `/codon_start` when its start is trimmed, and its open marks.
@@ -101,7 +104,7 @@ These hold for every sequence, label, edit and table, whenever the call finishes
 - Adding, changing or removing a label changes no letter and no other label. The form keeps every qualifier but `/label`, and a changed label loses its `/translation` exactly when the change adds, changes or removes a protein.
 
 Only tested:
-- Which key does what, which letters are selected, pasting, and that labels stay put from one key to the next within an edit.
+- Which key does what, which letters are selected, pasting with no selection, which of the selected letters a paste leaves alone, and that labels stay put from one key to the next within an edit.
 - Which label a dialog acts on, the name that the form gives, and reading a typed place.
 - Finding the place in a qualifier's text, and writing it back.
 - For an edit in several places, which pieces its new letters join, and how much it trims.
@@ -111,8 +114,6 @@ Only tested:
 - An edit to the letters is listed as harmless exactly when every coding region is still there and gives the same protein.
 - It's listed as a shift exactly when a region that's still there has a different protein, and its triplets are out of step. That means that a letter that's left has another place in its triplet, or that a piece's new letters end at another place in a triplet than its old ones did. Trimming an open beginning puts nothing out of step.
 - Adding, changing or removing a label is listed as harmless exactly when it adds, changes or removes no protein.
-
-New letters aren't lined up with the old. So if you paste over a stretch that runs past a piece's edge, a missing or extra letter in it may be listed only as changing the protein.
 
 Only tested:
 - Reading a table, looking a triplet up in it, finding a qualifier's value, and which uncertain letters pair.

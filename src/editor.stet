@@ -158,9 +158,23 @@ pub fn Editor.type_letters(edit self, letters: [Base]) {
 
 // A paste is an edit of its own.
 pub fn Editor.paste(edit self, letters: [Base]) {
+  spec was = old @revision.gene.letters
+  spec selected = (old self).selection()
+  claim if selected.0 < selected.1 and letters.size > 0 {
+    @revision.gene.letters == was[..selected.0] + letters + was[selected.1..]
+      and @cursor == selected.0 + letters.size
+  }
+
   @end_typing()
-  @type_letters(letters)
-  @end_typing()
+  if letters.is_empty() or not @has_selection() {
+    @type_letters(letters)
+    return @end_typing()
+  }
+
+  (start, end) = @selection()
+  change = Edit { start, end, letters }.narrowed(@revision.gene.letters)
+  @apply(Typing { before: @snapshot(), change, overwrites: false })
+  @move_to(start + letters.size)
 }
 
 // Makes an edit of its own, whatever the mode and the selection. Undo returns to its start.
