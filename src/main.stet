@@ -40,8 +40,10 @@ fn run_on_screen(edit app: App) -> ui.Ending {
 }
 
 fn run_view(edit app: App) -> ui.Ending {
+  // If a paste came in parts, only the first would replace the selection.
+  options = ui.Options { max_paste_bytes: Size.max_items() }
   with ScreenIo = ImpatientScreen {} {
-    ui.run(edit app, (edit draft, edit provider) => with ui.View = edit provider {
+    ui.run(edit app, options, (edit draft, edit provider) => with ui.View = edit provider {
       view.show(edit draft)
     })
   }
