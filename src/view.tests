@@ -10,6 +10,7 @@ import ./rows { Row }
 import ./samples { opsin }
 import ./storage
 import ./piece
+import ./label
 
 const left = "\x1b[D"
 const up = "\x1b[A"
@@ -834,4 +835,46 @@ test "pasting a longer exon over an exon lengthens it, at either end" {
   screen = pasted_over(57, 157, letters)
   expect screen.listed() == ["changes protein: {expected}"]
   expect screen.gene().labels[1].place() == "join(13..40,57..160,201..305)"
+}
+
+// A read of test/database.gb that has five letters for its first four, with that as its reference.
+fn noisy_read(start: Str) -> Screen {
+  coding = label.Label {
+    ..samples.region("CDS", "", "join(<1..71,112..>191)"),
+    details: Frozen.of(label.Details { kind: "CDS" }),
+  }
+
+  letters = start + dna.spell(genbank.parse_letters(database)[4..])
+  comparing(samples.gene_with(letters, [samples.noted(coding, "codon_start", "3")]), database)
+}
+
+// The first label's place, its /codon_start and the start of its protein.
+fn Screen.reading(self) -> Text {
+  coding = @gene().labels[0]
+  protein = genetic_code.spell(coding.protein(@gene().letters, standard_code)[..7])
+  "{coding.place()} from {coding.details.get("codon_start") else "none"}: {protein}"
+}
+
+test "taking a noisy start keeps the rest of the protein, however it's taken" {
+  var screen = noisy_read("NNNNN")
+  expect screen.reading() == "join(<1..71,112..>191) from 3: XSNDGSR"
+  expected = "changes protein: NNNNN to CGAT at 1; CDS X1D"
+  expect screen.differences("") == [expected]
+  expect screen.taken(each(selecting(1, 10), go_to(3), Text(ctrl_d))) == expected
+  expect screen.reading() == "join(<1..70,111..>190) from 2: DSNDGSR"
+}
+
+test "a noisy start is taken alike on the other strand" {
+  var screen = noisy_read("NNNNN")
+  expect screen.taken(ctrl_r + "<") == "changes protein: NNNNN to ATCG at 187; CDS X1D"
+  _ = screen.press(ctrl_r)
+  expect screen.gene().letters == genbank.parse_letters(database)
+  expect screen.reading() == "join(<1..70,111..>190) from 2: DSNDGSR"
+}
+
+test "replacing a noisy start by hand leaves /codon_start alone" {
+  var screen = noisy_read("NNNNN")
+  _ = screen.press(selecting(1, 5) + each(Text("CGAT"), pasted("CGAT")))
+  expect screen.listed() == ["shifts reading: NNNNN to CGAT at 1; CDS differs from amino acid 1"]
+  expect screen.reading() == "join(<1..70,111..>190) from 3: IQMTAAG"
 }
