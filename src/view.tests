@@ -878,3 +878,41 @@ test "replacing a noisy start by hand leaves /codon_start alone" {
   expect screen.listed() == ["shifts reading: NNNNN to CGAT at 1; CDS differs from amino acid 1"]
   expect screen.reading() == "join(<1..70,111..>190) from 3: IQMTAAG"
 }
+
+// The place in its triplet of the last letter that the first label reads.
+fn last_place(shown: Gene) -> Int {
+  coding = shown.labels[0]
+  (samples.reading_order(coding).size - coding.details.skipped_letters()) % 3
+}
+
+test "taking any noisy start keeps the reading of a region that stays open" (seed: u64) {
+  var rng = random.new(seed)
+  (lead, noise, wanted) = (30 * rng.below(2), 1 + rng.below(8), 1 + rng.below(8))
+  clean = example_letters(1, 90)
+
+  // The noise may begin before the region, and run over several of its pieces.
+  var first = lead + 1 + rng.below(noise), place = if rng.below(4) == 0 { "" } else { "<" }
+  for _ in 0..rng.below(3) {
+    last = first + rng.below(4)
+    place += "{first}..{last},"
+    first = last + 1 + rng.below(3)
+  }
+
+  coding = samples.region("CDS", "read", "{place}{first}..{90 + noise}")
+  read = samples.gene_with(
+    clean[..lead] + "N".repeat(noise) + clean[lead..70] + "N" + clean[71..],
+    [samples.noted(coding, "codon_start", "{1 + rng.below(3)}")],
+  )
+  var screen = comparing(read, clean[..lead] + "R".repeat(wanted) + clean[lead..])
+  (flip, at) = if rng.below(2) == 0 { ("", lead + 1) } else { (ctrl_r, 91 - lead) }
+  select_all = ctrl_home + "\x1b[1;6F"
+  line = screen.taken(flip + if rng.below(2) == 0 { go_to(at) } else { select_all })
+  _ = screen.press(flip)
+
+  now = screen.gene().labels[0]
+  if now.pieces[0].is_open_left {
+    expect last_place(screen.gene()) == last_place(read) and not line.starts_with("shifts")
+  } else {
+    expect now.details == read.labels[0].details
+  }
+}
