@@ -27,7 +27,7 @@ None.
 - Removing a coding region's last letters shifts nothing. Replacing them does if the two counts differ by other than whole triplets, since the new letters aren't lined up with the old.
 - A coding region's first letters are those that it reads before the first one that a removal leaves. If its pieces overlap or are out of order, a trim may take later letters too, and those can shift it.
 - A label's beginning and end are those of its first and last pieces, in reading order. A place in a qualifier stays open as a label does. A change that puts in any letters moves no open mark to another piece.
-- A trim gives a region that has no `/codon_start` one only for 2 or 3, after its other qualifiers.
+- A trim or a taken difference gives a region that has no `/codon_start` one only for 2 or 3, after its other qualifiers.
 - An edit that touches several coding regions is listed with its worst effect. Each edit is judged against the sequence just before it, and its positions are from then.
 - Flips, and adding, changing or removing a label, are listed too. Undo takes an edit off the list, and reaches back to when the file was opened.
 - Saving, pasting, and switching to or from overwriting also end an edit. So does a Delete just past a piece that the edit has lengthened, whether of a label or of a place in a qualifier. Keys that put back what was there are no edit.
@@ -39,7 +39,7 @@ None.
 - A triplet with uncertain letters has an amino acid if all that it could be agree. An edit to one that stays unknown changes the protein.
 - A coding region is a CDS feature, and its `/codon_start` is honored. Its first triplet is read like any other. Amino acids after its first stop are dimmed.
 - Where a coding region's pieces overlap, the shared letters are read twice, and the screen shows the later reading.
-- An edit or a change of label that changes a protein drops that region's `/translation`, and a save drops BASE COUNT. All other qualifiers, and lines above and below the features, including any text after ORIGIN, are kept as written, apart from a trim's `/codon_start` and the places below.
+- An edit or a change of label that changes a protein drops that region's `/translation`, and a save drops BASE COUNT. All other qualifiers, and lines above and below the features, including any text after ORIGIN, are kept as written, apart from the `/codon_start` that a trim or a taken difference sets, and the places below.
 - The place after `pos:` runs to the qualifier's next `name:` field, or else to its last parenthesis. One that can't be read, or runs past the last letter when the file is opened, is kept as written. So is one that's back where it was then. One that has moved is spelled as a label's place is, on one line.
 - A file is refused if it has several records, a length that disagrees with its LOCUS line, a feature that isn't under FEATURES or isn't indented with spaces, or a location that's between two letters (`4^5`) or in another record.
 - A disk that fails at the very end of a save may leave the new file, whole, in place of the old, and the next save then asks before overwriting it. After a save that fails, or finds that something else has changed the file, quitting asks until a save succeeds.
@@ -50,6 +50,7 @@ None.
 - A `+` belongs to the difference whose letters are missing, even under a letter that matches. From partway through a difference, `<` goes to its own first mark. Neither `<` nor `>` wraps round.
 - Differences that are taken together are only worded as one replacement. Each moves the labels as it would alone, from the last to the first, so my letters between them keep their labels, and a splice site that lies between them isn't remarked on. The proteins are compared once, before and after all of them.
 - Differences that are taken together and cancel out are a shift if the protein changes and my letters between them get other places in their triplets, though the reading is back in step after the last.
-- Among differences that are taken together, those that only remove letters trim an open coding region as one removal would, whatever the others do.
+- Among differences that are taken together, those that only remove letters trim an open coding region as one removal would, whatever the others do. One that replaces the first letters that they leave sets `/codon_start` too.
+- A taken difference that replaces all of a coding region's letters leaves `/codon_start` alone, since none come after it.
 - Taking drops the selection and leaves the cursor just after the last difference's new letters. Undo puts it on the first one's first mark. A key that only says why it can't act doesn't end an edit.
 - After a hangup or a signal, unsaved work goes to a new file in unsaved-genes/, in the working folder, even if the terminal has frozen. A kill or a power cut loses it.

@@ -70,7 +70,9 @@ The place after `pos:` in `/transl_except` and `/anticodon` follows edits and fl
 
 A change is one letter that's different, extra or missing, and a gap is a run of extra letters or of missing ones. The line-up has the fewest changes, and of those the fewest gaps. A gap that could slide goes as near the reference's first letter as it can. A difference is a run of changes with no match between them.
 
-Taking a difference makes your letters there the reference's. It's an edit of its own, and goes just as it would by hand. Ctrl-D lists each difference as the entry that taking it would add now. There, Enter goes to one and Ctrl-T takes it.
+Taking a difference makes your letters there the reference's. It's an edit of its own, and goes just as it would by hand, except at a noisy start. Ctrl-D lists each difference as the entry that taking it would add now. There, Enter goes to one and Ctrl-T takes it.
+
+If a difference replaces the first letters of a coding region that's open there and stays so, taking it sets `/codon_start` so that the letters after it keep their places in their triplets. That's no shift, whether you take it alone or with others. A replacement by hand leaves `/codon_start` alone.
 
 With a selection, Ctrl-T takes every difference that has a mark in it, even one that's only partly selected. If it has no mark, nothing changes. That's one edit, with one entry and one undo. The entry is worded as a replacement from the first difference to the last, but your letters between them are left alone, and keep their labels. An extra letter and a missing one that cancel out still count as a shift, if they put the triplets between them out of step.
 
@@ -84,6 +86,7 @@ With a selection, Ctrl-T takes every difference that has a mark in it, even one 
 - A reference without introns won't suit a read with them. Each intron counts as extra letters, which taking would remove.
 - Only identical letters match, so N differs from A. Letters that run past the reference's end are extra, and a circular reference isn't followed round its end.
 - The line-up knows nothing of labels. If missing letters belong at a piece's edge, or slide to it or past it, taking them puts them outside the piece, since the letters alone can't tell which side they belong to. You then have to move its edge with Ctrl-L.
+- Only a difference at an open coding region's very first letters sets `/codon_start`. A later one can still shift the reading, as when a letter in a noisy start happens to match, and an extra one follows it. To put the reading right, change the label with Ctrl-L, and move its beginning in by one letter or two, as from `<1` to `<2` or `<3`, until the protein reads as it should. That may leave out its first amino acid. To keep that too, save, quit, and set `/codon_start` in the file instead.
 - With 5,000 letters and 100 changes, a key that edits takes about 20 ms, or 50 if the reference is one long repeat. A long repeat with scattered flaws can take over 100. At 20,000 letters and 500 changes, it takes about 130 ms and 120 MB, and longer in a repeat.
 - CONTIG is kept as written, with its old positions, and `source` flips like any label.
 - There's no "save as". So if something else has changed the file, the editor can't keep both versions, and a hangup in a folder that can't be written loses unsaved work.
@@ -97,7 +100,7 @@ These hold for every sequence, label, edit and table, whenever the call finishes
 - An edit changes only the letters that it covers, and none between the places that it changes. Typing, Backspace and Delete change only the selection, or the letters at the cursor. A paste over a selection, or a run of letters that's typed over one, changes no letter outside it, in either mode.
 - An edit that's outside all of a label's pieces keeps the label, and leaves each piece on the same letters. A letter that an edit leaves alone is in just the pieces that it was in. An edit in one place to a piece's own letters moves its edges as NOTES.md says. No label is ever empty or past the end of the sequence.
 - A place in `/transl_except` or `/anticodon` moves just as a label's pieces do, in an edit and in a flip, so an edit elsewhere leaves it on the same letters. A label that's left loses the qualifier exactly when nothing is left of the place.
-- An edit changes nothing else in a label that's left, apart from its `/translation`, which goes exactly when its protein changes, its `/codon_start` when its start is trimmed, and its open marks.
+- An edit changes nothing else in a label that's left, apart from its `/translation`, which goes exactly when its protein changes, its `/codon_start` when its open start is trimmed or is replaced by a taken difference, and its open marks.
 - After a removal, a label that's left is still open at its beginning and its end if it was. No edit opens a piece anywhere else.
 - Removing one stretch that has the first letters of a coding region that's open there, and none of its others, leaves it open. Its protein loses just the amino acids whose triplets lost a letter.
 - Flipping twice restores the sequence and every label exactly. Flipping once changes neither the letters that a label reads nor its protein, and a piece that was open at its beginning or its end still is.
@@ -112,7 +115,7 @@ Only tested:
 **Proteins and the list of edits**
 - A protein is the triplets of its region's pieces joined together, from its `/codon_start`, so a triplet that spans pieces is read as one. It's just what the table reads: splice sites, start codons and `/transl_except` play no part in it, or in what's called harmless.
 - An edit to the letters is listed as harmless exactly when every coding region is still there and gives the same protein.
-- It's listed as a shift exactly when a region that's still there has a different protein, and its triplets are out of step. That means that a letter that's left has another place in its triplet, or that a piece's new letters end at another place in a triplet than its old ones did. Trimming an open beginning puts nothing out of step.
+- It's listed as a shift exactly when a region that's still there has a different protein, and its triplets are out of step. That means that a letter that's left has another place in its triplet, or that a piece's new letters end at another place in a triplet than its old ones did. What `/codon_start` makes up for, after a trim or a taken difference, puts nothing out of step.
 - Adding, changing or removing a label is listed as harmless exactly when it adds, changes or removes no protein.
 
 Only tested:

@@ -81,7 +81,8 @@ fn differences(edit app: App, earlier_selection: Size) {
     }
 
     selected = ui.list("differences", changes.size, earlier_selection, index => {
-      edit_list.show_entry(index, app.editor.entry_for(Patch([changes[index]])).value, wraps: true)
+      line = app.editor.entry_for(Patch.taken([changes[index]]))
+      edit_list.show_entry(index, line.value, wraps: true)
     })
 
     app.dialog = :differences(selected)
@@ -91,7 +92,7 @@ fn differences(edit app: App, earlier_selection: Size) {
     }
 
     if ui.is_pressed(:char('t'), mods: :ctrl, help: "take") {
-      app.editor.make_edit(Patch([changes[selected]]))
+      app.editor.make_edit(Patch.taken([changes[selected]]))
     }
 
     footer(edit app)

@@ -43,26 +43,28 @@ spec fn gained_by(pieces: [Piece], patch: Patch) -> Int {
   pieces.sum(part => size_after(part, patch) - (part.end - part.start))
 }
 
-// Letters that are trimmed from an open beginning don't count, since /codon_start makes up for
-// them.
+// What a trim or a taken difference does to an open beginning doesn't count, since /codon_start
+// makes up for it.
 spec fn breaks_triplets(region: Label, patch: Patch) -> Bool {
   any i, part in region.pieces {
-    displaces_a_letter(
-      part,
-      patch,
-      region.trimmed_letters(patch) + gained_by(region.pieces[..i], patch),
-    )
+    i >= region.replaced_pieces(patch)
+      and displaces_a_letter(
+        part,
+        patch,
+        region.loss_at_beginning(patch) + gained_by(region.pieces[..i], patch),
+      )
   }
 }
 
 fn is_shifted_by(region: Label, patch: Patch) -> Bool {
   claim result == breaks_triplets(region, patch)
 
-  var gained: Int = region.trimmed_letters(patch)
+  replaced = region.replaced_pieces(patch)
+  var gained = region.loss_at_beginning(patch)
   for done, part in region.pieces {
-    invariant gained == region.trimmed_letters(patch) + gained_by(region.pieces[..done], patch)
+    invariant gained == region.loss_at_beginning(patch) + gained_by(region.pieces[..done], patch)
 
-    if shifts_piece(part, patch, gained) { return true }
+    if done >= replaced and shifts_piece(part, patch, gained) { return true }
     gained += (part.after_all(patch)?.size() else 0) - part.size()
   }
 

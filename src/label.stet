@@ -223,6 +223,45 @@ pub fn Label.trimmed_letters(self, patch: Patch) -> Size {
   @pieces[..first_left].sum(part => part.size()) + @pieces[first_left].first_letters_removed(patch)
 }
 
+// What a taken difference does by replacing a coding region's first letters. The letters after it
+// begin in the piece at `next_piece`, and it puts `growth` more before them.
+data NewBeginning { next_piece: Size, growth: Int }
+
+// The first letters are those that are left after any trim. Returns none unless the region is open
+// there, stays so, and goes on past the difference.
+fn Label.new_beginning(self, patch: Patch) -> NewBeginning? {
+  if not (patch.is_taken and @is_coding()) { return none }
+
+  first = try @pieces.find_where(part => not part.is_removed_by(patch))
+  left = @pieces[first..]
+  change = try patch.changes.first_where(change => left[0].first_letters_in(change) > 0)
+  next = try left.find_where(part => part.first_letters_in(change) < part.size())
+  stays_open = @pieces[0].has_open_beginning()
+    and (try piece.all_after(@pieces, patch).first()).has_open_beginning()
+  if change.letters.is_empty() or not stays_open { return none }
+
+  NewBeginning {
+    next_piece: first + next,
+    growth: left[..=next].sum(part => part.growth_at_beginning(change)),
+  }
+}
+
+// Counts the first pieces of which a new beginning leaves no old letter.
+pub fn Label.replaced_pieces(self, patch: Patch) -> Size {
+  claim patch.is_taken or result == 0
+
+  @new_beginning(patch)?.next_piece else 0
+}
+
+// How many letters fewer an open beginning has, after a trim or a taken difference. /codon_start
+// makes up for that. It's negative if there are more.
+pub fn Label.loss_at_beginning(self, patch: Patch) -> Int {
+  claim patch.is_taken or result == @trimmed_letters(patch)
+  claim result == 0 or (@is_coding() and piece.begins_open(@pieces[0]))
+
+  @trimmed_letters(patch) - (@new_beginning(patch)?.growth else 0)
+}
+
 // The result has no pieces if the edit removes all of the label's letters.
 pub fn Label.after(self, patch: Patch) -> Label {
   // The claims about an edit all call this, so it's what ties them to those of piece.all_after.
@@ -236,19 +275,19 @@ pub fn Label.after(self, patch: Patch) -> Label {
       }
   }
 
-  // Places in qualifiers move, and /codon_start makes up for the letters that were trimmed.
+  // Places in qualifiers move, and /codon_start makes up for what an open beginning loses.
   spec moved = places_after(@details, patch)
   claim result.details.without("codon_start") == moved.without("codon_start")
-  claim if @trimmed_letters(patch) % 3 == 0 { result.details == moved }
-  claim (result.details.skipped_letters() + @trimmed_letters(patch)) % 3
+  claim if @loss_at_beginning(patch) % 3 == 0 { result.details == moved }
+  claim (result.details.skipped_letters() + @loss_at_beginning(patch)).floor_mod(3)
     == @details.skipped_letters()
 
   pieces = piece.all_after(@pieces, patch)
   details = places_after(@details, patch)
-  trimmed = @trimmed_letters(patch)
-  if trimmed == 0 { return Label { pieces, details } }
+  lost = @loss_at_beginning(patch)
+  if lost == 0 { return Label { pieces, details } }
 
-  skipped = (@details.skipped_letters() - trimmed).floor_mod(3)
+  skipped = (@details.skipped_letters() - lost).floor_mod(3)
   Label { pieces, details: Frozen.of(details.skipping(skipped)) }
 }
 

@@ -5,7 +5,11 @@ import ./piece { Edit }
 part patch_lemmas
 
 // Each change has the positions from before any of them is made.
-pub type Patch { pub readonly changes: List<Edit> }
+pub type Patch {
+  pub readonly changes: List<Edit>,
+  // Whether the changes are differences that are taken from the reference.
+  pub readonly is_taken: Bool = false,
+}
   claim @changes.size > 0 and are_all_apart(@changes)
 
 // Whether the changes are in order, with a letter between each and the next.
@@ -43,9 +47,15 @@ pub fn Patch.new(take changes: List<Edit>) -> Patch {
   require changes.size > 0
   proved require are_apart(changes)
 
-  claim result.changes == old changes
+  claim result.changes == old changes and not result.is_taken
 
   Patch { changes }
+}
+
+pub fn Patch.taken(take differences: List<Edit>) -> Patch {
+  proved require are_apart(differences)
+
+  Patch { ..Patch(differences), is_taken: true }
 }
 
 pub fn Patch.start(self) -> Size { @changes[0].start }

@@ -113,7 +113,7 @@ fn Piece.with_open_end(self) -> Piece {
 }
 
 // Counts the letters that the piece reads before the first one that an edit leaves alone.
-fn Piece.first_letters_in(self, change: Edit) -> Size {
+pub fn Piece.first_letters_in(self, change: Edit) -> Size {
   claim result <= @size()
   claim every at in @start..@end {
     if @letters_before(at) <= result {
@@ -124,6 +124,11 @@ fn Piece.first_letters_in(self, change: Edit) -> Size {
   (start, end) = (max(@start, change.start), min(@end, change.end))
   has_first = start < end and if @strand is :top { start == @start } else { end == @end }
   if has_first { end - start } else { 0 }
+}
+
+// How many letters the piece gains by an edit to its first ones. It's 0 for any other edit.
+pub fn Piece.growth_at_beginning(self, change: Edit) -> Int {
+  if @first_letters_in(change) == 0 { 0 } else { (@after(change)?.size() else 0) - @size() }
 }
 
 // Counts the letters that the piece reads first, and that go with nothing put in their place.

@@ -239,6 +239,27 @@ test "removals that take an open region's first letters between them are one tri
   expect after.gene.labels[0].details.get("codon_start") == "2"
 }
 
+test "a taken difference sets /codon_start only at a beginning that's open, and stays so" {
+  (place, patch, expected) = each(
+    ("<1..21", patching(0, 2, "CCC"), "<1..22 from 2: changes protein"),
+    ("1..21", patching(0, 2, "CCC"), "1..22 from none: shifts reading"),
+    ("<1..21", patching(1, 3, "CCC"), "<1..22 from none: shifts reading"),
+    ("<1..2,5..21", patching(0, 7, "CCCCCC"), "join(<1..2,5..20) from 3: changes protein"),
+    ("<3..4,8..21", patching(0, 5, "C"), "4..17 from none: shifts reading"),
+    ("<1..6", patching(0, 6, "CCCC"), "<1..4 from none: shifts reading"),
+    (
+      "<1..4,8..21",
+      Patch([replacing(0, 4, ""), replacing(7, 9, "C")]),
+      "<4..16 from 2: changes protein",
+    ),
+  )
+  read = samples.gene_with("ATGGCTTGTAAAGGGAAATAACC", [samples.region("CDS", "a", place)])
+  after = Revision { gene: read }.edited(Patch.taken(patch.changes), standard_code)
+  now = after.gene.labels[0]
+  first = now.details.get("codon_start") else "none"
+  expect "{now.place()} from {first}: {after.edits[0].effect.words}" == expected
+}
+
 // A letter of the edited sequence. It belongs to the pieces that had the letters at both `owners`,
 // which differ only for an inserted letter.
 type Traced { base: Base, owners: (Int, Int), change: Edit? }
@@ -261,6 +282,23 @@ fn traced(letters: [Base], patch: Patch) -> List<Traced> {
   made
 }
 
+// Counts the letters that a region reads before the first that isn't removed, and before the first
+// that's past any replacement of that one.
+fn beginning_of(region: Label, patch: Patch) -> (Size, Size) {
+  changes = samples.reading_order(region).map(((at, _)) => {
+    patch.changes.find_where(change => change.start <= at < change.end)
+  })
+
+  var kept: Size = 0
+  while changes.get(kept) is some(some(index)) and patch.changes[index].letters.is_empty() {
+    kept += 1
+  }
+
+  var past = kept
+  while changes.get(past) is some(some(index)) and changes[kept] == index { past += 1 }
+  (kept, past)
+}
+
 // A slow model, which follows a coding region a letter at a time.
 fn check_patch(was: Label, is_open: Bool, patch: Patch) {
   before = Revision { gene: samples.gene_with("ATGGCTTGTAAAGGGAAATAACCGTCATCG", [was]) }
@@ -270,6 +308,10 @@ fn check_patch(was: Label, is_open: Bool, patch: Patch) {
 
   // `moves` has how much later each letter that's left is read, and each run of new ones ends.
   var order = List<(Size, piece.Strand)>(), moves = List<Int>(), earlier = 0
+
+  // These count the new letters that come before the old one at `resumed`, and their moves.
+  var first_letters = 0, first_moves = 0
+  (first_kept, resumed) = beginning_of(was, patch)
   for part in was.pieces {
     is_top = part.strand is :top
     own = List
@@ -288,6 +330,7 @@ fn check_patch(was: Label, is_open: Bool, patch: Patch) {
       old_letters = List.filled_by(part.size(), n => part.start + n)
       read = old_letters.count(other => if is_top { other < span.end } else { other >= span.start })
       moves.push(order.size - (earlier + read))
+      if earlier + read <= resumed { (first_letters, first_moves) = (order.size, moves.size) }
     }
 
     earlier += part.size()
@@ -298,20 +341,20 @@ fn check_patch(was: Label, is_open: Bool, patch: Patch) {
     return
   }
 
-  expect samples.reading_order(now) == order
-  removals = patch.changes.filter(change => change.letters.is_empty())
-  first_kept = samples.reading_order(was)
-      .find_where(((at, _)) => { removals.all(change => not change.start <= at < change.end) })
-    else panic("all of a label that's left was removed")
+  expect samples.reading_order(now) == order and first_kept < earlier
   trimmed = if is_open { first_kept } else { 0 }
-  expect (now.details.skipped_letters() + trimmed) % 3 == was.details.skipped_letters()
   if trimmed > 0 { expect now == with_open_beginning(now) }
+
+  is_renewed = patch.is_taken and is_open and now == with_open_beginning(now) and resumed < earlier
+  lost = if is_renewed { resumed - first_letters } else { trimmed }
+  if is_renewed { moves.remove_range(0, first_moves) }
+  expect (now.details.skipped_letters() + lost).floor_mod(3) == was.details.skipped_letters()
 
   expect after.edits[0].effect
     == if now.protein(after.gene.letters, standard_code)
         == was.protein(before.gene.letters, standard_code) {
           :harmless
-        } else if moves.all(move => (move + trimmed) % 3 == 0) {
+        } else if moves.all(move => (move + lost) % 3 == 0) {
           :changes_protein
         } else {
           :shifts_reading
@@ -325,5 +368,9 @@ test "any changes together move a coding region, and are judged, letter by lette
 ) {
   var rng = random.new(seed)
   was = if is_open { with_open_beginning(region.to_label()) } else { region.to_label() }
-  for _ in 0..50 { check_patch(was, is_open, samples.drawn_patch(edit rng, 30)) }
+  for _ in 0..50 {
+    by_hand = samples.drawn_patch(edit rng, 30)
+    check_patch(was, is_open, by_hand)
+    check_patch(was, is_open, Patch.taken(by_hand.changes))
+  }
 }

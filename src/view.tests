@@ -626,6 +626,23 @@ test "it's the chosen difference that's visited or taken" {
   expect dna.spell(screen.gene().letters) == "CTAACGTTTCCATTCCTCGGCCATGG"
 }
 
+fn replaces_open_beginning(change: piece.Edit, region: label.Label) -> Bool {
+  region.is_coding()
+    and region.pieces[0].has_open_beginning()
+    and not change.letters.is_empty()
+    and change.start <= samples.reading_order(region)[0].0 < change.end
+}
+
+fn without_readings(shown: Gene) -> Gene {
+  samples.gene_with(
+    dna.spell(shown.letters),
+    shown.labels.map(region => label.Label {
+      pieces: region.pieces,
+      details: Frozen.of(region.details.without("codon_start").without("translation")),
+    }),
+  )
+}
+
 test "taking any difference does what selecting its letters and typing over them does" (seed: u64) {
   var rng = random.new(seed)
   read = if rng.below(2) == 0 { long_gene() } else { long_gene().flipped() }
@@ -634,6 +651,7 @@ test "taking any difference does what selecting its letters and typing over them
   while screen.app.compare()?.differences is some(changes) and changes.size > 0 {
     index = rng.below(changes.size)
     change = changes[index]
+    sets_reading = screen.gene().labels.any(region => replaces_open_beginning(change, region))
     typed = if change.letters.is_empty() { delete } else { dna.spell(change.letters) }
     _ = by_hand.press(
       go_to(change.start + 1) + shift_right.repeat(change.end - change.start) + typed
@@ -646,8 +664,13 @@ test "taking any difference does what selecting its letters and typing over them
       }
     )
 
-    expect screen.app.editor.revision == by_hand.app.editor.revision
     expect screen.app.editor.cursor == by_hand.app.editor.cursor
+    if sets_reading {
+      expect without_readings(screen.gene()) == without_readings(by_hand.gene())
+      by_hand.app.editor = screen.app.editor
+    } else {
+      expect screen.app.editor.revision == by_hand.app.editor.revision
+    }
   }
 }
 
@@ -877,6 +900,14 @@ test "replacing a noisy start by hand leaves /codon_start alone" {
   _ = screen.press(selecting(1, 5) + each(Text("CGAT"), pasted("CGAT")))
   expect screen.listed() == ["shifts reading: NNNNN to CGAT at 1; CDS differs from amino acid 1"]
   expect screen.reading() == "join(<1..70,111..>190) from 3: IQMTAAG"
+}
+
+test "a later difference still shifts the reading, which moving the region's start puts right" {
+  var screen = noisy_read("NGNNN")
+  expect screen.taken(selecting(1, 10)).starts_with("shifts reading: NGNNN to CGAT at 1")
+  expect screen.reading() == "join(<1..70,111..>190) from 3: IQMTAAG"
+  _ = screen.press(ctrl_l + "e\t" + ctrl_u + "<3..70,111..>190\r")
+  expect screen.reading() == "join(<3..70,111..>190) from 3: SNDGSRP"
 }
 
 // The place in its triplet of the last letter that the first label reads.
