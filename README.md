@@ -103,6 +103,7 @@ These hold for every sequence, label, edit and table, whenever the call finishes
 - An edit changes nothing else in a label that's left, apart from its `/translation`, which goes exactly when its protein changes, its `/codon_start` when its open start is trimmed or is replaced by a taken difference, and its open marks.
 - After a removal, a label that's left is still open at its beginning and its end if it was. No edit opens a piece anywhere else.
 - Removing one stretch that has the first letters of a coding region that's open there, and none of its others, leaves it open. Its protein loses just the amino acids whose triplets lost a letter.
+- Taking one difference that replaces some of the first letters of such a region's first piece, and no others of the region's, is no shift. The rest of that piece's letters keep their places in their triplets.
 - Flipping twice restores the sequence and every label exactly. Flipping once changes neither the letters that a label reads nor its protein, and a piece that was open at its beginning or its end still is.
 - Adding, changing or removing a label changes no letter and no other label. The form keeps every qualifier but `/label`, and a changed label loses its `/translation` exactly when the change adds, changes or removes a protein.
 
@@ -111,6 +112,7 @@ Only tested:
 - Which label a dialog acts on, the name that the form gives, and reading a typed place.
 - Finding the place in a qualifier's text, and writing it back.
 - For an edit in several places, which pieces its new letters join, and how much it trims.
+- The `/codon_start` that's set for a difference that's taken with others, or that covers a whole piece, and that Ctrl-T and Ctrl-D treat their edits as taken.
 
 **Proteins and the list of edits**
 - A protein is the triplets of its region's pieces joined together, from its `/codon_start`, so a triplet that spans pieces is read as one. It's just what the table reads: splice sites, start codons and `/transl_except` play no part in it, or in what's called harmless.

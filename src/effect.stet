@@ -6,7 +6,7 @@ import ./label { Label }
 import ./patch { Patch, growth_before, leave_alone, move_together, run_start }
 import ./piece { Edit, Piece, Strand }
 
-part effect_shifts
+part effect_shifts, effect_taking
 
 pub table Effect  | words: Str {
   harmless        | "harmless"

@@ -230,6 +230,23 @@ data NewBeginning { next_piece: Size, growth: Int }
 // The first letters are those that are left after any trim. Returns none unless the region is open
 // there, stays so, and goes on past the difference.
 fn Label.new_beginning(self, patch: Patch) -> NewBeginning? {
+  claim if patch.is_taken
+      and @is_coding()
+      and patch.changes is [only]
+      and only.letters.size > 0
+      and @pieces.first() is some(part)
+      and piece.begins_open(part)
+      and 0 < part.first_letters_in(only) < part.size() {
+    result?.growth == part.growth_at_beginning(only)
+  } by {
+    find_at(@pieces, part => not part.is_removed_by(patch), 0)
+    prove @pieces == [@pieces[0]] + @pieces[1..]
+    prove @pieces[0].after_all(patch) is not none
+    prove piece.all_after(@pieces, patch).size > 0
+    prove piece.begins_open(piece.all_after(@pieces, patch)[0])
+    prove result?.next_piece == 0
+  }
+
   if not (patch.is_taken and @is_coding()) { return none }
 
   first = try @pieces.find_where(part => not part.is_removed_by(patch))
