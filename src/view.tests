@@ -947,3 +947,31 @@ test "taking any noisy start keeps the reading of a region that stays open" (see
     expect now.details == read.labels[0].details
   }
 }
+
+// The first positions of the rows on the screen, if the sequence is all of A.
+fn Screen.rows_shown(edit self, typed: Str) -> List<Int> {
+  @press(typed).lines().filter_map(line => {
+    [number, letters] = line.words().list() else return none
+    if letters.starts_with("A") { number.to_int() } else { none }
+  })
+}
+
+// Presses a key until the cursor gets there, and counts the rows that have been on the screen.
+fn Screen.rows_paged(edit self, key: Str, cursor: Size) -> Size {
+  var seen = Set.of(@rows_shown(""))
+  while @app.editor.cursor != cursor { seen.extend(@rows_shown(key)) }
+  seen.size
+}
+
+test "Page Down shows every row on the way into a coding region" {
+  var screen =
+    opened(samples.gene_with("A".repeat(1360), [samples.region("CDS", "a", "481..1080")]))
+  expect screen.rows_paged(page_down, 1360) == 23
+}
+
+test "Page Up shows every row on the way into a gene" {
+  labels = ["CDS", "gene"].map(kind => samples.region(kind, "a", "481..1080"))
+  var screen = opened(samples.gene_with("A".repeat(1700), labels))
+  _ = screen.press(ctrl_end)
+  expect screen.rows_paged(page_up, 0) == 29
+}
