@@ -975,3 +975,42 @@ test "Page Up shows every row on the way into a gene" {
   _ = screen.press(ctrl_end)
   expect screen.rows_paged(page_up, 0) == 29
 }
+
+// The first and the last row on the screen, leaving out one whose labels are cut off at the bottom.
+fn Screen.whole_rows(edit self, typed: Str, height: Int) -> (Int, Int) {
+  shown = @rows_shown(typed)
+  width = @app.viewport.letters_per_row
+  lines = shown.sum(first => {
+    labels = Row { start: first - 1, end: first - 1 + width }.label_lines(@gene(), standard_code)
+    3 + Int(@app.reference is not none) + labels.size
+  })
+
+  is_cut = shown.size > 1 and lines - 1 > height
+  ((shown[0] - 1) / width, (shown[shown.size - 1] - 1) / width - Int(is_cut))
+}
+
+test "no page skips a row, with any labels, from anywhere, at any size" (seed: u64) {
+  var rng = random.new(seed)
+  (columns, height) = (18 + rng.below(30), 1 + rng.below(30))
+  length = 1 + rng.below(30 * rows.letters_per_row(columns))
+  var labels = List<label.Label>()
+  for _ in 0..rng.below(20) {
+    first = 1 + rng.below(length)
+    last = min(first + rng.below(length / 3 + 1), length)
+    labels.push(samples.region(["CDS", "gene"][rng.below(2)], "a", "{first}..{last}"))
+  }
+
+  var screen = opened(samples.gene_with("A".repeat(length), labels), (columns, height + 6))
+  if rng.below(4) == 0 { screen.app.reference = reference.parse("A") }
+  for _ in 0..12 {
+    if rng.below(3) == 0 { screen.app.editor.move_to(rng.below(length + 1)) }
+    from = screen.app.editor.cursor
+    before = screen.whole_rows("", height)
+    is_down = rng.below(2) == 0
+    after = screen.whole_rows(if is_down { page_down } else { page_up }, height)
+    expect after.0 <= before.1 + 1 and before.0 <= after.1 + 1
+
+    to = screen.app.editor.cursor
+    expect if is_down { to > from or to == length } else { to < from or to == 0 }
+  }
+}
