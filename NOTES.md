@@ -20,6 +20,7 @@ None.
 14. Ctrl-T on a selection changes the letters of the differences that are marked in it, and no other letters.
 15. One undo takes all of that back, and one redo makes it again.
 16. Typing or pasting over a selection changes no letter outside it, whether I'm inserting or overwriting.
+17. Paging from one end of the sequence to the other shows every letter.
 
 ## Other rules
 - Inserted letters join a label only between two letters of one piece. Letters that replace some of a piece's letters belong to that piece. Where a replacement crosses an edge, the new letters take the old ones' places from the left.

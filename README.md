@@ -45,6 +45,8 @@ Without `--table`, triplets are read through the standard code, and a file that 
 | Ctrl-S, Ctrl-Q | Save, quit |
 | ? | Show the keys |
 
+Page Down and Page Up never skip a row, so you can page through a sequence to proofread it. Pages may overlap.
+
 What you type and delete in one place counts as one edit, until you move the cursor or press Enter. So a whole triplet isn't listed as three shifts. An edit that you begin by typing over a selection goes as it does while inserting, even if you're overwriting. Once it ends, you're overwriting again.
 
 When you paste over a selection, the letters that the two share at their start, and then at their end, are left alone. The edit and its entry are of the rest. If that leaves new letters but no old ones, the selected letter just before them, or else just after, counts as replaced, so pasting a longer exon over an exon lengthens it. The cursor ends after the whole paste.
@@ -145,7 +147,7 @@ Only tested: several redos in a row, that a new edit ends redo, where one edit e
 **The screen**
 - A row has its own letters, with their partners beneath, and its `ref` line has each mark under its letter. Its protein line has each amino acid under the middle one of the letters that it's read from, and brackets under the other two. Where pieces overlap, it shows the later one.
 
-Only tested: which rows and lines are shown, that they're given the current protein, and the numbers, bars, colors and scrolling. A row is compared with a slow model, for coding regions of any shape.
+Only tested: which rows and lines are shown, that they're given the current protein, and the numbers, bars, colors, scrolling and paging. A row is compared with a slow model, for coding regions of any shape.
 
 **Unsaved work**
 - The editor tells saved work by a version number, and one number never stands for two states of the work, even after an undo.

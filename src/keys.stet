@@ -107,8 +107,8 @@ fn destination(app: App, key: Key, mods: Mods) -> Int? {
     // A selection ends before the cursor, so it has to go one further to take the last letter.
     :end if not mods.has_ctrl => row_start + (if mods.has_shift { width } else { width - 1 })
     :end => app.editor.length()
-    :page_up => cursor - app.viewport.page_size(app.editor)
-    :page_down => cursor + app.viewport.page_size(app.editor)
+    :page_up => app.viewport.page_up(app.editor)
+    :page_down => app.viewport.page_down(app.editor)
     else => none
   }
 }

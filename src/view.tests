@@ -951,8 +951,12 @@ test "taking any noisy start keeps the reading of a region that stays open" (see
 // The first positions of the rows on the screen, if the sequence is all of A.
 fn Screen.rows_shown(edit self, typed: Str) -> List<Int> {
   @press(typed).lines().filter_map(line => {
-    [number, letters] = line.words().list() else return none
-    if letters.starts_with("A") { number.to_int() } else { none }
+    match line.words().list() {
+      [number, letters] if letters.starts_with("A") => number.to_int()
+      // After a full last row, there's one with no letters, for the cursor.
+      [number] if number.to_int() == @app.editor.length() + 1 => number.to_int()
+      else => none
+    }
   })
 }
 
@@ -1013,4 +1017,10 @@ test "no page skips a row, with any labels, from anywhere, at any size" (seed: u
     to = screen.app.editor.cursor
     expect if is_down { to > from or to == length } else { to < from or to == 0 }
   }
+}
+
+test "a page is one row on a screen that has no room for any" {
+  var screen = opened(Gene.new(dna.parse("A".repeat(500))), (80, each(0..=6)))
+  _ = screen.press(page_down.repeat(4) + page_up)
+  expect screen.app.editor.cursor == 180
 }

@@ -30,25 +30,24 @@ pub fn Viewport.follow(
   @compared = compared
   @letters_per_row = rows.letters_per_row(columns)
   @height = height
-
-  var top = @cursor_row(editor), used = @lines(editor, top).size
-  while top > @top_row {
-    used += @lines(editor, top - 1).size + 1
-    if used > height { break }
-    top -= 1
-  }
-
-  @top_row = top
+  @top_row = @top_row_for(editor, @cursor_row(editor), highest: @top_row)
 }
 
-// Returns the number of letters in the rows that are wholly on the screen.
-pub fn Viewport.page_size(self, editor: Editor) -> Size {
-  var count = 1, used = @lines(editor, @top_row).size
-  loop {
-    used += @lines(editor, @top_row + count).size + 1
-    if used > @height { return count * @letters_per_row }
-    count += 1
-  }
+// Returns where Page Down puts the cursor. It goes down by as many rows as are wholly on the
+// screen, but not past the screenful that follows them, which may hold fewer.
+pub fn Viewport.page_down(self, editor: Editor) -> Int {
+  shown = @rows_from(editor, @top_row)
+  next = @top_row + shown
+  last = next + @rows_from(editor, next) - 1
+  editor.cursor + min(shown, last - @cursor_row(editor)) * @letters_per_row
+}
+
+// The same for Page Up. Nothing can be skipped above the first row, so it may go on past that.
+pub fn Viewport.page_up(self, editor: Editor) -> Int {
+  shown = @rows_from(editor, @top_row)
+  first = @top_row_for(editor, max(@top_row - 1, 0), highest: 0)
+  count = if first == 0 { shown } else { min(shown, @cursor_row(editor) - first) }
+  editor.cursor - count * @letters_per_row
 }
 
 pub fn Viewport.scroll_labels(edit self, editor: Editor, lines: Int) {
@@ -71,6 +70,28 @@ pub fn Viewport.draw(self, editor: Editor, edit frame: Frame, shows_cursor: Bool
 }
 
 fn Viewport.cursor_row(self, editor: Editor) -> Size { editor.cursor / @letters_per_row }
+
+// Counts the rows that are wholly on a screen that begins with this one, which always counts.
+fn Viewport.rows_from(self, editor: Editor, first: Size) -> Size {
+  var count = 1, used = @lines(editor, first).size
+  loop {
+    used += @lines(editor, first + count).size + 1
+    if used > @height { return count }
+    count += 1
+  }
+}
+
+// Goes up from the row `last` for as long as all of that stays on the screen, or to `highest`.
+fn Viewport.top_row_for(self, editor: Editor, last: Size, highest: Size) -> Size {
+  var top = last, used = @lines(editor, last).size
+  while top > highest {
+    used += @lines(editor, top - 1).size + 1
+    if used > @height { break }
+    top -= 1
+  }
+
+  top
+}
 
 fn Viewport.row(self, index: Size) -> Row {
   Row { start: index * @letters_per_row, end: (index + 1) * @letters_per_row }
