@@ -1,6 +1,7 @@
 import ./genetic_code
 import ./samples
 
+const standard_code = genetic_code.standard()
 const example: Str = embed "../examples/opsin.gb"
 const database: Str = embed "../test/database.gb"
 const base_count = "BASE COUNT       39 a     51 c     55 g     44 t      1 others\n"
@@ -202,4 +203,25 @@ test "wherever a line is moved, removed or indented anew, no feature is kept as 
       expect not of_features.any(own => kept.ends_with(own.trim()))
     }
   }
+}
+
+// Opens a file, inserts a letter at this position, and saves it.
+fn with_inserted(text: Str, letter: Str, position: Size) -> Text {
+  record = parse(text)
+  change = samples.patching(position - 1, position - 1, letter)
+  format(record.header, record.revision.edited(change, standard_code))
+}
+
+test "a line that carries on an edit's COMMENT stays under it" {
+  first = "COMMENT     Edit (harmless): inserted A at 5\n"
+  annotated = with_inserted(with_inserted(example, "A", 5), "C", 8)
+    .replace(first, "{first}            Confirmed by a second read.\n")
+  expect annotated.contains("Confirmed") and resaved(annotated) == annotated
+  expect with_inserted(annotated, "G", 2).lines()[3..=7] == [
+    "COMMENT     Edit (harmless): inserted A at 5",
+    "            Confirmed by a second read.",
+    "COMMENT     Edit (harmless): inserted C at 8",
+    "COMMENT     Edit (harmless): inserted G at 2",
+    "FEATURES             Location/Qualifiers",
+  ]
 }
