@@ -225,3 +225,34 @@ test "a line that carries on an edit's COMMENT stays under it" {
     "FEATURES             Location/Qualifiers",
   ]
 }
+
+table Line  | text: Str                                  | carries_on: Bool {
+  harmless  | "COMMENT     Edit (harmless): one "        | false
+  shift     | "COMMENT     Edit (shifts reading): another" | false
+  comment   | "COMMENT     Edit (by hand): not an entry" | false
+  reference | "REFERENCE   1"                            | false
+  indented  | "            Confirmed by a second read. " | true
+  tabbed    | "\tAnd by a third."                        | true
+  blank     | ""                                         | true
+}
+
+fn file_above(lines: [Str], length: Size) -> Text {
+  bare = format(Header { name: "a" }, Revision { gene: samples.gene_with("A".repeat(length), []) })
+  bare.replace("FEATURES", lines.map(line => "{line}\n").join("") + "FEATURES")
+}
+
+test "a save keeps any lines above the features, and lists new edits after the old" (
+  lines: List<Line>,
+) {
+  var expected = lines.map(line => line.text), at = lines.size
+  text = file_above(expected, 1)
+  expect resaved(text) == text
+
+  if lines.find_last_where(line => line is :harmless | :shift) is some(last) {
+    at = last + 1
+    while at < lines.size and lines[at].carries_on { at += 1 }
+  }
+
+  expected.insert(at, "COMMENT     Edit (harmless): inserted A at 1")
+  expect with_inserted(text, "A", 1) == file_above(expected, 2)
+}
