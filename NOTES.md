@@ -21,6 +21,7 @@ None.
 15. One undo takes all of that back, and one redo makes it again.
 16. Typing or pasting over a selection changes no letter outside it, whether I'm inserting or overwriting.
 17. Paging from one end of the sequence to the other shows every letter.
+18. A save never reorders the lines above the features.
 
 ## Other rules
 - Inserted letters join a label only between two letters of one piece. Letters that replace some of a piece's letters belong to that piece. Where a replacement crosses an edge, the new letters take the old ones' places from the left.
@@ -41,6 +42,7 @@ None.
 - A coding region is a CDS feature, and its `/codon_start` is honored. Its first triplet is read like any other. Amino acids after its first stop are dimmed.
 - Where a coding region's pieces overlap, the shared letters are read twice, and the screen shows the later reading.
 - An edit or a change of label that changes a protein drops that region's `/translation`, and a save drops BASE COUNT. All other qualifiers, and lines above and below the features, including any text after ORIGIN, are kept as written, apart from the `/codon_start` that a trim or a taken difference sets, and the places below.
+- The lines that carry on a listed edit are the indented and blank ones straight after it. A file's first entry goes just above FEATURES. A save lays out the LOCUS line's name and length in GenBank's columns.
 - The place after `pos:` runs to the qualifier's next `name:` field, or else to its last parenthesis. One that can't be read, or runs past the last letter when the file is opened, is kept as written. So is one that's back where it was then. One that has moved is spelled as a label's place is, on one line.
 - A file is refused if it has several records, a length that disagrees with its LOCUS line, a feature that isn't under FEATURES or isn't indented with spaces, or a location that's between two letters (`4^5`) or in another record.
 - A disk that fails at the very end of a save may leave the new file, whole, in place of the old, and the next save then asks before overwriting it. After a save that fails, or finds that something else has changed the file, quitting asks until a save succeeds.

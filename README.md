@@ -22,7 +22,7 @@ Each `[M]` sits under its three letters, even when an intron comes between them.
     ./gene-edit new.gb
     ./gene-edit read.gb --reference known.fa
 
-The file is in GenBank's format, and is made at the first save if it doesn't exist. To start a new file from a FASTA sequence, add `--from` and that file's name. The list of edits is saved in the file's COMMENT lines.
+The file is in GenBank's format, and is made at the first save if it doesn't exist. To start a new file from a FASTA sequence, add `--from` and that file's name. The list of edits is saved in the file's COMMENT lines. You can add lines of your own among them, and a save keeps them where they are. New entries go after the last old one and any lines that carry it on.
 
 Without `--table`, triplets are read through the standard code, and a file that names any `/transl_table` but 1 or 11 is refused. A table lists all 64 triplets, each followed by its amino acid, as [tables/standard.txt](tables/standard.txt) does. The one table serves every coding region, and is taken on trust: nothing checks that it's the code that the file names.
 
@@ -160,6 +160,7 @@ Only tested: comparing the version with the saved one, noticing that someone els
 Nothing is proved about GenBank's format or the disk. The tests cover:
 
 - That a file reads back as it was saved, after any edits and after damage, and that a record with a database's lines ([test/database.gb](test/database.gb)) is written exactly as it was read.
+- That a save keeps the lines above the features in order, and where it puts new entries.
 - That a file in another genetic code is refused without `--table`.
 - A disk that fails at any step of a save, two editors on one file, a hangup, a signal while the terminal is frozen, and a gene of 2.5 million letters.
 

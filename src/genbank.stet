@@ -15,8 +15,9 @@ pub data Header {
   name: Text,
   // What follows the length in the LOCUS line.
   molecule: Text = "    DNA     linear   UNK",
-  // The lines above the features, and those below them.
+  // The lines above the list of edits, those between it and the features, and those below them.
   opening: List<Text> = [],
+  after_edits: List<Text> = [],
   closing: List<Text> = [],
   // What follows the word ORIGIN, which may say where on a chromosome the letters begin.
   origin: Text = "",

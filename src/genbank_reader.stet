@@ -22,7 +22,7 @@ type Reader {
   line: Int = 1,
   header: Header = Header { name: "" },
   declared_length: Int = 0,
-  edits: List<Frozen<Entry>> = [],
+  edits: List<Entry> = [],
   features: List<Feature> = [],
   is_in_quotes: Bool = false,
   letters: List<Base> = [],
@@ -103,11 +103,18 @@ fn Reader.read_locus(edit self, line: Str) {
 fn Reader.read_opening(edit self, line: Str) {
   for kind in Effect.all {
     if line.strip_prefix(edit_prefix(kind)) is some(summary) {
-      return @edits.push(Frozen.of(Entry { effect: kind, summary }))
+      // The list goes on after all, so what seemed to follow it is among its entries.
+      if edit @edits.last() is some(previous) {
+        previous.lines_below.append(replace(edit @header.after_edits, []))
+      }
+
+      return @edits.push(Entry { effect: kind, summary })
     }
   }
 
-  @header.opening.push(line)
+  edit last = @edits.last() else return @header.opening.push(line)
+  carries_on = @header.after_edits.is_empty() and (line.is_empty() or line[0].is_space())
+  if carries_on { last.lines_below.push(line) } else { @header.after_edits.push(line) }
 }
 
 fn Reader.read_closing(edit self, line: Str) {
@@ -162,7 +169,8 @@ fn Reader.into_record(take self) -> Record {
     }
   }
 
-  Record { header: @header, revision: Revision { gene: labeled, edits: @edits } }
+  edits = @edits.map(listed => Frozen.of(listed))
+  Record { header: @header, revision: Revision { gene: labeled, edits } }
 }
 
 fn Feature.to_label(self, length: Size) -> Label {
