@@ -70,16 +70,7 @@ proof fn stays_in_step(pieces: [Piece], index: Int, patch: Patch, change: Edit) 
   spec growth = size_after(pieces[0], patch) - pieces[0].size()
   claim not displaces_a_letter(pieces[index], patch, gained_by(pieces[..index], patch) - growth)
 
-  prove every at: Int {
-    growth_before(patch.changes, at) == if change.end <= at { change.growth() } else { 0 }
-  }
-
-  if index > 0 {
-    only_the_first_gains(pieces[..index], patch)
-    prove not displaces_a_letter(pieces[index], patch, 0)
-  } else {
-    prove not displaces_a_letter(pieces[0], patch, 0 - growth)
-  }
+  if index > 0 { only_the_first_gains(pieces[..index], patch) }
 }
 
 proof fn only_the_first_gains(pieces: [Piece], patch: Patch) {
