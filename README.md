@@ -111,6 +111,7 @@ These hold for every sequence, label, edit and table, whenever the call finishes
 
 Only tested:
 - Which key does what, which letters are selected, pasting with no selection, which of the selected letters a paste leaves alone, and that labels stay put from one key to the next within an edit.
+- That an edit that's typed over a selection goes on inserting after Backspace and Delete, and that you're overwriting again once it ends.
 - Which label a dialog acts on, the name that the form gives, and reading a typed place.
 - Finding the place in a qualifier's text, and writing it back.
 - For an edit in several places, which pieces its new letters join, and how much it trims.
