@@ -1,11 +1,9 @@
 // These tests save to a fake disk, which something else may write to, and which may fail.
 import system { FakeDisk }
 import ./genbank
-import ./genetic_code
 import ./revision { Revision }
-import ./samples
+import ./samples { standard_code }
 
-const standard_code = genetic_code.standard()
 const path: Path = "gene.gb"
 
 with Fs, Disk, FileInfo, FileControl = FakeDisk.new()

@@ -1,9 +1,5 @@
 import ./genbank
-import ./samples
-
-const standard_code = genetic_code.standard()
-const example: Str = embed "../examples/opsin.gb"
-const database: Str = embed "../test/database.gb"
+import ./samples { database, example, listed, standard_code }
 
 fn opened_at(position: Size) -> Editor {
   var editor = Editor.new(Revision { gene: samples.opsin() }, standard_code)
@@ -11,16 +7,12 @@ fn opened_at(position: Size) -> Editor {
   editor
 }
 
-fn Editor.listed(self) -> List<Text> {
-  @revision.edits.map(line => "{line.effect.words}: {line.summary}")
-}
-
 test "a triplet that's typed a letter at a time is one edit" {
   var editor = opened_at(5)
   editor.type_letters([:g])
   expect editor.revision.edits[0].effect is :shifts_reading
   for _ in 0..2 { editor.type_letters([:g]) }
-  expect editor.listed() == ["changes protein: inserted GGG at 6; opsin gains G at 2"]
+  expect listed(editor.revision) == ["changes protein: inserted GGG at 6; opsin gains G at 2"]
   expect editor.undo() and editor.revision.value == Revision { gene: samples.opsin() }
 }
 
@@ -28,7 +20,7 @@ test "a piece keeps its last letter when that's deleted and typed anew" {
   var editor = opened_at(9)
   editor.delete_backward()
   editor.type_letters([:c])
-  expect editor.listed() == ["changes protein: T to C at 9; opsin W3R"]
+  expect listed(editor.revision) == ["changes protein: T to C at 9; opsin W3R"]
   expect editor.revision.gene.labels == samples.opsin().labels
 }
 
@@ -36,7 +28,7 @@ test "a slip that's taken back at once leaves no trace" {
   var editor = opened_at(5)
   editor.type_letters([:a])
   editor.delete_backward()
-  expect editor.listed().is_empty() and editor.version == 0 and not editor.undo()
+  expect listed(editor.revision).is_empty() and editor.version == 0 and not editor.undo()
 }
 
 test "moving the cursor begins a new edit, and a new edit ends redo" {
@@ -44,7 +36,7 @@ test "moving the cursor begins a new edit, and a new edit ends redo" {
   editor.delete_forward()
   editor.move_to(10)
   editor.delete_forward()
-  expect editor.listed() == ["harmless: removed C at 1", "harmless: removed A at 11"]
+  expect listed(editor.revision) == ["harmless: removed C at 1", "harmless: removed A at 11"]
   expect editor.undo()
   editor.type_letters([:a])
   expect not editor.redo()
@@ -65,7 +57,7 @@ test "mending a slip while overwriting loses no letter" {
   editor.type_letters([:a])
   editor.delete_backward()
   editor.type_letters([:c])
-  expect editor.listed() == ["changes protein: T to C at 9; opsin W3R"]
+  expect listed(editor.revision) == ["changes protein: T to C at 9; opsin W3R"]
 }
 
 test "an overwritten letter keeps its label, even straight after a removal" {
@@ -73,7 +65,8 @@ test "an overwritten letter keeps its label, even straight after a removal" {
   editor.toggle_overwriting()
   editor.delete_forward()
   editor.type_letters([:c])
-  expect editor.listed() == ["harmless: removed C at 2", "changes protein: A to C at 2; opsin M1L"]
+  expect listed(editor.revision)
+    == ["harmless: removed C at 2", "changes protein: A to C at 2; opsin M1L"]
 }
 
 test "removing a selection doesn't stop the next letter from overwriting" {
@@ -87,7 +80,8 @@ test "removing a selection doesn't stop the next letter from overwriting" {
     editor.follow(step)
   }
 
-  expect editor.listed() == ["harmless: removed CC at 1", "changes protein: A to C at 1; opsin M1L"]
+  expect listed(editor.revision)
+    == ["harmless: removed CC at 1", "changes protein: A to C at 1; opsin M1L"]
 }
 
 test "letters that overwrite past the end have no old letter for Backspace to put back" {
@@ -336,7 +330,7 @@ test "a paste is apart from the keys on either side of it, and undo returns to w
   editor.type_letters([:g])
   editor.paste([:a, :a])
   editor.type_letters([:t])
-  expect editor.listed()
+  expect listed(editor.revision)
     == ["harmless: inserted G at 1", "harmless: inserted AA at 2", "harmless: inserted T at 4"]
   expect editor.undo() and editor.undo() and editor.cursor == 1
 }
@@ -506,7 +500,7 @@ test "trimming a read's start keeps the rest of its protein, whichever keys do i
   )
   for step in steps { editor.follow(step) }
   expect editor.reading() == "join(<1..66,107..>186) from 1: changes protein"
-  expect editor.listed() == ["changes protein: removed CGAT at 1; LWS loses D at 1"]
+  expect listed(editor.revision) == ["changes protein: removed CGAT at 1; LWS loses D at 1"]
   expect editor.protein() == rest_of_protein and editor.coding().details.get("translation") is none
   expect editor.undo() and editor.revision == opened(database).revision
 }

@@ -1,8 +1,6 @@
-import ./samples { gene_with, opsin, patching }
+import ./samples { gene_with, opsin, patching, standard_code }
 
-fn effect_of(before: Gene, patch: Patch) -> Effect {
-  apply(before, patch, genetic_code.standard()).effect
-}
+fn effect_of(before: Gene, patch: Patch) -> Effect { apply(before, patch, standard_code).effect }
 
 test "an edit outside the coding letters, or to a synonym, is harmless" {
   change = each(

@@ -1,9 +1,6 @@
 import ./genetic_code
-import ./samples
+import ./samples { database, example, standard_code }
 
-const standard_code = genetic_code.standard()
-const example: Str = embed "../examples/opsin.gb"
-const database: Str = embed "../test/database.gb"
 const base_count = "BASE COUNT       39 a     51 c     55 g     44 t      1 others\n"
 
 const with_places = samples.file_with([
@@ -22,7 +19,7 @@ test "the example's coding region reads as the protein that it records" {
 
   coding = found.labels[1]
   recorded = (coding.details.get("translation") else "").replace(" ", "")
-  expect genetic_code.spell(coding.protein(found.letters, genetic_code.standard())) == "{recorded}*"
+  expect genetic_code.spell(coding.protein(found.letters, standard_code)) == "{recorded}*"
 }
 
 expect parse(example.replace("\n", "\r\n")) == parse(example)
@@ -77,7 +74,7 @@ test "a database's features are understood" {
     == ["source", "LWS gene", "LWS CDS", "variation", "misc_binding"]
 
   coding = found.labels[2]
-  expect genetic_code.spell(coding.protein(found.letters, genetic_code.standard()))
+  expect genetic_code.spell(coding.protein(found.letters, standard_code))
     == (coding.details.get("translation") else "").replace(" ", "")
   expect coding.details.qualifiers.map(qualifier => qualifier.key)
     == ["gene", "note", "note", "codon_start", "transl_table", "translation"]
@@ -85,7 +82,7 @@ test "a database's features are understood" {
 
 test "an edit changes only the lines of the file that it has to" {
   record = parse(database)
-  edited = record.revision.edited(samples.patching(180, 190, "ATC"), genetic_code.standard())
+  edited = record.revision.edited(samples.patching(180, 190, "ATC"), standard_code)
   expected = database
     .replace(" 190 bp", " 183 bp")
     .replace(
@@ -119,25 +116,25 @@ type Step =
 
 test "the letters, labels and edits read back after any edits" (steps: List<Step>) {
   var record = parse(each(example, database))
-  code = genetic_code.standard()
   for step in steps {
     length = record.revision.gene.letters.size
     labels = copy record.revision.gene.labels
     record.revision = match step {
-      :add_label(region) if length >= 30 => record.revision.with_label(region.to_label(), code)
+      :add_label(region) if length >= 30 =>
+        record.revision.with_label(region.to_label(), standard_code)
       :move_label(index, region) if length >= 30 and labels.size > 0 => {
         moved = Label { ..labels[index % labels.size], pieces: region.to_label().pieces }
-        record.revision.relabeled(index % labels.size, moved, code)
+        record.revision.relabeled(index % labels.size, moved, standard_code)
       }
       :remove_label(index) if labels.size > 0 =>
-        record.revision.without_label(index % labels.size, code)
+        record.revision.without_label(index % labels.size, standard_code)
       :add_label(_) | :move_label(_, _) | :remove_label(_) => continue
       :flip => record.revision.flipped()
       :splice(at, removed, letters) => {
         start = at % (length + 1)
         record.revision.edited(
           samples.patching(start, min(start + removed, length), dna.spell(letters)),
-          code,
+          standard_code,
         )
       }
     }

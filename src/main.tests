@@ -5,10 +5,8 @@ import server/scenarios {
   write_file,
 }
 import ./genbank
-import ./samples
+import ./samples { database, example }
 
-const example: Str = embed "../examples/opsin.gb"
-const database: Str = embed "../test/database.gb"
 const mitochondrial_table: Str = embed "../tables/vertebrate-mitochondrial.txt"
 const quit = "\x11"
 const save = "\x13"

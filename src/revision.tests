@@ -1,25 +1,23 @@
 import random
 import ./label { Details, Qualifier }
-import ./samples { AnyRegion, opsin, patching, replacing }
+import ./samples { AnyRegion, listed, opsin, patching, replacing, standard_code }
 import ./piece { Edit }
 
-const standard_code = genetic_code.standard()
-
-fn listed(patch: Patch) -> Text {
-  line = Revision { gene: opsin() }.edited(patch, genetic_code.standard()).edits[0]
-  "{line.effect.words}: {line.summary}"
+fn entry_for(patch: Patch) -> Text {
+  listed(Revision { gene: opsin() }.edited(patch, standard_code))[0]
 }
 
 test "an entry says what was done, and what became of the protein" {
-  expect listed(patching(7, 8, "C")) == "harmless: T to C at 8"
-  expect listed(patching(5, 6, "T")) == "changes protein: G to T at 6; opsin A2S"
-  expect listed(patching(15, 16, "A")) == "changes protein: G to A at 16; opsin W3*"
-  expect listed(patching(5, 5, "GGG")) == "changes protein: inserted GGG at 6; opsin gains G at 2"
-  expect listed(patching(5, 8, "")) == "changes protein: removed GCT at 6; opsin loses A at 2"
-  expect listed(patching(4, 6, "AA")) == "changes protein: GG to AA at 5; opsin MA to IT at 1"
-  expect listed(patching(5, 6, ""))
+  expect entry_for(patching(7, 8, "C")) == "harmless: T to C at 8"
+  expect entry_for(patching(5, 6, "T")) == "changes protein: G to T at 6; opsin A2S"
+  expect entry_for(patching(15, 16, "A")) == "changes protein: G to A at 16; opsin W3*"
+  expect entry_for(patching(5, 5, "GGG"))
+    == "changes protein: inserted GGG at 6; opsin gains G at 2"
+  expect entry_for(patching(5, 8, "")) == "changes protein: removed GCT at 6; opsin loses A at 2"
+  expect entry_for(patching(4, 6, "AA")) == "changes protein: GG to AA at 5; opsin MA to IT at 1"
+  expect entry_for(patching(5, 6, ""))
     == "shifts reading: removed G at 6; opsin differs from amino acid 2"
-  expect listed(patching(0, 25, ""))
+  expect entry_for(patching(0, 25, ""))
     == "changes protein: removed 25 letters at 1; opsin CDS is gone"
 }
 
@@ -32,7 +30,7 @@ test "an entry has the worst effect, and names each coding region that's affecte
   ]
   line = Revision { gene: samples.gene_with("ATGGCTTGGAAA", labels) }.edited(
     patching(3, 6, ""),
-    genetic_code.standard(),
+    standard_code,
   ).edits[0]
   expect line.effect is :shifts_reading
   expect line.summary == "removed GCT at 4; a loses A at 2; b differs from amino acid 1"
@@ -45,18 +43,18 @@ test "a recorded translation is dropped only when its protein changes" {
   recorded.insert_label(0, samples.region("5'UTR", "leader", "1..2"))
   (letters, expected) = each(("A", "MAWK"), ("C", "nothing"))
   after = Revision { gene: recorded }
-    .edited(patching(0, 2, ""), genetic_code.standard())
-    .edited(patching(0, 1, letters), genetic_code.standard())
+    .edited(patching(0, 2, ""), standard_code)
+    .edited(patching(0, 1, letters), standard_code)
   expect (after.gene.labels[0].details.get("translation") else "nothing") == expected
 
   // One edit both removes the first label and changes the second.
-  cut = Revision { gene: recorded }.edited(patching(0, 3, ""), genetic_code.standard())
+  cut = Revision { gene: recorded }.edited(patching(0, 3, ""), standard_code)
   expect cut.gene.labels[0].details.get("translation") is none
 }
 
 fn effect_of_moving(place: Str) -> Effect {
   moved = samples.region("CDS", "opsin", place)
-  Revision { gene: opsin() }.relabeled(0, moved, genetic_code.standard()).edits[0].effect
+  Revision { gene: opsin() }.relabeled(0, moved, standard_code).edits[0].effect
 }
 
 test "moving a coding region's edges is an edit too" {
@@ -67,19 +65,20 @@ test "moving a coding region's edges is an edit too" {
 }
 
 test "trimming a coding region's last letters shifts nothing" {
-  expect listed(patching(21, 25, "")) == "changes protein: removed AACC at 22; opsin loses * at 5"
+  expect entry_for(patching(21, 25, ""))
+    == "changes protein: removed AACC at 22; opsin loses * at 5"
 }
 
 test "shortening a coding region that reads a letter twice shifts nothing" {
   slipping = samples.gene_with("ATGCTAAA", [samples.region("CDS", "a", "1..3,3..8")])
   shorter = samples.region("CDS", "a", "1..3,3..5")
-  expect Revision { gene: slipping }.relabeled(0, shorter, genetic_code.standard()).edits[0].effect
+  expect Revision { gene: slipping }.relabeled(0, shorter, standard_code).edits[0].effect
     == :changes_protein
 }
 
 test "three letters that are taken from a region's two ends shift all of it" {
   reordered = samples.gene_with("TGGTAAATGGCT", [samples.region("CDS", "a", "7..12,1..6")])
-  after = Revision { gene: reordered }.edited(patching(5, 8, ""), genetic_code.standard())
+  after = Revision { gene: reordered }.edited(patching(5, 8, ""), standard_code)
   expect after.edits[0].effect == :shifts_reading
 }
 
@@ -92,7 +91,7 @@ test "a changed label keeps its translation only if it keeps its protein" {
   )
   noted = samples.noted(samples.region(kind, "opsin", place), "note", `"red"`)
   recorded = samples.noted(noted, "translation", `"MAWK"`)
-  after = Revision { gene: opsin() }.relabeled(0, recorded, genetic_code.standard())
+  after = Revision { gene: opsin() }.relabeled(0, recorded, standard_code)
   expect after.edits[0].effect == verdict
   expect after.gene.labels == [if verdict is :harmless { recorded } else { noted }]
 }
@@ -120,7 +119,6 @@ test "a changed label shifts the reading if a letter gets another place in its t
   one: AnyRegion,
   other: AnyRegion,
 ) {
-  code = genetic_code.standard()
   (was, now) = (one.to_label(), other.to_label())
   before = samples.gene_with("ATGGCTTGTAAAGGGAAATAACCGTCATCG", [was])
   is_shifted = samples.reading_order(was).any(letter => {
@@ -128,18 +126,20 @@ test "a changed label shifts the reading if a letter gets another place in its t
     not has.is_empty() and not has.has_any(had)
   })
 
-  is_same = was.protein(before.letters, code) == now.protein(before.letters, code)
-  expect Revision { gene: before }.relabeled(0, now, code).edits[0].effect
+  is_same = was.protein(before.letters, standard_code) == now.protein(before.letters, standard_code)
+  expect Revision { gene: before }.relabeled(0, now, standard_code).edits[0].effect
     == if is_same { :harmless } else if is_shifted { :shifts_reading } else { :changes_protein }
 }
 
 test "adding or removing a label matters only if it codes" {
-  code = genetic_code.standard()
-  last = Revision { gene: opsin() }.with_label(samples.region("intron", "first", "10..15"), code)
-    .without_label(0, code)
-    .with_label(samples.region("CDS", "short", "3..8"), code)
-    .without_label(0, code)
-  expect last.edits.map(line => "{line.effect.words}: {line.summary}") == [
+  last = Revision { gene: opsin() }.with_label(
+    samples.region("intron", "first", "10..15"),
+    standard_code,
+  )
+    .without_label(0, standard_code)
+    .with_label(samples.region("CDS", "short", "3..8"), standard_code)
+    .without_label(0, standard_code)
+  expect listed(last) == [
     "harmless: labeled first intron at 10..15",
     "changes protein: unlabeled opsin CDS at join(3..9,16..23)",
     "changes protein: labeled short CDS at 3..8",
@@ -149,9 +149,9 @@ test "adding or removing a label matters only if it codes" {
 
 test "an edit to the ends of an intron is pointed out" {
   at = each(0..25)
-  expect listed(patching(at, at + 1, "N")).ends_with("; at a splice site of opsin")
+  expect entry_for(patching(at, at + 1, "N")).ends_with("; at a splice site of opsin")
     == [9, 10, 13, 14].has(at)
-  expect listed(patching(at, at, "N")).contains("splice site") == [9, 10, 14, 15].has(at)
+  expect entry_for(patching(at, at, "N")).contains("splice site") == [9, 10, 14, 15].has(at)
 }
 
 test "once an intron has been removed, the letters beside it aren't a splice site" {
@@ -222,11 +222,11 @@ test "several changes are worded as one replacement, and judged by what they do 
       "harmless: TTGTAAAG to CTGTAAAC at 8; at a splice site of opsin",
     ),
   )
-  expect listed(Patch([one, other])) == expected
+  expect entry_for(Patch([one, other])) == expected
 }
 
 test "changes that shift the reading, and then shift it back, are a shift" {
-  expect listed(Patch([replacing(5, 6, ""), replacing(18, 18, "C")]))
+  expect entry_for(Patch([replacing(5, 6, ""), replacing(18, 18, "C")]))
     == "shifts reading: 13 letters to 13 letters at 6; opsin differs from amino acid 2"
 }
 

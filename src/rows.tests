@@ -1,6 +1,4 @@
-import ./samples { AnyRegion, Position }
-
-const standard_code = genetic_code.standard()
+import ./samples { AnyRegion, Position, standard_code }
 
 fn drawn(shown: Gene, start: Size, end: Size) -> List<Text> {
   row = Row { start, end }

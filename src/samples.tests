@@ -1,11 +1,22 @@
-// Small genes that the tests of several modules share.
+// The genes, files and edits that the tests of several modules share.
 import random { Rng }
 import ./dna { Base }
 import ./gene { Gene }
+import ./genetic_code
 import ./label { Details, Label, Qualifier }
 import ./location
 import ./patch { Patch }
 import ./piece { Edit, Piece, Strand }
+import ./revision { Revision }
+
+pub const standard_code = genetic_code.standard()
+pub const example: Str = embed "../examples/opsin.gb"
+pub const database: Str = embed "../test/database.gb"
+
+// The list of edits, with each entry's effect before its words.
+pub fn listed(shown: Revision) -> List<Text> {
+  shown.edits.map(line => "{line.effect.words}: {line.summary}")
+}
 
 pub fn region(kind: Str, name: Str, place: Str) -> Label {
   found = location.parse(place) else panic("the test's location is invalid")

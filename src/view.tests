@@ -7,7 +7,7 @@ import ./genetic_code
 import ./reference
 import ./revision { Revision }
 import ./rows { Row }
-import ./samples { opsin }
+import ./samples { database, example, opsin, standard_code }
 import ./storage
 import ./piece
 import ./label
@@ -39,10 +39,6 @@ const ctrl_r = "\x12"
 const ctrl_t = "\x14"
 const ctrl_y = "\x19"
 const ctrl_z = "\x1a"
-
-const standard_code = genetic_code.standard()
-const example: Str = embed "../examples/opsin.gb"
-const database: Str = embed "../test/database.gb"
 
 type Screen { app: App, session: ui.Session }
 
@@ -471,9 +467,7 @@ test "every label of a crowded row can be scrolled to under a ref line" {
   expect shown.contains("more lines") == (crowd.size > 15)
 }
 
-fn Screen.listed(self) -> List<Text> {
-  @app.editor.revision.edits.map(line => "{line.effect.words}: {line.summary}")
-}
+fn Screen.listed(self) -> List<Text> { samples.listed(@app.editor.revision) }
 
 test "a missing letter is gone to and taken, even when overwriting" {
   var screen = example_with_itself()
