@@ -5,12 +5,12 @@ import server/scenarios {
   write_file,
 }
 import ./genbank
+import ./keystrokes {
+  ctrl_c, ctrl_d, ctrl_e, ctrl_g, ctrl_l, ctrl_q, ctrl_s, ctrl_t, ctrl_z, go_to,
+}
 import ./samples { database, example }
 
 const mitochondrial_table: Str = embed "../tables/vertebrate-mitochondrial.txt"
-const quit = "\x11"
-const save = "\x13"
-const undo = "\x1a"
 const leave_screen = "\x1b[?1049l"
 
 fn with_machine(scene: fn()) {
@@ -36,7 +36,7 @@ test "a file opens with its protein showing" with scenarios {
   with_machine(() => {
     process = start("opsin.gb")
     press(process, "", "[M][A][E][E][W]")
-    process.type_text(quit)
+    process.type_text(ctrl_q)
     expect process.wait_for_exit(5s) == 0
   })
 }
@@ -73,12 +73,12 @@ test "a new sequence is saved with its edits, and opens again" with scenarios {
   with_machine(() => {
     first = start("new.gb")
     press(first, "", "This is a new file.")
-    press(first, "atg" + save, "Saved.")
-    first.type_text(quit)
+    press(first, "atg" + ctrl_s, "Saved.")
+    first.type_text(ctrl_q)
     expect first.wait_for_exit(5s) == 0
 
     second = start("new.gb")
-    press(second, "c" + quit, "Your edits aren't saved")
+    press(second, "c" + ctrl_q, "Your edits aren't saved")
     second.type_text("s")
     expect second.wait_for_exit(5s) == 0
     expect (read_file("new.gb") else "").contains("        1 catg\n")
@@ -93,7 +93,7 @@ test "a database's record opens with no warning, and a save keeps its other line
     process = start("lws.gb")
     press(process, "", ".[D][S][N][D]")
     press(process, "", "^S save")
-    press(process, "\tt" + save, "Saved.")
+    press(process, "\tt" + ctrl_s, "Saved.")
     expect read_file("lws.gb") == text
       .replace(" 1 cgat", " 1 tgat")
       .replace("\nFEATURES", "\nCOMMENT     Edit (harmless): C to T at 1\nFEATURES")
@@ -101,10 +101,10 @@ test "a database's record opens with no warning, and a save keeps its other line
 }
 
 test "quitting asks first, even when the change is an undo after a save" with scenarios {
-  key = each(quit, "\x03")
+  key = each(ctrl_q, ctrl_c)
   with_machine(() => {
     process = start("opsin.gb")
-    press(process, "a" + save + undo + key, "Your edits aren't saved")
+    press(process, "a" + ctrl_s + ctrl_z + key, "Your edits aren't saved")
     process.type_text("x")
     expect process.wait_for_exit(5s) == 0
     expect saved_edits("opsin.gb") == ["inserted A at 1"]
@@ -113,20 +113,20 @@ test "quitting asks first, even when the change is an undo after a save" with sc
 
 test "Ctrl-Z never leaves the screen, and undoes only where its result can be seen" with scenarios {
   (keys, title, undoes) = each(
-    ("\x0c", "Labels", true),
-    ("\x05", "Edits", true),
-    ("\x0ce", "Codes for a protein", false),
-    ("\x07", "Go to position", false),
+    (ctrl_l, "Labels", true),
+    (ctrl_e, "Edits", true),
+    (ctrl_l + "e", "Codes for a protein", false),
+    (ctrl_g, "Go to position", false),
     ("?", "Keys", false),
-    (quit, "Your edits aren't saved", false),
-    (save, "has changed the file", false),
+    (ctrl_q, "Your edits aren't saved", false),
+    (ctrl_s, "has changed the file", false),
   )
   with_machine(() => {
     process = start("opsin.gb")
     press(process, "a", "unsaved")
     write_file("opsin.gb", "someone else's work")
     press(process, keys, title)
-    process.type_text(undo)
+    process.type_text(ctrl_z)
     scenarios.wait(1s)
     expect not process.terminal_output().contains(leave_screen)
     expect screen(process).contains(title) and screen(process).contains("unsaved") != undoes
@@ -134,9 +134,9 @@ test "Ctrl-Z never leaves the screen, and undoes only where its result can be se
 }
 
 test "Ctrl-S saves from either list" with scenarios {
-  list = each("\x0c", "\x05")
+  list = each(ctrl_l, ctrl_e)
   with_machine(() => {
-    press(start("opsin.gb"), "a" + list + save, "Saved.")
+    press(start("opsin.gb"), "a" + list + ctrl_s, "Saved.")
     expect saved_edits("opsin.gb") == ["inserted A at 1"]
   })
 }
@@ -146,7 +146,7 @@ test "a full disk leaves the old file whole, and the editor open" with scenarios
     process = start("opsin.gb")
     press(process, "a", "unsaved")
     main_host().edit_disk(disk => { disk.free_bytes = 0 })
-    press(process, quit + "s", "Not saved")
+    press(process, ctrl_q + "s", "Not saved")
     expect process.exit_code() is none and read_file("opsin.gb") == example
   })
 }
@@ -157,7 +157,7 @@ test "of two editors that save at once, one is asked before it overwrites" with 
     press(editors[0], "a", "unsaved")
     press(editors[1], "c", "unsaved")
     simulate(only: [], () => {
-      for process in editors { process.type_text(save) }
+      for process in editors { process.type_text(ctrl_s) }
       scenarios.wait(10s)
     })
 
@@ -174,7 +174,7 @@ test "whatever fails during a save, the file is the old one or the new one" with
     process = start("opsin.gb")
     press(process, "a", "unsaved")
     simulate(() => {
-      process.type_text(save)
+      process.type_text(ctrl_s)
       scenarios.wait(10s)
     })
 
@@ -194,7 +194,7 @@ test "a supplied table is used, and a file that needs one says so" with scenario
     press(supplied, "", "[M][W][E]")
 
     // TGA and TGG are synonyms only in the table that was supplied.
-    press(supplied, "\x0718\r\tg", "harmless         A to G at 18")
+    press(supplied, go_to(18) + "\tg", "harmless         A to G at 18")
   })
 }
 
@@ -206,7 +206,7 @@ test "a file in another genetic code opens only with a table" with scenarios {
     expect run_command("mt.gb") == refusal_of_code("2")
 
     supplied = start("mt.gb --table table.txt")
-    press(supplied, "\x0711\r\ta", "changes protein  G to A at 11; CDS W3*")
+    press(supplied, go_to(11) + "\ta", "changes protein  G to A at 11; CDS W3*")
 
     write_file("plastid.gb", samples.file_with(["/transl_table=11"]))
     press(start("plastid.gb"), "", "[M][A][*][K][G][*]")
@@ -245,7 +245,7 @@ test "a FASTA file starts a new file, which is unsaved until it's saved" with sc
     write_file("read.fa", ">a read\nATGGCN\n")
     process = start("new.gb --from read.fa")
     press(process, "", "unsaved")
-    press(process, save, "Saved.")
+    press(process, ctrl_s, "Saved.")
     expect (read_file("new.gb") else "").contains(" 1 atggcn\n")
   })
 }
@@ -281,14 +281,14 @@ test "a file can be its own reference, which a save doesn't change" with scenari
   with_machine(() => {
     process = start("opsin.gb --reference opsin.gb")
     press(process, "", "0 differences, 1..340")
-    press(process, "\x0757\r\tc" + save, "Saved.")
+    press(process, go_to(57) + "\tc" + ctrl_s, "Saved.")
     press(process, "", "1 difference, 1..340")
     expect saved_edits("opsin.gb") == ["T to C at 57; LWS F10S"]
 
     // The list of differences takes, undoes and saves.
-    press(process, "\x04\x14", "There are no differences.")
-    press(process, undo, "1 difference, 1..340")
-    press(process, "\x14" + save, "Saved.")
+    press(process, ctrl_d + ctrl_t, "There are no differences.")
+    press(process, ctrl_z, "1 difference, 1..340")
+    press(process, ctrl_t + ctrl_s, "Saved.")
     expect saved_edits("opsin.gb") == ["T to C at 57; LWS F10S", "C to T at 57; LWS S10F"]
   })
 }
@@ -325,9 +325,9 @@ test "comparing changes no file, and leaves nothing to save" with scenarios {
     known = example.replace("tttcagttgc", "tttcagctgc")
     write_file("ref.gb", known)
     process = start("opsin.gb --reference ref.gb")
-    press(process, "\x14><\x04", "T to C at 57; LWS F10S")
+    press(process, ctrl_t + "><" + ctrl_d, "T to C at 57; LWS F10S")
     press(process, "\r", "at 57 of 340")
-    process.type_text(quit)
+    process.type_text(ctrl_q)
     expect process.wait_for_exit(5s) == 0
     expect read_file("opsin.gb") == example and read_file("ref.gb") == known
   })

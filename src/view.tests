@@ -4,41 +4,19 @@ import ./dna
 import ./genbank { Header, Record }
 import ./gene { Gene }
 import ./genetic_code
+import ./keystrokes {
+  backspace, ctrl_d, ctrl_e, ctrl_end, ctrl_g, ctrl_h, ctrl_home, ctrl_l, ctrl_n, ctrl_r,
+  ctrl_shift_end, ctrl_t, ctrl_u, ctrl_y, ctrl_z, delete, down, end, escape, go_to, home, insert,
+  left, page_down, page_up, pasted, removing, right, selecting, shift_end, shift_left, shift_right,
+  up,
+}
+import ./label
+import ./piece
 import ./reference
 import ./revision { Revision }
 import ./rows { Row }
 import ./samples { database, example, opsin, standard_code }
 import ./storage
-import ./piece
-import ./label
-
-const left = "\x1b[D"
-const up = "\x1b[A"
-const right = "\x1b[C"
-const down = "\x1b[B"
-const shift_right = "\x1b[1;2C"
-const shift_left = "\x1b[1;2D"
-const ctrl_end = "\x1b[1;5F"
-const page_down = "\x1b[6~"
-const insert = "\x1b[2~"
-const delete = "\x1b[3~"
-const home = "\x1b[H"
-const end = "\x1b[F"
-const shift_end = "\x1b[1;2F"
-const ctrl_home = "\x1b[1;5H"
-const page_up = "\x1b[5~"
-const escape = "\x1b"
-const ctrl_d = "\x04"
-const ctrl_e = "\x05"
-const ctrl_g = "\x07"
-const ctrl_h = "\x08"
-const ctrl_l = "\x0c"
-const ctrl_n = "\x0e"
-const ctrl_u = "\x15"
-const ctrl_r = "\x12"
-const ctrl_t = "\x14"
-const ctrl_y = "\x19"
-const ctrl_z = "\x1a"
 
 type Screen { app: App, session: ui.Session }
 
@@ -61,8 +39,6 @@ fn Screen.press(edit self, typed: Str) -> Text {
 }
 
 fn Screen.gene(self) -> Gene { @app.editor.revision.gene }
-
-fn pasted(text: Str) -> Text { "\x1b[200~{text}\x1b[201~" }
 
 test "the protein follows each key" {
   var screen = opened(opsin())
@@ -145,19 +121,19 @@ test "each key that moves the cursor goes where the help says" {
     (page_down + page_down + page_up, 490),
   )
   var screen = opened(Gene.new(dna.parse("ACGT".repeat(250))))
-  _ = screen.press(ctrl_g + "131\r")
+  _ = screen.press(go_to(131))
   _ = screen.press(key)
   expect screen.app.editor.cursor == cursor
 }
 
 test "Delete and Backspace remove a letter each" {
   var screen = opened(opsin())
-  expect screen.press(right + delete + each("\x7f", ctrl_h)).contains("1 ATGGCT")
+  expect screen.press(right + delete + each(backspace, ctrl_h)).contains("1 ATGGCT")
 }
 
 test "each edit is listed with its effect as it's made" {
   var screen = opened(opsin())
-  shown = screen.press(ctrl_g + "8\r\tc" + ctrl_g + "6\rt\r" + delete)
+  shown = screen.press(go_to(8) + "\tc" + go_to(6) + "t\r" + delete)
   expect shown.contains("1  harmless         T to C at 8")
   expect shown.contains("2  changes protein  G to T at 6; opsin A2S")
   expect shown.contains("3  shifts reading   removed C at 7; opsin differs from amino acid 3")
@@ -205,7 +181,7 @@ test "whatever is pasted as a name, what would be saved reads back" (name: Text)
     ctrl_l + "e" + ctrl_u + pasted(each(name, "a\nb", "a\r//\r", "a\tb ", "\"a\n")) + "\r"
   )
   _ = screen.press(escape)
-  _ = screen.press(ctrl_g + "6\rt")
+  _ = screen.press(go_to(6) + "t")
   expect genbank.parse(screen.app.contents()).revision == screen.app.editor.revision.value
 }
 
@@ -273,7 +249,7 @@ const any_keys: List<Text> = [
   "?",
   "\t",
   "\r",
-  "\x7f",
+  backspace,
   right,
   down,
   shift_right,
@@ -302,7 +278,7 @@ const editing_keys: List<Text> = [
   "a",
   "g",
   "\t",
-  "\x7f",
+  backspace,
   delete,
   left,
   right,
@@ -385,12 +361,6 @@ fn comparing(shown: Gene, known: Str, size: (Int, Int) = (80, 24)) -> Screen {
 }
 
 fn example_with_itself() -> Screen { comparing(genbank.parse(example).revision.gene, example) }
-
-fn go_to(position: Int) -> Text { "{ctrl_g}{position}\r" }
-
-fn selecting(first: Int, last: Int) -> Text { go_to(first) + shift_right.repeat(last - first + 1) }
-
-fn removing(first: Int, last: Int) -> Text { selecting(first, last) + delete }
 
 fn Screen.title(edit self, typed: Str) -> Text { @press(typed).lines()[0] }
 
@@ -647,9 +617,7 @@ test "taking any difference does what selecting its letters and typing over them
     change = changes[index]
     sets_reading = screen.gene().labels.any(region => replaces_open_beginning(change, region))
     typed = if change.letters.is_empty() { delete } else { dna.spell(change.letters) }
-    _ = by_hand.press(
-      go_to(change.start + 1) + shift_right.repeat(change.end - change.start) + typed
-    )
+    _ = by_hand.press(selecting(change.start + 1, change.end) + typed)
     _ = screen.press(
       if rng.below(2) == 0 {
         ctrl_d + down.repeat(index) + ctrl_t + escape
@@ -930,7 +898,7 @@ test "taking any noisy start keeps the reading of a region that stays open" (see
   )
   var screen = comparing(read, clean[..lead] + "R".repeat(wanted) + clean[lead..])
   (flip, at) = if rng.below(2) == 0 { ("", lead + 1) } else { (ctrl_r, 91 - lead) }
-  select_all = ctrl_home + "\x1b[1;6F"
+  select_all = ctrl_home + ctrl_shift_end
   line = screen.taken(flip + if rng.below(2) == 0 { go_to(at) } else { select_all })
   _ = screen.press(flip)
 
