@@ -45,3 +45,33 @@ pub fn selecting(first: Int, last: Int) -> Text {
 }
 
 pub fn removing(first: Int, last: Int) -> Text { selecting(first, last) + delete }
+
+// Keys that edit, move, and open and fill in the dialogs, for generated tests to choose from.
+pub const any_keys: List<Text> = [
+  "a",
+  "n",
+  "3",
+  "2..9",
+  " ",
+  "e",
+  "?",
+  "\t",
+  "\r",
+  backspace,
+  right,
+  down,
+  shift_right,
+  ctrl_end,
+  page_down,
+  delete,
+  home,
+  escape,
+  ctrl_e,
+  ctrl_g,
+  ctrl_l,
+  ctrl_n,
+  ctrl_r,
+  ctrl_y,
+  ctrl_z,
+  ctrl_n + "b\t2..9\t \r",
+]

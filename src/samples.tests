@@ -1,6 +1,7 @@
 // The genes, files and edits that the tests of several modules share.
 import random { Rng }
 import ./dna { Base }
+import ./genbank
 import ./gene { Gene }
 import ./genetic_code
 import ./label { Details, Label, Qualifier }
@@ -33,6 +34,20 @@ pub fn gene_with(letters: Str, labels: [Label]) -> Gene {
 // Codes for MAWK*, with an intron after the first letter of the W.
 pub fn opsin() -> Gene {
   gene_with("CC ATG GCT T gtaaag GG AAA TAA CC", [region("CDS", "opsin", "3..9,16..23")])
+}
+
+// Runs over several rows, and has an open coding region on each strand.
+pub fn long_gene() -> Gene {
+  gene_with("ATGTAACTTAGCTGATTACCGGTCATAGCC".repeat(5), [
+    noted(region("CDS", "one", "<3..41,75..140"), "codon_start", "2"),
+    region("primer_bind", "probe", "38..52"),
+    noted(region("CDS", "two", "complement(20..64,90..>111)"), "codon_start", "3"),
+  ])
+}
+
+// Counts from 1, and includes both ends.
+pub fn example_letters(first: Size, last: Size) -> Text {
+  dna.spell(genbank.parse(example).revision.gene.letters[first - 1..last])
 }
 
 pub fn replacing(start: Size, end: Size, letters: Str) -> Edit {

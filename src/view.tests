@@ -1,11 +1,10 @@
-// A Session runs the view with no terminal.
 import random
 import ./dna
 import ./genbank { Header, Record }
 import ./gene { Gene }
 import ./genetic_code
 import ./keystrokes {
-  backspace, ctrl_d, ctrl_e, ctrl_end, ctrl_g, ctrl_h, ctrl_home, ctrl_l, ctrl_n, ctrl_r,
+  any_keys, backspace, ctrl_d, ctrl_e, ctrl_end, ctrl_g, ctrl_h, ctrl_home, ctrl_l, ctrl_n, ctrl_r,
   ctrl_shift_end, ctrl_t, ctrl_u, ctrl_y, ctrl_z, delete, down, end, escape, go_to, home, insert,
   left, page_down, page_up, pasted, removing, right, selecting, shift_end, shift_left, shift_right,
   up,
@@ -15,30 +14,8 @@ import ./piece
 import ./reference
 import ./revision { Revision }
 import ./rows { Row }
-import ./samples { database, example, opsin, standard_code }
-import ./storage
-
-type Screen { app: App, session: ui.Session }
-
-fn opened(shown: Gene, size: (Int, Int) = (80, 24)) -> Screen {
-  record = Record { header: Header { name: "test" }, revision: Revision { gene: shown } }
-  Screen {
-    app: App.new(storage.File.new("test.gb", none), record, standard_code),
-    session: ui.Session.new(size),
-  }
-}
-
-fn Screen.frame(edit self) -> tui.Frame {
-  @session.render((edit provider) => with ui.View = edit provider { show(edit @app) })
-}
-
-// Returns the text on the screen after these keys are typed.
-fn Screen.press(edit self, typed: Str) -> Text {
-  @session.send_keys(typed, uses_alt: false)
-  @frame().text()
-}
-
-fn Screen.gene(self) -> Gene { @app.editor.revision.gene }
+import ./samples { database, example, example_letters, long_gene, opsin, region, standard_code }
+import ./screens { Screen, comparing, example_with_itself, opened, opened_file }
 
 test "the protein follows each key" {
   var screen = opened(opsin())
@@ -239,35 +216,6 @@ test "renaming a coding region is harmless, and keeps its reading and its transl
   expect renamed.details.without("label") == coding.details.without("label")
 }
 
-const any_keys: List<Text> = [
-  "a",
-  "n",
-  "3",
-  "2..9",
-  " ",
-  "e",
-  "?",
-  "\t",
-  "\r",
-  backspace,
-  right,
-  down,
-  shift_right,
-  ctrl_end,
-  page_down,
-  delete,
-  home,
-  escape,
-  ctrl_e,
-  ctrl_g,
-  ctrl_l,
-  ctrl_n,
-  ctrl_r,
-  ctrl_y,
-  ctrl_z,
-  ctrl_n + "b\t2..9\t \r",
-]
-
 test "after any keys, what would be saved reads back" (choices: List<u8>) {
   var screen = opened(opsin(), (50, 14))
   for choice in choices { _ = screen.press(any_keys[choice % any_keys.size]) }
@@ -292,14 +240,6 @@ const editing_keys: List<Text> = [
   ctrl_z,
   ctrl_y,
 ]
-
-fn long_gene() -> Gene {
-  samples.gene_with("ATGTAACTTAGCTGATTACCGGTCATAGCC".repeat(5), [
-    samples.noted(samples.region("CDS", "one", "<3..41,75..140"), "codon_start", "2"),
-    samples.region("primer_bind", "probe", "38..52"),
-    samples.noted(samples.region("CDS", "two", "complement(20..64,90..>111)"), "codon_start", "3"),
-  ])
-}
 
 // The text of the rows from this one on, each with a blank line after it.
 fn rows_from(first: Size, width: Size, shown: Gene) -> List<Text> {
@@ -347,22 +287,12 @@ test "a label whose pieces aren't joined is listed as it was typed" {
 
 test "the label form leaves a place in a qualifier on its letters" {
   text = samples.file_with(["/transl_except=(pos:10..12,aa:Sec)"])
-  var screen = opened(genbank.parse(text).revision.gene)
+  var screen = opened_file(text)
   expect screen.press("aa" + ctrl_l + "e\t" + ctrl_u + "1..9\r").contains("is now CDS at 1..9")
   expect screen.app.contents().contains("(pos:12..14,aa:Sec)")
   _ = screen.press("a")
   expect screen.app.contents().contains("(pos:13..15,aa:Sec)")
 }
-
-fn comparing(shown: Gene, known: Str, size: (Int, Int) = (80, 24)) -> Screen {
-  var screen = opened(shown, size)
-  screen.app.reference = reference.parse(known)
-  screen
-}
-
-fn example_with_itself() -> Screen { comparing(genbank.parse(example).revision.gene, example) }
-
-fn Screen.title(edit self, typed: Str) -> Text { @press(typed).lines()[0] }
 
 test "the title follows each key with the differences and the stretch" {
   var screen = example_with_itself()
@@ -386,22 +316,6 @@ test "a title with the largest numbers still has all but the name" {
   var screen = comparing(Gene.new(dna.opposite(read)), known)
   expect screen.title(ctrl_end + left + "\tn" + left + shift_right)
     .ends_with("101 differences, 10001..20000(-)  unsaved  10000..10000 of 10000  overwrite")
-}
-
-// The marks on the screen's `ref` lines, each after the position of the letter above it.
-fn Screen.marks(edit self, typed: Str) -> List<Text> {
-  lines = @press(typed).lines()
-  var found = List<Text>()
-  for y, line in lines {
-    if line.words().first() != "ref" { continue }
-
-    first = lines[y - 2].words().first()?.to_int() else panic("a ref line isn't under its strands")
-    for x, mark in line.char_list() {
-      if x >= rows.margin and mark != '.' { found.push("{first + x - rows.margin}{mark}") }
-    }
-  }
-
-  found
 }
 
 test "a row has its ref line between its strands and its labels" {
@@ -436,8 +350,6 @@ test "every label of a crowded row can be scrolled to under a ref line" {
   expect shown.contains("ref ...") and shown.contains("n{crowd.size - 1} exon")
   expect shown.contains("more lines") == (crowd.size > 15)
 }
-
-fn Screen.listed(self) -> List<Text> { samples.listed(@app.editor.revision) }
 
 test "a missing letter is gone to and taken, even when overwriting" {
   var screen = example_with_itself()
@@ -497,13 +409,6 @@ test "> and < go from one first mark to another, and stop at the last" {
   expect screen.press(go_to(from) + key).contains(expected)
 }
 
-// Presses a key that has to say why it can't act, and do nothing else.
-fn Screen.expect_refusal(edit self, key: Str, reason: Str) {
-  before = copy @app.editor
-  expect @press(key).contains(reason) and @app.dialog is none
-  expect @app.editor.revision == before.revision and @app.editor.selection() == before.selection()
-}
-
 test "a read that's only cut short has nothing to go to or take" {
   var screen = example_with_itself()
   expect screen.title(removing(301, 340) + removing(1, 20) + shift_right)
@@ -536,21 +441,6 @@ test "with no reference, or too different a one, the keys only say so" {
 test "an open place can still be typed in the label form" {
   var screen = example_with_itself()
   expect screen.press(ctrl_n + "read\t<1..>9\r").contains("labeled read at <1..>9")
-}
-
-// Opens the list of differences, and returns its entries as `listed` would.
-fn Screen.differences(edit self, typed: Str) -> List<Text> {
-  _ = @press(typed)
-  entries = @press(ctrl_d).lines().filter_map(line => {
-    row = (try line.split_text("│").get(1)).trim()
-    (number, rest) = row.cut_text("  ")
-    _ = try number.to_int()
-    (effect, words) = (try rest).cut_text("  ")
-    "{effect}: {(try words).trim()}"
-  })
-
-  _ = @press(escape)
-  entries
 }
 
 test "a difference is listed as the entry that taking it adds, and undo brings it back" {
@@ -661,15 +551,6 @@ fn overwritten(slips: [(Int, Str)]) -> Screen {
   screen
 }
 
-// Presses Ctrl-T after these keys, and returns the one entry that it has to add.
-fn Screen.taken(edit self, typed: Str) -> Text {
-  _ = @press(typed)
-  before = @listed()
-  _ = @press(ctrl_t)
-  expect @listed().size == before.size + 1 and @listed().starts_with(before)
-  @listed()[before.size]
-}
-
 test "a selection's differences are taken as one edit, which one undo takes back" {
   var screen = overwritten([(57, "c"), (71, "c"), (120, "n")])
   expect screen.taken(each("", "\t") + selecting(50, 80))
@@ -774,10 +655,8 @@ test "taking any selection changes just its marked differences, in one step" (se
   expect screen.app.editor.revision == after
 }
 
-fn opened_example() -> Screen { opened(genbank.parse(example).revision.gene) }
-
 test "typing over a selection inserts until the edit ends, and then overwrites again" {
-  var screen = opened_example()
+  var screen = opened_file(example)
   expect screen.title("\t" + selecting(16, 18) + "GCA").contains("of 340")
   expect screen.listed() == ["harmless: GCC to GCA at 16"]
   expect screen.title("TTTT" + ctrl_h).contains("of 343")
@@ -786,13 +665,9 @@ test "typing over a selection inserts until the edit ends, and then overwrites a
   expect screen.listed()[1..] == ["changes protein: G to C at 22; LWS E4Q"]
 }
 
-fn example_letters(first: Size, last: Size) -> Text {
-  dna.spell(genbank.parse(example).revision.gene.letters[first - 1..last])
-}
-
 // The example, after a paste over a selection in either mode.
 fn pasted_over(first: Size, last: Size, letters: Str) -> Screen {
-  var screen = opened_example()
+  var screen = opened_file(example)
   _ = screen.press(each("", "\t") + selecting(first, last) + pasted(letters))
   screen
 }
@@ -809,7 +684,7 @@ test "pasting all the letters but one of an intron's is harmless" {
   screen = pasted_over(1, 340, example_letters(1, 47) + example_letters(49, 340))
   expect screen.listed() == ["harmless: removed C at 48"]
   expect screen.gene().labels[1].place() == "join(13..40,56..156,197..301)"
-  expect screen.gene().labels[1].details == opened_example().gene().labels[1].details
+  expect screen.gene().labels[1].details == opened_file(example).gene().labels[1].details
 }
 
 test "pasting a longer exon over an exon lengthens it, at either end" {
