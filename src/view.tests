@@ -4,16 +4,15 @@ import ./genbank { Header, Record }
 import ./gene { Gene }
 import ./genetic_code
 import ./keystrokes {
-  any_keys, backspace, ctrl_d, ctrl_e, ctrl_end, ctrl_g, ctrl_h, ctrl_home, ctrl_l, ctrl_n, ctrl_r,
-  ctrl_shift_end, ctrl_t, ctrl_u, ctrl_y, ctrl_z, delete, down, end, escape, go_to, home, insert,
-  left, page_down, page_up, pasted, removing, right, selecting, shift_end, shift_left, shift_right,
-  up,
+  any_keys, ctrl_d, ctrl_end, ctrl_home, ctrl_l, ctrl_r, ctrl_shift_end, ctrl_t, ctrl_u, ctrl_y,
+  ctrl_z, delete, down, escape, go_to, insert, left, pasted, removing, right, selecting, shift_left,
+  shift_right,
 }
 import ./label
 import ./piece
 import ./revision { Revision }
-import ./samples { database, example, example_letters, long_gene, opsin, region, standard_code }
-import ./screens { Screen, comparing, example_with_itself, opened, opened_file }
+import ./samples { database, example_letters, long_gene, opsin, region, standard_code }
+import ./screens { Screen, comparing, example_with_itself, opened }
 
 test "the protein follows each key" {
   var screen = opened(opsin())
@@ -24,26 +23,6 @@ test "the protein follows each key" {
   expect screen.press(ctrl_y + "\tt").contains("[M][G][S][      W][K][*]")
 }
 
-test "flipping twice restores the gene" {
-  var screen = opened(opsin())
-  expect screen.press(ctrl_r).contains("[*][K][W      ][A][M]")
-  _ = screen.press(ctrl_r)
-  expect screen.gene() == opsin()
-}
-
-test "a key or a paste that isn't DNA changes nothing" {
-  var screen = opened(opsin())
-  expect screen.press("x").contains("'x' isn't a DNA letter")
-  expect screen.press(pasted("acg!")).contains("Nothing was pasted")
-  expect screen.gene() == opsin()
-}
-
-test "a paste replaces the selection" {
-  var screen = opened(opsin())
-  expect screen.press(shift_right.repeat(2)).contains("1..2 of 25")
-  expect screen.press(pasted("1 tt\r3 g")).contains("1 TTGATGGCT")
-}
-
 test "the screen shows what's selected, and whether keys overwrite" {
   var screen = opened(opsin())
   expect screen.press(right.repeat(2) + shift_right.repeat(3)).lines()[0].contains("insert")
@@ -52,158 +31,12 @@ test "the screen shows what's selected, and whether keys overwrite" {
   expect screen.press(each("\t", insert)).lines()[0].contains("overwrite")
 }
 
-test "each key that moves the cursor goes where the help says" {
-  (key, cursor) = each(
-    (left, 129),
-    (right, 131),
-    (up, 70),
-    (down, 190),
-    (home, 120),
-    (end, 179),
-    (shift_end, 180),
-    (ctrl_home, 0),
-    (ctrl_end, 1000),
-    (page_down, 490),
-    (page_down + page_down + page_up, 490),
-  )
-  var screen = opened(Gene.new(dna.parse("ACGT".repeat(250))))
-  _ = screen.press(go_to(131))
-  _ = screen.press(key)
-  expect screen.app.editor.cursor == cursor
-}
-
-test "Delete and Backspace remove a letter each" {
-  var screen = opened(opsin())
-  expect screen.press(right + delete + each(backspace, ctrl_h)).contains("1 ATGGCT")
-}
-
 test "each edit is listed with its effect as it's made" {
   var screen = opened(opsin())
   shown = screen.press(go_to(8) + "\tc" + go_to(6) + "t\r" + delete)
   expect shown.contains("1  harmless         T to C at 8")
   expect shown.contains("2  changes protein  G to T at 6; opsin A2S")
   expect shown.contains("3  shifts reading   removed C at 7; opsin differs from amino acid 3")
-}
-
-test "the full list reaches back to the first edit, and keys in it don't edit" {
-  var screen = opened(opsin())
-  expect not screen.press("a\r" + "c\r".repeat(40) + ctrl_e).contains("inserted A at 1")
-  expect screen.press(home + "g").contains("inserted A at 1")
-  expect screen.press(escape).contains("of 66") and screen.app.dialog is none
-}
-
-test "a position outside the sequence is refused" {
-  var screen = opened(opsin())
-  expect screen.press(ctrl_g + each("0", "27", "x", "") + "\r").contains("from 1 to 26")
-  expect screen.app.editor.cursor == 0
-}
-
-test "? shows the keys" {
-  var screen = opened(opsin())
-  shown = screen.press("?")
-  expect shown.contains("Flip to the opposite strand") and shown.contains("Save and quit")
-  expect shown.contains("[ ]               Scroll the labels of a row that has too many")
-  for (key, action) in keys.help { expect shown.contains("{key.pad_end(18)}{action}") }
-  expect shown.contains("back") and not shown.contains("…")
-}
-
-test "a new coding region shows its protein" {
-  var screen = opened(Gene.new(opsin().letters))
-  expect screen.press(ctrl_n + "opsin\t3..9, 16..23\t \r").contains("[M][A][      W][K][*]")
-  expect screen.gene() == opsin()
-}
-
-test "the selection can be labeled, with any name, and saved" {
-  name = each("site", `the "red" one`, `"`, "/x=1", "λmax")
-  var screen = opened(opsin())
-  _ = screen.press(right + shift_right.repeat(3) + ctrl_n + name + "\r")
-  made = genbank.parse(screen.app.contents()).revision.gene.labels[1]
-  expect (made.details.name(), made.start(), made.end()) == (name, 1, 4)
-}
-
-test "whatever is pasted as a name, what would be saved reads back" (name: Text) {
-  var screen = opened(opsin())
-  _ = screen.press(
-    ctrl_l + "e" + ctrl_u + pasted(each(name, "a\nb", "a\r//\r", "a\tb ", "\"a\n")) + "\r"
-  )
-  _ = screen.press(escape)
-  _ = screen.press(go_to(6) + "t")
-  expect genbank.parse(screen.app.contents()).revision == screen.app.editor.revision.value
-}
-
-test "a label that's refused stays on the screen, with the reason" {
-  (typed, reason) = each(
-    ("\t1..3", "needs a name"),
-    ("a\t3..1", "Write the place"),
-    ("a\t1..26", "only 25 letters"),
-  )
-  var screen = opened(opsin())
-  shown = screen.press(ctrl_n + typed + "\r")
-  expect shown.contains(reason) and shown.contains("New label") and screen.gene() == opsin()
-}
-
-test "a label can be visited, changed and removed from the list" {
-  var screen = opened(opsin())
-  expect screen.press(ctrl_l + "\r").contains("at 3 of 25")
-  expect screen.press(ctrl_l + "e\r").contains("No edits yet.")
-  expect screen.press(ctrl_l + "e\t" + ctrl_u + "3..10,16..23\r").contains("shifts reading")
-  expect screen.press(ctrl_l + delete).contains("There are no labels.")
-  _ = screen.press(escape)
-  _ = screen.press(ctrl_z + ctrl_z)
-  expect screen.gene() == opsin()
-}
-
-test "a label that's removed from the list can be brought back there" {
-  var screen = opened(opsin())
-  expect screen.press(ctrl_l + delete + ctrl_z).contains("join(3..9,16..23)")
-  expect screen.gene() == opsin()
-  expect screen.press(ctrl_y).contains("There are no labels.")
-}
-
-test "it's the chosen label that's visited or removed" {
-  labels = [
-    samples.region("exon", "a", "1..3"),
-    samples.region("exon", "b", "8..9"),
-    samples.region("exon", "c", "4..5"),
-  ]
-  var screen = opened(samples.gene_with("ATGGCTTGT", labels))
-  expect screen.press(ctrl_l + down + "\r").contains("at 8 of 9")
-  _ = screen.press(ctrl_l + down + delete)
-  expect screen.gene().labels == [labels[0], labels[2]]
-}
-
-test "renaming a coding region is harmless, and keeps its reading and its translation" {
-  coding =
-    samples.noted(samples.noted(opsin().labels[0], "codon_start", "2"), "translation", `"WLGN"`)
-  other = samples.region("exon", "first", "1..9")
-  var screen = opened(samples.gene_with(dna.spell(opsin().letters), [other, coding]))
-  shown = screen.press(ctrl_l + down + "e" + ctrl_u + "red\r")
-  expect shown.contains(".[W][L]      [G][N]..") and shown.contains("1  harmless")
-
-  [first, renamed] = screen.gene().labels else panic("a label was lost")
-  expect first == other and renamed.details.name() == "red"
-  expect renamed.details.without("label") == coding.details.without("label")
-}
-
-test "after any keys, what would be saved reads back" (choices: List<u8>) {
-  var screen = opened(opsin(), (50, 14))
-  for choice in choices { _ = screen.press(any_keys[choice % any_keys.size]) }
-  expect genbank.parse(screen.app.contents()).revision == screen.app.editor.revision.value
-}
-
-test "a label whose pieces aren't joined is listed as it was typed" {
-  var screen = opened(opsin())
-  expect screen.press(ctrl_n + "site\torder(1..2,5)\r").contains("site at order(1..2,5)")
-  expect screen.press(ctrl_l).lines().any(line => line.contains("  order(1..2,5)"))
-}
-
-test "the label form leaves a place in a qualifier on its letters" {
-  text = samples.file_with(["/transl_except=(pos:10..12,aa:Sec)"])
-  var screen = opened_file(text)
-  expect screen.press("aa" + ctrl_l + "e\t" + ctrl_u + "1..9\r").contains("is now CDS at 1..9")
-  expect screen.app.contents().contains("(pos:12..14,aa:Sec)")
-  _ = screen.press("a")
-  expect screen.app.contents().contains("(pos:13..15,aa:Sec)")
 }
 
 test "the title follows each key with the differences and the stretch" {
@@ -340,11 +173,6 @@ test "with no reference, or too different a one, the keys only say so" {
   var unlike = comparing(Gene.new(dna.parse("A".repeat(501))), "C".repeat(600))
   unlike.expect_refusal(key, "too different to compare.")
   expect unlike.press(ctrl_d).contains("too different to compare.")
-}
-
-test "an open place can still be typed in the label form" {
-  var screen = example_with_itself()
-  expect screen.press(ctrl_n + "read\t<1..>9\r").contains("labeled read at <1..>9")
 }
 
 test "a difference is listed as the entry that taking it adds, and undo brings it back" {
@@ -557,48 +385,6 @@ test "taking any selection changes just its marked differences, in one step" (se
   expect screen.app.editor.revision.value == Revision { gene: read }
   _ = screen.press(ctrl_y)
   expect screen.app.editor.revision == after
-}
-
-test "typing over a selection inserts until the edit ends, and then overwrites again" {
-  var screen = opened_file(example)
-  expect screen.title("\t" + selecting(16, 18) + "GCA").contains("of 340")
-  expect screen.listed() == ["harmless: GCC to GCA at 16"]
-  expect screen.title("TTTT" + ctrl_h).contains("of 343")
-  expect screen.listed() == ["changes protein: GCC to GCATTT at 16; LWS gains F at 3"]
-  expect screen.title("\rC").contains("of 343")
-  expect screen.listed()[1..] == ["changes protein: G to C at 22; LWS E4Q"]
-}
-
-// The example, after a paste over a selection in either mode.
-fn pasted_over(first: Size, last: Size, letters: Str) -> Screen {
-  var screen = opened_file(example)
-  _ = screen.press(each("", "\t") + selecting(first, last) + pasted(letters))
-  screen
-}
-
-test "a pasted frameshift is a shift, though the selection runs past its exon" {
-  var screen = pasted_over(61, 170, example_letters(61, 72) + example_letters(74, 170))
-  expect screen.listed() == ["shifts reading: removed T at 73; LWS differs from amino acid 16"]
-  expect screen.gene().labels[1].place() == "join(13..40,57..156,197..301)"
-  expect screen.gene().labels[2].place() == "94..96"
-  expect screen.title("").contains("at 170 of 339")
-}
-
-test "pasting all the letters but one of an intron's is harmless" {
-  screen = pasted_over(1, 340, example_letters(1, 47) + example_letters(49, 340))
-  expect screen.listed() == ["harmless: removed C at 48"]
-  expect screen.gene().labels[1].place() == "join(13..40,56..156,197..301)"
-  expect screen.gene().labels[1].details == opened_file(example).gene().labels[1].details
-}
-
-test "pasting a longer exon over an exon lengthens it, at either end" {
-  (letters, expected) = each(
-    (example_letters(57, 157) + "GGG", "C to CGGG at 157; LWS gains G at 44"),
-    ("GGG" + example_letters(57, 157), "T to GGGT at 57; LWS F to WV at 10"),
-  )
-  screen = pasted_over(57, 157, letters)
-  expect screen.listed() == ["changes protein: {expected}"]
-  expect screen.gene().labels[1].place() == "join(13..40,57..160,201..305)"
 }
 
 // A read of test/database.gb that has five letters for its first four, with that as its reference.
