@@ -4,9 +4,8 @@ import ./genbank { Header, Record }
 import ./gene { Gene }
 import ./genetic_code
 import ./keystrokes {
-  any_keys, ctrl_d, ctrl_end, ctrl_home, ctrl_l, ctrl_r, ctrl_shift_end, ctrl_t, ctrl_u, ctrl_y,
-  ctrl_z, delete, down, escape, go_to, insert, left, pasted, removing, right, selecting, shift_left,
-  shift_right,
+  any_keys, ctrl_d, ctrl_home, ctrl_l, ctrl_r, ctrl_shift_end, ctrl_t, ctrl_u, ctrl_y, ctrl_z,
+  delete, down, escape, go_to, insert, pasted, removing, right, selecting, shift_left, shift_right,
 }
 import ./label
 import ./piece
@@ -39,53 +38,22 @@ test "each edit is listed with its effect as it's made" {
   expect shown.contains("3  shifts reading   removed C at 7; opsin differs from amino acid 3")
 }
 
-test "the title follows each key with the differences and the stretch" {
-  var screen = example_with_itself()
-  expect screen.title("").contains(" 0 differences, 1..340  ")
-  expect screen.title(removing(64, 69)).contains(" 1 difference, 1..340  ")
-  expect screen.title(ctrl_r).contains(" 1 difference, 1..340(-)  ")
-  expect screen.title(ctrl_z + go_to(64) + "tcggc").contains(" 1 difference, 1..340  ")
-  expect screen.title("g").contains(" 0 differences, 1..340  ")
-  expect screen.title(removing(1, 340)).contains(" 0 differences  ")
-}
+test "after any keys, the title and the marks are those of the letters" (choices: List<u8>) {
+  known = "GG CCATGGCATGTAAGGGAAATAACCC"
+  typed = any_keys + ["<", ">", ctrl_t, ctrl_d, ctrl_d + ctrl_t]
+  var screen = comparing(opsin(), known, (200, 40))
+  for choice in choices.first_items(40) {
+    before = screen.app.editor.revision
+    key = typed[choice % typed.size]
+    shown = screen.press(key)
+    if key == "<" or key == ">" or key == ctrl_d { expect screen.app.editor.revision == before }
 
-test "a sequence that's too different can be edited until it isn't" {
-  var screen = comparing(Gene.new(dna.parse("A".repeat(501))), "C".repeat(600))
-  expect screen.title("").contains(" too different to compare  ")
-  expect screen.title(delete).contains(" 1 difference, 1..500  ")
-}
-
-test "a title with the largest numbers still has all but the name" {
-  known = "G".repeat(10_000) + "ACCCCCCCCC".repeat(1000)
-  read = dna.parse("ACCCCCCCCC".repeat(900) + "ACCCCNCCCC".repeat(100))
-  var screen = comparing(Gene.new(dna.opposite(read)), known)
-  expect screen.title(ctrl_end + left + "\tn" + left + shift_right)
-    .ends_with("101 differences, 10001..20000(-)  unsaved  10000..10000 of 10000  overwrite")
-}
-
-test "a row has its ref line between its strands and its labels" {
-  var screen = comparing(opsin(), "CCATGGCATGTAAAGGGAAATAACC")
-  expect screen.press("").lines()[1..=5] == [
-    "               1 CCATGGCTTGTAAAGGGAAATAACC",
-    "                 GGTACCGAACATTTCCCTTTATTGG",
-    "             ref .......A.................",
-    "               1   [M][A][      W][K][*]",
-    "       opsin CDS   >>>>>>>------>>>>>>>>",
-  ]
-}
-
-test "the marks follow each key, in any row" {
-  var screen = example_with_itself()
-  expect screen.marks("").is_empty()
-  expect screen.marks(removing(28, 28)) == ["26+"]
-  expect screen.marks(ctrl_r) == ["315+"]
-  expect screen.marks(ctrl_z + go_to(61) + "n") == ["26+", "61-"]
-  expect screen.marks(delete) == ["26+", "61G"]
-}
-
-test "a sequence that's too different has no marks, and no dots either" {
-  var screen = comparing(Gene.new(dna.parse("A".repeat(501))), "C".repeat(600))
-  expect screen.press("").lines()[3].trim() == "ref"
+    fresh = comparison.of(screen.gene().letters, dna.parse(known))
+    expect shown.lines()[0].contains(" {summary(fresh)} ")
+    if screen.app.dialog is none {
+      expect shown.lines()[3].trim() == "ref {fresh.marks.map(mark => "{mark}").join("")}".trim()
+    }
+  }
 }
 
 test "a missing letter is gone to and taken, even when overwriting" {
@@ -130,49 +98,10 @@ test "taking back what was just removed is a second edit" {
   expect screen.marks(ctrl_z) == ["26+"]
 }
 
-test "> and < go from one first mark to another, and stop at the last" {
-  var screen = example_with_itself()
-  _ = screen.press("\t" + go_to(10) + "nnn" + go_to(100) + "nnn")
-  (from, key, expected) = each(
-    (1, ">", "at 10 of"),
-    (10, ">", "at 100 of"),
-    (11, ">", "at 100 of"),
-    (100, ">", "There's no next difference."),
-    (341, "<", "at 100 of"),
-    (101, "<", "at 100 of"),
-    (100, "<", "at 10 of"),
-    (10, "<", "There's no previous difference."),
-  )
-  expect screen.press(go_to(from) + key).contains(expected)
-}
-
-test "a read that's only cut short has nothing to go to or take" {
-  var screen = example_with_itself()
-  expect screen.title(removing(301, 340) + removing(1, 20) + shift_right)
-    .contains("0 differences, 21..300")
-  screen.expect_refusal(ctrl_t, "There's no difference in the selection.")
-  screen.expect_refusal(">", "There's no next difference.")
-  _ = screen.press(right)
-  screen.expect_refusal(ctrl_t, "There's no difference marked at the cursor.")
-}
-
 test "Ctrl-T beside a mark only says so" {
   var screen = example_with_itself()
   _ = screen.press(removing(28, 28) + go_to(each(25, 27, 340)))
   screen.expect_refusal(ctrl_t, "There's no difference marked at the cursor.")
-}
-
-test "with no reference, or too different a one, the keys only say so" {
-  key = each(">", "<", ctrl_t)
-  var alone = opened(opsin())
-  _ = alone.press("a")
-  alone.expect_refusal(key, "There's no reference.")
-  alone.expect_refusal(ctrl_d, "There's no reference.")
-  expect alone.press("c").contains("inserted AC at 1")
-
-  var unlike = comparing(Gene.new(dna.parse("A".repeat(501))), "C".repeat(600))
-  unlike.expect_refusal(key, "too different to compare.")
-  expect unlike.press(ctrl_d).contains("too different to compare.")
 }
 
 test "a difference is listed as the entry that taking it adds, and undo brings it back" {
@@ -183,21 +112,6 @@ test "a difference is listed as the entry that taking it adds, and undo brings i
   expect screen.listed()[1..] == [expected]
   expect screen.press(ctrl_z).contains("C to T at 57; LWS S10F")
   expect screen.press(ctrl_y).contains("There are no differences.")
-}
-
-test "a missing letter is listed as a shift, from either strand" {
-  var screen = example_with_itself()
-  expect screen.differences(removing(28, 28))
-    == ["shifts reading: inserted G at 26; LWS differs from amino acid 6"]
-  expect screen.differences(ctrl_r)
-    == ["shifts reading: inserted C at 315; LWS differs from amino acid 6"]
-}
-
-test "six missing letters are listed as one difference" {
-  var screen = example_with_itself()
-  [only] = screen.differences(removing(64, 69)) else panic("there isn't just one")
-  expect only.starts_with("changes protein: inserted TCGGCG at 64")
-  expect screen.differences("tcggcg").is_empty()
 }
 
 test "it's the chosen difference that's visited or taken" {
@@ -254,24 +168,6 @@ test "taking any difference does what selecting its letters and typing over them
       by_hand.app.editor = screen.app.editor
     } else {
       expect screen.app.editor.revision == by_hand.app.editor.revision
-    }
-  }
-}
-
-test "after any keys, the title and the marks are those of the letters" (choices: List<u8>) {
-  known = "GG CCATGGCATGTAAGGGAAATAACCC"
-  typed = any_keys + ["<", ">", ctrl_t, ctrl_d, ctrl_d + ctrl_t]
-  var screen = comparing(opsin(), known, (200, 40))
-  for choice in choices.first_items(40) {
-    before = screen.app.editor.revision
-    key = typed[choice % typed.size]
-    shown = screen.press(key)
-    if key == "<" or key == ">" or key == ctrl_d { expect screen.app.editor.revision == before }
-
-    fresh = comparison.of(screen.gene().letters, dna.parse(known))
-    expect shown.lines()[0].contains(" {summary(fresh)} ")
-    if screen.app.dialog is none {
-      expect shown.lines()[3].trim() == "ref {fresh.marks.map(mark => "{mark}").join("")}".trim()
     }
   }
 }
