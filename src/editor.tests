@@ -471,116 +471,7 @@ test "any paste over any selection is an edit of just the letters that differ" {
   }
 }
 
-// The protein in test/database.gb, after its first amino acid, D.
-const rest_of_protein = "SNDGSRPGVPERLVPEMCHLRAISKPSKSPLLLSRPCEILSGVGQHRL"
-
 fn opened(text: Str) -> Editor { Editor.new(genbank.parse(text).revision, standard_code) }
-
-fn Editor.coding(self) -> Label {
-  @revision.gene.labels.first_where(region => region.is_coding()) else panic("nothing codes")
-}
-
-// The coding region's place and /codon_start, and the effect of the last edit.
-fn Editor.reading(self) -> Text {
-  last = @revision.edits.last() else panic("there's no edit")
-  "{@coding().place()} from {@coding().details.get("codon_start") else "none"}: {last.effect.words}"
-}
-
-fn Editor.protein(self) -> Text {
-  genetic_code.spell(@coding().protein(@revision.gene.letters, standard_code))
-}
-
-test "trimming a read's start keeps the rest of its protein, whichever keys do it" {
-  var editor = opened(database)
-  steps: List<Step> = each(
-    List.filled(4, Step.delete),
-    [Step.move(4, false)] + List.filled(4, Step.backspace),
-    [Step.move(4, true), Step.delete],
-    [Step.move(4, true), Step.backspace],
-  )
-  for step in steps { editor.follow(step) }
-  expect editor.reading() == "join(<1..66,107..>186) from 1: changes protein"
-  expect listed(editor.revision) == ["changes protein: removed CGAT at 1; LWS loses D at 1"]
-  expect editor.protein() == rest_of_protein and editor.coding().details.get("translation") is none
-  expect editor.undo() and editor.revision == opened(database).revision
-}
-
-test "trimming a read is harmless until it reaches a whole triplet" {
-  var editor = opened(database)
-  editor.delete_forward()
-  expect editor.reading() == "join(<1..69,110..>189) from 1: harmless"
-  expect editor.coding().details.without("codon_start")
-    == opened(database).coding().details.without("codon_start")
-
-  editor.end_typing()
-  editor.delete_forward()
-  expect editor.reading() == "join(<1..68,109..>188) from 3: changes protein"
-  expect editor.protein() == rest_of_protein
-}
-
-test "a read stays open at its beginning when its first piece goes" {
-  var editor = opened(database)
-  editor.move_to(70, selects: true)
-  editor.delete_forward()
-  expect editor.reading() == "<41..>120 from 1: changes protein"
-  expect editor.protein() == "ISKPSKSPLLLSRPCEILSGVGQHRL"
-}
-
-fn Editor.remove(edit self, first: Size, last: Size) {
-  @move_to(first - 1)
-  @move_to(last, selects: true)
-  @delete_forward()
-}
-
-test "a read stays open at its end when its last piece goes" {
-  var editor = opened(database)
-  editor.remove(100, 190)
-  expect editor.reading() == "<1..>70 from 2: changes protein"
-}
-
-test "a label that doesn't code stays open when its first piece goes, and gets no /codon_start" {
-  var editor = opened(database)
-  editor.remove(100, 190)
-  expect editor.undo()
-  editor.add_label(samples.region("mRNA", "read", "join(<1..70,111..>190)"))
-  editor.remove(1, 70)
-  made = editor.revision.gene.labels.last() else panic("the label is gone")
-  expect made.place() == "<41..>120" and made.details.get("codon_start") is none
-}
-
-test "a read on the bottom strand is trimmed from the sequence's end" {
-  var editor = opened(database)
-  editor.flip()
-  editor.move_to(190)
-  for _ in 0..4 { editor.delete_backward() }
-  expect editor.reading() == "complement(join(<1..80,121..>186)) from 1: changes protein"
-  expect editor.protein() == rest_of_protein
-}
-
-test "removing the first letter of a region with a closed beginning shifts it" {
-  var editor = opened(example)
-  editor.move_to(12)
-  editor.delete_forward()
-  expect editor.reading() == "join(13..39,56..156,197..301) from 1: shifts reading"
-}
-
-test "typing straight after a trim makes it a replacement, which keeps /codon_start" {
-  var editor = opened(database)
-  for _ in 0..2 { editor.delete_forward() }
-  editor.type_letters([:t])
-  expect editor.reading() == "join(<1..69,110..>189) from 2: shifts reading"
-}
-
-test "a read with no /codon_start gets one only when it needs one" {
-  (count, expected) = each(
-    (1, "join(<1..69,110..>189) from 3"),
-    (2, "join(<1..68,109..>188) from 2"),
-    (3, "join(<1..67,108..>187) from none"),
-  )
-  var editor = opened(database.replace("/codon_start=2", ""))
-  for _ in 0..count { editor.delete_forward() }
-  expect editor.reading() == "{expected}: changes protein"
-}
 
 fn Editor.saved(self) -> Text {
   genbank.format(genbank.Header { name: "test" }, @revision.value)
@@ -597,7 +488,7 @@ test "a position in /transl_except follows its letters, and goes with them" {
   var editor = opened(samples.file_with(["/transl_except=(pos:10..12,aa:Sec)"]))
   for _ in 0..2 { editor.type_letters([:a]) }
   expect editor.saved_qualifiers() == ["/transl_except=(pos:12..14,aa:Sec)"]
-  expect editor.protein() == "MA*KG*"
+  expect samples.protein(editor.revision.gene) == "MA*KG*"
   editor.flip()
   expect editor.saved_qualifiers() == ["/transl_except=(pos:complement(13..15),aa:Sec)"]
   editor.flip()

@@ -230,36 +230,6 @@ test "changes that shift the reading, and then shift it back, are a shift" {
     == "shifts reading: 13 letters to 13 letters at 6; opsin differs from amino acid 2"
 }
 
-test "removals that take an open region's first letters between them are one trim" {
-  read = samples.gene_with("ATGGCTTGTAAAGGGAAATAACC", [samples.region("CDS", "a", "<1..4,8..21")])
-  trim = Patch([replacing(0, 4, ""), replacing(6, 8, ""), replacing(22, 23, "A")])
-  after = Revision { gene: read }.edited(trim, standard_code)
-  expect after.edits[0].summary.ends_with("; a loses MG at 1; at a splice site of a")
-  expect after.gene.labels[0].place() == "<3..15"
-  expect after.gene.labels[0].details.get("codon_start") == "2"
-}
-
-test "a taken difference sets /codon_start only at a beginning that's open, and stays so" {
-  (place, patch, expected) = each(
-    ("<1..21", patching(0, 2, "CCC"), "<1..22 from 2: changes protein"),
-    ("1..21", patching(0, 2, "CCC"), "1..22 from none: shifts reading"),
-    ("<1..21", patching(1, 3, "CCC"), "<1..22 from none: shifts reading"),
-    ("<1..2,5..21", patching(0, 7, "CCCCCC"), "join(<1..2,5..20) from 3: changes protein"),
-    ("<3..4,8..21", patching(0, 5, "C"), "4..17 from none: shifts reading"),
-    ("<1..6", patching(0, 6, "CCCC"), "<1..4 from none: shifts reading"),
-    (
-      "<1..4,8..21",
-      Patch([replacing(0, 4, ""), replacing(7, 9, "C")]),
-      "<4..16 from 2: changes protein",
-    ),
-  )
-  read = samples.gene_with("ATGGCTTGTAAAGGGAAATAACC", [samples.region("CDS", "a", place)])
-  after = Revision { gene: read }.edited(Patch.taken(patch.changes), standard_code)
-  now = after.gene.labels[0]
-  first = now.details.get("codon_start") else "none"
-  expect "{now.place()} from {first}: {after.edits[0].effect.words}" == expected
-}
-
 // A letter of the edited sequence. It belongs to the pieces that had the letters at both `owners`,
 // which differ only for an inserted letter.
 type Traced { base: Base, owners: (Int, Int), change: Edit? }

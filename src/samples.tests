@@ -19,6 +19,20 @@ pub fn listed(shown: Revision) -> List<Text> {
   shown.edits.map(line => "{line.effect.words}: {line.summary}")
 }
 
+pub fn coding_region(shown: Gene) -> Label {
+  shown.labels.first_where(next => next.is_coding()) else panic("nothing codes")
+}
+
+pub fn protein(shown: Gene) -> Text {
+  genetic_code.spell(coding_region(shown).protein(shown.letters, standard_code))
+}
+
+// The coding region's place and its /codon_start.
+pub fn reading(shown: Gene) -> Text {
+  coding = coding_region(shown)
+  "{coding.place()} from {coding.details.get("codon_start") else "none"}"
+}
+
 pub fn region(kind: Str, name: Str, place: Str) -> Label {
   found = location.parse(place) else panic("the test's location is invalid")
   details = Details { kind, qualifiers: [Qualifier { key: "label", value: "\"{name}\"" }] }

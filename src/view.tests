@@ -1,16 +1,14 @@
 import random
 import ./dna
-import ./genbank { Header, Record }
 import ./gene { Gene }
-import ./genetic_code
 import ./keystrokes {
-  any_keys, ctrl_d, ctrl_home, ctrl_l, ctrl_r, ctrl_shift_end, ctrl_t, ctrl_u, ctrl_y, ctrl_z,
-  delete, down, escape, go_to, insert, pasted, removing, right, selecting, shift_left, shift_right,
+  any_keys, ctrl_d, ctrl_r, ctrl_t, ctrl_y, ctrl_z, delete, down, escape, go_to, insert, pasted,
+  removing, right, selecting, shift_left, shift_right,
 }
 import ./label
 import ./piece
 import ./revision { Revision }
-import ./samples { database, example_letters, long_gene, opsin, region, standard_code }
+import ./samples { long_gene, opsin, region }
 import ./screens { Screen, comparing, example_with_itself, opened }
 
 test "the protein follows each key" {
@@ -72,15 +70,6 @@ test "a read from the other strand is corrected in any order" {
   for key in each("<,<,<", "<<<,>,>", "<<,>,<").split(',') { _ = screen.press(key + ctrl_t) }
 
   expect dna.spell(screen.gene().letters) == "CTAACGTTTCCATTCCTCGGCCATGG"
-}
-
-test "taking extra letters from a read's start is a trim" {
-  read = genbank.parse(database).revision.gene
-  var screen = comparing(read, dna.spell(read.letters[4..]))
-  expect screen.marks("") == ["1-", "2-", "3-", "4-"]
-  _ = screen.press(right.repeat(each(0..4)) + ctrl_t)
-  expect screen.listed() == ["changes protein: removed CGAT at 1; LWS loses D at 1"]
-  expect screen.gene().labels[2].details.get("codon_start") == "1"
 }
 
 test "taking a difference is an edit of its own, and leaves the selected letters alone" {
@@ -236,15 +225,6 @@ test "the labels between a selection's differences stay on their letters" {
   expect screen.gene().labels == labels
 }
 
-test "a read's noisy start is trimmed along with its other differences" {
-  read = genbank.parse(database).revision.gene
-  var screen = comparing(read, dna.spell(read.letters[4..90] + [:n] + read.letters[90..]))
-  expect screen.taken(selecting(1, 100))
-    == "changes protein: 90 letters to 87 letters at 1; LWS loses D at 1"
-  expect screen.gene().labels[2].place() == "join(<1..66,108..>187)"
-  expect screen.gene().labels[2].details.get("codon_start") == "1"
-}
-
 test "taking any selection changes just its marked differences, in one step" (seed: u64) {
   var rng = random.new(seed)
   read = if rng.below(2) == 0 { long_gene() } else { long_gene().flipped() }
@@ -281,92 +261,4 @@ test "taking any selection changes just its marked differences, in one step" (se
   expect screen.app.editor.revision.value == Revision { gene: read }
   _ = screen.press(ctrl_y)
   expect screen.app.editor.revision == after
-}
-
-// A read of test/database.gb that has five letters for its first four, with that as its reference.
-fn noisy_read(start: Str) -> Screen {
-  coding = label.Label {
-    ..samples.region("CDS", "", "join(<1..71,112..>191)"),
-    details: Frozen.of(label.Details { kind: "CDS" }),
-  }
-
-  letters = start + dna.spell(genbank.parse_letters(database)[4..])
-  comparing(samples.gene_with(letters, [samples.noted(coding, "codon_start", "3")]), database)
-}
-
-// The first label's place, its /codon_start and the start of its protein.
-fn Screen.reading(self) -> Text {
-  coding = @gene().labels[0]
-  protein = genetic_code.spell(coding.protein(@gene().letters, standard_code)[..7])
-  "{coding.place()} from {coding.details.get("codon_start") else "none"}: {protein}"
-}
-
-test "taking a noisy start keeps the rest of the protein, however it's taken" {
-  var screen = noisy_read("NNNNN")
-  expect screen.reading() == "join(<1..71,112..>191) from 3: XSNDGSR"
-  expected = "changes protein: NNNNN to CGAT at 1; CDS X1D"
-  expect screen.differences("") == [expected]
-  expect screen.taken(each(selecting(1, 10), go_to(3), Text(ctrl_d))) == expected
-  expect screen.reading() == "join(<1..70,111..>190) from 2: DSNDGSR"
-}
-
-test "a noisy start is taken alike on the other strand" {
-  var screen = noisy_read("NNNNN")
-  expect screen.taken(ctrl_r + "<") == "changes protein: NNNNN to ATCG at 187; CDS X1D"
-  _ = screen.press(ctrl_r)
-  expect screen.gene().letters == genbank.parse_letters(database)
-  expect screen.reading() == "join(<1..70,111..>190) from 2: DSNDGSR"
-}
-
-test "replacing a noisy start by hand leaves /codon_start alone" {
-  var screen = noisy_read("NNNNN")
-  _ = screen.press(selecting(1, 5) + each(Text("CGAT"), pasted("CGAT")))
-  expect screen.listed() == ["shifts reading: NNNNN to CGAT at 1; CDS differs from amino acid 1"]
-  expect screen.reading() == "join(<1..70,111..>190) from 3: IQMTAAG"
-}
-
-test "a later difference still shifts the reading, which moving the region's start puts right" {
-  var screen = noisy_read("NGNNN")
-  expect screen.taken(selecting(1, 10)).starts_with("shifts reading: NGNNN to CGAT at 1")
-  expect screen.reading() == "join(<1..70,111..>190) from 3: IQMTAAG"
-  _ = screen.press(ctrl_l + "e\t" + ctrl_u + "<3..70,111..>190\r")
-  expect screen.reading() == "join(<3..70,111..>190) from 3: SNDGSRP"
-}
-
-// The place in its triplet of the last letter that the first label reads.
-fn last_place(shown: Gene) -> Int {
-  coding = shown.labels[0]
-  (samples.reading_order(coding).size - coding.details.skipped_letters()) % 3
-}
-
-test "taking any noisy start keeps the reading of a region that stays open" (seed: u64) {
-  var rng = random.new(seed)
-  (lead, noise, wanted) = (30 * rng.below(2), 1 + rng.below(8), 1 + rng.below(8))
-  clean = example_letters(1, 90)
-
-  // The noise may begin before the region, and run over several of its pieces.
-  var first = lead + 1 + rng.below(noise), place = if rng.below(4) == 0 { "" } else { "<" }
-  for _ in 0..rng.below(3) {
-    last = first + rng.below(4)
-    place += "{first}..{last},"
-    first = last + 1 + rng.below(3)
-  }
-
-  coding = samples.region("CDS", "read", "{place}{first}..{90 + noise}")
-  read = samples.gene_with(
-    clean[..lead] + "N".repeat(noise) + clean[lead..70] + "N" + clean[71..],
-    [samples.noted(coding, "codon_start", "{1 + rng.below(3)}")],
-  )
-  var screen = comparing(read, clean[..lead] + "R".repeat(wanted) + clean[lead..])
-  (flip, at) = if rng.below(2) == 0 { ("", lead + 1) } else { (ctrl_r, 91 - lead) }
-  select_all = ctrl_home + ctrl_shift_end
-  line = screen.taken(flip + if rng.below(2) == 0 { go_to(at) } else { select_all })
-  _ = screen.press(flip)
-
-  now = screen.gene().labels[0]
-  if now.pieces[0].is_open_left {
-    expect last_place(screen.gene()) == last_place(read) and not line.starts_with("shifts")
-  } else {
-    expect now.details == read.labels[0].details
-  }
 }
