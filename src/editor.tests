@@ -1,14 +1,9 @@
+import ./actions { Action, Step, editing, follow, opsin_at, perform }
 import ./genbank
-import ./samples { database, example, listed, standard_code }
-
-fn opened_at(position: Size) -> Editor {
-  var editor = Editor.new(Revision { gene: samples.opsin() }, standard_code)
-  editor.move_to(position)
-  editor
-}
+import ./samples { listed, region, standard_code }
 
 test "a triplet that's typed a letter at a time is one edit" {
-  var editor = opened_at(5)
+  var editor = opsin_at(5)
   editor.type_letters([:g])
   expect editor.revision.edits[0].effect is :shifts_reading
   for _ in 0..2 { editor.type_letters([:g]) }
@@ -17,7 +12,7 @@ test "a triplet that's typed a letter at a time is one edit" {
 }
 
 test "a piece keeps its last letter when that's deleted and typed anew" {
-  var editor = opened_at(9)
+  var editor = opsin_at(9)
   editor.delete_backward()
   editor.type_letters([:c])
   expect listed(editor.revision) == ["changes protein: T to C at 9; opsin W3R"]
@@ -25,14 +20,14 @@ test "a piece keeps its last letter when that's deleted and typed anew" {
 }
 
 test "a slip that's taken back at once leaves no trace" {
-  var editor = opened_at(5)
+  var editor = opsin_at(5)
   editor.type_letters([:a])
   editor.delete_backward()
   expect listed(editor.revision).is_empty() and editor.version == 0 and not editor.undo()
 }
 
 test "moving the cursor begins a new edit, and a new edit ends redo" {
-  var editor = opened_at(0)
+  var editor = opsin_at(0)
   editor.delete_forward()
   editor.move_to(10)
   editor.delete_forward()
@@ -43,7 +38,7 @@ test "moving the cursor begins a new edit, and a new edit ends redo" {
 }
 
 test "a flip keeps the cursor and the selection on their letters" {
-  var editor = opened_at(2)
+  var editor = opsin_at(2)
   editor.flip()
   expect editor.cursor == 22
   editor.move_to(20, selects: true)
@@ -52,7 +47,7 @@ test "a flip keeps the cursor and the selection on their letters" {
 }
 
 test "mending a slip while overwriting loses no letter" {
-  var editor = opened_at(8)
+  var editor = opsin_at(8)
   editor.toggle_overwriting()
   editor.type_letters([:a])
   editor.delete_backward()
@@ -61,7 +56,7 @@ test "mending a slip while overwriting loses no letter" {
 }
 
 test "an overwritten letter keeps its label, even straight after a removal" {
-  var editor = opened_at(1)
+  var editor = opsin_at(1)
   editor.toggle_overwriting()
   editor.delete_forward()
   editor.type_letters([:c])
@@ -70,14 +65,14 @@ test "an overwritten letter keeps its label, even straight after a removal" {
 }
 
 test "removing a selection doesn't stop the next letter from overwriting" {
-  var editor = opened_at(0)
+  var editor = opsin_at(0)
   for step in [
     Step.toggle,
     Step.move(2, true),
     each(Step.delete, Step.backspace),
     Step.letter(:c),
   ] {
-    editor.follow(step)
+    follow(edit editor, step)
   }
 
   expect listed(editor.revision)
@@ -85,7 +80,7 @@ test "removing a selection doesn't stop the next letter from overwriting" {
 }
 
 test "letters that overwrite past the end have no old letter for Backspace to put back" {
-  var editor = opened_at(24)
+  var editor = opsin_at(24)
   editor.toggle_overwriting()
   editor.type_letters([:g, :t])
   editor.delete_backward()
@@ -93,25 +88,12 @@ test "letters that overwrite past the end have no old letter for Backspace to pu
 }
 
 test "a paste takes the place of the selection, or of as many letters when overwriting" {
-  var editor = opened_at(2)
+  var editor = opsin_at(2)
   editor.move_to(8, selects: true)
   editor.paste([:n, :n])
   editor.toggle_overwriting()
   editor.paste([:c, :c, :c])
   expect dna.spell(editor.revision.gene.letters) == "CCNNCCCAAAGGGAAATAACC" and editor.cursor == 7
-}
-
-type Position = Int where -1 <= it <= 30
-type Step = move(Position, selects: Bool) | letter(Base) | backspace | delete | toggle
-
-fn Editor.follow(edit self, step: Step) {
-  match step {
-    :move(position, selects) => @move_to(position, selects)
-    :letter(base) => @type_letters([base])
-    :backspace => @delete_backward()
-    :delete => @delete_forward()
-    :toggle => @toggle_overwriting()
-  }
 }
 
 // Each letter begins with a label of its own, which `tags` follows until that letter is edited.
@@ -121,13 +103,12 @@ test "the letters are a plain text editor's, and those not edited keep their lab
   var letters = copy samples.opsin().letters
   own = List.filled_by(letters.size, at => samples.region("exon", "{at}", "{at + 1}"))
   var tags: List<Label?> = own.map(region => some(region))
-  var editor =
-    Editor.new(Revision { gene: samples.gene_with(dna.spell(letters), own) }, standard_code)
+  var editor = editing(samples.gene_with(dna.spell(letters), own))
   var cursor = 0, anchor = 0, overwrites = false, overwritten = List<Base>()
   var is_over_selection = false
   for step in steps {
     finished = editor.past.size
-    editor.follow(step)
+    follow(edit editor, step)
     if step is :move(_, _) | :toggle or editor.past.size > finished { is_over_selection = false }
     if step is :letter(_) and anchor != cursor { is_over_selection = true }
 
@@ -182,9 +163,9 @@ test "the letters are a plain text editor's, and those not edited keep their lab
 
 // A step that's none stands for a flip.
 test "undo goes back one listed edit at a time, and redo comes forward" (steps: List<Step?>) {
-  var editor = opened_at(0)
+  var editor = opsin_at(0)
   for step in steps {
-    if step is some(key) { editor.follow(key) } else { editor.flip() }
+    if step is some(key) { follow(edit editor, key) } else { editor.flip() }
   }
 
   last = editor.revision
@@ -192,47 +173,6 @@ test "undo goes back one listed edit at a time, and redo comes forward" (steps: 
   expect not editor.undo() and editor.revision.value == Revision { gene: samples.opsin() }
   for _ in last.edits { expect editor.redo() }
   expect editor.revision == last
-}
-
-// All that can be done to an editor, on few enough places that the actions meet.
-type Action =
-  | key(Step)
-  | paste(List<Base>)
-  | make_edit(start: u8, removed: u8, letter: Base)
-  | flip
-  | add_label(is_coding: Bool, start: u8)
-  | move_label(index: u8, start: u8)
-  | remove_label(index: u8)
-  | undo
-  | redo
-
-fn Editor.label_at(self, is_coding: Bool, start: u8) -> Label {
-  first = start % @length() + 1
-  kind = if is_coding { "CDS" } else { "exon" }
-  samples.region(kind, "new", "{first}..{min(first + 5, @length())}")
-}
-
-// Returns false if there's nothing for the action to act on.
-fn Editor.perform(edit self, action: Action) -> Bool {
-  count = @revision.gene.labels.size
-  match action {
-    :key(step) => @follow(step)
-    :paste(letters) => @paste(letters)
-    :make_edit(start, removed, letter) => {
-      first = start % (@length() + 1)
-      change = Edit { start: first, end: min(first + removed % 4, @length()), letters: [letter] }
-      @make_edit(Patch([change]))
-    }
-    :flip => @flip()
-    :add_label(is_coding, start) if @length() > 0 => @add_label(@label_at(is_coding, start))
-    :move_label(index, start) if count > 0 => @replace_label(index % count, @label_at(true, start))
-    :remove_label(index) if count > 0 => @remove_label(index % count)
-    :add_label(_, _) | :move_label(_, _) | :remove_label(_) => return false
-    :undo => return @undo()
-    :redo => return @redo()
-  }
-
-  true
 }
 
 const common_actions: List<Action> = [
@@ -259,9 +199,9 @@ fn short_sessions() -> List<List<Action>> {
 
 // Quitting asks unless the version is the one that was saved, and a save may come at any moment.
 fn check_versions(actions: [Action]) {
-  var editor = opened_at(5), seen = Map.of_pairs([(editor.version, editor.revision)])
+  var editor = opsin_at(5), seen = Map.of_pairs([(editor.version, editor.revision)])
   for action in actions {
-    _ = editor.perform(action)
+    _ = perform(edit editor, action)
     expect seen.get_or_insert(editor.version, editor.revision) == editor.revision
   }
 }
@@ -276,13 +216,13 @@ test "a version stands for one revision in every short session" {
 
 // `listed[n]` is the revision that had n edits, and `undone` is what redo should bring back.
 fn check_undo(actions: [Action]) {
-  var editor = opened_at(5), listed: List<Frozen<Revision>> = [editor.revision]
+  var editor = opsin_at(5), listed: List<Frozen<Revision>> = [editor.revision]
   var undone = List<Frozen<Revision>>(), undone_from = editor.revision
   for action in actions {
     before = editor.revision
     if action is :undo | :redo and before != undone_from { undone.clear() }
 
-    has_acted = editor.perform(action)
+    has_acted = perform(edit editor, action)
     if action is :undo {
       expect has_acted == (before.edits.size > 0)
       expect editor.revision == listed[max(before.edits.size - 1, 0)]
@@ -318,15 +258,18 @@ test "undo and redo are exact in every short session" {
 }
 
 test "a move, a paste and a switch of mode each end an edit" {
-  var editor = opened_at(0)
+  var editor = opsin_at(0)
   editor.type_letters([:g])
-  expect editor.perform(each(Action.key(:move(1, false)), Action.key(:toggle), Action.paste([])))
+  expect perform(
+    edit editor,
+    each(Action.key(:move(1, false)), Action.key(:toggle), Action.paste([])),
+  )
   editor.type_letters([:g])
   expect editor.revision.edits.size == 2
 }
 
 test "a paste is apart from the keys on either side of it, and undo returns to where it began" {
-  var editor = opened_at(0)
+  var editor = opsin_at(0)
   editor.type_letters([:g])
   editor.paste([:a, :a])
   editor.type_letters([:t])
@@ -336,7 +279,7 @@ test "a paste is apart from the keys on either side of it, and undo returns to w
 }
 
 test "deleting an intron's first letter leaves what was just typed in its exon" {
-  var editor = opened_at(9)
+  var editor = opsin_at(9)
   editor.delete_backward()
   editor.type_letters([:t, :g, :g, :g])
   editor.delete_forward()
@@ -356,7 +299,7 @@ fn check_label_stays(before: Editor, depth: Int) {
   select = Step.move(min(before.cursor + 2, 30), true)
   for step in [Step.letter(:g), Step.backspace, Step.delete, Step.toggle, select] {
     var after = copy before
-    after.follow(step)
+    follow(edit after, step)
     (was, now) = (before.labeled_letters(), after.labeled_letters())
     following = now.size - after.cursor
     expect now.last_items(following) == was.last_items(following)
@@ -374,7 +317,7 @@ fn check_label_stays(before: Editor, depth: Int) {
 test "no key takes a label off a letter that it leaves, or puts one on from elsewhere" {
   first = each(1..=7)
   site = samples.region("exon", "site", "{first}..{each(first..=7)}")
-  var editor = Editor.new(Revision { gene: samples.gene_with("ACGTGCA", [site]) }, standard_code)
+  var editor = editing(samples.gene_with("ACGTGCA", [site]))
   editor.move_to(3)
   check_label_stays(editor, 5)
 }
@@ -394,8 +337,8 @@ fn check_edits_alike(inserting: Editor, overwriting: Editor, depth: Int) {
 
   for step in [Step.letter(:g), Step.backspace, Step.delete] {
     var one = copy inserting, other = copy overwriting
-    one.follow(step)
-    other.follow(step)
+    follow(edit one, step)
+    follow(edit other, step)
     check_edits_alike(one, other, depth - 1)
   }
 }
@@ -405,7 +348,7 @@ test "an edit that's typed over any selection goes the same way in either mode, 
   (anchor, cursor) = (each(0..=7), each(0..=7))
   if anchor == cursor { return }
 
-  var inserting = Editor.new(Revision { gene: labeled }, standard_code)
+  var inserting = editing(labeled)
   inserting.move_to(anchor)
   inserting.move_to(cursor, selects: true)
   var overwriting = copy inserting
@@ -451,7 +394,7 @@ test "any paste over any selection is an edit of just the letters that differ" {
   (anchor, cursor) = (each(0..=8), each(0..=8))
   if anchor == cursor { return }
 
-  var before = Editor.new(Revision { gene: labeled }, standard_code)
+  var before = editing(labeled)
   if each(false, true) { before.toggle_overwriting() }
   before.move_to(anchor)
   before.move_to(cursor, selects: true)
@@ -526,11 +469,11 @@ fn Twins.new(places: [Text]) -> Twins {
       .replace("//", "gattac\n//")
   )
   twin = samples.gene_with(dna.spell(qualified.revision.gene.letters), labels)
-  Twins { qualified, labeled: Editor.new(Revision { gene: twin }, standard_code) }
+  Twins { qualified, labeled: editing(twin) }
 }
 
 fn Twins.check(edit self, action: Action) {
-  expect @qualified.perform(action) == @labeled.perform(action)
+  expect perform(edit @qualified, action) == perform(edit @labeled, action)
   expect @qualified.saved_qualifiers() == @labeled.revision.gene.labels.filter_map(region => {
     (before, after) = around_places[try region.details.name().to_int()]
     "{before}{region.place()}{after}"
