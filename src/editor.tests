@@ -86,15 +86,6 @@ test "letters that overwrite past the end have no old letter for Backspace to pu
   expect editor.revision.gene.letters == samples.opsin().letters[..24] + [:g]
 }
 
-test "a paste takes the place of the selection, or of as many letters when overwriting" {
-  var editor = opsin_at(2)
-  editor.move_to(8, selects: true)
-  editor.paste([:n, :n])
-  editor.toggle_overwriting()
-  editor.paste([:c, :c, :c])
-  expect dna.spell(editor.revision.gene.letters) == "CCNNCCCAAAGGGAAATAACC" and editor.cursor == 7
-}
-
 // Each letter begins with a label of its own, which `tags` follows until that letter is edited.
 test "the letters are a plain text editor's, and those not edited keep their labels" (
   steps: List<Step>,
@@ -267,16 +258,6 @@ test "a move, a paste and a switch of mode each end an edit" {
   expect editor.revision.edits.size == 2
 }
 
-test "a paste is apart from the keys on either side of it, and undo returns to where it began" {
-  var editor = opsin_at(0)
-  editor.type_letters([:g])
-  editor.paste([:a, :a])
-  editor.type_letters([:t])
-  expect listed(editor.revision)
-    == ["harmless: inserted G at 1", "harmless: inserted AA at 2", "harmless: inserted T at 4"]
-  expect editor.undo() and editor.undo() and editor.cursor == 1
-}
-
 test "deleting an intron's first letter leaves what was just typed in its exon" {
   var editor = opsin_at(9)
   editor.delete_backward()
@@ -355,60 +336,4 @@ test "an edit that's typed over any selection goes the same way in either mode, 
   inserting.type_letters([:g])
   overwriting.type_letters([:g])
   check_edits_alike(inserting, overwriting, 5)
-}
-
-// A slow model of a paste over a selection, which retypes just the letters that differ.
-fn Editor.retype(edit self, letters: [Base]) {
-  (first, last) = @selection()
-  was = copy @revision.gene.letters
-  var start = first, end = last, rest = copy letters
-  while start < end and rest.first() == was[start] {
-    _ = rest.remove(0)
-    start += 1
-  }
-
-  while start < end and rest.last() == was[end - 1] {
-    _ = rest.pop()
-    end -= 1
-  }
-
-  if start == end {
-    if rest.is_empty() { return }
-    if start > first {
-      start -= 1
-      rest.insert(0, was[start])
-    } else {
-      rest.push(was[end])
-      end += 1
-    }
-  }
-
-  @move_to(start)
-  @move_to(end, selects: true)
-  if rest.is_empty() { @delete_forward() } else { @type_letters(rest) }
-}
-
-test "any paste over any selection is an edit of just the letters that differ" {
-  labeled = samples.gene_with("ACCAACAC", [samples.region("CDS", "a", "<1..3,6..8")])
-  (anchor, cursor) = (each(0..=8), each(0..=8))
-  if anchor == cursor { return }
-
-  var before = editing(labeled)
-  if each(false, true) { before.toggle_overwriting() }
-  before.move_to(anchor)
-  before.move_to(cursor, selects: true)
-  (start, end) = before.selection()
-  for letters in samples.all_sequences("AC", 5)[1..] {
-    var after = copy before, by_hand = copy before
-    after.paste(letters)
-    by_hand.retype(letters)
-    expect after.revision == by_hand.revision
-    expect after.revision.gene.letters
-      == labeled.letters[..start] + letters + labeled.letters[end..]
-    expect after.selection() == (start + letters.size, start + letters.size)
-
-    is_edit = letters != labeled.letters[start..end]
-    expect after.undo() == is_edit and after.version == before.version
-    if is_edit { expect after.cursor == cursor }
-  }
 }

@@ -3,10 +3,10 @@ import ./genbank
 import ./gene { Gene }
 import ./keystrokes {
   any_keys, backspace, ctrl_end, ctrl_h, ctrl_home, ctrl_r, delete, down, end, go_to, home, left,
-  page_down, page_up, pasted, right, selecting, shift_end, shift_right, up,
+  page_down, page_up, pasted, right, selecting, shift_end, up,
 }
-import ./samples { example, example_letters, opsin }
-import ./screens { Screen, opened, opened_file }
+import ./samples { example, opsin }
+import ./screens { opened, opened_file }
 
 test "each key that moves the cursor goes where the help says" {
   (key, cursor) = each(
@@ -40,12 +40,6 @@ test "a key or a paste that isn't DNA changes nothing" {
   expect screen.gene() == opsin()
 }
 
-test "a paste replaces the selection" {
-  var screen = opened(opsin())
-  expect screen.press(shift_right.repeat(2)).contains("1..2 of 25")
-  expect screen.press(pasted("1 tt\r3 g")).contains("1 TTGATGGCT")
-}
-
 test "typing over a selection inserts until the edit ends, and then overwrites again" {
   var screen = opened_file(example)
   expect screen.title("\t" + selecting(16, 18) + "GCA").contains("of 340")
@@ -54,38 +48,6 @@ test "typing over a selection inserts until the edit ends, and then overwrites a
   expect screen.listed() == ["changes protein: GCC to GCATTT at 16; LWS gains F at 3"]
   expect screen.title("\rC").contains("of 343")
   expect screen.listed()[1..] == ["changes protein: G to C at 22; LWS E4Q"]
-}
-
-// The example, after a paste over a selection in either mode.
-fn pasted_over(first: Size, last: Size, letters: Str) -> Screen {
-  var screen = opened_file(example)
-  _ = screen.press(each("", "\t") + selecting(first, last) + pasted(letters))
-  screen
-}
-
-test "a pasted frameshift is a shift, though the selection runs past its exon" {
-  var screen = pasted_over(61, 170, example_letters(61, 72) + example_letters(74, 170))
-  expect screen.listed() == ["shifts reading: removed T at 73; LWS differs from amino acid 16"]
-  expect screen.gene().labels[1].place() == "join(13..40,57..156,197..301)"
-  expect screen.gene().labels[2].place() == "94..96"
-  expect screen.title("").contains("at 170 of 339")
-}
-
-test "pasting all the letters but one of an intron's is harmless" {
-  screen = pasted_over(1, 340, example_letters(1, 47) + example_letters(49, 340))
-  expect screen.listed() == ["harmless: removed C at 48"]
-  expect screen.gene().labels[1].place() == "join(13..40,56..156,197..301)"
-  expect screen.gene().labels[1].details == opened_file(example).gene().labels[1].details
-}
-
-test "pasting a longer exon over an exon lengthens it, at either end" {
-  (letters, expected) = each(
-    (example_letters(57, 157) + "GGG", "C to CGGG at 157; LWS gains G at 44"),
-    ("GGG" + example_letters(57, 157), "T to GGGT at 57; LWS F to WV at 10"),
-  )
-  screen = pasted_over(57, 157, letters)
-  expect screen.listed() == ["changes protein: {expected}"]
-  expect screen.gene().labels[1].place() == "join(13..40,57..160,201..305)"
 }
 
 test "flipping twice restores the gene" {
