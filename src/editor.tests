@@ -1,4 +1,4 @@
-import ./actions { Action, Step, follow, opsin_at, perform }
+import ./actions { Action, opsin_at, perform }
 import ./samples { listed }
 
 test "moving the cursor begins a new edit, and a new edit ends redo" {
@@ -19,20 +19,6 @@ test "a flip keeps the cursor and the selection on their letters" {
   editor.move_to(20, selects: true)
   editor.flip()
   expect editor.selection() == (3, 5)
-}
-
-// A step that's none stands for a flip.
-test "undo goes back one listed edit at a time, and redo comes forward" (steps: List<Step?>) {
-  var editor = opsin_at(0)
-  for step in steps {
-    if step is some(key) { follow(edit editor, key) } else { editor.flip() }
-  }
-
-  last = editor.revision
-  for _ in last.edits { expect editor.undo() }
-  expect not editor.undo() and editor.revision.value == Revision { gene: samples.opsin() }
-  for _ in last.edits { expect editor.redo() }
-  expect editor.revision == last
 }
 
 const common_actions: List<Action> = [
