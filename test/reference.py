@@ -1,17 +1,11 @@
 #!/usr/bin/env python3
 """Corrects long reads in the built program, $PROGRAM, and checks what it saves and how fast."""
-import fcntl
-import os
-import pty
 import random
 import re
 import signal
-import struct
-import subprocess
-import termios
 
-LIST, TAKE, FLIP, SAVE, QUIT = "\x04", "\x14", "\x12", "\x13", "\x11"
-SELECT_ALL = "\x1b[1;6F"
+from terminal import FLIP, LIST, SELECT_TO_END, TAKE, Terminal
+
 rng = random.Random(1)
 
 
@@ -30,30 +24,12 @@ def edit(reference, read, keys):
         file.write(f"LOCUS       read {len(read)} bp\nFEATURES\n")
         file.write(f"     CDS             1..{len(read)}\nORIGIN\n{read}\n//\n")
 
-    keyboard, terminal = pty.openpty()
-    fcntl.ioctl(terminal, termios.TIOCSWINSZ, struct.pack("4H", 24, 80, 0, 0))
-    command = [os.environ["PROGRAM"], "read.gb", "--reference", "reference.fa"]
-    program = subprocess.Popen(command, stdin=terminal, stdout=terminal)
-    os.close(terminal)
-
-    screen = b""
-    while b"help" not in screen:
-        screen += os.read(keyboard, 4096)
+    screen, seconds = Terminal("read.gb", "--reference", "reference.fa").edit_and_quit(keys)
     assert b"difference" in screen
-
-    os.write(keyboard, (keys + SAVE + QUIT).encode())
-    try:
-        while os.read(keyboard, 4096):
-            pass
-    except OSError:
-        pass  # On Linux, this is how a read says that the program has closed the terminal.
-
-    _, status, usage = os.wait4(program.pid, 0)
-    assert status == 0
     with open("read.gb") as file:
         head, sequence = file.read().split("ORIGIN")
     letters = re.sub("[^A-Z]", "", sequence.upper())
-    return letters, head.count("Edit ("), usage.ru_utime + usage.ru_stime
+    return letters, head.count("Edit ("), seconds
 
 
 def seconds_per_key(reference):
@@ -82,5 +58,5 @@ assert letters == gene[7000:12_000]
 letters, edits, _ = edit(gene, gene[:9000] + "N" * 500 + gene[9000:], ">" + TAKE)
 assert letters == gene and edits == 1
 
-letters, edits, _ = edit(gene, misread(gene, 500), SELECT_ALL + TAKE)
+letters, edits, _ = edit(gene, misread(gene, 500), SELECT_TO_END + TAKE)
 assert letters == gene and edits == 1
