@@ -13,10 +13,13 @@ pub const insert = "\x1b[2~"
 pub const delete = "\x1b[3~"
 pub const backspace = "\x7f"
 pub const escape = "\x1b"
+pub const f1 = "\x1bOP"
 
 pub const shift_left = "\x1b[1;2D"
 pub const shift_right = "\x1b[1;2C"
 pub const shift_end = "\x1b[1;2F"
+pub const shift_page_up = "\x1b[5;2~"
+pub const shift_page_down = "\x1b[6;2~"
 
 pub const ctrl_home = "\x1b[1;5H"
 pub const ctrl_end = "\x1b[1;5F"

@@ -6,7 +6,7 @@ import server/scenarios {
 }
 import ./genbank
 import ./keystrokes {
-  ctrl_c, ctrl_d, ctrl_e, ctrl_g, ctrl_l, ctrl_q, ctrl_s, ctrl_t, ctrl_z, go_to,
+  ctrl_c, ctrl_d, ctrl_e, ctrl_g, ctrl_l, ctrl_q, ctrl_r, ctrl_s, ctrl_t, ctrl_z, go_to,
 }
 import ./samples { database, example }
 
@@ -97,6 +97,30 @@ test "a database's record opens with no warning, and a save keeps its other line
     expect read_file("lws.gb") == text
       .replace(" 1 cgat", " 1 tgat")
       .replace("\nFEATURES", "\nCOMMENT     Edit (harmless): C to T at 1\nFEATURES")
+  })
+}
+
+test "a new entry goes after the last one's comment, and undo takes it out again" with scenarios {
+  with_machine(() => {
+    first = start("opsin.gb")
+    press(first, go_to(5) + "A" + ctrl_s, "Saved.")
+    first.type_text(ctrl_q)
+    expect first.wait_for_exit(5s) == 0
+
+    (confirmed, checked) = ("            Confirmed.\n", "COMMENT     Checked.\n")
+    annotated = (read_file("opsin.gb") else "").replace("A at 5\n", "A at 5\n{confirmed}{checked}")
+    expect annotated.contains(checked)
+    write_file("opsin.gb", annotated)
+
+    second = start("opsin.gb")
+    press(second, ctrl_z, "There's nothing to undo.")
+    press(second, ctrl_r + ctrl_s, "Saved.")
+    flip = "COMMENT     Edit (harmless): flipped to the opposite strand\n"
+    above_features = annotated.cut_text("FEATURES").0.replace(checked, flip + checked)
+    expect (read_file("opsin.gb") else "").starts_with("{above_features}FEATURES")
+    press(second, ctrl_z, "unsaved")
+    press(second, ctrl_s, "Saved.")
+    expect read_file("opsin.gb") == annotated
   })
 }
 

@@ -98,6 +98,13 @@ test "typing straight after a trim makes it a replacement, which keeps /codon_st
   expect screen.last_effect() is :shifts_reading
 }
 
+test "a paste that only leaves out a read's first letters is a trim" {
+  var screen = opened_file(database)
+  expect screen.title(selecting(1, 10) + pasted("TCAAAT")).contains("at 7 of")
+  expect screen.listed() == ["changes protein: removed CGAT at 1; LWS loses D at 1"]
+  expect reading(screen.gene()) == "join(<1..66,107..>186) from 1"
+}
+
 test "a read with no /codon_start gets one only when it needs one" {
   (count, expected) = each(
     (1, "join(<1..69,110..>189) from 3"),

@@ -3,7 +3,7 @@ import ./actions { editing, opsin_at }
 import ./dna { Base }
 import ./editor { Editor }
 import ./keystrokes { pasted, selecting, shift_right }
-import ./samples { example, example_letters, listed, opsin, protein }
+import ./samples { coding_region, example, example_letters, listed, opsin, protein }
 import ./screens { Screen, opened, opened_file }
 
 test "a paste replaces the selection" {
@@ -44,6 +44,15 @@ test "a pasted frameshift is a shift, though the selection runs past its exon" {
   expect screen.gene().labels[1].place() == "join(13..40,57..156,197..301)"
   expect screen.gene().labels[2].place() == "94..96"
   expect screen.title("").contains("at 170 of 339")
+}
+
+test "a paste that differs in two places is one replacement, from the first to the last" {
+  letters = example_letters(61, 64) + "T" + example_letters(66, 72) + example_letters(74, 170)
+  var screen = pasted_over(61, 170, letters)
+  expect screen.listed()
+    == ["shifts reading: CGGCGGTAT to TGGCGGTA at 65; LWS differs from amino acid 13"]
+  expect coding_region(screen.gene()).place() == "join(13..40,57..156,197..301)"
+  expect screen.title("").contains("at 170 of")
 }
 
 test "pasting all the letters but one of an intron's is harmless" {
