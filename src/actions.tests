@@ -1,10 +1,10 @@
 // Drives an Editor with no screen, by values that a test can list or generate.
+import ./change { Change }
 import ./dna { Base }
 import ./editor { Editor }
 import ./gene { Gene }
 import ./label { Label }
 import ./patch { Patch }
-import ./piece { Edit }
 import ./revision { Revision }
 import ./samples { standard_code }
 
@@ -49,7 +49,7 @@ pub fn perform(edit editor: Editor, action: Action) -> Bool {
     :paste(letters) => editor.paste(letters)
     :make_edit(start, removed, letter) => {
       first = start % (length + 1)
-      change = Edit { start: first, end: min(first + removed % 4, length), letters: [letter] }
+      change = Change { start: first, end: min(first + removed % 4, length), letters: [letter] }
       editor.make_edit(Patch([change]))
     }
     :flip => editor.flip()

@@ -1,17 +1,18 @@
-// How a sequence differs from a reference, as edits that would correct it and as marks to show.
+// How a sequence differs from a reference, as changes that would correct it and as marks to show.
+import ./change { Change }
 import ./dna { Base }
 import ./line_up { Step }
 import ./patch { are_apart, corrected }
-import ./piece { Edit, Piece }
+import ./piece { Piece }
 
 pub const match_mark = '.'
 
 pub data Comparison {
   // What's covered of the reference. It's none if the sequence is empty or too different.
   stretch: Piece? = none,
-  // These are in order, and each is an edit to the sequence as it is now. A difference's first mark
-  // is at its start.
-  differences: List<Edit> = [],
+  // These are in order, and each is a change to the sequence as it is now. A difference's first
+  // mark is at its start.
+  differences: List<Change> = [],
   // There's one for each letter, unless the sequence is too different.
   marks: List<Char> = [],
   is_too_different: Bool = false,
@@ -42,13 +43,13 @@ pub fn of(letters: [Base], reference: [Base]) -> Comparison {
 
 // Returns the difference whose mark is under the letter at this position. That may be a `+` just
 // past the letters that it would change.
-pub fn Comparison.difference_at(self, position: Size) -> Edit? {
+pub fn Comparison.difference_at(self, position: Size) -> Change? {
   if (try @marks.get(position)) == match_mark { return none }
   @differences.last_where(change => change.start <= position)
 }
 
 // Returns the differences that have a mark under any of the letters from `start` up to `end`.
-pub fn Comparison.differences_in(self, start: Size, end: Size) -> List<Edit> {
+pub fn Comparison.differences_in(self, start: Size, end: Size) -> List<Change> {
   claim if are_apart(@differences) { are_apart(result) }
   claim result == @differences.filter(change => is_marked_in(change, @marks, start, end))
 
@@ -59,33 +60,33 @@ pub fn Comparison.differences_in(self, start: Size, end: Size) -> List<Edit> {
 }
 
 // A difference's marks are under its letters, or the next one, which no other difference reaches.
-pub spec fn is_marked_in(change: Edit, marks: [Char], start: Int, end: Int) -> Bool {
+pub spec fn is_marked_in(change: Change, marks: [Char], start: Int, end: Int) -> Bool {
   any at, mark in marks {
     start <= at < end and change.start <= at <= change.end and mark != match_mark
   }
 }
 
-pub fn Comparison.next_difference(self, position: Size) -> Edit? {
+pub fn Comparison.next_difference(self, position: Size) -> Change? {
   @differences.first_where(change => change.start > position)
 }
 
-pub fn Comparison.previous_difference(self, position: Size) -> Edit? {
+pub fn Comparison.previous_difference(self, position: Size) -> Change? {
   @differences.last_where(change => change.start < position)
 }
 
-// Returns an edit for whatever lies between one matching pair and the next.
-fn differences(letters: [Base], wanted: [Base], steps: [Step]) -> List<Edit> {
+// Returns a change for whatever lies between one matching pair and the next.
+fn differences(letters: [Base], wanted: [Base], steps: [Step]) -> List<Change> {
   claim are_apart(result) and corrected(letters, letters.size, result) == wanted
 
   // Each has a position in `letters`, and one in `wanted`. `from` is just past the last match.
-  var found = List<Edit>(), from: (Size, Size) = (0, 0), at: (Size, Size) = (0, 0)
+  var found = List<Change>(), from: (Size, Size) = (0, 0), at: (Size, Size) = (0, 0)
   for step in steps {
     invariant are_apart(found) and if found.last() is some(last) { last.end < from.0 }
     invariant corrected(letters, from.0, found) == wanted[..from.1]
 
     if step is :pair and letters[at.0] == wanted[at.1] {
       if at != from {
-        found.push(Edit { start: from.0, end: at.0, letters: wanted[from.1..at.1] })
+        found.push(Change { start: from.0, end: at.0, letters: wanted[from.1..at.1] })
       }
 
       from = (at.0 + 1, at.1 + 1)
@@ -96,7 +97,7 @@ fn differences(letters: [Base], wanted: [Base], steps: [Step]) -> List<Edit> {
   }
 
   if from != (letters.size, wanted.size) {
-    found.push(Edit { start: from.0, end: letters.size, letters: wanted[from.1..] })
+    found.push(Change { start: from.0, end: letters.size, letters: wanted[from.1..] })
   }
 
   found

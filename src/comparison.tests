@@ -7,7 +7,7 @@ fn compared(letters: Str, reference: Str) -> Comparison {
 
 fn Comparison.line(self) -> Text { @marks.map(mark => "{mark}").join("") }
 
-fn taking(letters: [Base], change: Edit) -> List<Base> {
+fn taking(letters: [Base], change: Change) -> List<Base> {
   letters[..change.start] + change.letters + letters[change.end..]
 }
 
@@ -62,7 +62,7 @@ fn check_flip(letters: [Base], reference: [Base]) {
   if stretch.strand is :top and now.stretch?.strand is some(:top) { return }
 
   expect now.stretch == Piece { ..stretch, strand: stretch.strand.other() }
-  expect now.differences == was.differences.reversed().map(change => Edit {
+  expect now.differences == was.differences.reversed().map(change => Change {
     start: letters.size - change.end,
     end: letters.size - change.start,
     letters: dna.opposite(change.letters),
@@ -75,7 +75,7 @@ fn check_marks(letters: [Base], reference: [Base]) {
   found = of(letters, reference)
   is_top = found.stretch?.strand is some(:top)
   var expected = List.filled(letters.size, '.')
-  var owners: List<Edit?> = List.filled(letters.size, none)
+  var owners: List<Change?> = List.filled(letters.size, none)
   for change in found.differences {
     size = change.end - change.start
     paired = min(size, change.letters.size)
@@ -141,7 +141,7 @@ test "a stretch has the differences whose marks are in it" (seed: u64) {
   (reference, letters) = samples.reference_and_read(edit rng)
   found = of(letters, reference)
   start = rng.below(letters.size + 1)
-  var marked = List<Edit>()
+  var marked = List<Change>()
   for at in start..letters.size {
     if found.difference_at(at) is some(change) { marked.push_unique(change) }
     expect found.differences_in(start, at + 1) == marked

@@ -1,10 +1,10 @@
 // Typing, the cursor and undo. Nothing here knows about the screen or the disk.
+import ./change { Change }
 import ./dna { Base }
 import ./entry { Entry }
 import ./genetic_code { Code }
 import ./label { Label }
 import ./patch { Patch }
-import ./piece { Edit }
 import ./revision { Revision }
 
 part editor_typing
@@ -61,7 +61,7 @@ spec fn is_among(snapshot: Snapshot, versions: [Frozen<Revision>]) -> Bool {
   0 <= snapshot.version < versions.size and versions[snapshot.version] == snapshot.revision
 }
 
-spec fn is_spliced(before: [Base], change: Edit, after: [Base]) -> Bool {
+spec fn is_spliced(before: [Base], change: Change, after: [Base]) -> Bool {
   change.end <= before.size
     and after == before[..change.start] + change.letters + before[change.end..]
 }
@@ -127,7 +127,7 @@ pub fn Editor.paste(edit self, letters: [Base]) {
   }
 
   (start, end) = @selection()
-  change = Edit { start, end, letters }.narrowed(@revision.gene.letters)
+  change = Change { start, end, letters }.narrowed(@revision.gene.letters)
   @apply(Typing { before: @snapshot(), change, overwrites: false })
   @move_to(start + letters.size)
 }

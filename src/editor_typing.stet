@@ -5,7 +5,7 @@ part of editor
 // isn't listed as three shifts. Each key makes that edit afresh, from the state before the first.
 type Typing {
   before: Snapshot,
-  change: Edit,
+  change: Change,
   // Overwriting isn't mixed with other keys, so each letter of it takes exactly one letter's place.
   overwrites: Bool,
   // Whether it began with a letter typed over a selection. If so, it inserts in either mode.
@@ -115,7 +115,7 @@ fn Editor.has_lengthened_a_piece_at_its_end(self) -> Bool {
 fn Editor.resume_typing(edit self, overwrites: Bool) -> Typing {
   if @typing?.overwrites != overwrites { @end_typing() }
   (start, end) = @selection()
-  @typing else Typing { before: @snapshot(), change: Edit { start, end }, overwrites }
+  @typing else Typing { before: @snapshot(), change: Change { start, end }, overwrites }
 }
 
 fn Editor.apply(edit self, take typing: Typing) {

@@ -1,5 +1,6 @@
 import ./actions { Action, Step, editing, follow, opsin_at, perform }
 import ./samples { listed, region }
+import ./piece
 
 test "a triplet that's typed a letter at a time is one edit" {
   var editor = opsin_at(5)

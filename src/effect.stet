@@ -1,10 +1,11 @@
 // Decides what an edit does to the proteins.
+import ./change { Change }
 import ./dna { Base }
 import ./gene { Gene }
 import ./genetic_code { Code }
 import ./label { Label }
 import ./patch { Patch, growth_before, leave_alone, move_together, run_start }
-import ./piece { Edit, Piece, Strand }
+import ./piece { Piece, Strand }
 
 part effect_shifts, effect_taking
 

@@ -57,7 +57,12 @@ test "an edit has the same effect from the opposite strand" {
   (removed, letters) = each((0, "A"), (1, ""), (1, "C"))
   for at in 0..25 {
     change = samples.replacing(at, at + removed, letters)
-    mirrored = Edit { start: 25 - change.end, end: 25 - at, letters: dna.opposite(change.letters) }
+    mirrored = Change {
+      start: 25 - change.end,
+      end: 25 - at,
+      letters: dna.opposite(change.letters),
+    }
+
     expect effect_of(opsin().flipped(), Patch([mirrored])) == effect_of(opsin(), Patch([change]))
   }
 }

@@ -18,7 +18,7 @@ spec fn delay_of(at: Int, part: Piece, patch: Patch) -> Int {
 
 // New letters are judged by where they end, since they may be the old ones with one more or one
 // fewer somewhere among them.
-spec fn ends_elsewhere(change: Edit, part: Piece, patch: Patch, gained: Int) -> Bool {
+spec fn ends_elsewhere(change: Change, part: Piece, patch: Patch, gained: Int) -> Bool {
   moved = part.after_all(patch) else return false
   new_end = change.end + growth_before(patch.changes, change.end)
   (from, to) = (max(moved.start, new_end - change.letters.size), min(moved.end, new_end))
@@ -97,7 +97,7 @@ fn is_displaced(at: Size, part: Piece, moved: Piece, patch: Patch, gained: Int) 
     and (gained + read_up_to(patch.moved(at), moved) - read_up_to(at, part)) % 3 != 0
 }
 
-fn ends_out_of_step(change: Edit, part: Piece, moved: Piece, patch: Patch, gained: Int) -> Bool {
+fn ends_out_of_step(change: Change, part: Piece, moved: Piece, patch: Patch, gained: Int) -> Bool {
   end = patch.moved(change.end)
   start = end - change.letters.size
   (now, was) = if part.strand is :top { (end, change.end) } else { (start, change.start) }

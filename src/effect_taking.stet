@@ -3,7 +3,7 @@ part of effect
 
 // Whether a change puts new letters in the place of the first piece's first ones, and touches no
 // other letter of any piece.
-spec fn replaces_first_letters(change: Edit, pieces: [Piece]) -> Bool {
+spec fn replaces_first_letters(change: Change, pieces: [Piece]) -> Bool {
   change.letters.size > 0 and pieces.size > 0 and every i, part in pieces {
     if i > 0 {
       part.end <= change.start or change.end <= part.start
@@ -22,7 +22,7 @@ spec fn place_in_triplet(at: Int, region: Label) -> Int {
   (read - region.details.skipped_letters()).floor_mod(3)
 }
 
-pub proof fn taking_a_noisy_start_keeps_the_reading(region: Label, patch: Patch, change: Edit) {
+pub proof fn taking_a_noisy_start_keeps_the_reading(region: Label, patch: Patch, change: Change) {
   require patch.is_taken, patch.changes == [change], replaces_first_letters(change, region.pieces)
   require region.is_coding(), piece.begins_open(region.pieces[0])
 
@@ -63,7 +63,7 @@ pub proof fn taking_a_noisy_start_keeps_the_reading(region: Label, patch: Patch,
   }
 }
 
-proof fn stays_in_step(pieces: [Piece], index: Int, patch: Patch, change: Edit) {
+proof fn stays_in_step(pieces: [Piece], index: Int, patch: Patch, change: Change) {
   require patch.changes == [change], replaces_first_letters(change, pieces)
   require 0 <= index < pieces.size, every part in pieces { part.after_all(patch) returns _ }
 

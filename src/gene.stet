@@ -1,9 +1,10 @@
 // A sequence and its labels, which move together.
+import ./change { Change }
 import ./dna { Base }
 import ./genetic_code { Code }
 import ./label { Label, Qualifier }
 import ./patch { Patch, corrected, growth_before, leave_alone, move_together }
-import ./piece { Edit, Piece }
+import ./piece { Piece }
 
 part gene_trimming
 

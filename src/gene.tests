@@ -28,7 +28,7 @@ test "after a removal, each letter that's left is labeled as it was" (
   to: Position,
 ) {
   before = labeled(min(first, last), max(first, last) + 1)
-  change = Edit { start: min(from, to), end: max(from, to) }
+  change = Change { start: min(from, to), end: max(from, to) }
   var expected = marks(before)
   expected.remove_range(change.start, change.end)
   expect marks(before.edited(Patch([change]))) == expected

@@ -3,7 +3,7 @@ part of gene
 
 // Whether an edit removes the first `whole` pieces and the first `letters` of the next, and no
 // other letter of any piece.
-spec fn is_trim(change: Edit, pieces: [Piece], whole: Size, letters: Size) -> Bool {
+spec fn is_trim(change: Change, pieces: [Piece], whole: Size, letters: Size) -> Bool {
   change.letters.is_empty()
     and whole < pieces.size
     and letters < pieces[whole].size()
@@ -23,7 +23,7 @@ spec fn is_trim(change: Edit, pieces: [Piece], whole: Size, letters: Size) -> Bo
 pub proof fn trimming_keeps_the_rest_of_the_protein(
   before: Gene,
   patch: Patch,
-  change: Edit,
+  change: Change,
   after: Gene,
   index: Size,
   whole: Size,
@@ -67,7 +67,7 @@ pub proof fn trimming_keeps_the_rest_of_the_protein(
 proof fn keeps_the_other_pieces(
   pieces: [Piece],
   patch: Patch,
-  change: Edit,
+  change: Change,
   whole: Size,
   letters: Size,
 ) {
@@ -96,7 +96,7 @@ proof fn keeps_the_other_pieces(
 proof fn reads_the_rest(
   was: [Piece],
   before: [Base],
-  change: Edit,
+  change: Change,
   now: [Piece],
   after: [Base],
   whole: Size,

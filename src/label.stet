@@ -1,9 +1,10 @@
 // A labeled region, which may come in several pieces and may code for a protein.
+import ./change { Change }
 import ./dna { Base }
 import ./genetic_code { Code, Residue }
 import ./location
 import ./patch { Patch, growth_before }
-import ./piece { Edit, Piece }
+import ./piece { Piece }
 
 part label_places
 
@@ -308,9 +309,9 @@ pub fn Label.after(self, patch: Patch) -> Label {
   Label { pieces, details: Frozen.of(details.skipping(skipped)) }
 }
 
-// Whether an edit disturbs the two letters at either end of a gap between pieces, by which a cell
+// Whether a change disturbs the two letters at either end of a gap between pieces, by which a cell
 // recognizes an intron, or parts them from their piece.
-pub fn Label.has_splice_site_at(self, change: Edit) -> Bool {
+pub fn Label.has_splice_site_at(self, change: Change) -> Bool {
   for index in 1..@pieces.size {
     (earlier, later) = (@pieces[index - 1], @pieces[index])
     gap = max(earlier.start, later.start) - min(earlier.end, later.end)
@@ -327,7 +328,7 @@ pub fn Label.has_splice_site_at(self, change: Edit) -> Bool {
 }
 
 // A flank is the `size` letters on one side of a piece.
-fn disturbs_flank(change: Edit, part: Piece, size: Int, is_on_right: Bool) -> Bool {
+fn disturbs_flank(change: Change, part: Piece, size: Int, is_on_right: Bool) -> Bool {
   edge = if is_on_right { part.end } else { part.start }
   (start, end) = if is_on_right { (edge, edge + size) } else { (edge - size, edge) }
   if change.start == change.end { return change.start == edge or start < change.start < end }

@@ -50,7 +50,7 @@ test "a region that skips no letter has no splice site, however it's cut into pi
 
   region = Label { pieces, details: Frozen.of(Details { kind: "CDS" }) }
   for at in 0..20 {
-    change = Edit { start: at, end: at + 1 }
+    change = Change { start: at, end: at + 1 }
     expect not region.has_splice_site_at(change)
     expect not region.flipped(20).has_splice_site_at(change)
   }
@@ -61,7 +61,7 @@ test "an intron of any size has its splice sites among its own letters, on eithe
   region = Label { pieces: [top(2, 5), top(end, 15)], details: Frozen.of(Details { kind: "CDS" }) }
   for at in 0..20 {
     (shown, start) = if is_flipped { (region.flipped(20), 19 - at) } else { (region, at) }
-    expect shown.has_splice_site_at(Edit { start, end: start + 1 })
+    expect shown.has_splice_site_at(Change { start, end: start + 1 })
       == (5 <= at < end and not 7 <= at < end - 2)
   }
 }

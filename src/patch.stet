@@ -1,49 +1,52 @@
-// All that one listed edit does to the letters, which may be in several places.
+// What the user calls one edit to the letters: a change in each of one or more places. It can't
+// have that name here, since `edit` is a keyword.
+import ./change { Change }
 import ./dna { Base }
-import ./piece { Edit }
 
 part patch_lemmas
 
 // Each change has the positions from before any of them is made.
 pub type Patch {
-  pub readonly changes: List<Edit>,
+  pub readonly changes: List<Change>,
   // Whether the changes are differences that are taken from the reference.
   pub readonly is_taken: Bool = false,
 }
   claim @changes.size > 0 and are_all_apart(@changes)
 
 // Whether the changes are in order, with a letter between each and the next.
-pub spec fn are_apart(edits: [Edit]) -> Bool {
-  every i in 1..edits.size { edits[i - 1].end < edits[i].start }
+pub spec fn are_apart(changes: [Change]) -> Bool {
+  every i in 1..changes.size { changes[i - 1].end < changes[i].start }
 }
 
 // The same of any two, which is the form that proofs need.
-pub spec fn are_all_apart(edits: [Edit]) -> Bool {
-  every i, change in edits {
-    every j in 0..i { edits[j].end < change.start }
+pub spec fn are_all_apart(changes: [Change]) -> Bool {
+  every i, change in changes {
+    every j in 0..i { changes[j].end < change.start }
   }
 }
 
-// The first `size` letters, with all of these edits made.
-pub spec fn corrected(letters: [Base], size: Int, edits: [Edit]) -> [Base] {
+// The first `size` letters, with all of these changes made.
+pub spec fn corrected(letters: [Base], size: Int, changes: [Change]) -> [Base] {
   if not 0 <= size <= letters.size { return [] }
-  last = edits.last() else return letters[..size]
+  last = changes.last() else return letters[..size]
   if last.end > size { return [] }
-  corrected(letters, last.start, edits[..edits.size - 1]) + last.letters + letters[last.end..size]
+  corrected(letters, last.start, changes[..changes.size - 1])
+    + last.letters
+    + letters[last.end..size]
 }
 
-pub spec fn leave_alone(edits: [Edit], at: Int) -> Bool {
-  every change in edits { at < change.start or change.end <= at }
+pub spec fn leave_alone(changes: [Change], at: Int) -> Bool {
+  every change in changes { at < change.start or change.end <= at }
 }
 
-// How many more letters come before the one at this position, once the edits are made.
-pub spec fn growth_before(edits: [Edit], at: Int) -> Int {
-  edits.sum(change => {
+// How many more letters come before the one at this position, once the changes are made.
+pub spec fn growth_before(changes: [Change], at: Int) -> Int {
+  changes.sum(change => {
     if change.end <= at { change.letters.size - (change.end - change.start) } else { 0 }
   })
 }
 
-pub fn Patch.new(take changes: List<Edit>) -> Patch {
+pub fn Patch.new(take changes: List<Change>) -> Patch {
   require changes.size > 0
   proved require are_apart(changes)
 
@@ -52,7 +55,7 @@ pub fn Patch.new(take changes: List<Edit>) -> Patch {
   Patch { changes }
 }
 
-pub fn Patch.taken(take differences: List<Edit>) -> Patch {
+pub fn Patch.taken(take differences: List<Change>) -> Patch {
   proved require are_apart(differences)
 
   Patch { ..Patch(differences), is_taken: true }

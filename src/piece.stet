@@ -1,4 +1,5 @@
 // One unbroken stretch of a label, and where it goes when the sequence changes.
+import ./change { Change }
 import ./dna { Base }
 import ./patch { Patch, growth_before, leave_alone, move_together, stays_on_its_side }
 
@@ -17,35 +18,6 @@ pub data Piece {
   is_open_left: Bool = false,
   is_open_right: Bool = false,
 } where start < end
-
-// Replaces the letters from `start` up to `end`. Every change to the letters is one of these: an
-// insertion has `start == end`, and a removal has no `letters`.
-pub data Edit { start: Size, end: Size, letters: List<Base> = [] } where start <= end
-
-pub fn Edit.growth(self) -> Int { @letters.size - (@end - @start) }
-
-// Leaves out of a replacement the letters that old and new share at their start, and then at their
-// end. It never becomes an insertion, whose letters wouldn't join a piece at its edge.
-pub fn Edit.narrowed(self, sequence: [Base]) -> Edit {
-  require @start < @end <= sequence.size
-
-  claim @start <= result.start and result.end <= @end
-  claim sequence[@start..result.start] + result.letters + sequence[result.end..@end] == @letters
-  claim result.start < result.end or result.letters.is_empty()
-  claim if result.end - result.start > 1 {
-    result.letters.first() != sequence[result.start]
-      and result.letters.last() != sequence[result.end - 1]
-  }
-
-  replaced = sequence[@start..@end]
-  var head = replaced.common_prefix(@letters).size
-  var tail = replaced[head..].common_suffix(@letters[head..]).size
-  if head + tail == replaced.size and @letters.size > replaced.size {
-    if head > 0 { head -= 1 } else { tail -= 1 }
-  }
-
-  Edit { start: @start + head, end: @end - tail, letters: @letters[head..@letters.size - tail] }
-}
 
 pub fn Piece.size(self) -> Size { @end - @start }
 
@@ -112,8 +84,8 @@ fn Piece.with_open_end(self) -> Piece {
   }
 }
 
-// Counts the letters that the piece reads before the first one that an edit leaves alone.
-pub fn Piece.first_letters_in(self, change: Edit) -> Size {
+// Counts the letters that the piece reads before the first one that a change leaves alone.
+pub fn Piece.first_letters_in(self, change: Change) -> Size {
   claim result <= @size()
   claim every at in @start..@end {
     if @letters_before(at) <= result {
@@ -126,8 +98,8 @@ pub fn Piece.first_letters_in(self, change: Edit) -> Size {
   if has_first { end - start } else { 0 }
 }
 
-// How many letters the piece gains by an edit to its first ones. It's 0 for any other edit.
-pub fn Piece.growth_at_beginning(self, change: Edit) -> Int {
+// How many letters the piece gains by a change to its first ones. It's 0 for any other change.
+pub fn Piece.growth_at_beginning(self, change: Change) -> Int {
   if @first_letters_in(change) == 0 { 0 } else { (@after(change)?.size() else 0) - @size() }
 }
 
@@ -181,9 +153,9 @@ pub fn Piece.flipped(self, length: Size) -> Piece {
   }
 }
 
-// Returns where the piece is after an edit, or none if nothing is left of it. Where a replacement
+// Returns where the piece is after a change, or none if nothing is left of it. Where a replacement
 // crosses the piece's edge, the new letters take the old ones' places from the left.
-pub fn Piece.after(self, change: Edit) -> Piece? {
+pub fn Piece.after(self, change: Change) -> Piece? {
   spec growth = change.letters.size - (change.end - change.start)
   claim if result is some(moved) {
     moved.strand == @strand
@@ -191,7 +163,7 @@ pub fn Piece.after(self, change: Edit) -> Piece? {
       and moved.is_open_right == @is_open_right
   }
 
-  // A letter that the edit leaves alone is in the piece if it was before, and only then.
+  // A letter that the change leaves alone is in the piece if it was before, and only then.
   claim every at in 0..change.start { covers(result, at) == covers(self, at) }
   claim every at: Size {
     if at >= change.end { covers(result, at + growth) == covers(self, at) }
@@ -283,7 +255,7 @@ pub fn Piece.after_all(self, patch: Patch) -> Piece? {
 }
 
 // A change that ends at a piece's edge misses it.
-pub spec fn is_missed_by(part: Piece, changes: [Edit]) -> Bool {
+pub spec fn is_missed_by(part: Piece, changes: [Change]) -> Bool {
   every change in changes { part.end <= change.start or change.end <= part.start }
 }
 
@@ -337,7 +309,7 @@ spec fn covers(part: Piece?, at: Int) -> Bool {
   part is some(found) and found.start <= at < found.end
 }
 
-fn moved_edge(edge: Size, change: Edit) -> Size {
+fn moved_edge(edge: Size, change: Change) -> Size {
   new_end = change.start + change.letters.size
   if edge >= change.end { edge - change.end + new_end } else { min(edge, new_end) }
 }

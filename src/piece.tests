@@ -1,6 +1,6 @@
-// Returns where the piece that covers 10..20 is after an edit.
+// Returns where the piece that covers 10..20 is after a change.
 fn moved(start: Size, end: Size, letters: Str) -> (Size, Size)? {
-  after = try Piece { start: 10, end: 20 }.after(Edit { start, end, letters: dna.parse(letters) })
+  after = try Piece { start: 10, end: 20 }.after(Change { start, end, letters: dna.parse(letters) })
   (after.start, after.end)
 }
 

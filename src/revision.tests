@@ -1,7 +1,8 @@
 import random
+import ./change { Change }
 import ./label { Details, Qualifier }
 import ./samples { AnyRegion, listed, opsin, patching, replacing, standard_code }
-import ./piece { Edit }
+import ./piece
 
 fn entry_for(patch: Patch) -> Text {
   listed(Revision { gene: opsin() }.edited(patch, standard_code))[0]
@@ -232,7 +233,7 @@ test "changes that shift the reading, and then shift it back, are a shift" {
 
 // A letter of the edited sequence. It belongs to the pieces that had the letters at both `owners`,
 // which differ only for an inserted letter.
-type Traced { base: Base, owners: (Int, Int), change: Edit? }
+type Traced { base: Base, owners: (Int, Int), change: Change? }
 
 fn traced(letters: [Base], patch: Patch) -> List<Traced> {
   var made = List<Traced>()
@@ -296,7 +297,7 @@ fn check_patch(was: Label, is_open: Bool, patch: Patch) {
         continue
       }
 
-      span = letter.change else Edit { start: letter.owners.0, end: letter.owners.0 + 1 }
+      span = letter.change else Change { start: letter.owners.0, end: letter.owners.0 + 1 }
       old_letters = List.filled_by(part.size(), n => part.start + n)
       read = old_letters.count(other => if is_top { other < span.end } else { other >= span.start })
       moves.push(order.size - (earlier + read))

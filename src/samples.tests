@@ -1,5 +1,6 @@
 // The genes, files and edits that the tests of several modules share.
 import random { Rng }
+import ./change { Change }
 import ./dna { Base }
 import ./genbank
 import ./gene { Gene }
@@ -7,7 +8,7 @@ import ./genetic_code
 import ./label { Details, Label, Qualifier }
 import ./location
 import ./patch { Patch }
-import ./piece { Edit, Piece, Strand }
+import ./piece { Piece, Strand }
 import ./revision { Revision }
 
 pub const standard_code = genetic_code.standard()
@@ -64,8 +65,8 @@ pub fn example_letters(first: Size, last: Size) -> Text {
   dna.spell(genbank.parse(example).revision.gene.letters[first - 1..last])
 }
 
-pub fn replacing(start: Size, end: Size, letters: Str) -> Edit {
-  Edit { start, end, letters: dna.parse(letters) }
+pub fn replacing(start: Size, end: Size, letters: Str) -> Change {
+  Change { start, end, letters: dna.parse(letters) }
 }
 
 pub fn patching(start: Size, end: Size, letters: Str) -> Patch {
@@ -134,11 +135,11 @@ pub fn misread(edit rng: Rng, letters: [Base], slips: Size) -> List<Base> {
 // Changes here and there in a sequence of this length, which only remove letters about half the
 // time.
 pub fn drawn_patch(edit rng: Rng, length: Size) -> Patch {
-  var changes = List<Edit>(), start = rng.below(length + 1) * rng.below(2)
+  var changes = List<Change>(), start = rng.below(length + 1) * rng.below(2)
   while start <= length {
     end = min(start + rng.below(7), length)
     size = if start < end and rng.below(2) == 0 { 0 } else { 1 + rng.below(4) }
-    changes.push(Edit { start, end, letters: drawn_letters(edit rng, size, "ACGT") })
+    changes.push(Change { start, end, letters: drawn_letters(edit rng, size, "ACGT") })
     start = end + 1 + rng.below(12)
   }
 

@@ -1,5 +1,6 @@
 // Taking differences from the reference: at the cursor, from the list, and in a selection.
 import random
+import ./change { Change }
 import ./dna
 import ./gene { Gene }
 import ./keystrokes {
@@ -7,7 +8,6 @@ import ./keystrokes {
   shift_left,
 }
 import ./label
-import ./piece
 import ./revision { Revision }
 import ./samples { long_gene, opsin, region }
 import ./screens { Screen, comparing, example_with_itself, opened }
@@ -73,7 +73,7 @@ test "it's the chosen difference that's visited or taken" {
   expect dna.spell(screen.gene().letters) == "CTAACGTTTCCATTCCTCGGCCATGG"
 }
 
-fn replaces_open_beginning(change: piece.Edit, region: label.Label) -> Bool {
+fn replaces_open_beginning(change: Change, region: label.Label) -> Bool {
   region.is_coding()
     and region.pieces[0].has_open_beginning()
     and not change.letters.is_empty()
@@ -190,7 +190,7 @@ test "taking any selection changes just its marked differences, in one step" (se
   first = rng.below(read.letters.size)
   last = first + rng.below(read.letters.size - first)
   found = screen.app.compare() else panic("there's no reference")
-  var marked = List<piece.Edit>()
+  var marked = List<Change>()
   for at in first..=last {
     if found.difference_at(at) is some(change) { marked.push_unique(change) }
   }
