@@ -65,7 +65,7 @@ fn go_to(edit app: App, take typed: Text) {
 
 fn edits(edit app: App, selected: Size) {
   ui.dialog("edits", "Edits", width: :percent(96), height: :percent(90), () => {
-    app.dialog = :edits(edit_list.show_all(app.editor.revision.edits, selected))
+    app.dialog = :edits(edit_list.show_all(app.editor.revision.entries, selected))
     footer(edit app)
   })
 }

@@ -11,23 +11,23 @@ table color_of(kind: Effect) -> Color {
 }
 
 // This always takes the same room, so that the first edit doesn't move the rows.
-pub fn show_latest(edits: [Frozen<Entry>], count: Size) {
+pub fn show_latest(entries: [Frozen<Entry>], count: Size) {
   ui.column(height: :fixed(count), () => {
-    if edits.is_empty() { show_none() }
-    for index in max(edits.size - count, 0)..edits.size {
-      show_entry(index, edits[index].value, wraps: false)
+    if entries.is_empty() { show_none() }
+    for index in max(entries.size - count, 0)..entries.size {
+      show_entry(index, entries[index].value, wraps: false)
     }
   })
 }
 
 // Returns the position of the entry that's now selected.
-pub fn show_all(edits: [Frozen<Entry>], selected: Size) -> Size {
-  if edits.is_empty() { show_none() }
+pub fn show_all(entries: [Frozen<Entry>], selected: Size) -> Size {
+  if entries.is_empty() { show_none() }
   ui.list(
     "edits",
-    edits.size,
+    entries.size,
     selected,
-    index => show_entry(index, edits[index].value, wraps: true),
+    index => show_entry(index, entries[index].value, wraps: true),
   )
 }
 

@@ -137,7 +137,7 @@ pub fn Editor.make_edit(edit self, patch: Patch) {
   require patch.end() <= @length()
 
   claim @revision.value == (old @revision).edited(patch, @code.value)
-  claim @revision.edits.last() == (old self).entry_for(patch)
+  claim @revision.entries.last() == (old self).entry_for(patch)
 
   // However many changes it has, it's one step for undo.
   claim undoable(self) == trail(old self)
@@ -151,7 +151,7 @@ pub fn Editor.make_edit(edit self, patch: Patch) {
 pub fn Editor.entry_for(self, patch: Patch) -> Frozen<Entry> {
   require patch.end() <= @length()
 
-  @revision.edited(patch, @code.value).edits[@revision.edits.size]
+  @revision.edited(patch, @code.value).entries[@revision.entries.size]
 }
 
 // The cursor stays on its letter, and a selection stays on its letters.

@@ -70,20 +70,20 @@ fn check_undo(actions: [Action]) {
 
     has_acted = perform(edit editor, action)
     if action is :undo {
-      expect has_acted == (before.edits.size > 0)
-      expect editor.revision == listed[max(before.edits.size - 1, 0)]
+      expect has_acted == (before.entries.size > 0)
+      expect editor.revision == listed[max(before.entries.size - 1, 0)]
       if has_acted { undone.push(before) }
     } else if action is :redo {
       expect has_acted == not undone.is_empty()
       expect editor.revision == (undone.pop() else before)
     } else if editor.revision != before {
       // Only a key can carry on with the last edit, or take it back.
-      growth = editor.revision.edits.size - before.edits.size
+      growth = editor.revision.entries.size - before.entries.size
       expect growth == 1 or (action is :key(_) and -1 <= growth <= 0)
     }
 
     if action is :undo | :redo { undone_from = editor.revision }
-    listed.truncate(editor.revision.edits.size)
+    listed.truncate(editor.revision.entries.size)
     listed.push(editor.revision)
   }
 

@@ -5,7 +5,7 @@ import ./piece
 test "a triplet that's typed a letter at a time is one edit" {
   var editor = opsin_at(5)
   editor.type_letters([:g])
-  expect editor.revision.edits[0].effect is :shifts_reading
+  expect editor.revision.entries[0].effect is :shifts_reading
   for _ in 0..2 { editor.type_letters([:g]) }
   expect listed(editor.revision) == ["changes protein: inserted GGG at 6; opsin gains G at 2"]
   expect editor.undo() and editor.revision.value == Revision { gene: samples.opsin() }
@@ -34,7 +34,7 @@ test "a move, a paste and a switch of mode each end an edit" {
     each(Action.key(:move(1, false)), Action.key(:toggle), Action.paste([])),
   )
   editor.type_letters([:g])
-  expect editor.revision.edits.size == 2
+  expect editor.revision.entries.size == 2
 }
 
 test "deleting an intron's first letter leaves what was just typed in its exon" {
@@ -43,7 +43,7 @@ test "deleting an intron's first letter leaves what was just typed in its exon" 
   editor.type_letters([:t, :g, :g, :g])
   editor.delete_forward()
   expect editor.revision.gene.labels == [samples.region("CDS", "opsin", "3..12,18..25")]
-  expect editor.revision.edits.map(line => line.effect) == [:changes_protein, :harmless]
+  expect editor.revision.entries.map(line => line.effect) == [:changes_protein, :harmless]
 }
 
 test "mending a slip while overwriting loses no letter" {

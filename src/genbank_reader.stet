@@ -22,7 +22,7 @@ type Reader {
   line: Int = 1,
   header: Header = Header { name: "" },
   declared_length: Int = 0,
-  edits: List<Entry> = [],
+  entries: List<Entry> = [],
   features: List<Feature> = [],
   is_in_quotes: Bool = false,
   letters: List<Base> = [],
@@ -104,15 +104,15 @@ fn Reader.read_opening(edit self, line: Str) {
   for kind in Effect.all {
     if line.strip_prefix(edit_prefix(kind)) is some(summary) {
       // The list goes on after all, so what seemed to follow it is among its entries.
-      if edit @edits.last() is some(previous) {
+      if edit @entries.last() is some(previous) {
         previous.lines_below.append(replace(edit @header.after_edits, []))
       }
 
-      return @edits.push(Entry { effect: kind, summary })
+      return @entries.push(Entry { effect: kind, summary })
     }
   }
 
-  edit last = @edits.last() else return @header.opening.push(line)
+  edit last = @entries.last() else return @header.opening.push(line)
   carries_on = @header.after_edits.is_empty() and (line.is_empty() or line[0].is_space())
   if carries_on { last.lines_below.push(line) } else { @header.after_edits.push(line) }
 }
@@ -169,8 +169,8 @@ fn Reader.into_record(take self) -> Record {
     }
   }
 
-  edits = @edits.map(listed => Frozen.of(listed))
-  Record { header: @header, revision: Revision { gene: labeled, edits } }
+  entries = @entries.map(listed => Frozen.of(listed))
+  Record { header: @header, revision: Revision { gene: labeled, entries } }
 }
 
 fn Feature.to_label(self, length: Size) -> Label {

@@ -8,7 +8,7 @@ pub fn format(header: Header, saved: Revision) -> Text {
   length = " {saved.gene.letters.size}"
   var text = "LOCUS       {header.name}{length.pad_start(max(28 - header.name.size, 0))} bp{header.molecule}\n"
   for line in header.opening { text += "{line}\n" }
-  for listed in saved.edits {
+  for listed in saved.entries {
     text += "{edit_prefix(listed.effect)}{listed.summary}\n"
     for line in listed.lines_below { text += "{line}\n" }
   }

@@ -79,7 +79,7 @@ fn run_command(edit app: App, letter: Char) -> Bool {
     // Some terminals send this for Backspace.
     'h' => app.editor.delete_backward()
     'g' => app.dialog = :go_to("")
-    'e' => app.dialog = :edits(max(app.editor.revision.edits.size - 1, 0))
+    'e' => app.dialog = :edits(max(app.editor.revision.entries.size - 1, 0))
     'n' => {
       (start, end) = app.editor.selection()
       app.dialog = :label_form(label_form.for_selection(start, end))

@@ -66,7 +66,7 @@ test "it says why it can't start" with scenarios {
 }
 
 fn saved_edits(path: Str) -> List<Text> {
-  genbank.parse(read_file(path) else "").revision.edits.map(line => line.summary)
+  genbank.parse(read_file(path) else "").revision.entries.map(line => line.summary)
 }
 
 test "a new sequence is saved with its edits, and opens again" with scenarios {

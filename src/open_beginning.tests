@@ -21,7 +21,7 @@ import ./screens { Screen, comparing, opened_file }
 const rest_of_protein = "SNDGSRPGVPERLVPEMCHLRAISKPSKSPLLLSRPCEILSGVGQHRL"
 
 fn Screen.last_effect(self) -> Effect {
-  @app.editor.revision.edits.last()?.effect else panic("there's no edit")
+  @app.editor.revision.entries.last()?.effect else panic("there's no edit")
 }
 
 test "trimming a read's start keeps the rest of its protein, whichever keys do it" {
@@ -225,7 +225,7 @@ test "removals that take an open region's first letters between them are one tri
   read = samples.gene_with("ATGGCTTGTAAAGGGAAATAACC", [samples.region("CDS", "a", "<1..4,8..21")])
   trim = Patch([replacing(0, 4, ""), replacing(6, 8, ""), replacing(22, 23, "A")])
   after = Revision { gene: read }.edited(trim, standard_code)
-  expect after.edits[0].summary.ends_with("; a loses MG at 1; at a splice site of a")
+  expect after.entries[0].summary.ends_with("; a loses MG at 1; at a splice site of a")
   expect reading(after.gene) == "<3..15 from 2"
 }
 
@@ -245,5 +245,5 @@ test "a taken difference sets /codon_start only at a beginning that's open, and 
   )
   read = samples.gene_with("ATGGCTTGTAAAGGGAAATAACC", [samples.region("CDS", "a", place)])
   after = Revision { gene: read }.edited(Patch.taken(patch.changes), standard_code)
-  expect "{reading(after.gene)}: {after.edits[0].effect.words}" == expected
+  expect "{reading(after.gene)}: {after.entries[0].effect.words}" == expected
 }

@@ -10,19 +10,19 @@ import ./patch { Patch, corrected }
 part revision_lemmas
 
 // Entries are shared, since undo keeps many revisions.
-pub data Revision { gene: Gene, edits: List<Frozen<Entry>> = [] }
+pub data Revision { gene: Gene, entries: List<Frozen<Entry>> = [] }
 
 // The list of edits has gained one entry, and is otherwise as it was.
 pub spec fn lists_one_more(before: Revision, after: Revision) -> Bool {
-  after.edits.size == before.edits.size + 1 and before.edits.is_prefix_of(after.edits)
+  after.entries.size == before.entries.size + 1 and before.entries.is_prefix_of(after.entries)
 }
 
 spec fn lists_one_more_as(before: Revision, after: Revision, verdict: Effect) -> Bool {
-  lists_one_more(before, after) and after.edits[before.edits.size].effect == verdict
+  lists_one_more(before, after) and after.entries[before.entries.size].effect == verdict
 }
 
 fn Revision.followed_by(self, take next: Gene, take line: Entry) -> Revision {
-  Revision { gene: next, edits: @edits + [Frozen.of(line)] }
+  Revision { gene: next, entries: @entries + [Frozen.of(line)] }
 }
 
 // Every protein that a gene codes for, in the order of its labels.
@@ -69,7 +69,7 @@ pub fn Revision.edited(self, patch: Patch, code: Code) -> Revision {
   }
 
   // After all that's done to the labels, a harmless edit leaves the very same proteins.
-  claim if result.edits[@edits.size].effect is :harmless {
+  claim if result.entries[@entries.size].effect is :harmless {
     proteins(result.gene.labels, result.gene.letters, code)
       == proteins(@gene.labels, @gene.letters, code)
   } by {

@@ -32,7 +32,7 @@ test "an entry has the worst effect, and names each coding region that's affecte
   line = Revision { gene: samples.gene_with("ATGGCTTGGAAA", labels) }.edited(
     patching(3, 6, ""),
     standard_code,
-  ).edits[0]
+  ).entries[0]
   expect line.effect is :shifts_reading
   expect line.summary == "removed GCT at 4; a loses A at 2; b differs from amino acid 1"
 }
@@ -55,7 +55,7 @@ test "a recorded translation is dropped only when its protein changes" {
 
 fn effect_of_moving(place: Str) -> Effect {
   moved = samples.region("CDS", "opsin", place)
-  Revision { gene: opsin() }.relabeled(0, moved, standard_code).edits[0].effect
+  Revision { gene: opsin() }.relabeled(0, moved, standard_code).entries[0].effect
 }
 
 test "moving a coding region's edges is an edit too" {
@@ -73,14 +73,14 @@ test "trimming a coding region's last letters shifts nothing" {
 test "shortening a coding region that reads a letter twice shifts nothing" {
   slipping = samples.gene_with("ATGCTAAA", [samples.region("CDS", "a", "1..3,3..8")])
   shorter = samples.region("CDS", "a", "1..3,3..5")
-  expect Revision { gene: slipping }.relabeled(0, shorter, standard_code).edits[0].effect
+  expect Revision { gene: slipping }.relabeled(0, shorter, standard_code).entries[0].effect
     == :changes_protein
 }
 
 test "three letters that are taken from a region's two ends shift all of it" {
   reordered = samples.gene_with("TGGTAAATGGCT", [samples.region("CDS", "a", "7..12,1..6")])
   after = Revision { gene: reordered }.edited(patching(5, 8, ""), standard_code)
-  expect after.edits[0].effect == :shifts_reading
+  expect after.entries[0].effect == :shifts_reading
 }
 
 test "a changed label keeps its translation only if it keeps its protein" {
@@ -93,7 +93,7 @@ test "a changed label keeps its translation only if it keeps its protein" {
   noted = samples.noted(samples.region(kind, "opsin", place), "note", `"red"`)
   recorded = samples.noted(noted, "translation", `"MAWK"`)
   after = Revision { gene: opsin() }.relabeled(0, recorded, standard_code)
-  expect after.edits[0].effect == verdict
+  expect after.entries[0].effect == verdict
   expect after.gene.labels == [if verdict is :harmless { recorded } else { noted }]
 }
 
@@ -112,7 +112,7 @@ test "ending any coding region sooner never shifts it" (region: AnyRegion) {
   before = Revision { gene: samples.gene_with("ATGGCTTGTAAAGGGAAATAACCGTCATCG", [was]) }
   for count in 1..was.pieces.size {
     shorter = Label { ..was, pieces: was.pieces[..count] }
-    expect before.relabeled(0, shorter, standard_code).edits[0].effect is not :shifts_reading
+    expect before.relabeled(0, shorter, standard_code).entries[0].effect is not :shifts_reading
   }
 }
 
@@ -128,7 +128,7 @@ test "a changed label shifts the reading if a letter gets another place in its t
   })
 
   is_same = was.protein(before.letters, standard_code) == now.protein(before.letters, standard_code)
-  expect Revision { gene: before }.relabeled(0, now, standard_code).edits[0].effect
+  expect Revision { gene: before }.relabeled(0, now, standard_code).entries[0].effect
     == if is_same { :harmless } else if is_shifted { :shifts_reading } else { :changes_protein }
 }
 
@@ -157,7 +157,7 @@ test "an edit to the ends of an intron is pointed out" {
 
 test "once an intron has been removed, the letters beside it aren't a splice site" {
   spliced = Revision { gene: opsin() }.edited(patching(9, 15, ""), standard_code)
-  expect spliced.edited(patching(7, 8, "C"), standard_code).edits[1].summary == "T to C at 8"
+  expect spliced.edited(patching(7, 8, "C"), standard_code).entries[1].summary == "T to C at 8"
 }
 
 fn with_open_beginning(region: Label) -> Label {
@@ -196,7 +196,7 @@ test "a removal makes up for an open region's first letters, and for no others" 
     }
 
     moves = List.filled_by(ranks.size, i => ranks[i] - made_up_for - i)
-    expect after.edits[0].effect
+    expect after.entries[0].effect
       == if rest == protein {
         :harmless
       } else if moves.all(move => move % 3 == 0) {
@@ -308,7 +308,7 @@ fn check_patch(was: Label, is_open: Bool, patch: Patch) {
   }
 
   now = after.gene.labels.first() else {
-    expect order.is_empty() and after.edits[0].effect is :changes_protein
+    expect order.is_empty() and after.entries[0].effect is :changes_protein
     return
   }
 
@@ -321,7 +321,7 @@ fn check_patch(was: Label, is_open: Bool, patch: Patch) {
   if is_renewed { moves.remove_range(0, first_moves) }
   expect (now.details.skipped_letters() + lost).floor_mod(3) == was.details.skipped_letters()
 
-  expect after.edits[0].effect
+  expect after.entries[0].effect
     == if now.protein(after.gene.letters, standard_code)
         == was.protein(before.gene.letters, standard_code) {
           :harmless

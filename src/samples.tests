@@ -17,7 +17,7 @@ pub const database: Str = embed "../test/database.gb"
 
 // The list of edits, with each entry's effect before its words.
 pub fn listed(shown: Revision) -> List<Text> {
-  shown.edits.map(line => "{line.effect.words}: {line.summary}")
+  shown.entries.map(line => "{line.effect.words}: {line.summary}")
 }
 
 pub fn coding_region(shown: Gene) -> Label {

@@ -36,7 +36,7 @@ pub fn show(edit app: App) {
   })
 
   ui.separator()
-  edit_list.show_latest(app.editor.revision.edits, latest_edit_count)
+  edit_list.show_latest(app.editor.revision.entries, latest_edit_count)
   if app.notice.is_empty() {
     ui.label(key_hints, style: Style { dim: true })
   } else {
