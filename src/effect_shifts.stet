@@ -2,12 +2,12 @@
 part of effect
 
 spec fn size_after(part: Piece, patch: Patch) -> Int {
-  if part.after_all(patch) is some(moved) { moved.end - moved.start } else { 0 }
+  if part.after(patch) is some(moved) { moved.end - moved.start } else { 0 }
 }
 
 // How many more of a piece's letters are read before this one, which the edit leaves alone.
 spec fn delay_of(at: Int, part: Piece, patch: Patch) -> Int {
-  moved = part.after_all(patch) else return 0
+  moved = part.after(patch) else return 0
   now = at + growth_before(patch.changes, at)
   if part.strand is :top {
     (now - moved.start) - (at - part.start)
@@ -19,7 +19,7 @@ spec fn delay_of(at: Int, part: Piece, patch: Patch) -> Int {
 // New letters are judged by where they end, since they may be the old ones with one more or one
 // fewer somewhere among them.
 spec fn ends_elsewhere(change: Change, part: Piece, patch: Patch, gained: Int) -> Bool {
-  moved = part.after_all(patch) else return false
+  moved = part.after(patch) else return false
   new_end = change.end + growth_before(patch.changes, change.end)
   (from, to) = (max(moved.start, new_end - change.letters.size), min(moved.end, new_end))
   (read_now, read_before) = if part.strand is :top {
@@ -65,7 +65,7 @@ fn is_shifted_by(region: Label, patch: Patch) -> Bool {
     invariant gained == region.loss_at_beginning(patch) + gained_by(region.pieces[..done], patch)
 
     if done >= replaced and shifts_piece(part, patch, gained) { return true }
-    gained += (part.after_all(patch)?.size() else 0) - part.size()
+    gained += (part.after(patch)?.size() else 0) - part.size()
   }
 
   false
@@ -75,7 +75,7 @@ fn is_shifted_by(region: Label, patch: Patch) -> Bool {
 fn shifts_piece(part: Piece, patch: Patch, gained: Int) -> Bool {
   claim result == displaces_a_letter(part, patch, gained)
 
-  moved = part.after_all(patch) else return false
+  moved = part.after(patch) else return false
   prove every at in part.start..part.end {
     if leave_alone(patch.changes, at) {
       delay_of(at, part, patch) == delay_of(run_start(patch.changes, part.start, at), part, patch)

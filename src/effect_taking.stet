@@ -36,7 +36,7 @@ pub proof fn taking_a_noisy_start_keeps_the_reading(region: Label, patch: Patch,
     }
   }
 
-  if region.after(patch) returns moved and first.after_all(patch) returns kept {
+  if region.after(patch) returns moved and first.after(patch) returns kept {
     spec growth = size_after(first, patch) - first.size()
     prove 0 < first.first_letters_in(change) < first.size()
     prove region.pieces == [first] + region.pieces[1..]
@@ -47,7 +47,7 @@ pub proof fn taking_a_noisy_start_keeps_the_reading(region: Label, patch: Patch,
     find_at(region.pieces, part => not part.is_removed_by(patch), 0)
     prove region.trimmed_letters(patch) == 0
     prove region.loss_at_beginning(patch) == 0 - growth
-    prove every part in region.pieces { part.after_all(patch) returns _ }
+    prove every part in region.pieces { part.after(patch) returns _ }
     prove every i, part in region.pieces {
       not displaces_a_letter(part, patch, gained_by(region.pieces[..i], patch) - growth)
     } by {
@@ -65,7 +65,7 @@ pub proof fn taking_a_noisy_start_keeps_the_reading(region: Label, patch: Patch,
 
 proof fn stays_in_step(pieces: [Piece], index: Int, patch: Patch, change: Change) {
   require patch.changes == [change], replaces_first_letters(change, pieces)
-  require 0 <= index < pieces.size, every part in pieces { part.after_all(patch) returns _ }
+  require 0 <= index < pieces.size, every part in pieces { part.after(patch) returns _ }
 
   spec growth = size_after(pieces[0], patch) - pieces[0].size()
   claim not displaces_a_letter(pieces[index], patch, gained_by(pieces[..index], patch) - growth)
@@ -74,7 +74,7 @@ proof fn stays_in_step(pieces: [Piece], index: Int, patch: Patch, change: Change
 }
 
 proof fn only_the_first_gains(pieces: [Piece], patch: Patch) {
-  require pieces.size > 0, every part in pieces { part.after_all(patch) returns _ }
+  require pieces.size > 0, every part in pieces { part.after(patch) returns _ }
   require every i in 1..pieces.size { piece.is_missed_by(pieces[i], patch.changes) }
 
   claim gained_by(pieces, patch) == size_after(pieces[0], patch) - pieces[0].size()

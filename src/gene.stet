@@ -118,7 +118,7 @@ proof fn pieces_stay(pieces: [Piece], patch: Patch, before: [Base], after: [Base
   require patch.end() <= before.size, after == patch.applied_to(before)
   require is_elsewhere(patch, pieces), every part in pieces { part.end <= before.size }
 
-  claim if piece.all_after(pieces, patch) returns moved {
+  claim if piece.remaining(pieces, patch) returns moved {
     moved.size == pieces.size and every i, part in pieces {
       moved[i].start == part.start + growth_before(patch.changes, part.start)
         and moved[i].end <= after.size
@@ -126,7 +126,7 @@ proof fn pieces_stay(pieces: [Piece], patch: Patch, before: [Base], after: [Base
     }
   }
 
-  if piece.all_after(pieces, patch) returns moved {
+  if piece.remaining(pieces, patch) returns moved {
     prove moved.size == pieces.size
     prove every i, part in pieces {
       piece.is_slid(part, moved[i], growth_before(patch.changes, part.start))

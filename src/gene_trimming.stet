@@ -73,23 +73,23 @@ proof fn keeps_the_other_pieces(
 ) {
   require patch.changes == [change], is_trim(change, pieces, whole, letters)
 
-  claim if piece.all_after(pieces, patch) returns now {
+  claim if piece.remaining(pieces, patch) returns now {
     now.size == pieces.size - whole and every i, part in now {
-      pieces[whole + i].after(change) is some(moved)
+      pieces[whole + i].after_change(change) is some(moved)
         and (part.start, part.end, part.strand) == (moved.start, moved.end, moved.strand)
     }
   }
 
-  if piece.all_after(pieces, patch) returns _ {
-    spec left = pieces.filter_map(part => part.after(change))
-    prove every part in pieces { part.after_all(patch) == part.after(change) }
-    prove left == pieces.filter_map(part => part.after_all(patch))
+  if piece.remaining(pieces, patch) returns _ {
+    spec left = pieces.filter_map(part => part.after_change(change))
+    prove every part in pieces { part.after(patch) == part.after_change(change) }
+    prove left == pieces.filter_map(part => part.after(patch))
 
     spec rest = pieces[whole..]
     prove pieces == pieces[..whole] + rest
-    prove pieces[..whole].filter_map(part => part.after(change)).size == 0
-    prove left == rest.filter_map(part => part.after(change))
-    prove left.size == rest.size and every i, part in rest { left[i] == part.after(change) }
+    prove pieces[..whole].filter_map(part => part.after_change(change)).size == 0
+    prove left == rest.filter_map(part => part.after_change(change))
+    prove left.size == rest.size and every i, part in rest { left[i] == part.after_change(change) }
   }
 }
 
@@ -106,7 +106,7 @@ proof fn reads_the_rest(
   require change.end <= before.size, after == before[..change.start] + before[change.end..]
   require now.size == was.size - whole
   require every i, part in now {
-    was[whole + i].after(change) is some(moved)
+    was[whole + i].after_change(change) is some(moved)
       and (part.start, part.end, part.strand) == (moved.start, moved.end, moved.strand)
       and part.end <= after.size
   }

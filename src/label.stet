@@ -242,9 +242,9 @@ fn Label.new_beginning(self, patch: Patch) -> NewBeginning? {
   } by {
     find_at(@pieces, part => not part.is_removed_by(patch), 0)
     prove @pieces == [@pieces[0]] + @pieces[1..]
-    prove @pieces[0].after_all(patch) is not none
-    prove piece.all_after(@pieces, patch).size > 0
-    prove piece.begins_open(piece.all_after(@pieces, patch)[0])
+    prove @pieces[0].after(patch) is not none
+    prove piece.remaining(@pieces, patch).size > 0
+    prove piece.begins_open(piece.remaining(@pieces, patch)[0])
     prove result?.next_piece == 0
   }
 
@@ -255,7 +255,7 @@ fn Label.new_beginning(self, patch: Patch) -> NewBeginning? {
   change = try patch.changes.first_where(change => left[0].first_letters_in(change) > 0)
   next = try left.find_where(part => part.first_letters_in(change) < part.size())
   stays_open = @pieces[0].has_open_beginning()
-    and (try piece.all_after(@pieces, patch).first()).has_open_beginning()
+    and (try piece.remaining(@pieces, patch).first()).has_open_beginning()
   if change.letters.is_empty() or not stays_open { return none }
 
   NewBeginning {
@@ -282,8 +282,8 @@ pub fn Label.loss_at_beginning(self, patch: Patch) -> Int {
 
 // The result has no pieces if the edit removes all of the label's letters.
 pub fn Label.after(self, patch: Patch) -> Label {
-  // The claims about an edit all call this, so it's what ties them to those of piece.all_after.
-  claim result.pieces == piece.all_after(@pieces, patch)
+  // The claims about an edit all call this, so it's what ties them to those of piece.remaining.
+  claim result.pieces == piece.remaining(@pieces, patch)
 
   // No removal makes a partial label look whole.
   claim if patch.changes.all(change => change.letters.is_empty()) and result.pieces.size > 0 {
@@ -300,7 +300,7 @@ pub fn Label.after(self, patch: Patch) -> Label {
   claim (result.details.skipped_letters() + @loss_at_beginning(patch)).floor_mod(3)
     == @details.skipped_letters()
 
-  pieces = piece.all_after(@pieces, patch)
+  pieces = piece.remaining(@pieces, patch)
   details = places_after(@details, patch)
   lost = @loss_at_beginning(patch)
   if lost == 0 { return Label { pieces, details } }

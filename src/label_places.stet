@@ -18,15 +18,14 @@ pub fn Label.all_pieces(self) -> List<Piece> {
 
 // Returns none if the edit removes all the letters that the qualifier points to.
 pub fn Qualifier.after(self, patch: Patch) -> Qualifier? {
-  claim (result is none)
-    == (@place.size > 0 and every part in @place { part.after_all(patch) is none })
+  claim (result is none) == (@place.size > 0 and every part in @place { part.after(patch) is none })
   claim if result is some(moved) {
-    moved.key == @key and moved.value == @value and moved.place == piece.all_after(@place, patch)
+    moved.key == @key and moved.value == @value and moved.place == piece.remaining(@place, patch)
   }
 
   if @place.is_empty() { return self }
 
-  place = piece.all_after(@place, patch)
+  place = piece.remaining(@place, patch)
   if place.is_empty() { none } else { Qualifier { ..self, place } }
 }
 

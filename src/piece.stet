@@ -100,7 +100,7 @@ pub fn Piece.first_letters_in(self, change: Change) -> Size {
 
 // How many letters the piece gains by a change to its first ones. It's 0 for any other change.
 pub fn Piece.growth_at_beginning(self, change: Change) -> Int {
-  if @first_letters_in(change) == 0 { 0 } else { (@after(change)?.size() else 0) - @size() }
+  if @first_letters_in(change) == 0 { 0 } else { (@after_change(change)?.size() else 0) - @size() }
 }
 
 // Counts the letters that the piece reads first, and that go with nothing put in their place.
@@ -155,7 +155,7 @@ pub fn Piece.flipped(self, length: Size) -> Piece {
 
 // Returns where the piece is after a change, or none if nothing is left of it. Where a replacement
 // crosses the piece's edge, the new letters take the old ones' places from the left.
-pub fn Piece.after(self, change: Change) -> Piece? {
+pub fn Piece.after_change(self, change: Change) -> Piece? {
   spec growth = change.letters.size - (change.end - change.start)
   claim if result is some(moved) {
     moved.strand == @strand
@@ -189,8 +189,8 @@ pub fn Piece.after(self, change: Change) -> Piece? {
 
 // Each change moves the piece as it would alone. The last goes first, which leaves the others'
 // positions true.
-pub fn Piece.after_all(self, patch: Patch) -> Piece? {
-  claim if patch.changes is [only] { result == @after(only) }
+pub fn Piece.after(self, patch: Patch) -> Piece? {
+  claim if patch.changes is [only] { result == @after_change(only) }
   claim if result is some(moved) {
     moved.strand == @strand
       and moved.is_open_left == @is_open_left
@@ -248,7 +248,7 @@ pub fn Piece.after_all(self, patch: Patch) -> Piece? {
       stays_on_its_side(later, change.end, at)
     }
 
-    moved = try moved.after(change)
+    moved = try moved.after_change(change)
   }
 
   moved
@@ -265,8 +265,8 @@ pub spec fn is_slid(was: Piece, now: Piece?, distance: Int) -> Bool {
 
 // Returns what an edit leaves of a place, whose pieces are in reading order. After a removal it's
 // still open at whichever ends it was, or a partial gene would pass for a whole one.
-pub fn all_after(pieces: [Piece], patch: Patch) -> List<Piece> {
-  spec left = pieces.filter_map(part => part.after_all(patch))
+pub fn remaining(pieces: [Piece], patch: Patch) -> List<Piece> {
+  spec left = pieces.filter_map(part => part.after(patch))
   claim result.size == left.size
   claim every i, part in left {
     result[i].start == part.start and result[i].end == part.end and result[i].strand == part.strand
@@ -288,12 +288,12 @@ pub fn all_after(pieces: [Piece], patch: Patch) -> List<Piece> {
       and if ends_open(pieces[pieces.size - 1]) { ends_open(result[result.size - 1]) }
   }
 
-  var moved = pieces.filter_map(part => part.after_all(patch))
+  var moved = pieces.filter_map(part => part.after(patch))
   if moved.is_empty() { return moved }
 
   (first, last) = (pieces[0], pieces[pieces.size - 1])
   prove pieces == [first] + pieces[1..] and pieces == pieces[..pieces.size - 1] + [last]
-  prove if first.after_all(patch) returns some(kept) { moved[0] == kept }
+  prove if first.after(patch) returns some(kept) { moved[0] == kept }
   if first.has_open_beginning() and first.is_removed_by(patch) {
     moved[0] = moved[0].with_open_beginning()
   }

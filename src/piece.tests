@@ -1,6 +1,11 @@
 // Returns where the piece that covers 10..20 is after a change.
 fn moved(start: Size, end: Size, letters: Str) -> (Size, Size)? {
-  after = try Piece { start: 10, end: 20 }.after(Change { start, end, letters: dna.parse(letters) })
+  after = try Piece { start: 10, end: 20 }.after_change(Change {
+    start,
+    end,
+    letters: dna.parse(letters),
+  })
+
   (after.start, after.end)
 }
 
