@@ -4,7 +4,6 @@ import ./dna { Base }
 import ./editor { Editor }
 import ./gene { Gene }
 import ./label { Label }
-import ./patch { Patch }
 import ./revision { Revision }
 import ./samples { standard_code }
 
@@ -33,7 +32,7 @@ pub fn follow(edit editor: Editor, step: Step) {
 pub type Action =
   | key(Step)
   | paste(List<Base>)
-  | make_edit(start: u8, removed: u8, letter: Base)
+  | take_difference(start: u8, removed: u8, letter: Base)
   | flip
   | add_label(is_coding: Bool, start: u8)
   | move_label(index: u8, start: u8)
@@ -47,10 +46,10 @@ pub fn perform(edit editor: Editor, action: Action) -> Bool {
   match action {
     :key(step) => follow(edit editor, step)
     :paste(letters) => editor.paste(letters)
-    :make_edit(start, removed, letter) => {
+    :take_difference(start, removed, letter) => {
       first = start % (length + 1)
       change = Change { start: first, end: min(first + removed % 4, length), letters: [letter] }
-      editor.make_edit(Patch([change]))
+      editor.take_differences([change])
     }
     :flip => editor.flip()
     :add_label(is_coding, start) if length > 0 =>

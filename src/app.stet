@@ -7,7 +7,7 @@ import ./genbank { Header, Record }
 import ./gene
 import ./genetic_code { Code }
 import ./label_form { LabelForm }
-import ./patch { Patch, are_apart, corrected }
+import ./patch { are_apart, corrected }
 import ./reference { Reference }
 import ./storage
 import ./viewport { Viewport }
@@ -102,7 +102,7 @@ pub fn App.take_differences(edit self) {
   change = found.difference_at(@editor.cursor)
     else return @notice.add("There's no difference marked at the cursor.")
 
-  @editor.make_edit(Patch.taken([change]))
+  @editor.take_differences([change])
 }
 
 fn App.take_selection(edit self, found: Comparison) {
@@ -123,7 +123,7 @@ fn App.take_selection(edit self, found: Comparison) {
     return @notice.add("There's no difference in the selection.")
   }
 
-  @editor.make_edit(Patch.taken(changes))
+  @editor.take_differences(changes)
 }
 
 // The list opens even if it's empty, since an undo there may bring differences back.

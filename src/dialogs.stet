@@ -81,7 +81,7 @@ fn differences(edit app: App, earlier_selection: Size) {
     }
 
     selected = ui.list("differences", changes.size, earlier_selection, index => {
-      line = app.editor.entry_for(Patch.taken([changes[index]]))
+      line = app.editor.entry_for_taking([changes[index]])
       edit_list.show_entry(index, line.value, wraps: true)
     })
 
@@ -92,7 +92,7 @@ fn differences(edit app: App, earlier_selection: Size) {
     }
 
     if ui.is_pressed(:char('t'), mods: :ctrl, help: "take") {
-      app.editor.make_edit(Patch.taken([changes[selected]]))
+      app.editor.take_differences([changes[selected]])
     }
 
     footer(edit app)

@@ -4,7 +4,7 @@ import ./dna { Base }
 import ./entry { Entry }
 import ./genetic_code { Code }
 import ./label { Label }
-import ./patch { Patch }
+import ./patch { Patch, are_apart }
 import ./revision { Revision }
 
 part editor_typing
@@ -132,26 +132,30 @@ pub fn Editor.paste(edit self, letters: [Base]) {
   @move_to(start + letters.size)
 }
 
-// Makes an edit of its own, whatever the mode and the selection. Undo returns to its start.
-pub fn Editor.make_edit(edit self, patch: Patch) {
-  require patch.end() <= @length()
+// Takes differences from the reference as an edit of its own, whatever the mode and the selection.
+// Undo returns to the first one's start.
+pub fn Editor.take_differences(edit self, differences: [Change]) {
+  require differences.last() is some(last) and last.end <= @length()
+  proved require are_apart(differences)
 
-  claim @revision.value == (old @revision).edited(patch, @code.value)
-  claim @revision.entries.last() == (old self).entry_for(patch)
+  claim @revision.value == (old @revision).edited(Patch.taken(differences), @code.value)
+  claim @revision.entries.last() == (old self).entry_for_taking(differences)
 
-  // However many changes it has, it's one step for undo.
+  // However many there are, they're one step for undo.
   claim undoable(self) == trail(old self)
 
+  patch = Patch.taken(differences)
   @move_to(patch.start())
   @commit(@revision.edited(patch, @code.value))
   @cursor = patch.moved(patch.end())
 }
 
-// Returns the entry that making this edit would add to the list.
-pub fn Editor.entry_for(self, patch: Patch) -> Frozen<Entry> {
-  require patch.end() <= @length()
+// Returns the entry that taking these differences would add to the list.
+pub fn Editor.entry_for_taking(self, differences: [Change]) -> Frozen<Entry> {
+  require differences.last() is some(last) and last.end <= @length()
+  proved require are_apart(differences)
 
-  @revision.edited(patch, @code.value).entries[@revision.entries.size]
+  @revision.edited(Patch.taken(differences), @code.value).entries[@revision.entries.size]
 }
 
 // The cursor stays on its letter, and a selection stays on its letters.
