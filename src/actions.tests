@@ -21,7 +21,7 @@ pub type Step = move(Position, selects: Bool) | letter(Base) | backspace | delet
 pub fn follow(edit editor: Editor, step: Step) {
   match step {
     :move(position, selects) => editor.move_to(position, selects)
-    :letter(base) => editor.type_letters([base])
+    :letter(base) => editor.type_letter(base)
     :backspace => editor.delete_backward()
     :delete => editor.delete_forward()
     :toggle => editor.toggle_overwriting()

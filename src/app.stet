@@ -48,7 +48,7 @@ pub fn App.new(take file: storage.File, record: Record, take code: Code) -> App 
 
 pub fn App.type_char(edit self, char: Char) {
   letters = dna.parse("{char}") catch e { return @notice.add("{e}.") }
-  @editor.type_letters(letters)
+  for letter in letters { @editor.type_letter(letter) }
 }
 
 pub fn App.paste(edit self, text: Str) {

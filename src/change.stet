@@ -7,6 +7,9 @@ pub data Change { start: Size, end: Size, letters: List<Base> = [] } where start
 
 pub fn Change.growth(self) -> Int { @letters.size - (@end - @start) }
 
+// One that puts back the letters that were there makes no edit.
+pub fn Change.alters(self, sequence: [Base]) -> Bool { sequence[@start..@end] != @letters }
+
 // Leaves out of a replacement the letters that old and new share at their start, and then at their
 // end. It never becomes an insertion, whose letters wouldn't join a piece at its edge.
 pub fn Change.narrowed(self, sequence: [Base]) -> Change {

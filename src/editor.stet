@@ -115,20 +115,33 @@ pub fn Editor.toggle_overwriting(edit self) {
 pub fn Editor.paste(edit self, letters: [Base]) {
   spec was = old @revision.gene.letters
   spec selected = (old self).selection()
-  claim if selected.0 < selected.1 and letters.size > 0 {
-    @revision.gene.letters == was[..selected.0] + letters + was[selected.1..]
+  spec covered = if (old @is_overwriting) and selected.0 == selected.1 {
+    min(selected.1 + letters.size, was.size)
+  } else {
+    selected.1
+  }
+
+  claim if letters.size > 0 {
+    @revision.gene.letters == was[..selected.0] + letters + was[covered..]
       and @cursor == selected.0 + letters.size
   }
 
   @end_typing()
-  if letters.is_empty() or not @has_selection() {
-    @type_letters(letters)
-    return @end_typing()
-  }
+  if letters.is_empty() { return }
 
   (start, end) = @selection()
-  change = Change { start, end, letters }.narrowed(@revision.gene.letters)
-  @apply(Typing { before: @snapshot(), change, overwrites: false })
+  change = if start < end {
+    Change { start, end, letters }.narrowed(@revision.gene.letters)
+  } else if @is_overwriting {
+    Change { start, end: min(start + letters.size, @length()), letters }
+  } else {
+    Change { start, end, letters }
+  }
+
+  if change.alters(@revision.gene.letters) {
+    @commit(@revision.edited(Patch([change]), @code.value))
+  }
+
   @move_to(start + letters.size)
 }
 

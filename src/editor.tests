@@ -8,7 +8,7 @@ test "moving the cursor begins a new edit, and a new edit ends redo" {
   editor.delete_forward()
   expect listed(editor.revision) == ["harmless: removed C at 1", "harmless: removed A at 11"]
   expect editor.undo()
-  editor.type_letters([:a])
+  editor.type_letter(:a)
   expect not editor.redo()
 }
 

@@ -12,39 +12,29 @@ type Typing {
   is_over_selection: Bool = false,
 }
 
-pub fn Editor.type_letters(edit self, letters: [Base]) {
+pub fn Editor.type_letter(edit self, letter: Base) {
   spec was = old @revision.gene.letters
   spec start = (old self).selection().0
   spec end = (old self).selection().1
   spec covered = if (old @is_overwriting) and not (old self).types_over_selection() {
-    min(end + letters.size, was.size)
+    min(end + 1, was.size)
   } else {
     end
   }
 
-  claim if letters.size > 0 {
-    @revision.gene.letters == was[..start] + letters + was[covered..]
-  }
+  claim @revision.gene.letters == was[..start] + [letter] + was[covered..]
 
   // So no letter of a run that's typed over a selection takes the place of one outside it.
   claim if start < end or (old self).types_over_selection() {
     covered == end and @types_over_selection()
   }
 
-  if letters.is_empty() { return }
-
   is_over_selection = @types_over_selection()
   overwrites = @is_overwriting and not is_over_selection and @cursor < @length()
   var typing = @resume_typing(overwrites)
   typing.is_over_selection = is_over_selection
-  if overwrites {
-    typing.change.end += min(letters.size, @length() - @cursor)
-
-    // Letters that run past the end have taken no letter's place, so Backspace can't put one back.
-    typing.overwrites = letters.size <= @length() - @cursor
-  }
-
-  typing.change.letters.extend(letters)
+  if overwrites { typing.change.end += 1 }
+  typing.change.letters.push(letter)
   @apply(typing)
 }
 
@@ -127,9 +117,7 @@ fn Editor.apply(edit self, take typing: Typing) {
   change = typing.change
   @typing = none
   @restore(typing.before)
-
-  // Keys that have put back what was there aren't an edit at all.
-  if @revision.gene.letters[change.start..change.end] != change.letters {
+  if change.alters(@revision.gene.letters) {
     @advance(@revision.edited(Patch([change]), @code.value))
   }
 

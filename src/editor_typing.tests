@@ -4,9 +4,9 @@ import ./piece
 
 test "a triplet that's typed a letter at a time is one edit" {
   var editor = opsin_at(5)
-  editor.type_letters([:g])
+  editor.type_letter(:g)
   expect editor.revision.entries[0].effect is :shifts_reading
-  for _ in 0..2 { editor.type_letters([:g]) }
+  for _ in 0..2 { editor.type_letter(:g) }
   expect listed(editor.revision) == ["changes protein: inserted GGG at 6; opsin gains G at 2"]
   expect editor.undo() and editor.revision.value == Revision { gene: samples.opsin() }
 }
@@ -14,33 +14,33 @@ test "a triplet that's typed a letter at a time is one edit" {
 test "a piece keeps its last letter when that's deleted and typed anew" {
   var editor = opsin_at(9)
   editor.delete_backward()
-  editor.type_letters([:c])
+  editor.type_letter(:c)
   expect listed(editor.revision) == ["changes protein: T to C at 9; opsin W3R"]
   expect editor.revision.gene.labels == samples.opsin().labels
 }
 
 test "a slip that's taken back at once leaves no trace" {
   var editor = opsin_at(5)
-  editor.type_letters([:a])
+  editor.type_letter(:a)
   editor.delete_backward()
   expect listed(editor.revision).is_empty() and editor.version == 0 and not editor.undo()
 }
 
 test "a move, a paste and a switch of mode each end an edit" {
   var editor = opsin_at(0)
-  editor.type_letters([:g])
+  editor.type_letter(:g)
   expect perform(
     edit editor,
     each(Action.key(:move(1, false)), Action.key(:toggle), Action.paste([])),
   )
-  editor.type_letters([:g])
+  editor.type_letter(:g)
   expect editor.revision.entries.size == 2
 }
 
 test "deleting an intron's first letter leaves what was just typed in its exon" {
   var editor = opsin_at(9)
   editor.delete_backward()
-  editor.type_letters([:t, :g, :g, :g])
+  for letter in dna.parse("TGGG") { editor.type_letter(letter) }
   editor.delete_forward()
   expect editor.revision.gene.labels == [samples.region("CDS", "opsin", "3..12,18..25")]
   expect editor.revision.entries.map(line => line.effect) == [:changes_protein, :harmless]
@@ -49,9 +49,9 @@ test "deleting an intron's first letter leaves what was just typed in its exon" 
 test "mending a slip while overwriting loses no letter" {
   var editor = opsin_at(8)
   editor.toggle_overwriting()
-  editor.type_letters([:a])
+  editor.type_letter(:a)
   editor.delete_backward()
-  editor.type_letters([:c])
+  editor.type_letter(:c)
   expect listed(editor.revision) == ["changes protein: T to C at 9; opsin W3R"]
 }
 
@@ -59,7 +59,7 @@ test "an overwritten letter keeps its label, even straight after a removal" {
   var editor = opsin_at(1)
   editor.toggle_overwriting()
   editor.delete_forward()
-  editor.type_letters([:c])
+  editor.type_letter(:c)
   expect listed(editor.revision)
     == ["harmless: removed C at 2", "changes protein: A to C at 2; opsin M1L"]
 }
@@ -82,7 +82,13 @@ test "removing a selection doesn't stop the next letter from overwriting" {
 test "letters that overwrite past the end have no old letter for Backspace to put back" {
   var editor = opsin_at(24)
   editor.toggle_overwriting()
-  editor.type_letters([:g, :t])
+  if each(true, false) {
+    editor.paste([:g, :t])
+  } else {
+    editor.type_letter(:g)
+    editor.type_letter(:t)
+  }
+
   editor.delete_backward()
   expect editor.revision.gene.letters == samples.opsin().letters[..24] + [:g]
 }
@@ -195,7 +201,7 @@ fn check_edits_alike(inserting: Editor, overwriting: Editor, depth: Int) {
   if has_ended or depth == 0 {
     var next = copy overwriting
     if not has_ended { next.end_typing() }
-    next.type_letters([:n])
+    next.type_letter(:n)
     expect next.length() == max(overwriting.length(), next.cursor)
     return
   }
@@ -218,7 +224,7 @@ test "an edit that's typed over any selection goes the same way in either mode, 
   inserting.move_to(cursor, selects: true)
   var overwriting = copy inserting
   overwriting.toggle_overwriting()
-  inserting.type_letters([:g])
-  overwriting.type_letters([:g])
+  inserting.type_letter(:g)
+  overwriting.type_letter(:g)
   check_edits_alike(inserting, overwriting, 5)
 }

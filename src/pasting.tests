@@ -23,9 +23,9 @@ test "a paste takes the place of the selection, or of as many letters when overw
 
 test "a paste is apart from the keys on either side of it, and undo returns to where it began" {
   var editor = opsin_at(0)
-  editor.type_letters([:g])
+  editor.type_letter(:g)
   editor.paste([:a, :a])
-  editor.type_letters([:t])
+  editor.type_letter(:t)
   expect listed(editor.revision)
     == ["harmless: inserted G at 1", "harmless: inserted AA at 2", "harmless: inserted T at 4"]
   expect editor.undo() and editor.undo() and editor.cursor == 1
@@ -100,7 +100,8 @@ fn Editor.retype(edit self, letters: [Base]) {
 
   @move_to(start)
   @move_to(end, selects: true)
-  if rest.is_empty() { @delete_forward() } else { @type_letters(rest) }
+  if rest.is_empty() { @delete_forward() }
+  for letter in rest { @type_letter(letter) }
 }
 
 test "any paste over any selection is an edit of just the letters that differ" {

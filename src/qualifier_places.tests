@@ -22,7 +22,7 @@ fn Editor.saved_qualifiers(self) -> List<Text> {
 
 test "a position in /transl_except follows its letters, and goes with them" {
   var editor = opened(samples.file_with(["/transl_except=(pos:10..12,aa:Sec)"]))
-  for _ in 0..2 { editor.type_letters([:a]) }
+  for _ in 0..2 { editor.type_letter(:a) }
   expect editor.saved_qualifiers() == ["/transl_except=(pos:12..14,aa:Sec)"]
   expect samples.protein(editor.revision.gene) == "MA*KG*"
   editor.flip()
