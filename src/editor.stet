@@ -41,7 +41,7 @@ pub type Editor {
     is_spliced(typing.before.revision.gene.letters, typing.change, @revision.gene.letters)
       and @cursor == typing.change.start + typing.change.letters.size
       and @anchor is none
-      and (if typing.overwrites { typing.change.end == @cursor })
+      and (if typing.manner is :overwriting { typing.change.end == @cursor })
   }
   // It was made by Revision.edited, so that function's claims hold of what the user sees.
   claim if @typing is some(typing) and @version != typing.before.version {
