@@ -43,28 +43,24 @@ spec fn gained_by(pieces: [Piece], patch: Patch) -> Int {
   pieces.sum(part => size_after(part, patch) - (part.end - part.start))
 }
 
-// What a trim or a taken difference does to an open beginning doesn't count, since /codon_start
-// makes up for it.
+// What an open beginning loses doesn't count, since /codon_start makes up for it.
 spec fn breaks_triplets(region: Label, patch: Patch) -> Bool {
+  loss = region.loss_at_beginning(patch)
   any i, part in region.pieces {
-    i >= region.replaced_pieces(patch)
-      and displaces_a_letter(
-        part,
-        patch,
-        region.loss_at_beginning(patch) + gained_by(region.pieces[..i], patch),
-      )
+    i >= loss.pieces
+      and displaces_a_letter(part, patch, loss.letters + gained_by(region.pieces[..i], patch))
   }
 }
 
 fn is_shifted_by(region: Label, patch: Patch) -> Bool {
   claim result == breaks_triplets(region, patch)
 
-  replaced = region.replaced_pieces(patch)
-  var gained = region.loss_at_beginning(patch)
+  loss = region.loss_at_beginning(patch)
+  var gained = loss.letters
   for done, part in region.pieces {
-    invariant gained == region.loss_at_beginning(patch) + gained_by(region.pieces[..done], patch)
+    invariant gained == loss.letters + gained_by(region.pieces[..done], patch)
 
-    if done >= replaced and shifts_piece(part, patch, gained) { return true }
+    if done >= loss.pieces and shifts_piece(part, patch, gained) { return true }
     gained += (part.after(patch)?.size() else 0) - part.size()
   }
 

@@ -45,8 +45,7 @@ pub proof fn taking_a_noisy_start_keeps_the_reading(region: Label, patch: Patch,
       and (moved.pieces[0].start, moved.pieces[0].end, moved.pieces[0].strand)
         == (part.start, part.end, part.strand)
     find_at(region.pieces, part => not part.is_removed_by(patch), 0)
-    prove region.trimmed_letters(patch) == 0
-    prove region.loss_at_beginning(patch) == 0 - growth
+    prove region.loss_at_beginning(patch).letters == 0 - growth
     prove every part in region.pieces { part.after(patch) returns _ }
     prove every i, part in region.pieces {
       not displaces_a_letter(part, patch, gained_by(region.pieces[..i], patch) - growth)

@@ -48,10 +48,8 @@ pub proof fn trimming_keeps_the_rest_of_the_protein(
       and moved.protein(after.letters, code) returns now {
     now == was[min(broken, was.size)..]
   } by {
-    find_at(region.pieces, part => not part.is_removed_by(patch), whole)
-    prove region.pieces[whole].first_letters_removed(patch) == letters
-    prove if whole > 0 { region.pieces[0].first_letters_removed(patch) > 0 }
-    prove region.trimmed_letters(patch) == lost
+    loses_what_is_trimmed(region, patch, change, whole, letters)
+    prove region.loss_at_beginning(patch).letters == lost
     prove after.letters == before.letters[..change.start] + before.letters[change.end..]
     prove (moved.details.skipped_letters() + lost) % 3 == region.details.skipped_letters()
     keeps_the_other_pieces(region.pieces, patch, change, whole, letters)
@@ -61,6 +59,33 @@ pub proof fn trimming_keeps_the_rest_of_the_protein(
     label.still_fits(region, patch, before.letters.size, after.letters.size)
     prove moved.pieces_fit(after.letters.size)
     translates_the_rest(region, before.letters, moved, after.letters, lost, code)
+  }
+}
+
+proof fn loses_what_is_trimmed(
+  region: Label,
+  patch: Patch,
+  change: Change,
+  whole: Size,
+  letters: Size,
+) {
+  require patch.changes == [change], is_trim(change, region.pieces, whole, letters)
+  require region.is_coding(), piece.begins_open(region.pieces[0])
+
+  claim if region.loss_at_beginning(patch) returns loss {
+    loss.letters == label.size_before(region.pieces, whole) + letters
+  }
+
+  spec rest = region.pieces[whole..]
+  find_at(region.pieces, part => not part.is_removed_by(patch), whole)
+  prove rest[0].first_letters_in(change) == letters
+  if region.loss_at_beginning(patch) returns loss {
+    prove loss.pieces == whole
+    spec own = loss.letters - label.size_before(region.pieces, whole)
+    prove if letters == 0 { own == 0 }
+    prove if letters > 0 { loss.letters > 0 }
+    prove own <= letters
+    prove own >= letters
   }
 }
 

@@ -6,7 +6,7 @@ import ./location
 import ./patch { Patch, growth_before }
 import ./piece { Piece }
 
-part label_places
+part label_places, open_beginning
 
 pub const coding_kind = "CDS"
 pub const plain_kind = "misc_feature"
@@ -78,26 +78,6 @@ pub fn Details.skipped_letters(self) -> Size {
 
   first = @get("codon_start")
   if first == "2" { 1 } else if first == "3" { 2 } else { 0 }
-}
-
-// Sets /codon_start, which stays as it's written, or absent, if it's right already.
-fn Details.skipping(self, letters: Size) -> Details {
-  require letters <= 2
-
-  claim result.skipped_letters() == letters
-  claim result.without("codon_start") == @without("codon_start")
-
-  if letters == @skipped_letters() { return self }
-
-  start = Qualifier { key: "codon_start", value: "{letters + 1}" }
-  var qualifiers = copy @qualifiers
-  if qualifiers.find_where(qualifier => qualifier.key == start.key) is some(index) {
-    qualifiers[index] = start
-  } else {
-    qualifiers.push(start)
-  }
-
-  Details { ..self, qualifiers }
 }
 
 pub fn Label.is_coding(self) -> Bool { @details.kind == coding_kind }
@@ -208,78 +188,6 @@ pub fn Label.flipped(self, length: Size) -> Label {
   }
 }
 
-// Counts the first letters that removals take from a coding region that's open at its beginning.
-// It's 0 for any other edit or label, and if all of the region is removed.
-pub fn Label.trimmed_letters(self, patch: Patch) -> Size {
-  claim (result > 0)
-    == (@is_coding()
-      and @pieces.any(part => not part.is_removed_by(patch))
-      and piece.begins_open(@pieces[0])
-      and @pieces[0].first_letters_removed(patch) > 0)
-
-  if not @is_coding() { return 0 }
-
-  first_left = @pieces.find_where(part => not part.is_removed_by(patch)) else return 0
-  if not @pieces[0].has_open_beginning() { return 0 }
-  @pieces[..first_left].sum(part => part.size()) + @pieces[first_left].first_letters_removed(patch)
-}
-
-// What a taken difference does by replacing a coding region's first letters. The letters after it
-// begin in the piece at `next_piece`, and it puts `growth` more before them.
-data NewBeginning { next_piece: Size, growth: Int }
-
-// The first letters are those that are left after any trim. Returns none unless the region is open
-// there, stays so, and goes on past the difference.
-fn Label.new_beginning(self, patch: Patch) -> NewBeginning? {
-  claim if patch.is_taken
-      and @is_coding()
-      and patch.changes is [only]
-      and only.letters.size > 0
-      and @pieces.first() is some(part)
-      and piece.begins_open(part)
-      and 0 < part.first_letters_in(only) < part.size() {
-    result?.growth == part.growth_at_beginning(only)
-  } by {
-    find_at(@pieces, part => not part.is_removed_by(patch), 0)
-    prove @pieces == [@pieces[0]] + @pieces[1..]
-    prove @pieces[0].after(patch) is not none
-    prove piece.remaining(@pieces, patch).size > 0
-    prove piece.begins_open(piece.remaining(@pieces, patch)[0])
-    prove result?.next_piece == 0
-  }
-
-  if not (patch.is_taken and @is_coding()) { return none }
-
-  first = try @pieces.find_where(part => not part.is_removed_by(patch))
-  left = @pieces[first..]
-  change = try patch.changes.first_where(change => left[0].first_letters_in(change) > 0)
-  next = try left.find_where(part => part.first_letters_in(change) < part.size())
-  stays_open = @pieces[0].has_open_beginning()
-    and (try piece.remaining(@pieces, patch).first()).has_open_beginning()
-  if change.letters.is_empty() or not stays_open { return none }
-
-  NewBeginning {
-    next_piece: first + next,
-    growth: left[..=next].sum(part => part.growth_at_beginning(change)),
-  }
-}
-
-// Counts the first pieces of which a new beginning leaves no old letter.
-pub fn Label.replaced_pieces(self, patch: Patch) -> Size {
-  claim patch.is_taken or result == 0
-
-  @new_beginning(patch)?.next_piece else 0
-}
-
-// How many letters fewer an open beginning has, after a trim or a taken difference. /codon_start
-// makes up for that. It's negative if there are more.
-pub fn Label.loss_at_beginning(self, patch: Patch) -> Int {
-  claim patch.is_taken or result == @trimmed_letters(patch)
-  claim result == 0 or (@is_coding() and piece.begins_open(@pieces[0]))
-
-  @trimmed_letters(patch) - (@new_beginning(patch)?.growth else 0)
-}
-
 // The result has no pieces if the edit removes all of the label's letters.
 pub fn Label.after(self, patch: Patch) -> Label {
   // The claims about an edit all call this, so it's what ties them to those of piece.remaining.
@@ -295,18 +203,15 @@ pub fn Label.after(self, patch: Patch) -> Label {
 
   // Places in qualifiers move, and /codon_start makes up for what an open beginning loses.
   spec moved = places_after(@details, patch)
+  spec lost = @loss_at_beginning(patch).letters
   claim result.details.without("codon_start") == moved.without("codon_start")
-  claim if @loss_at_beginning(patch) % 3 == 0 { result.details == moved }
-  claim (result.details.skipped_letters() + @loss_at_beginning(patch)).floor_mod(3)
-    == @details.skipped_letters()
+  claim if lost % 3 == 0 { result.details == moved }
+  claim (result.details.skipped_letters() + lost).floor_mod(3) == @details.skipped_letters()
 
-  pieces = piece.remaining(@pieces, patch)
-  details = places_after(@details, patch)
-  lost = @loss_at_beginning(patch)
-  if lost == 0 { return Label { pieces, details } }
-
-  skipped = (@details.skipped_letters() - lost).floor_mod(3)
-  Label { pieces, details: Frozen.of(details.skipping(skipped)) }
+  Label {
+    pieces: piece.remaining(@pieces, patch),
+    details: making_up_for(@loss_at_beginning(patch), places_after(@details, patch)),
+  }
 }
 
 // Whether a change disturbs the two letters at either end of a gap between pieces, by which a cell

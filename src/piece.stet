@@ -103,21 +103,7 @@ pub fn Piece.growth_at_beginning(self, change: Change) -> Int {
   if @first_letters_in(change) == 0 { 0 } else { (@after_change(change)?.size() else 0) - @size() }
 }
 
-// Counts the letters that the piece reads first, and that go with nothing put in their place.
-pub fn Piece.first_letters_removed(self, patch: Patch) -> Size {
-  claim result <= @size()
-  claim every at in @start..@end {
-    if @letters_before(at) <= result { removes(patch, at) == (@letters_before(at) < result) }
-  }
-
-  removal = patch.changes.first_where(change => {
-    change.letters.is_empty() and @first_letters_in(change) > 0
-  }) else return 0
-
-  @first_letters_in(removal)
-}
-
-spec fn removes(patch: Patch, at: Int) -> Bool {
+pub spec fn removes(patch: Patch, at: Int) -> Bool {
   any change in patch.changes {
     change.letters.is_empty() and change.start <= at < change.end
   }
