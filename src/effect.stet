@@ -7,7 +7,7 @@ import ./label { Label }
 import ./patch { Patch, growth_before, leave_alone, move_together, run_start }
 import ./piece { Piece, Strand }
 
-part effect_shifts, effect_taking
+part effect_shifts
 
 pub table Effect  | words: Str {
   harmless        | "harmless"

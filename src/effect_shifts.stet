@@ -1,12 +1,12 @@
 // Whether an edit, or a change of label, puts a coding region's triplets out of step.
 part of effect
 
-spec fn size_after(part: Piece, patch: Patch) -> Int {
+pub spec fn size_after(part: Piece, patch: Patch) -> Int {
   if part.after(patch) is some(moved) { moved.end - moved.start } else { 0 }
 }
 
 // How many more of a piece's letters are read before this one, which the edit leaves alone.
-spec fn delay_of(at: Int, part: Piece, patch: Patch) -> Int {
+pub spec fn delay_of(at: Int, part: Piece, patch: Patch) -> Int {
   moved = part.after(patch) else return 0
   now = at + growth_before(patch.changes, at)
   if part.strand is :top {
@@ -33,18 +33,18 @@ spec fn ends_elsewhere(change: Change, part: Piece, patch: Patch, gained: Int) -
 
 // Whether a letter gets another place in its triplet, when the pieces before its own have gained
 // this many letters.
-spec fn displaces_a_letter(part: Piece, patch: Patch, gained: Int) -> Bool {
+pub spec fn displaces_a_letter(part: Piece, patch: Patch, gained: Int) -> Bool {
   (any at in part.start..part.end {
     leave_alone(patch.changes, at) and (gained + delay_of(at, part, patch)) % 3 != 0
   }) or any change in patch.changes { ends_elsewhere(change, part, patch, gained) }
 }
 
-spec fn gained_by(pieces: [Piece], patch: Patch) -> Int {
+pub spec fn gained_by(pieces: [Piece], patch: Patch) -> Int {
   pieces.sum(part => size_after(part, patch) - (part.end - part.start))
 }
 
 // What an open beginning loses doesn't count, since /codon_start makes up for it.
-spec fn breaks_triplets(region: Label, patch: Patch) -> Bool {
+pub spec fn breaks_triplets(region: Label, patch: Patch) -> Bool {
   loss = region.loss_at_beginning(patch)
   any i, part in region.pieces {
     i >= loss.pieces

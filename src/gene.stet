@@ -6,8 +6,6 @@ import ./label { Label, Qualifier }
 import ./patch { Patch, corrected, growth_before, leave_alone, move_together }
 import ./piece { Piece }
 
-part gene_trimming
-
 pub type Gene { pub readonly letters: List<Base>, pub readonly labels: List<Label> }
   // No label is empty, or reaches past the last letter.
   claim every region in @labels { region.fits(@letters.size) }

@@ -1,6 +1,7 @@
 // The one rule by which an edit sets /codon_start. A coding region that's open at its beginning can
 // lose its first letters to a trim, or have them replaced by a taken difference. /codon_start makes
 // up for that loss, so the letters after it keep their places in their triplets.
+// open_beginning_trimming.stet and open_beginning_taking.stet prove that they do.
 part of label
 
 // What an edit takes from an open beginning.

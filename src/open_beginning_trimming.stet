@@ -1,5 +1,11 @@
 // What trimming the start of a coding region that's open there leaves of its protein.
-part of gene
+import ./change { Change }
+import ./dna { Base }
+import ./gene { Gene }
+import ./genetic_code { Code }
+import ./label { Label }
+import ./patch { Patch }
+import ./piece { Piece }
 
 // Whether an edit removes the first `whole` pieces and the first `letters` of the next, and no
 // other letter of any piece.

@@ -1,5 +1,9 @@
 // What taking a difference at the start of a coding region that's open there leaves of its reading.
-part of effect
+import ./change { Change }
+import ./effect { breaks_triplets, delay_of, displaces_a_letter, gained_by, size_after }
+import ./label { Label }
+import ./patch { Patch, growth_before, leave_alone }
+import ./piece { Piece }
 
 // Whether a change puts new letters in the place of the first piece's first ones, and touches no
 // other letter of any piece.
