@@ -2,7 +2,7 @@
 import ./change { Change }
 import ./dna { Base }
 import ./gene { Gene }
-import ./genetic_code { Code }
+import ./genetic_code { Code, Residue }
 import ./label { Label }
 import ./patch { Patch, growth_before, leave_alone, move_together, run_start }
 import ./piece { Piece, Strand }
@@ -15,14 +15,47 @@ pub table Effect  | words: Str {
   shifts_reading  | "shifts reading"
 }
 
-// Returns the effect on one label. `after` is the sequence once the edit has been made.
-pub fn on_label(region: Label, patch: Patch, before: [Base], after: [Base], code: Code) -> Effect {
-  if not region.is_coding() { return :harmless }
+// What an edit does to one label.
+pub type Fate =
+  // It's still there, and if it codes for a protein, that's the same one.
+  | kept
+  | gone(was_coding: Bool)
+  | changed(was: List<Residue>, now: List<Residue>)
+  | shifted(was: List<Residue>, now: List<Residue>)
+
+fn Fate.effect(self) -> Effect {
+  match self {
+    :kept | :gone(false) => :harmless
+    :changed(_, _) | :gone(true) => :changes_protein
+    :shifted(_, _) => :shifts_reading
+  }
+}
+
+// `after` is the sequence once the edit has been made.
+fn fate_of(region: Label, patch: Patch, before: [Base], after: [Base], code: Code) -> Fate {
+  claim is_fate_of(result, region, patch, before, after, code)
 
   moved = region.after(patch)
-  if moved.pieces.is_empty() { return :changes_protein }
-  if moved.protein(after, code) == region.protein(before, code) { return :harmless }
-  if is_shifted_by(region, patch) { :shifts_reading } else { :changes_protein }
+  if moved.pieces.is_empty() { return :gone(region.is_coding()) }
+  if not region.is_coding() { return :kept }
+
+  (was, now) = (region.protein(before, code), moved.protein(after, code))
+  if was == now { return :kept }
+  if is_shifted_by(region, patch) { :shifted(was, now) } else { :changed(was, now) }
+}
+
+pub spec fn is_fate_of(
+  fate: Fate,
+  region: Label,
+  patch: Patch,
+  before: [Base],
+  after: [Base],
+  code: Code,
+) -> Bool {
+  is_harmed = region.is_coding() and not keeps_protein(region, patch, before, after, code)
+  (fate is :gone(_)) == region.after(patch).pieces.is_empty()
+    and (fate.effect() is not :harmless) == is_harmed
+    and (fate.effect() is :shifts_reading) == (is_harmed and breaks_triplets(region, patch))
 }
 
 pub spec fn keeps_protein(
@@ -37,9 +70,10 @@ pub spec fn keeps_protein(
     and region.after(patch).protein(after, code) == region.protein(before, code)
 }
 
-pub data Outcome { after: Gene, effect: Effect }
+// There's a fate for each label from before the edit, and `effect` is the worst of theirs.
+pub data Outcome { after: Gene, fates: List<Fate>, effect: Effect }
 
-// Makes an edit, and finds its worst effect on any coding region.
+// Makes an edit, and judges each label.
 pub fn apply(before: Gene, patch: Patch, code: Code) -> Outcome {
   require patch.end() <= before.letters.size
 
@@ -56,17 +90,19 @@ pub fn apply(before: Gene, patch: Patch, code: Code) -> Outcome {
       and breaks_triplets(region, patch)
   }
 
-  after = before.edited(patch)
-  var worst = Effect.harmless
-  for region in before.labels {
-    match on_label(region, patch, before.letters, after.letters, code) {
-      :harmless => {}
-      :changes_protein => worst = :changes_protein
-      :shifts_reading => return Outcome { after, effect: :shifts_reading }
-    }
+  claim result.fates.size == before.labels.size
+  claim every i, region in before.labels {
+    is_fate_of(result.fates[i], region, patch, before.letters, result.after.letters, code)
   }
 
-  Outcome { after, effect: worst }
+  after = before.edited(patch)
+  fates = before.labels.map(region => fate_of(region, patch, before.letters, after.letters, code))
+  Outcome { effect: worst_of(fates), after, fates }
+}
+
+fn worst_of(fates: [Fate]) -> Effect {
+  if fates.any(fate => fate.effect() is :shifts_reading) { return :shifts_reading }
+  if fates.all(fate => fate.effect() is :harmless) { :harmless } else { :changes_protein }
 }
 
 // Whether two labels code for the same protein, or neither codes for any.

@@ -1,7 +1,9 @@
 // A line in the list of edits, and the words that go in it.
 import ./dna { Base }
-import ./effect { Effect }
+import ./effect { Effect, Fate, Outcome }
+import ./gene { Gene }
 import ./genetic_code { Residue }
+import ./label { Label }
 import ./patch { Patch }
 
 // The summary is one line. Its positions are those that the sequence had just before the edit.
@@ -15,8 +17,32 @@ pub data Entry {
 // Longer runs are counted instead of spelled.
 const max_spelled = 12
 
+// Says what an edit did to the letters, and then to each label that's worth a remark.
+pub fn summary_of(patch: Patch, before: Gene, outcome: Outcome) -> Text {
+  var remarks: List<Text> = [describe_letters(patch, before.letters, outcome.after.letters)]
+  for index, region in before.labels {
+    match outcome.fates[index] {
+      :kept => {}
+      :gone(_) => {
+        remarks.push("{region.details.title()} is gone")
+        continue
+      }
+      :changed(was, now) =>
+        remarks.push_unique("{region.details.name()} {describe_proteins(was, now)}")
+      :shifted(was, now) =>
+        remarks.push_unique("{region.details.name()} {describe_shift(was, now)}")
+    }
+
+    if region.is_coding() and patch.changes.any(change => region.has_splice_site_at(change)) {
+      remarks.push_unique("at a splice site of {region.details.name()}")
+    }
+  }
+
+  remarks.join("; ")
+}
+
 // Several changes are worded as one replacement, from the first of them to the last.
-pub fn describe_edit(patch: Patch, before: [Base], after: [Base]) -> Text {
+fn describe_letters(patch: Patch, before: [Base], after: [Base]) -> Text {
   start = patch.start()
   removed = before[start..patch.end()]
   added = after[start..patch.moved(patch.end())]
@@ -26,7 +52,7 @@ pub fn describe_edit(patch: Patch, before: [Base], after: [Base]) -> Text {
 }
 
 // Describes how two proteins differ. One amino acid for another is written as usual, as in A164S.
-pub fn describe_change(before: [Residue], after: [Residue]) -> Text {
+fn describe_proteins(before: [Residue], after: [Residue]) -> Text {
   start = shared_start(before, after)
   tail = shared_start(before[start..].reversed(), after[start..].reversed())
   lost = before[start..before.size - tail]
@@ -37,7 +63,7 @@ pub fn describe_change(before: [Residue], after: [Residue]) -> Text {
   "{brief_protein(lost)} to {brief_protein(gained)} at {start + 1}"
 }
 
-pub fn describe_shift(before: [Residue], after: [Residue]) -> Text {
+fn describe_shift(before: [Residue], after: [Residue]) -> Text {
   "differs from amino acid {shared_start(before, after) + 1}"
 }
 

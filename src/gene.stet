@@ -27,16 +27,18 @@ pub fn Gene.remove_label(edit self, index: Size) {
   _ = @labels.remove(index)
 }
 
-pub fn Gene.set_details(edit self, index: Size, take details: label.Details) {
+pub fn Gene.drop_translation(edit self, index: Size) {
   require index < @labels.size
-  proved require details.fits(@letters.size)
 
+  spec was = (old @labels)[index]
   claim @letters == old @letters
   claim @labels == (old @labels).with_item_at(index, Label {
-    ..(old @labels)[index],
-    details: Frozen.of(old details),
+    ..was,
+    details: Frozen.of(was.details.without("translation")),
   })
 
+  details = @labels[index].details.without("translation")
+  prove details.fits(@letters.size)
   @labels[index].details = Frozen.of(details)
 }
 

@@ -1,6 +1,6 @@
 // A gene together with the list of the edits that led to it.
 import ./dna { Base }
-import ./effect { Effect }
+import ./effect { Effect, Fate }
 import ./entry { Entry }
 import ./gene { Gene }
 import ./genetic_code { Code, Residue }
@@ -84,59 +84,32 @@ pub fn Revision.edited(self, patch: Patch, code: Code) -> Revision {
     same_proteins(left, @gene.letters, result.gene.labels, result.gene.letters, code)
   }
 
-  var outcome = effect.apply(@gene, patch, code)
-  spec letters = outcome.after.letters
+  outcome = effect.apply(@gene, patch, code)
+  line = Entry { effect: outcome.effect, summary: entry.summary_of(patch, @gene, outcome) }
+  fates_left = outcome.fates.filter(fate => fate is not :gone(_))
   proof moved_labels(@gene.labels, patch)
-  var remarks: List<Text> = [entry.describe_edit(patch, @gene.letters, outcome.after.letters)]
-  var kept = 0
-  for at, region in @gene.labels {
-    invariant outcome.after.labels.size == left.size
-    invariant kept == @gene.labels[..at].filter(other => other.after(patch).pieces.size > 0).size
-    invariant every i, was in left {
-      outcome.after.labels[i].pieces == was.after(patch).pieces
-        and if i < kept {
-          has_true_details(outcome.after.labels[i], was, patch, @gene.letters, letters, code)
-        } else {
-          outcome.after.labels[i].details == was.after(patch).details
-        }
-    }
+  proof fates_line_up(
+    outcome.fates, @gene.labels, patch, @gene.letters, outcome.after.letters, code,
+  )
+  @followed_by(without_false_translations(take outcome.after, fates_left), line)
+}
 
-    proof next_one_left(@gene.labels, patch, at)
-    moved = region.after(patch)
-    if moved.pieces.is_empty() {
-      remarks.push("{region.details.title()} is gone")
-      continue
-    }
+// Once a protein has changed, the one that the file recorded is no longer true.
+fn without_false_translations(take edited: Gene, fates: [Fate]) -> Gene {
+  require fates.size == edited.labels.size
 
-    own_effect = effect.on_label(region, patch, @gene.letters, outcome.after.letters, code)
-    if own_effect is not :harmless {
-      was = region.protein(@gene.letters, code)
-      now = moved.protein(outcome.after.letters, code)
-      how = if own_effect is :shifts_reading {
-        entry.describe_shift(was, now)
-      } else {
-        entry.describe_change(was, now)
-      }
-
-      remarks.push_unique("{region.details.name()} {how}")
-
-      // Without this step, proving that the details fit takes a long search.
-      prove moved.details.without("translation").fits(letters.size) by {
-        fits_without(moved.details.value, "translation", letters.size)
-      }
-
-      // The protein that the file recorded is no longer true.
-      outcome.after.set_details(kept, moved.details.without("translation"))
-    }
-
-    if region.is_coding() and patch.changes.any(change => region.has_splice_site_at(change)) {
-      remarks.push_unique("at a splice site of {region.details.name()}")
-    }
-
-    kept += 1
+  claim result.letters == old edited.letters and result.labels.size == fates.size
+  claim every i, was in old edited.labels {
+    result.labels[i].pieces == was.pieces
+      and result.labels[i].details.value
+        == if fates[i] is :kept { was.details.value } else { was.details.without("translation") }
   }
 
-  @followed_by(take outcome.after, Entry { effect: outcome.effect, summary: remarks.join("; ") })
+  for index, fate in fates {
+    if fate is not :kept { edited.drop_translation(index) }
+  }
+
+  edited
 }
 
 // A flip is listed, because the positions in later entries count from the other end.
@@ -217,9 +190,7 @@ pub fn Revision.relabeled(self, index: Size, region: Label, code: Code) -> Revis
   next.insert_label(index, region)
 
   own_effect = effect.of_relabeling(earlier, region, @gene.letters, code)
-  if own_effect is not :harmless {
-    next.set_details(index, region.details.without("translation"))
-  }
+  if own_effect is not :harmless { next.drop_translation(index) }
 
   @followed_by(next, Entry {
     effect: own_effect,

@@ -38,10 +38,10 @@ test "an entry has the worst effect, and names each coding region that's affecte
 }
 
 test "a recorded translation is dropped only when its protein changes" {
-  var recorded = opsin()
-  qualifiers: List<Qualifier> = [Qualifier { key: "translation", value: `"MAWK"` }]
-  recorded.set_details(0, Details { kind: "CDS", qualifiers })
-  recorded.insert_label(0, samples.region("5'UTR", "leader", "1..2"))
+  recorded = samples.gene_with(dna.spell(opsin().letters), [
+    samples.region("5'UTR", "leader", "1..2"),
+    samples.noted(opsin().labels[0], "translation", `"MAWK"`),
+  ])
   (letters, expected) = each(("A", "MAWK"), ("C", "nothing"))
   after = Revision { gene: recorded }
     .edited(patching(0, 2, ""), standard_code)

@@ -8,12 +8,29 @@ proof fn moved_labels(labels: [Label], patch: Patch) {
       .map(region => region.after(patch))
 }
 
-proof fn next_one_left(labels: [Label], patch: Patch, at: Int) {
-  require 0 <= at < labels.size
+proof fn fates_line_up(
+  fates: [Fate],
+  labels: [Label],
+  patch: Patch,
+  before: [Base],
+  after: [Base],
+  code: Code,
+) {
+  require fates.size == labels.size
+  require every i, region in labels {
+    effect.is_fate_of(fates[i], region, patch, before, after, code)
+  }
 
+  spec fates_left = fates.filter(fate => fate is not :gone(_))
   spec left = labels.filter(region => region.after(patch).pieces.size > 0)
-  spec kept = labels[..at].filter(region => region.after(patch).pieces.size > 0).size
-  claim if labels[at].after(patch).pieces.size > 0 { kept < left.size and left[kept] == labels[at] }
+  claim fates_left.size == left.size
+  claim every i, region in left {
+    effect.is_fate_of(fates_left[i], region, patch, before, after, code)
+  }
+
+  if fates.size > 0 {
+    fates_line_up(fates[..fates.size - 1], labels[..fates.size - 1], patch, before, after, code)
+  }
 }
 
 proof fn coding_regions_stay(labels: [Label], patch: Patch) {
@@ -41,10 +58,4 @@ proof fn same_proteins(was: [Label], before: [Base], now: [Label], after: [Base]
   if was.size > 0 {
     same_proteins(was[..was.size - 1], before, now[..was.size - 1], after, code)
   }
-}
-
-proof fn fits_without(details: label.Details, key: Str, length: Size) {
-  require details.fits(length)
-
-  claim details.without(key).fits(length)
 }
