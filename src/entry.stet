@@ -7,12 +7,7 @@ import ./label { Label }
 import ./patch { Patch }
 
 // The summary is one line. Its positions are those that the sequence had just before the edit.
-pub data Entry {
-  effect: Effect,
-  summary: Text,
-  // What the file had under it, such as the user's own comment. A save keeps that there.
-  lines_below: List<Text> = [],
-}
+pub data Entry { effect: Effect, summary: Text }
 
 // Longer runs are counted instead of spelled.
 const max_spelled = 12

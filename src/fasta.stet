@@ -15,7 +15,7 @@ pub fn parse(text: Str, name: Str) -> Record {
   for line in text.replace("\r", "\n").lines() {
     if line.strip_prefix(">") is some(description) {
       if not (header.opening.is_empty() and letters.is_empty()) { fail SeveralSequences {} }
-      header.opening.push("DEFINITION  {description.trim()}")
+      header.opening.push(:text("DEFINITION  {description.trim()}"))
     } else {
       letters.append(dna.parse(line))
     }
@@ -26,7 +26,7 @@ pub fn parse(text: Str, name: Str) -> Record {
 
 test "the description and the letters are kept" {
   record = parse(">LWS exon 1\nATG\r\ngcn\n", "lws")
-  expect record.header.opening == ["DEFINITION  LWS exon 1"]
+  expect record.header.opening == [:text("DEFINITION  LWS exon 1")]
   expect dna.spell(record.revision.gene.letters) == "ATGGCN"
 }
 

@@ -8,16 +8,15 @@ import ./label { Details, Label, Qualifier }
 import ./location { Location }
 import ./revision { Revision }
 
-part genbank_places, genbank_reader, genbank_writer
+part genbank_opening, genbank_places, genbank_reader, genbank_writer
 
 // The parts of a record that the editor carries along without changing them.
 pub data Header {
   name: Text,
   // What follows the length in the LOCUS line.
   molecule: Text = "    DNA     linear   UNK",
-  // The lines above the list of edits, those between it and the features, and those below them.
-  opening: List<Text> = [],
-  after_edits: List<Text> = [],
+  // The lines above the features, and those below them.
+  opening: List<OpeningLine> = [],
   closing: List<Text> = [],
   // What follows the word ORIGIN, which may say where on a chromosome the letters begin.
   origin: Text = "",
@@ -30,5 +29,3 @@ const kind_column = 5
 
 // Where a feature's location and qualifiers start.
 const detail_column = 21
-
-fn edit_prefix(kind: Effect) -> Text { "COMMENT     Edit ({kind.words}): " }

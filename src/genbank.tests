@@ -140,6 +140,8 @@ test "the letters, labels and edits read back after any edits" (steps: List<Step
     }
   }
 
+  // Neither file had any entries, so they all go just above the features.
+  record.header.opening.grow_by(record.revision.entries.size, :entry)
   expect reads_back(record)
 }
 
@@ -196,7 +198,8 @@ test "wherever a line is moved, removed or indented anew, no feature is kept as 
 
   for text in damaged {
     header = parse(text).header catch BadFile(_) { continue }
-    for kept in header.opening + header.closing {
+    above = header.opening.filter_map(kept => if kept is :text(written) { written } else { none })
+    for kept in above + header.closing {
       expect not of_features.any(own => kept.ends_with(own.trim()))
     }
   }

@@ -22,7 +22,7 @@ type Reader {
   line: Int = 1,
   header: Header = Header { name: "" },
   declared_length: Int = 0,
-  entries: List<Entry> = [],
+  entries: List<Frozen<Entry>> = [],
   features: List<Feature> = [],
   is_in_quotes: Bool = false,
   letters: List<Base> = [],
@@ -100,23 +100,6 @@ fn Reader.read_locus(edit self, line: Str) {
   @section = :opening
 }
 
-fn Reader.read_opening(edit self, line: Str) {
-  for kind in Effect.all {
-    if line.strip_prefix(edit_prefix(kind)) is some(summary) {
-      // The list goes on after all, so what seemed to follow it is among its entries.
-      if edit @entries.last() is some(previous) {
-        previous.lines_below.append(replace(edit @header.after_edits, []))
-      }
-
-      return @entries.push(Entry { effect: kind, summary })
-    }
-  }
-
-  edit last = @entries.last() else return @header.opening.push(line)
-  carries_on = @header.after_edits.is_empty() and (line.is_empty() or line[0].is_space())
-  if carries_on { last.lines_below.push(line) } else { @header.after_edits.push(line) }
-}
-
 fn Reader.read_closing(edit self, line: Str) {
   // Once the BASE COUNT above it was dropped, this would read back as part of the features.
   if @header.closing.is_empty() and line.starts_with(" ") {
@@ -169,8 +152,7 @@ fn Reader.into_record(take self) -> Record {
     }
   }
 
-  entries = @entries.map(listed => Frozen.of(listed))
-  Record { header: @header, revision: Revision { gene: labeled, entries } }
+  Record { header: @header, revision: Revision { gene: labeled, entries: @entries } }
 }
 
 fn Feature.to_label(self, length: Size) -> Label {
