@@ -239,6 +239,8 @@ pub fn Editor.redo(edit self) -> Bool {
 fn Editor.has_selection(self) -> Bool { @anchor is some(anchor) and anchor != @cursor }
 
 fn Editor.commit(edit self, take next: Revision) {
+  claim @typing is none and @revision.value == old next and undoable(self) == trail(old self)
+
   @end_typing()
   @remember(@snapshot())
   @advance(next)

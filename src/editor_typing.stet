@@ -91,6 +91,8 @@ pub fn Editor.delete_forward(edit self) {
 
 // Makes the next key begin a new edit.
 pub fn Editor.end_typing(edit self) {
+  claim @typing is none and trail(self) == trail(old self)
+
   typing = @typing.take() else return
   if typing.before.version != @version { @remember(typing.before) }
 }

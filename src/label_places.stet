@@ -74,6 +74,13 @@ pub proof fn still_fits(region: Label, patch: Patch, before: Size, after: Size) 
   claim if region.after(patch) returns moved { moved.pieces.is_empty() or moved.fits(after) }
 
   if region.after(patch) returns moved {
+    // Without this step, the next one takes a long search.
+    prove every qualifier in region.details.qualifiers {
+      if qualifier.after(patch) returns some(now) {
+        every part in now.place { part.end <= after }
+      }
+    }
+
     prove places_after(region.details, patch).fits(after)
     prove moved.details.fits(after)
   }
