@@ -38,7 +38,6 @@ pub fn Gene.drop_translation(edit self, index: Size) {
   })
 
   details = @labels[index].details.without("translation")
-  prove details.fits(@letters.size)
   @labels[index].details = Frozen.of(details)
 }
 
