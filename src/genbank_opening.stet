@@ -19,6 +19,10 @@ fn parse_entry(line: Str) -> Entry? {
   none
 }
 
+fn write_entry(edit text: Text, listed: Entry) {
+  text += "{entry_prefix(listed.effect)}{listed.summary}\n"
+}
+
 fn Reader.read_opening(edit self, line: Str) {
   listed = parse_entry(line) else return @header.opening.push(:text(line))
   @header.opening.push(:entry)
@@ -26,21 +30,27 @@ fn Reader.read_opening(edit self, line: Str) {
 }
 
 // The entries begin with those that the file had, which undo doesn't reach.
-fn format_opening(opening: [OpeningLine], entries: [Frozen<Entry>]) -> Text {
-  added = List.filled(entries.size - opening.count(line => line is :entry), OpeningLine.entry)
+fn write_opening(edit text: Text, opening: [OpeningLine], entries: [Frozen<Entry>]) {
   at = place_for_new_entries(opening)
-  var text = "", next = 0
-  for line in opening[..at] + added + opening[at..] {
+  had = write_lines(edit text, opening[..at], entries)
+  for added in entries[had..] { write_entry(edit text, added) }
+  _ = write_lines(edit text, opening[at..], [])
+}
+
+// Returns how many of the entries these lines had a place for.
+fn write_lines(edit text: Text, lines: [OpeningLine], entries: [Frozen<Entry>]) -> Size {
+  var count: Size = 0
+  for line in lines {
     match line {
       :text(kept) => text += "{kept}\n"
       :entry => {
-        text += "{entry_prefix(entries[next].effect)}{entries[next].summary}\n"
-        next += 1
+        write_entry(edit text, entries[count])
+        count += 1
       }
     }
   }
 
-  text
+  count
 }
 
 // That's after the last old one and the lines that carry it on, or with no old ones, at the end.

@@ -7,7 +7,7 @@ const letters_per_group = 10
 pub fn format(header: Header, saved: Revision) -> Text {
   length = " {saved.gene.letters.size}"
   var text = "LOCUS       {header.name}{length.pad_start(max(28 - header.name.size, 0))} bp{header.molecule}\n"
-  text += format_opening(header.opening, saved.entries)
+  write_opening(edit text, header.opening, saved.entries)
   text += "FEATURES             Location/Qualifiers\n"
   for region in saved.gene.labels { text += format_feature(region) }
   for line in header.closing { text += "{line}\n" }
