@@ -27,7 +27,8 @@ pub const too_different = "The sequence is too different to compare."
 
 pub data App {
   file: storage.File,
-  header: Header,
+  // This is shared, since the App is copied for each frame.
+  header: Frozen<Header>,
   editor: Editor,
   viewport: Viewport,
   reference: Reference? = none,
@@ -40,7 +41,7 @@ pub data App {
 pub fn App.new(take file: storage.File, record: Record, take code: Code) -> App {
   App {
     file,
-    header: record.header,
+    header: Frozen.of(record.header),
     editor: Editor.new(record.revision, code),
     viewport: Viewport.new(),
   }
@@ -133,7 +134,7 @@ pub fn App.list_differences(edit self) {
 
 pub fn App.is_saved(self) -> Bool { @saved_version == @editor.version }
 
-pub fn App.contents(self) -> Text { genbank.format(@header, @editor.revision.value) }
+pub fn App.contents(self) -> Text { genbank.format(@header.value, @editor.revision.value) }
 
 pub fn App.save(edit self, overwrites: Bool = false) {
   // After a save, the work counts as saved exactly when that save wrote it.
