@@ -16,8 +16,11 @@ pub data Loss {
 pub fn Label.loss_at_beginning(self, patch: Patch) -> Loss {
   claim result == Loss {} or (@is_coding() and piece.begins_open(@pieces[0]))
 
-  // Unless a taken difference puts letters in, only a trim counts.
-  spec only_trims = not patch.is_taken or patch.changes.all(change => change.letters.is_empty())
+  // Unless a taken difference replaces some piece's first letter, only a trim counts.
+  spec only_trims = not patch.is_taken or every change in patch.changes {
+    change.letters.is_empty() or every part in @pieces { part.first_letters_in(change) == 0 }
+  }
+
   claim if only_trims {
     result.letters >= 0 and (result.letters > 0) == is_trimmed_by(self, patch)
   }
