@@ -8,7 +8,7 @@
 5. An edit changes only the letters that I edited. Typing or pasting over a selection changes none outside it, in either mode, and Ctrl-T on one changes just those of the differences that are marked in it.
 6. One undo takes an edit back exactly, however many differences it took, and one redo makes it again.
 7. What I save is what I get when I open the file again, with the lines above the features in their order. A save that fails leaves the old file whole.
-8. My unsaved work, or what someone else saved meanwhile, is never thrown away without my say.
+8. My unsaved work, or what someone else saved meanwhile, is never thrown away by the editor without my say.
 9. When an edit only removes letters, a label that's left stays open at whichever ends it was. Trimming the start of a coding region that's open there leaves the rest of its protein as it was.
 10. Up to 500 changes, the differences from the reference are true and complete: taking them one at a time, in any order, until none is left, leaves exactly a stretch of one of its strands. A flip shows the same differences from the other strand, unless both strands fit equally well.
 11. Comparing alone changes no letter, label, listed edit or file.
@@ -20,7 +20,7 @@
 - U is read as T, and case isn't kept. Digits and white space are skipped. A paste with any other character is refused whole.
 - Esc does what Enter does: it ends the edit and drops the selection. Saving, pasting, and switching to or from overwriting also end an edit. So does overwriting past the last letter, and a Delete just past a piece that the edit has lengthened, whether of a label or of a place in a qualifier.
 - Keys or a paste that put back what was there are no edit. A paste that only leaves out some selected letters in a row is a removal, so it can trim an open coding region.
-- While I'm overwriting, Backspace straight after a letter puts the old one back, and a letter that I type after removing a selection overwrites.
+- While I'm overwriting, Backspace straight after a typed letter puts the old one back, and a letter that I type after removing a selection overwrites.
 - Flips, and adding, changing or removing a label, are listed as edits too. Undo takes an edit off the list, and reaches back to when the file was opened.
 - Undo, redo and save work in the lists of labels, edits and differences, and in no other dialog. Ctrl-Z never suspends the editor. A key that only says why it can't act doesn't end an edit.
 
@@ -55,4 +55,4 @@
 - The lines that carry on a listed edit are the indented and blank ones straight after it. A file's first entry goes just above FEATURES.
 - The place after `pos:` runs to the qualifier's next `name:` field, or else to its last parenthesis. One that can't be read, or runs past the last letter when the file is opened, is kept as written. So is one that's back where it was then. One that has moved is spelled as a label's place is, on one line.
 - A disk that fails at the very end of a save may leave the new file, whole, in place of the old, and the next save then asks before overwriting it. After a save that fails, or finds that something else has changed the file, quitting asks until a save succeeds.
-- After a hangup, SIGINT, SIGQUIT or SIGTERM, unsaved work goes to a new file in unsaved-genes/, in the working folder, even if the terminal has frozen.
+- Unsaved work that's kept after a signal always goes to a new file, even if the terminal has frozen.

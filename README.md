@@ -80,19 +80,32 @@ With a selection, Ctrl-T takes every difference that has a mark in it, even one 
 
 ## Limits
 
-- The standard code is the default, and a protein is read past its first stop.
-- A letter typed at a piece's edge is outside it, even where two pieces touch. So you can remove an intron and paste in a better one.
-- A paste is lined up with the selection only at its start and its end, and typed letters aren't lined up at all. So if a paste differs in several places, the labels between them may end up on other letters, and a missing or extra letter there may be listed only as changing the protein.
-- An edit to a splice site is listed as harmless, with the remark "at a splice site".
+These can spoil a protein, so look at it after such an edit.
+
+- **An edit that matters can be listed as harmless.** That word only means that the table reads the same protein, past any stop. So an edit to a splice site, to a start codon, at a `/transl_except` or at a circular sequence's origin can get it. The only warning is the remark "at a splice site".
+- **Taking a difference can leave a piece's edge in the wrong place,** since the line-up knows nothing of labels. Missing or extra letters that belong at an edge, or can slide to it or past it, may be put in or taken out outside the piece. What a difference across an edge does depends on which strand is on top. You then have to move the edge with Ctrl-L.
+- **A replacement can move labels onto other letters.** Typed letters aren't lined up with those that they replace, and a paste is lined up only at its start and its end. So the labels inside a replacement may end up on other letters, and a missing or extra letter there may be listed only as changing the protein. A replacement that takes away a whole piece can also drop an open mark, so that a partial gene looks whole.
+- **Labels can move from one key to the next,** because keys in one place make one replacement. In examples/opsin.gb, typing CAG at 55 and pressing Delete five times pulls the typed G into the exon, and shifts the reading. Pressing Enter before you delete past the exon's edge avoids that.
+- **Backspace can remove a letter while you're overwriting.** After a paste, or once typing has run past the end, it no longer puts the old one back.
+- **The label form can't set `/codon_start`,** and a taken difference sets it only at an open coding region's very first letters. A later one can still shift the reading, as when a letter in a noisy start happens to match, and an extra one follows it. To put that right, move the region's beginning in by one letter or two with Ctrl-L, as from `<1` to `<2` or `<3`. That may leave out its first amino acid. To keep it, save, quit, and set `/codon_start` in the file instead.
+- **The label form reads `1..1,200` as two pieces,** and `10..20 30` as `10..2030`. It also forgets a label's kind once you've made it coding.
+- **A paste that the terminal doesn't mark as one is typing,** so the DNA letters in a FASTA heading go into the sequence.
+- **Taking removes letters that the reference lacks,** such as introns, or those past its end. A circular reference isn't followed round its end. Only identical letters match, so N differs from A.
+
+These concern files and unsaved work.
+
+- Of the positions in qualifiers, only those after `pos:` follow edits. Others, such as `/rpt_unit_range`, go stale, and so does CONTIG. `source` flips like any label.
+- A save drops blank lines below the features, and a qualifier's blank lines, indentation and spaces at the ends of its lines.
+- A file in Latin-1 is refused. So is a location with a lone `>190`, and a GenBank reference with a byte-order mark.
+- Only a hangup, SIGINT, SIGQUIT and SIGTERM keep unsaved work, and only if the working folder can be written. Its file, in unsaved-genes/, doesn't get the original's permissions. Another signal or a power cut loses it.
+- There's no "save as". So if something else has changed the file, the editor can't keep both versions. If a new file's folder is missing, you learn that only when the save fails.
+
+These concern size.
+
 - A reference may have up to 20,000 letters. Past 500 changes, the title says "too different to compare", and you edit on with no differences shown.
-- A reference without introns won't suit a read with them. Each intron counts as extra letters, which taking would remove.
-- Only identical letters match, so N differs from A. Letters that run past the reference's end are extra, and a circular reference isn't followed round its end.
-- The line-up knows nothing of labels. If missing letters belong at a piece's edge, or slide to it or past it, taking them puts them outside the piece, since the letters alone can't tell which side they belong to. You then have to move its edge with Ctrl-L.
-- Only a difference at an open coding region's very first letters sets `/codon_start`. A later one can still shift the reading, as when a letter in a noisy start happens to match, and an extra one follows it. To put the reading right, change the label with Ctrl-L, and move its beginning in by one letter or two, as from `<1` to `<2` or `<3`, until the protein reads as it should. That may leave out its first amino acid. To keep that too, save, quit, and set `/codon_start` in the file instead.
 - With 5,000 letters and 100 changes, a key that edits takes about 20 ms, or 50 if the reference is one long repeat. A long repeat with scattered flaws can take over 100. At 20,000 letters and 500 changes, it takes about 130 ms and 120 MB, and longer in a repeat.
-- CONTIG is kept as written, with its old positions, and `source` flips like any label.
-- There's no "save as". So if something else has changed the file, the editor can't keep both versions, and a hangup in a folder that can't be written loses unsaved work.
 - Undo has no limit, and each edit keeps a copy of the letters. That's little for an opsin, but 500 MB for 200 edits to 2.5 million letters.
+- A very long last entry is cut off in the list of edits.
 
 ## What's proved
 
@@ -110,7 +123,7 @@ These hold for every sequence, label, edit and table, whenever the call finishes
 - Adding, changing or removing a label changes no letter and no other label. The form keeps every qualifier but `/label`, and a changed label loses its `/translation` exactly when the change adds, changes or removes a protein.
 
 Only tested:
-- Which key does what, which letters are selected, pasting with no selection, which of the selected letters a paste leaves alone, and that labels stay put from one key to the next within an edit.
+- Which key does what, which letters are selected, pasting with no selection, which of the selected letters a paste leaves alone, and how labels move from one key to the next within an edit.
 - That an edit that's typed over a selection goes on inserting after Backspace and Delete, and that you're overwriting again once it ends.
 - Which label a dialog acts on, the name that the form gives, and reading a typed place.
 - Finding the place in a qualifier's text, and writing it back.
