@@ -18,7 +18,7 @@
 
 ### Typing and undo
 - U is read as T, and case isn't kept. Digits and white space are skipped. A paste with any other character is refused whole.
-- Esc does what Enter does: it ends the edit and drops the selection. Saving, pasting, and switching to or from overwriting also end an edit. So does overwriting past the last letter, and a Delete just past a piece that the edit has lengthened, whether of a label or of a place in a qualifier.
+- Saving, pasting, and switching to or from overwriting each end an edit. So does overwriting past the last letter, and a Delete just past a piece that the edit has lengthened, whether of a label or of a place in a qualifier.
 - Keys or a paste that put back what was there are no edit. A paste that only leaves out some selected letters in a row is a removal, so it can trim an open coding region.
 - While I'm overwriting, Backspace straight after a typed letter puts the old one back, and a letter that I type after removing a selection overwrites.
 - Flips, and adding, changing or removing a label, are listed as edits too. Undo takes an edit off the list, and reaches back to when the file was opened.

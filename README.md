@@ -1,36 +1,59 @@
 # gene-edit
 
-A full-screen editor for correcting a DNA sequence by hand. Labels stay attached through your edits, the protein appears under the letters as you type, and each edit is listed as harmless, as changing the protein or as shifting its reading.
+gene-edit is a full-screen terminal editor for correcting a DNA sequence by hand. It opens a GenBank file, and shows the letters in numbered rows, with the opposite strand and the labeled regions beneath them. Labels stay on their letters when you edit elsewhere, and the protein appears under the letters as you type. Each edit is listed as harmless, as changing the protein or as shifting its reading.
+
+## A first correction
+
+Run these commands in the project's folder, in a terminal that's 80 columns wide. They work on a copy, since the tests read the original.
+
+    stet build -o gene-edit
+    cp examples/opsin.gb my-opsin.gb
+    ./gene-edit my-opsin.gb
+
+1. Press Ctrl-G, type 57 and press Enter, to go to letter 57.
+2. Press Tab to overwrite, and type C.
+
+The top of the screen now shows this:
 
 ```
-      1 AGTAAGTGTGATATGGCCGAGGAATGGGGTAAGCAAAGTTGTAAGTGCATTTTCAGCTGC
-        TCATTCACACTATACCGGCTCCTTACCCCATTCGTTTCAACATTCACGTAAAAGTCGACG
-      1             [M][A][E][E][W][G][K][Q][S][                S][A
-LWS CDS             >>>>>>>>>>>>>>>>>>>>>>>>>>>>---------------->>>>
-  5'UTR >>>>>>>>>>>>
+ demo_opsin                                    unsaved  at 58 of 340  overwrite
+               1 AGTAAGTGTGATATGGCCGAGGAATGGGGTAAGCAAAGTTGTAAGTGCATTTTCAGCTGC
+                 TCATTCACACTATACCGGCTCCTTACCCCATTCGTTTCAACATTCACGTAAAAGTCGACG
+               1             [M][A][E][E][W][G][K][Q][S][                S][A
+         LWS CDS             >>>>>>>>>>>>>>>>>>>>>>>>>>>>---------------->>>>
+           5'UTR >>>>>>>>>>>>
+```
 
+The coding region LWS comes in pieces, drawn as `>>>`, with introns between them, drawn as `---`. Each amino acid, such as `[M]`, sits under its three letters, even when an intron comes between them. `*` is a stop, `X` is a triplet whose uncertain letters leave it unknown, and `.` is a letter in no whole triplet.
+
+The entry at the bottom of the screen says that your edit turned amino acid 10 from F into S:
+
+```
   1  changes protein  T to C at 57; LWS F10S
 ```
 
-Each `[M]` sits under its three letters, even when an intron comes between them. `*` is a stop, `X` is a triplet whose uncertain letters leave it unknown, and `.` is a letter in no whole triplet.
+3. Press Ctrl-S to save, and Ctrl-Q to quit.
 
-## Running it
+my-opsin.gb now has the new letter, and has lost LWS's `/translation`, which is no longer true. It lists the edit in this line:
 
-    stet build -o gene-edit
-    ./gene-edit examples/opsin.gb
-    ./gene-edit examples/opsin.gb --table tables/vertebrate-mitochondrial.txt
-    ./gene-edit new.gb
-    ./gene-edit read.gb --reference known.fa
+```
+COMMENT     Edit (changes protein): T to C at 57; LWS F10S
+```
+
+## Files and tables
 
 The file is in GenBank's format, and is made at the first save if it doesn't exist. To start a new file from a FASTA sequence, add `--from` and that file's name. The list of edits is saved in the file's COMMENT lines. You can add lines of your own among them, and a save keeps them where they are. New entries go after the last old one and any lines that carry it on.
 
-Without `--table`, triplets are read through the standard code, and a file that names any `/transl_table` but 1 or 11 is refused. A table lists all 64 triplets, each followed by its amino acid, as [tables/standard.txt](tables/standard.txt) does. The one table serves every coding region, and is taken on trust: nothing checks that it's the code that the file names.
+Without `--table`, triplets are read through the standard code, and a file that names any `/transl_table` but 1 or 11 is refused. For another code, add an option such as `--table tables/vertebrate-mitochondrial.txt`. A table lists all 64 triplets, each followed by its amino acid. The one table serves every coding region, and is taken on trust: nothing checks that it's the code that the file names.
+
+## Editing
 
 | Keys | What they do |
 |-|-|
 | A, C, G, T and IUPAC's uncertain letters | Type. You can paste too |
 | Backspace, Delete | Remove a letter, or the selection |
 | Tab or Insert | Switch between inserting and overwriting |
+| Enter or Esc | End this edit, and drop the selection |
 | Arrows, Home, End, Page Up, Page Down | Move, or with Shift, select |
 | `[`, `]` | Scroll the labels of a row that has too many for the screen |
 | Ctrl-G | Go to a position |
@@ -43,7 +66,7 @@ Without `--table`, triplets are read through the standard code, and a file that 
 | Ctrl-D | List the differences, to visit or take one |
 | Ctrl-Z, Ctrl-Y | Undo, redo |
 | Ctrl-S, Ctrl-Q | Save, quit |
-| ? | Show the keys |
+| ? or F1 | Show the keys |
 
 Page Down and Page Up never skip a row, so you can page through a sequence to proofread it. Pages may overlap.
 
@@ -51,7 +74,7 @@ What you type and delete in one place counts as one edit, until you move the cur
 
 When you paste over a selection, the letters that the two share at their start, and then at their end, are left alone. The edit and its entry are of the rest. If that leaves new letters but no old ones, the selected letter just before them, or else just after, counts as replaced, so pasting a longer exon over an exon lengthens it. The cursor ends after the whole paste.
 
-You can trim a read's start. If a coding region's first letter is marked `<`, or `>` on the bottom strand, removing its first letters sets `/codon_start` to make up for them, and the region stays open there. That's no shift. Press Enter before you type in the same place, or the edit becomes a replacement, which leaves `/codon_start` alone.
+A label is *open* at an end that's marked `<` or `>`, where the real feature goes on beyond what's known. You can trim the start of a coding region that's open there. Removing its first letters sets `/codon_start` to make up for them, and the region stays open there. That's no shift. Press Enter before you type in the same place, or the edit becomes a replacement, which leaves `/codon_start` alone.
 
 A label that's open at its beginning or its end stays open there when you only remove letters, even if whole pieces go.
 
@@ -59,14 +82,18 @@ The place after `pos:` in `/transl_except` and `/anticodon` follows edits and fl
 
 ## Correcting a read against a reference
 
-`--reference` names a FASTA or GenBank file with one sequence, and may name the file that you're editing. Only its letters are used, as they were at opening. After every key, your whole sequence is lined up with the stretch of either strand that it fits best, and each row gets a `ref` line:
+`--reference` names a FASTA or GenBank file with one sequence, and may name the file that you're editing. Only its letters are used, as they were at opening. After every key, your whole sequence is lined up with the stretch of either strand that it fits best, and each row gets a `ref` line. To try it, compare the file that you saved above with the original:
+
+    ./gene-edit my-opsin.gb --reference examples/opsin.gb
 
 ```
- demo_opsin                3 differences, 1..340  unsaved  at 46 of 340  insert
-               1 AGTAAGTGTGATATGGCCGAGGAATGGGTAAGCAAAGTTGTAAGNTGCATTTTCAGCTGC
-                 TCATTCACACTATACCGGCTCCTTACCCATTCGTTTCAACATTCNACGTAAAAGTCGACG
-             ref .........................+..................-...........T...
+ demo_opsin                           1 difference, 1..340  at 1 of 340  insert
+               1 AGTAAGTGTGATATGGCCGAGGAATGGGGTAAGCAAAGTTGTAAGTGCATTTTCAGCTGC
+                 TCATTCACACTATACCGGCTCCTTACCCCATTCGTTTCAACATTCACGTAAAAGTCGACG
+             ref ........................................................T...
 ```
+
+Press `>` to go to the difference, and Ctrl-T to take the reference's letter. The title then says "0 differences", and the new entry is "C to T at 57; LWS S10F". Save and quit as before.
 
 `.` is a match, `-` is under an extra letter, and `+` is under the letter just after missing ones. Any other mark is the reference's letter, as your top strand would have it. The title has the stretch in the reference's own numbering, followed by `(-)` if your sequence is from its other strand.
 
@@ -109,73 +136,27 @@ These concern size.
 
 ## What's proved
 
-These hold for every sequence, label, edit and table, whenever the call finishes. Each group ends with what's only tested.
+`stet prove` shows that these hold for every sequence, label, edit and table, whenever the call finishes.
 
-**Edits and labels**
-- An edit changes only the letters that it covers, and none between the places that it changes. Typing, Backspace and Delete change only the selection, or the letters at the cursor. A paste over a selection, or a run of letters that's typed over one, changes no letter outside it, in either mode.
-- An edit that's outside all of a label's pieces keeps the label, and leaves each piece on the same letters. A letter that an edit leaves alone is in just the pieces that it was in. An edit in one place to a piece's own letters moves its edges as NOTES.md says. No label is ever empty or past the end of the sequence.
-- A place in `/transl_except` or `/anticodon` moves just as a label's pieces do, in an edit and in a flip, so an edit elsewhere leaves it on the same letters. A label that's left loses the qualifier exactly when nothing is left of the place.
-- An edit changes nothing else in a label that's left, apart from its `/translation`, which goes exactly when its protein changes, its `/codon_start` when its open start is trimmed or is replaced by a taken difference, and its open marks.
-- After a removal, a label that's left is still open at its beginning and its end if it was. No edit opens a piece anywhere else.
-- Removing one stretch that has the first letters of a coding region that's open there, and none of its others, leaves it open. Its protein loses just the amino acids whose triplets lost a letter.
-- Taking one difference that replaces some of the first letters of such a region's first piece, and no others of the region's, is no shift. The rest of that piece's letters keep their places in their triplets.
-- Flipping twice restores the sequence and every label exactly. Flipping once changes neither the letters that a label reads nor its protein, and a piece that was open at its beginning or its end still is.
-- Adding, changing or removing a label changes no letter and no other label. The form keeps every qualifier but `/label`, and a changed label loses its `/translation` exactly when the change adds, changes or removes a protein.
-
-Only tested:
-- Which key does what, which letters are selected, pasting with no selection, which of the selected letters a paste leaves alone, and how labels move from one key to the next within an edit.
-- That an edit that's typed over a selection goes on inserting after Backspace and Delete, and that you're overwriting again once it ends.
-- Which label a dialog acts on, the name that the form gives, and reading a typed place.
-- Finding the place in a qualifier's text, and writing it back.
-- For an edit in several places, which pieces its new letters join, and how much it trims.
-- The `/codon_start` that's set for a difference that's taken with others, or that covers a whole piece, and that Ctrl-T and Ctrl-D treat their edits as taken.
-
-**Proteins and the list of edits**
-- A protein is the triplets of its region's pieces joined together, from its `/codon_start`, so a triplet that spans pieces is read as one. It's just what the table reads: splice sites, start codons and `/transl_except` play no part in it, or in what's called harmless.
-- An edit to the letters is listed as harmless exactly when every coding region is still there and gives the same protein.
-- It's listed as a shift exactly when a region that's still there has a different protein, and its triplets are out of step. That means that a letter that's left has another place in its triplet, or that a piece's new letters end at another place in a triplet than its old ones did. What `/codon_start` makes up for, after a trim or a taken difference, puts nothing out of step.
-- Adding, changing or removing a label is listed as harmless exactly when it adds, changes or removes no protein.
-
-Only tested:
-- Reading a table, looking a triplet up in it, finding a qualifier's value, and which uncertain letters pair.
-- An entry's words, and whether a change to a label counts as a shift.
-
-**The reference**
-- Unless the sequence is empty or called too different, making all of the differences' edits together turns it into exactly the stretch that's covered, on that strand. So with no differences, its letters are that stretch's, though its labels may still be in the wrong places. The differences are in order, with a letter between each and the next.
-- A comparison that's remembered is the one that comparing afresh would give. Comparing changes no letter, label or listed edit, and doesn't touch the cursor, undo or what counts as saved.
-- Taking a selection changes the letters of just the differences that have a mark in it, and no others. With no such mark, the editor stays exactly as it was.
-- An edit that takes differences is one step for undo, however many it takes, and all that's said above of an edit holds. It adds exactly the entry that's worked out beforehand for the list of differences.
-
-Only tested:
-- That Ctrl-T does take a selection's differences as one edit, with one entry and one undo, and leaves the labels between them on their letters.
-- That the keys and the screen use the comparison of your current letters, whether Ctrl-T acts on the selection or at the cursor, and which difference a key picks.
-- That the line-up has the fewest changes and gaps, where its gaps go, and when it's too different. These are compared with a slow model.
-- The marks, that taking the differences one at a time in any order comes to an end, and that a flip shows the same ones.
-- Reading the reference's file, the title and the speed.
-
-**Undo**
-- Each action lists at most one edit, and only a key that carries on with the last edit can rewrite it. Undo goes back exactly one listed edit, with its letters and labels, and a redo straight after it brings that edit back.
-
-Only tested: several redos in a row, that a new edit ends redo, where one edit ends and the next begins, and where taking and undo leave the cursor.
-
-**The screen**
-- A row has its own letters, with their partners beneath, and its `ref` line has each mark under its letter. Its protein line has each amino acid under the middle one of the letters that it's read from, and brackets under the other two. Where pieces overlap, it shows the later one.
-
-Only tested: which rows and lines are shown, that they're given the current protein, and the numbers, bars, colors, scrolling and paging. A row is compared with a slow model, for coding regions of any shape.
-
-**Unsaved work**
-- The editor tells saved work by a version number, and one number never stands for two states of the work, even after an undo.
-- The program quits over unsaved work only at the key X, and overwrites a file unchecked only at the key O. After a save, the work counts as saved exactly when that save wrote it. After a hangup, or a signal that asks it to stop, it writes unsaved work to a spare file, or fails. Nothing else writes a file.
-
-Only tested: comparing the version with the saved one, noticing that someone else has changed the file, and that the spare file never replaces an earlier one.
+- **Letters.** Typing, pasting, Backspace and Delete change only the selection, or the letters at the cursor.
+- **Labels.** An edit elsewhere leaves a label, and a place in `/transl_except` or `/anticodon`, on the same letters. After a removal, a label that's left is still open at whichever ends it was. No label is ever empty or past the end of the sequence.
+- **Flips.** Flipping twice restores the sequence and every label exactly, and flipping once changes no protein.
+- **Proteins.** A protein is the triplets of its region's pieces joined together, from its `/codon_start`, so a triplet that spans pieces is read as one. A row puts each amino acid under the letters that it's read from, and shows the later one where pieces overlap.
+- **Effects.** An edit is listed as harmless exactly when it adds, changes or removes no protein. An edit to the letters is listed as a shift exactly when a region that's left has another protein and its triplets are out of step. A region loses its `/translation` exactly when its protein changes.
+- **Open beginnings.** Removing one stretch that has an open coding region's first letters, and none of its others, loses just the amino acids whose triplets lost a letter. Taking one difference that replaces only the start of its first piece is no shift.
+- **The reference.** Unless the sequence is empty or too different, all the differences together turn it into exactly the stretch that it's lined up with. Taking a selection changes the letters of just the differences that are marked in it. Comparing changes nothing in your work.
+- **Undo.** Undo goes back exactly one listed edit, and a redo straight after it brings that edit back.
+- **Unsaved work.** The program quits over work that counts as unsaved only when you answer X, and overwrites a file unchecked only when you answer O. After a save, the work counts as saved exactly when that save wrote it. After a signal that it handles, it writes unsaved work to a spare file, or fails. Nothing else writes a file.
 
 ## What's only tested
 
-Nothing is proved about GenBank's format or the disk. The tests cover:
+`stet test --scripts` covers the rest, with examples, generated inputs and slow models.
 
-- That a file reads back as it was saved, after any edits and after damage, and that a record with a database's lines ([test/database.gb](test/database.gb)) is written exactly as it was read.
-- That a save keeps the lines above the features in order, and where it puts new entries.
-- That a file in another genetic code is refused without `--table`.
-- A disk that fails at any step of a save, two editors on one file, a hangup, a signal while the terminal is frozen, and a gene of 2.5 million letters.
+- **Keys and the screen.** Only tests show which key does what, which letters, label or difference it acts on, and where one edit ends, including that Ctrl-T takes a selection as one edit. The same goes for how labels move from one key to the next within an edit, which letters a paste leaves alone, several redos in a row, paging, and that the screen is given the current protein and comparison.
+- **Proteins and entries.** Reading a table and looking a triplet up in it are only tested. So are the pairing of uncertain letters, an entry's words, whether a change to a label is a shift, and the reading that an open beginning is left with after any edit but the two above.
+- **The line-up.** Tests check that it has the fewest changes and gaps, where its gaps and marks go, and when it's too different. They also check that taking differences one at a time comes to an end, that a flip shows the same ones, and the speed.
+- **Files.** Nothing is proved about reading or writing GenBank, FASTA or a place, or about the disk. Tests check that a file reads back as it was saved, with its other lines in order, and that unsaved edits and someone else's changes are noticed. They also try a disk that fails at any step of a save, two editors on one file, a signal while the terminal is frozen, and a gene of 2.5 million letters.
 
 Indexes, arithmetic and a function's requirements are checked at run time where the compiler can't prove them safe.
+
+[NOTES.md](NOTES.md) has the finer rules, and [AGENTS.md](AGENTS.md) has a map of the code.

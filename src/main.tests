@@ -10,6 +10,7 @@ import ./keystrokes {
 }
 import ./samples { database, example }
 
+const readme: Str = embed "../README.md"
 const mitochondrial_table: Str = embed "../tables/vertebrate-mitochondrial.txt"
 const leave_screen = "\x1b[?1049l"
 
@@ -38,6 +39,31 @@ test "a file opens with its protein showing" with scenarios {
     press(process, "", "[M][A][E][E][W]")
     process.type_text(ctrl_q)
     expect process.wait_for_exit(5s) == 0
+  })
+}
+
+fn is_in_readme(lines: [Str]) -> Bool {
+  readme.contains("```\n{lines.map(line => line.trim_end()).join("\n")}\n```")
+}
+
+test "README.md's examples run as shown" with scenarios {
+  with_machine(() => {
+    write_file("my-opsin.gb", example)
+    first = start("my-opsin.gb")
+    press(first, go_to(57) + "\tC", "T to C at 57")
+    expect is_in_readme(screen(first).lines()[..6]) and is_in_readme(screen(first).lines()[20..21])
+    first.type_text(ctrl_s + ctrl_q)
+    expect first.wait_for_exit(5s) == 0
+    saved = read_file("my-opsin.gb") else ""
+    expect is_in_readme(saved.lines()[3..4]) and not saved.contains("/translation")
+
+    second = start("my-opsin.gb --reference opsin.gb")
+    press(second, "", "1 difference")
+    expect is_in_readme(screen(second).lines()[..4])
+    press(second, ">" + ctrl_t, "0 differences")
+    second.type_text(ctrl_s + ctrl_q)
+    expect second.wait_for_exit(5s) == 0
+    expect saved_edits("my-opsin.gb")[1..] == ["C to T at 57; LWS S10F"]
   })
 }
 
