@@ -21,18 +21,19 @@
 - Saving, pasting, and switching to or from overwriting each end an edit. So does overwriting past the last letter, and a Delete just past a piece that the edit has lengthened, whether of a label or of a place in a qualifier.
 - Keys or a paste that put back what was there are no edit. A paste that only leaves out some selected letters in a row is a removal, so it can trim an open coding region.
 - While I'm overwriting, Backspace straight after a typed letter puts the old one back, and a letter that I type after removing a selection overwrites.
-- Flips, and adding, changing or removing a label, are listed as edits too. Undo takes an edit off the list, and reaches back to when the file was opened.
+- Flips, and adding, changing or removing a label, are listed as edits too. Undo takes an edit off the list, and reaches back to when the file was opened. A new edit ends redo.
 - Undo, redo and save work in the lists of labels, edits and differences, and in no other dialog. Ctrl-Z never suspends the editor. A key that only says why it can't act doesn't end an edit.
 
 ### Labels
 - Inserted letters join a label only between two letters of one piece. Letters that replace some of a piece's letters belong to that piece. Where a replacement crosses an edge, the new letters take the old ones' places from the left.
 - A piece whose letters are all removed goes, and so does a label with no pieces. The edit's entry names the label.
-- A label's beginning and end are those of its first and last pieces, in reading order. A place in a qualifier stays open as a label does.
+- A label's beginning and end are those of its first and last pieces, in reading order. A place in a qualifier stays open as a label does, and no edit opens a piece anywhere else.
+- Adding, changing or removing a label changes no letter and no other label. The form keeps every qualifier but `/label`.
 
 ### Proteins
-- A coding region is a CDS feature, and is read from its `/codon_start`. Amino acids after its first stop are dimmed. Where its pieces overlap, the shared letters are read twice, and the screen shows the later reading.
+- A coding region is a CDS feature, and is read from its `/codon_start`, with its first triplet read like any other. Amino acids after its first stop are dimmed. Where its pieces overlap, the shared letters are read twice, and the screen shows the later reading.
 - A triplet with uncertain letters has an amino acid if all that it could be agree. An edit to one that stays unknown changes the protein, and so does losing a whole coding region.
-- Removing a coding region's last letters shifts nothing. Replacing them does if the two counts differ by other than whole triplets, since the new letters aren't lined up with the old.
+- Triplets are out of step if a letter that's left has another place in its triplet, or a piece's new letters end at another place in one than its old ones did. So removing a coding region's last letters shifts nothing. Replacing them does if the two counts differ by other than whole triplets, since the new letters aren't lined up with the old.
 - An edit that touches several coding regions is listed with its worst effect. Each edit is judged against the sequence just before it, and its positions are from then.
 - An edit or a change of label that changes a protein drops that region's `/translation`.
 

@@ -138,7 +138,7 @@ These concern size.
 
 `stet prove` shows that these hold for every sequence, label, edit and table, whenever the call finishes.
 
-- **Letters.** Typing, pasting, Backspace and Delete change only the selection, or the letters at the cursor.
+- **Letters.** Typing, Backspace and Delete change only the selection, or the letters at the cursor. A paste over a selection changes no letter outside it.
 - **Labels.** An edit elsewhere leaves a label, and a place in `/transl_except` or `/anticodon`, on the same letters. After a removal, a label that's left is still open at whichever ends it was. No label is ever empty or past the end of the sequence.
 - **Flips.** Flipping twice restores the sequence and every label exactly, and flipping once changes no protein.
 - **Proteins.** A protein is the triplets of its region's pieces joined together, from its `/codon_start`, so a triplet that spans pieces is read as one. A row puts each amino acid under the letters that it's read from, and shows the later one where pieces overlap.
