@@ -84,14 +84,14 @@ pub fn Revision.edited(self, patch: Patch, code: Code) -> Revision {
     same_proteins(left, @gene.letters, result.gene.labels, result.gene.letters, code)
   }
 
-  outcome = effect.apply(@gene, patch, code)
+  var outcome = effect.apply(@gene, patch, code)
   line = Entry { effect: outcome.effect, summary: entry.summary_of(patch, @gene, outcome) }
-  fates_left = outcome.fates.filter(fate => fate is not :gone(_))
   proof moved_labels(@gene.labels, patch)
   proof fates_line_up(
     outcome.fates, @gene.labels, patch, @gene.letters, outcome.after.letters, code,
   )
-  @followed_by(without_false_translations(take outcome.after, fates_left), line)
+  outcome.fates.retain(fate => fate is not :gone(_))
+  @followed_by(without_false_translations(take outcome.after, outcome.fates), line)
 }
 
 // Once a protein has changed, the one that the file recorded is no longer true.
